@@ -1,0 +1,29 @@
+test "a submission has a cost, departments, a title and a text" {
+  wording = Wording {
+    cost: 1200,
+    departments: ["it", "法務"],
+    title: "New  desks",
+    body: "a\n\nb\n",
+  }
+
+  expect parse("SUBMIT 1200 法務,it,it New  desks", "a\n\nb\n") == :submit(wording)
+  expect parse("SUBMIT 0 - 机", "a\n") is :submit(Wording { cost: 0, departments: [], .. })
+}
+
+test "a submission with a bad part is refused" {
+  line = each(
+    "SUBMIT",
+    "SUBMIT 5 it",
+    "SUBMIT -5 it Desks",
+    "SUBMIT 9223372036854775808 it Desks",
+    "SUBMIT 5 it, Desks",
+    "SUBMIT 5 it Desks\u{1b}[2K",
+  )
+  expect parse(line, "a\n") fails :malformed
+  expect parse("SUBMIT 5 it Desks", each("", " \n", "a\rb\n", "a\u{202e}b\n")) fails :malformed
+  expect parse("SUBMIT 5 it Desks", [0xff, '\n']) fails :malformed
+}
+
+test "no request makes the parser panic" (line: List<u8>, body: List<u8>) {
+  _ = parse(line, body) catch _ {}
+}

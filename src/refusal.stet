@@ -1,0 +1,9 @@
+// Why a request was refused. The client gets "ERR", the case's name and the explanation.
+pub table Refusal | explanation: Str {
+  unknown         | "that isn't a command in UTF-8"
+  malformed       | "an argument is missing, extra or malformed"
+  too_long        | "the request is too long"
+  unauthorized    | "begin with LOGIN and a valid token"
+}
+
+pub fn Refusal.reply(self) -> Text { "ERR {@name} {@explanation}" }
