@@ -1,29 +1,38 @@
-// desk --listen HOST:PORT [--data DIR]
+// desk --listen HOST:PORT --chart FILE [--data DIR]
 //
 // Routes written proposals through consultation and approval. The variable TOKENS has each person's
 // sign-in token, as in "sato:TOKEN,ito:TOKEN". README.md describes the protocol.
 import cli
 import net
+import settings
 import system
 import tasks
 import server/config
 import server/listener
 import server/saved_state
+import ./chart { Chart, ChartFile }
 import ./state { database }
 import ./talk
 
 data Options is cli.Cli {
   listen: net.Address,  // where clients connect
+  chart: cli.File,      // the organization chart, in JSON
   data: cli.File?,      // the folder that holds the circulars (data by default)
 }
 
-fn run_listener(address: net.Address, tokens: config.Tokens) {
+fn read_chart(file: Path) -> Chart {
+  Chart(settings.json_file<ChartFile>(file)) catch chart.BadChart(problem) {
+    fail settings.invalid("--chart", "{problem.why}")
+  }
+}
+
+fn run_listener(address: net.Address, company: Chart, tokens: config.Tokens) {
   has_listened = listener.serve(
     address.host,
     address.port,
     talk.options,
     port => Console.line("listening on {address.line_with_port(port)}"),
-    connection => talk.handle_connection(edit connection, tokens),
+    connection => talk.handle_connection(edit connection, company, tokens),
     talk.send_goodbye,
   )
   if not has_listened { tasks.quit(1) }
@@ -34,9 +43,10 @@ fn run_listener(address: net.Address, tokens: config.Tokens) {
 fn main() {
   system.private_file_modes()  // so that this machine's other users can't read what it saves
   options = cli.read<Options>("desk")
+  company = read_chart(options.chart.path())
   tokens = config.tokens_from_env("TOKENS")
   data: Path = options.data?.path() else "data"
   with saved_state.Store = database.open_in(data) {
-    database.upkeep().run(() => run_listener(options.listen, tokens))
+    database.upkeep().run(() => run_listener(options.listen, company, tokens))
   }
 }

@@ -1,15 +1,19 @@
 // These tests run the real main on a simulated network, disk and clock.
 import server/scenarios { close, power_loss, start, write_bytes }
+import ./company
 
 with scenarios
-
-const people: List<Text> = ["tanaka", "suzuki"]
 
 fn token(name: Str) -> Text { "the-test-token-of-{name}" }
 
 fn with_server(scenario: fn()) {
-  tokens = people.map(name => "{name}:{token(name)}").join(",")
-  scenarios.run(main, settings: ["--listen", "127.0.0.1:8090", "TOKENS={tokens}"], scenario)
+  tokens = (company.people + ["retired"]).map(name => "{name}:{token(name)}").join(",")
+  scenarios.run(
+    main,
+    settings: ["--listen", "127.0.0.1:8090", "--chart", "chart.json", "TOKENS={tokens}"],
+    files: [("chart.json", company.chart_json)],
+    scenario,
+  )
 }
 
 // Signs in on a new connection and sends one request. The reply is empty if there wasn't one.
@@ -35,6 +39,10 @@ test "nothing runs without a valid token" {
     expect reply.is_closed()
     expect ask("tanaka", "SUBMIT 5 - Pens\nRed.\n.") == "OK 1.1 circulating"
   })
+}
+
+test "someone who has left the chart can't sign in" {
+  with_server(() => { expect refusal("retired", "QUIT") == "unauthorized" })
 }
 
 test "a proposal's text never runs as commands" {

@@ -6,6 +6,7 @@ import server/auth_throttle
 import server/config
 import server/listener
 import server/rules
+import ./chart { Chart }
 import ./commands
 import ./protocol
 import ./refusal { Refusal }
@@ -23,8 +24,12 @@ pub const options: listener.Options = listener.Options {
 // People type at this server, and take a while to read a proposal.
 const signed_in_idle_timeout = 30m
 
-pub fn handle_connection(edit connection: listener.Connection, tokens: config.Tokens) {
-  user = sign_in(edit connection, tokens) else return
+pub fn handle_connection(
+  edit connection: listener.Connection,
+  chart: Chart,
+  tokens: config.Tokens,
+) {
+  user = sign_in(edit connection, chart, tokens) else return
   connection.idle_timeout = signed_in_idle_timeout
   connection.send("OK {user}\n")
   loop {
@@ -53,12 +58,12 @@ pub fn handle_connection(edit connection: listener.Connection, tokens: config.To
 }
 
 // Returns none once it has told the client why not.
-fn sign_in(edit connection: listener.Connection, tokens: config.Tokens) -> Name? {
+fn sign_in(edit connection: listener.Connection, chart: Chart, tokens: config.Tokens) -> Name? {
   connection.mark_idle()
   line = connection.read_line(max_line_size)
   if protocol.parse_login(line) is some(token) {
     match auth_throttle.verify_token_text(connection.socket, token, tokens) {
-      :valid(name) => if Name.of(name) is some(user) { return user }
+      :valid(name) => if Name.of(name) is some(user) and chart.has(user) { return user }
       :invalid => {}
       :try_later => {
         connection.send("ERR busy too many wrong tokens, so try again later\n")
