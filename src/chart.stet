@@ -63,13 +63,18 @@ fn check_line_ends(people: Map<Name, Person>, person: Person) {
 
 pub fn Chart.has(self, name: Name) -> Bool { @people.has(name) }
 
+pub fn Chart.is_head(self, name: Name) -> Bool { @departments.any(it => it.head == name) }
+
+pub fn Chart.may_approve(self, name: Name, cost: Yen) -> Bool {
+  @people.get(name) is some(person) and person.limit is some(limit) and cost <= limit
+}
+
 // Returns a person's boss, then that one's boss, and so on to the top.
-pub fn Chart.superiors(self, name: Name) -> List<Person> {
-  var superiors = List<Person>(), next = @people.get(name)?.boss
-  while next is some(boss_name) {
-    boss = @people.get(boss_name) else panic("every boss is in the chart")
+pub fn Chart.superiors(self, name: Name) -> List<Name> {
+  var superiors = List<Name>(), next = @people.get(name)?.boss
+  while next is some(boss) {
     superiors.push(boss)
-    next = boss.boss
+    next = @people.get(boss)?.boss
   }
 
   superiors

@@ -7,7 +7,7 @@ fn problem(people: List<Person>, departments: List<Department> = []) -> Text {
 
 test "superiors are listed from the nearest to the top" {
   chart = example_chart()
-  expect chart.superiors("tanaka").map(person => person.name) == ["suzuki", "sato", "mori", "kato"]
+  expect chart.superiors("tanaka") == ["suzuki", "sato", "mori", "kato"]
   expect chart.superiors(each("kato", "nobody")).is_empty()
 }
 

@@ -70,3 +70,19 @@ test "a proposal's number isn't used again after a power failure" {
     expect ask("suzuki", "SUBMIT 5 - Pens\nBlue.\n.") == "OK 2.1 circulating"
   })
 }
+
+// ## Routes
+
+test "an author can ask for a route before writing anything" {
+  with_server(() => {
+    expect ask("tanaka", "ROUTE 1500000 it,sales") == """
+      OK 5
+      stop 1 manager suzuki departments=-
+      stop 2 manager sato departments=sales
+      stop 3 consultant ueda departments=it
+      stop 3 consultant abe departments=finance
+      stop 4 approver mori departments=-
+      """
+    expect refusal("kato", "ROUTE 5 -") == "no_approver"
+  })
+}

@@ -3,6 +3,11 @@ import ./refusal { Refusal }
 import ./terms { Name, Phrase, Yen }
 import ./wording { Body, Wording }
 
+pub type Request = query(Query) | command(Command)
+
+// A request that only reads.
+pub type Query = route(cost: Yen, departments: List<Name>)
+
 // A request that changes what's saved.
 pub type Command = submit(Wording)
 
@@ -12,10 +17,14 @@ pub fn has_body(line: [u8]) -> Bool { line.cut(' ').0 == "SUBMIT" }
 
 pub fn parse_login(line: [u8]) -> Str? { (try line.strip_prefix("LOGIN ")).utf8() }
 
-pub fn parse(line: [u8], body: [u8]) -> Command fails Refusal {
+pub fn parse(line: [u8], body: [u8]) -> Request fails Refusal {
   (verb, arguments) = next_word(line.utf8() else fail Refusal.unknown)
   match verb {
-    "SUBMIT" => :submit(parse_wording(arguments, body))
+    "ROUTE" => {
+      (cost, departments) = next_word(arguments)
+      :query(:route(parse_cost(cost), parse_departments(departments)))
+    }
+    "SUBMIT" => :command(:submit(parse_wording(arguments, body)))
     else => fail Refusal.unknown
   }
 }

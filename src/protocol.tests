@@ -6,8 +6,9 @@ test "a submission has a cost, departments, a title and a text" {
     body: "a\n\nb\n",
   }
 
-  expect parse("SUBMIT 1200 法務,it,it New  desks", "a\n\nb\n") == :submit(wording)
-  expect parse("SUBMIT 0 - 机", "a\n") is :submit(Wording { cost: 0, departments: [], .. })
+  expect parse("SUBMIT 1200 法務,it,it New  desks", "a\n\nb\n") == :command(:submit(wording))
+  expect parse("SUBMIT 0 - 机", "a\n")
+    is :command(:submit(Wording { cost: 0, departments: [], .. }))
 }
 
 test "a submission with a bad part is refused" {

@@ -4,6 +4,8 @@ pub table Refusal | explanation: Str {
   malformed       | "an argument is missing, extra or malformed"
   too_long        | "the request is too long"
   unauthorized    | "begin with LOGIN and a valid token"
+  no_department   | "the chart has no such department"
+  no_approver     | "none of the author's superiors may approve that much"
 }
 
 pub fn Refusal.reply(self) -> Text { "ERR {@name} {@explanation}" }

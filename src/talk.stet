@@ -9,7 +9,9 @@ import server/rules
 import ./chart { Chart }
 import ./commands
 import ./protocol
+import ./queries
 import ./refusal { Refusal }
+import ./replies
 import ./state { database }
 import ./terms { Name }
 
@@ -37,7 +39,7 @@ pub fn handle_connection(
     line = connection.read_line(max_line_size)
     if line == "QUIT" { return connection.send("OK\n") }
     body = if protocol.has_body(line) { read_body(edit connection) } else { [] }
-    reply = respond(line, body) catch e {
+    reply = respond(chart, user, line, body) catch e {
       match e {
         // What follows may be the text of a mistyped SUBMIT, which mustn't run as commands.
         Refusal(:unknown) => return connection.send("{Refusal.unknown.reply()}\n")
@@ -88,9 +90,12 @@ fn read_body(edit connection: listener.Connection) -> List<u8> {
   }
 }
 
-fn respond(line: [u8], body: [u8]) -> Text {
-  command = protocol.parse(line, body)
-  database.change(rules.no_caller(), (state, _) => commands.run(edit state, command))
+fn respond(chart: Chart, user: Name, line: [u8], body: [u8]) -> Text {
+  match protocol.parse(line, body) {
+    :query(query) => replies.listing(queries.run(chart, user, query))
+    :command(command) =>
+      database.change(rules.no_caller(), (state, _) => commands.run(edit state, command))
+  }
 }
 
 pub fn send_goodbye(socket: net.Conn, reason: listener.EndReason) {

@@ -19,6 +19,10 @@ pub data Edition { proposal: Number, revision: Number }
 
 pub fn Edition.label(self) -> Text { "{@proposal}.{@revision}" }
 
+pub fn list_word(names: [Name]) -> Text {
+  if names.is_empty() { "-" } else { names.join(",") }
+}
+
 // What people write is shown on others' terminals, where a control character could hide some of it
 // or draw a false seal.
 pub fn is_printable(text: Str) -> Bool {
