@@ -6,6 +6,13 @@ pub table Refusal | explanation: Str {
   unauthorized    | "begin with LOGIN and a valid token"
   no_department   | "the chart has no such department"
   no_approver     | "none of the author's superiors may approve that much"
+  not_found       | "there's no such proposal, or it hasn't reached you"
+  own             | "nobody seals their own proposal"
+  sealed          | "that stop has its seal already"
+  ended           | "the proposal is no longer circulating"
+  unopened        | "OPEN this revision before you seal it"
+  wrong_verdict   | "a reader may AGREE or RETURN, and the approver APPROVE, REJECT or RETURN"
+  over_limit      | "the approver's limit no longer covers the cost, so RETURN it to be rerouted"
 }
 
 pub fn Refusal.reply(self) -> Text { "ERR {@name} {@explanation}" }

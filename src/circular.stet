@@ -1,0 +1,112 @@
+// The sheet that goes round with one wording, and the rules for opening and sealing it. Other
+// modules can't write its fields, and each method makes its own checks.
+import server/store
+import ./chart { Chart }
+import ./refusal { Refusal }
+import ./route { Route }
+import ./terms { Edition, Name, Phrase, Yen }
+import ./wording { Fingerprint, Wording }
+
+pub table Verdict | is_consent: Bool {
+  agreed          | true
+  approved        | true
+  returned        | false
+  rejected        | false
+}
+
+// The remark is the condition of a consent, or else the reason for withholding it.
+pub data Opinion { verdict: Verdict, remark: Phrase? = none }
+
+pub data Seal { holder: Name, opinion: Opinion, at: Moment, fingerprint: Fingerprint }
+
+pub type Status = circulating | returned | approved | approved_with_conditions | rejected
+
+pub type Circular {
+  pub readonly edition: Edition,
+  pub readonly author: Name,
+  pub readonly cost: Yen,
+  pub readonly fingerprint: Fingerprint,
+  pub readonly route: Route,
+  pub readonly readers: List<Name> = [],
+  pub readonly seals: List<Seal> = [],
+}
+
+pub Circular is store.Row
+
+pub fn Circular.new(chart: Chart, edition: Edition, author: Name, text: Wording) -> Circular {
+  Circular {
+    edition,
+    author,
+    cost: text.cost,
+    fingerprint: text.fingerprint(edition, author),
+    route: route.derive(chart, author, text.cost, text.departments),
+  }
+}
+
+// ## Progress
+
+pub fn Circular.status(self) -> Status {
+  if @has_verdict(:rejected) { return :rejected }
+  if @has_verdict(:returned) { return :returned }
+  if not @has_verdict(:approved) { return :circulating }
+  has_conditions = @seals.any(seal => seal.opinion.remark is not none)
+  if has_conditions { :approved_with_conditions } else { :approved }
+}
+
+fn Circular.has_verdict(self, verdict: Verdict) -> Bool {
+  @seals.any(seal => seal.opinion.verdict == verdict)
+}
+
+pub fn Circular.is_sealed_for(self, holder: Name) -> Bool {
+  @seals.any(seal => seal.holder == holder)
+}
+
+fn Circular.has_consent_of(self, holder: Name) -> Bool {
+  @seals.any(seal => seal.holder == holder and seal.opinion.verdict.is_consent)
+}
+
+// Whether it has come as far as this person's stop. It stays true after they've sealed.
+fn Circular.has_reached(self, holder: Name) -> Bool {
+  consulted = @route.consulted
+  if holder == @route.approver.holder { return consulted.all(it => @has_consent_of(it.holder)) }
+  own = consulted.first_where(it => it.holder == holder) else return false
+  consulted.all(it => it.step >= own.step or @has_consent_of(it.holder))
+}
+
+pub fn Circular.is_turn_of(self, holder: Name) -> Bool {
+  @status() is :circulating and @has_reached(holder) and not @is_sealed_for(holder)
+}
+
+pub fn Circular.is_visible_to(self, name: Name) -> Bool { name == @author or @has_reached(name) }
+
+// ## Opening and sealing
+
+fn Circular.check_turn(self, holder: Name) {
+  if holder == @author { fail Refusal.own }
+  if not @has_reached(holder) { fail Refusal.not_found }
+  if @is_sealed_for(holder) { fail Refusal.sealed }
+  if @status() is not :circulating { fail Refusal.ended }
+}
+
+pub fn Circular.open(edit self, reader: Name) {
+  @check_turn(reader)
+  if not @readers.has(reader) { @readers.push(reader) }
+}
+
+pub fn Circular.seal(edit self, chart: Chart, holder: Name, opinion: Opinion, now: Moment) {
+  @check_turn(holder)
+  if not @readers.has(holder) { fail Refusal.unopened }
+  is_approver = holder == @route.approver.holder
+  match opinion.verdict {
+    :agreed => if is_approver { fail Refusal.wrong_verdict }
+    :approved | :rejected => if not is_approver { fail Refusal.wrong_verdict }
+    :returned => {}
+  }
+
+  // The chart may have changed since the route was derived.
+  if opinion.verdict is :approved and not chart.may_approve(holder, @cost) {
+    fail Refusal.over_limit
+  }
+
+  @seals.push(Seal { holder, opinion, at: now, fingerprint: @fingerprint })
+}
