@@ -1,4 +1,5 @@
 // These tests run the real main on a simulated network, disk and clock.
+import tasks
 import server/scenarios { close, power_loss, start, write_bytes }
 import ./company
 
@@ -27,6 +28,25 @@ fn ask(name: Str, request: Str) -> Text {
 fn refusal(name: Str, request: Str) -> Text {
   reply = ask(name, request)
   (reply.strip_prefix("ERR ") else return reply).cut(' ').0
+}
+
+// Opens the revision that the request names, and then sends the request.
+fn stamp(name: Str, request: Str) -> Text {
+  opened = ask(name, "OPEN {request.words().list()[1]}")
+  if opened.starts_with("OK") { ask(name, request) } else { opened }
+}
+
+// Shows a circular, with its fingerprint as # and without the times of its seals.
+fn show(name: Str, reference: Str) -> Text {
+  reply = ask(name, "SHOW {reference}")
+  line = reply.lines().first_where(it => it.starts_with("fingerprint ")) else return reply
+  masked = reply.replace(line.trim_prefix("fingerprint "), "#")
+  masked.split(' ').filter(word => not word.starts_with("at=2027-03-01T09:")).join(" ")
+}
+
+// Its route is suzuki, then ueda and hara together, and then sato, who decides.
+fn submit_laptops() {
+  expect ask("tanaka", "SUBMIT 500000 it,legal Laptops\nTwo of them.\n.") == "OK 1.1 circulating"
 }
 
 // ## Connections
@@ -84,5 +104,80 @@ test "an author can ask for a route before writing anything" {
       stop 4 approver mori departments=-
       """
     expect refusal("kato", "ROUTE 5 -") == "no_approver"
+  })
+}
+
+// ## Seals
+
+test "a proposal goes round, and the finished circular shows every seal" {
+  with_server(() => {
+    submit_laptops()
+    expect stamp("suzuki", "AGREE 1.1") == "OK 1.1 circulating"
+    expect stamp("hara", "AGREE 1.1") == "OK 1.1 circulating"
+    expect stamp("ueda", "AGREE 1.1 IF 暗号化すること") == "OK 1.1 circulating"
+    expect stamp("sato", "APPROVE 1.1") == "OK 1.1 approved_with_conditions"
+    expect show("tanaka", "1") == """
+      OK 16
+      proposal 1.1
+      author tanaka
+      cost 500000
+      departments it,legal
+      title Laptops
+      | Two of them.
+      fingerprint #
+      status approved_with_conditions
+      stop 1 manager suzuki departments=- sealed
+      stop 2 consultant ueda departments=it sealed
+      stop 2 consultant hara departments=legal sealed
+      stop 3 approver sato departments=- sealed
+      seal 1.1 agreed by=suzuki fingerprint=#
+      seal 1.1 agreed by=hara fingerprint=#
+      seal 1.1 agreed by=ueda fingerprint=# condition=暗号化すること
+      seal 1.1 approved by=sato fingerprint=#
+      """
+  })
+}
+
+test "the author can see whose desk it's on" {
+  with_server(() => {
+    submit_laptops()
+    expect stamp("suzuki", "AGREE 1.1") == "OK 1.1 circulating"
+    expect ask("ueda", "OPEN 1").contains("| Two of them.")
+    expect show("tanaka", "1").contains("""
+      stop 2 consultant ueda departments=it opened
+      stop 2 consultant hara departments=legal due
+      stop 3 approver sato departments=- waiting
+      """)
+  })
+}
+
+test "to the waiting approver and to outsiders, a proposal doesn't exist" {
+  with_server(() => {
+    submit_laptops()
+    for name in ["suzuki", "ueda"] { expect stamp(name, "AGREE 1.1") == "OK 1.1 circulating" }
+    for name in ["sato", "kato"] {
+      for request in ["SHOW 1", "SHOW 1.1", "OPEN 1", "APPROVE 1.1", "APPROVE 1.2", "SHOW 2"] {
+        expect refusal(name, request) == "not_found"
+      }
+    }
+  })
+}
+
+test "departments that seal at the same time both count" {
+  with_server(() => {
+    submit_laptops()
+    expect stamp("suzuki", "AGREE 1.1") == "OK 1.1 circulating"
+    simulate(only: [], () => {
+      _ = tasks.map(["ueda", "hara"], name => stamp(name, "AGREE 1.1"))
+    })
+
+    expect stamp("sato", "APPROVE 1.1") == "OK 1.1 approved"
+  })
+}
+
+test "a line of the text can't pass for a seal" {
+  with_server(() => {
+    expect ask("tanaka", "SUBMIT 5 - Pens\nseal 1.1 approved\n..\n.") == "OK 1.1 circulating"
+    expect show("tanaka", "1").contains("title Pens\n| seal 1.1 approved\n| .\nfingerprint #")
   })
 }

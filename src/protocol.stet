@@ -1,15 +1,16 @@
 // Parses requests. README.md describes them.
+import ./circular { Opinion, Verdict }
 import ./refusal { Refusal }
-import ./terms { Name, Phrase, Yen }
+import ./terms { Edition, Name, Number, Phrase, Reference, Yen }
 import ./wording { Body, Wording }
 
 pub type Request = query(Query) | command(Command)
 
 // A request that only reads.
-pub type Query = route(cost: Yen, departments: List<Name>)
+pub type Query = route(cost: Yen, departments: List<Name>) | show(Reference)
 
 // A request that changes what's saved.
-pub type Command = submit(Wording)
+pub type Command = submit(Wording) | open(Reference) | seal(Edition, Opinion)
 
 // Whether lines of text follow this one. They do even if its arguments are bad, so that a
 // proposal's text is never taken for commands.
@@ -25,6 +26,12 @@ pub fn parse(line: [u8], body: [u8]) -> Request fails Refusal {
       :query(:route(parse_cost(cost), parse_departments(departments)))
     }
     "SUBMIT" => :command(:submit(parse_wording(arguments, body)))
+    "SHOW" => :query(:show(parse_reference(arguments)))
+    "OPEN" => :command(:open(parse_reference(arguments)))
+    "AGREE" => :command(parse_seal(:agreed, arguments))
+    "APPROVE" => :command(parse_seal(:approved, arguments))
+    "RETURN" => :command(parse_seal(:returned, arguments))
+    "REJECT" => :command(parse_seal(:rejected, arguments))
     else => fail Refusal.unknown
   }
 }
@@ -43,6 +50,34 @@ fn parse_wording(arguments: Str, body: [u8]) -> Wording {
     title: parse_phrase(title),
     body: Body.of(body.utf8() else fail Refusal.malformed) else fail Refusal.malformed,
   }
+}
+
+// A consent may end with IF and a condition. Anything else needs a reason.
+fn parse_seal(verdict: Verdict, arguments: Str) -> Command {
+  (edition, rest) = next_word(arguments)
+  remark: Phrase? = if not verdict.is_consent {
+    parse_phrase(rest)
+  } else if rest.is_empty() {
+    none
+  } else {
+    parse_phrase((rest.strip_prefix("IF ") else fail Refusal.malformed).trim())
+  }
+
+  :seal(parse_edition(edition), Opinion { verdict, remark })
+}
+
+fn parse_edition(word: Str) -> Edition {
+  Reference { proposal, revision } = parse_reference(word)
+  Edition { proposal, revision: revision else fail Refusal.malformed }
+}
+
+fn parse_reference(word: Str) -> Reference {
+  (proposal, revision) = word.cut('.')
+  Reference { proposal: parse_number(proposal), revision: revision.map(it => parse_number(it)) }
+}
+
+fn parse_number(word: Str) -> Number {
+  Number.of(word.parse_digits(10) else fail Refusal.malformed) else fail Refusal.malformed
 }
 
 fn parse_cost(word: Str) -> Yen {

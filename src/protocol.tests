@@ -25,6 +25,18 @@ test "a submission with a bad part is refused" {
   expect parse("SUBMIT 5 it Desks", [0xff, '\n']) fails :malformed
 }
 
+test "a seal names its revision, and may carry a condition or must carry a reason" {
+  edition = Edition { proposal: 7, revision: 2 }
+  expect parse("AGREE 7.2", "") == :command(:seal(edition, Opinion { verdict: :agreed }))
+  expect parse("APPROVE 7.2 IF by May", "")
+    == :command(:seal(edition, Opinion { verdict: :approved, remark: "by May" }))
+  expect parse("RETURN 7.2 IF only", "")
+    == :command(:seal(edition, Opinion { verdict: :returned, remark: "IF only" }))
+
+  line = each("AGREE 7", "AGREE 7.", "AGREE 7.0", "AGREE 7.2 IF", "AGREE 7.2 but", "REJECT 7.2")
+  expect parse(line, "") fails :malformed
+}
+
 test "no request makes the parser panic" (line: List<u8>, body: List<u8>) {
   _ = parse(line, body) catch _ {}
 }

@@ -1,13 +1,23 @@
 // The requests that only read. Each returns the lines of a listing.
 import ./chart { Chart }
+import ./circular { Circular }
 import ./protocol { Query }
 import ./replies
 import ./route
+import ./state { State }
 import ./terms { Name }
 
-pub fn run(chart: Chart, user: Name, query: Query) -> List<Text> {
+pub fn run(state: State, chart: Chart, user: Name, query: Query) -> List<Text> {
   match query {
     :route(cost, departments) =>
       route.derive(chart, user, cost, departments).stops().map(stop => replies.stop_line(stop))
+    :show(wanted) => describe(state, state.visible_circular(user, wanted))
   }
+}
+
+// The whole circular: its wording, how it stands, and its seals.
+pub fn describe(state: State, sheet: Circular) -> List<Text> {
+  state.wording_of(sheet).lines(sheet.edition, sheet.author)
+    + replies.progress_lines(sheet)
+    + replies.seal_lines(sheet)
 }

@@ -1,6 +1,7 @@
 // Writes the lines of replies. README.md describes them.
+import ./circular { Circular }
 import ./route { Stop }
-import ./terms
+import ./terms { Name }
 
 pub fn listing(lines: [Text]) -> Text {
   var reply = "OK {lines.size}"
@@ -11,4 +12,29 @@ pub fn listing(lines: [Text]) -> Text {
 
 pub fn stop_line(stop: Stop) -> Text {
   "stop {stop.step} {stop.role.name} {stop.holder} departments={terms.list_word(stop.departments)}"
+}
+
+pub fn progress_lines(sheet: Circular) -> List<Text> {
+  heading: List<Text> = ["fingerprint {sheet.fingerprint}", "status {sheet.status().name}"]
+  heading + sheet.route.stops().map(stop => "{stop_line(stop)} {stop_state(sheet, stop.holder)}")
+}
+
+fn stop_state(sheet: Circular, holder: Name) -> Str {
+  if sheet.is_sealed_for(holder) { return "sealed" }
+  if sheet.status() is not :circulating { return "unsealed" }
+  if not sheet.is_turn_of(holder) { return "waiting" }
+  if sheet.readers.has(holder) { "opened" } else { "due" }
+}
+
+pub fn seal_lines(sheet: Circular) -> List<Text> {
+  sheet.seals.map(seal => {
+    verdict = seal.opinion.verdict
+    var line = "seal {sheet.edition.label()} {verdict.name} by={seal.holder}"
+    line.add(" at={seal.at} fingerprint={seal.fingerprint}")
+    if seal.opinion.remark is some(remark) {
+      line.add(if verdict.is_consent { " condition={remark}" } else { " reason={remark}" })
+    }
+
+    line
+  })
 }

@@ -1,13 +1,19 @@
-// The stored data.
+// The stored data, and the rules that every change to it has to follow.
 import server/saved_state
 import server/store
-import ./terms { Number }
+import ./circular { Circular }
+import ./refusal { Refusal }
+import ./terms { Edition, Name, Number, Reference }
 import ./wording { Wording }
 
 // A proposal's number, and a revision's.
 pub type EditionKey = (Number, Number)
 
-pub type State { pub wordings: store.Table<EditionKey, Wording> = store.Table() }
+pub type State {
+  // Wordings are long, so they're kept apart from the circulars, which each seal rewrites.
+  pub wordings: store.Table<EditionKey, Wording> = store.Table(),
+  pub circulars: store.Table<Number, Circular> = store.Table(),
+}
 
 pub State is store.Tables
 
@@ -19,4 +25,18 @@ pub State is saved_state.Stored {
     wordings_are_fixed = after.wordings.all_old_rows(before.wordings, _ => false)
     tx.guard_rule("a wording is never changed or removed", wordings_are_fixed)
   }
+}
+
+pub fn key_of(edition: Edition) -> EditionKey { (edition.proposal, edition.revision) }
+
+pub fn State.wording_of(self, sheet: Circular) -> Wording {
+  @wordings.get(key_of(sheet.edition)) else panic("every circular has its wording")
+}
+
+// To someone who may not see it, a proposal looks the same as one that doesn't exist.
+pub fn State.visible_circular(self, viewer: Name, wanted: Reference) -> Circular fails Refusal {
+  sheet = @circulars.get(wanted.proposal) else fail Refusal.not_found
+  if not sheet.is_visible_to(viewer) or not wanted.matches(sheet.edition) { fail Refusal.not_found }
+
+  sheet
 }

@@ -92,9 +92,10 @@ fn read_body(edit connection: listener.Connection) -> List<u8> {
 
 fn respond(chart: Chart, user: Name, line: [u8], body: [u8]) -> Text {
   match protocol.parse(line, body) {
-    :query(query) => replies.listing(queries.run(chart, user, query))
-    :command(command) =>
-      database.change(rules.no_caller(), (state, _) => commands.run(edit state, command))
+    :query(query) => replies.listing(queries.run(database.state(), chart, user, query))
+    :command(command) => database.change(rules.no_caller(), (state, tx) => {
+      commands.run(edit state, chart, user, command, tx.now)
+    })
   }
 }
 

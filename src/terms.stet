@@ -19,6 +19,17 @@ pub data Edition { proposal: Number, revision: Number }
 
 pub fn Edition.label(self) -> Text { "{@proposal}.{@revision}" }
 
+// A proposal as a request names it. With no revision, it means the current one.
+pub data Reference { proposal: Number, revision: Number? = none }
+
+pub fn Edition.reference(self) -> Reference {
+  Reference { proposal: @proposal, revision: @revision }
+}
+
+pub fn Reference.matches(self, edition: Edition) -> Bool {
+  @proposal == edition.proposal and (@revision is none or @revision == edition.revision)
+}
+
 pub fn list_word(names: [Name]) -> Text {
   if names.is_empty() { "-" } else { names.join(",") }
 }
