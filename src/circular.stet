@@ -7,6 +7,8 @@ import ./route { Route }
 import ./terms { Edition, Name, Phrase, Yen }
 import ./wording { Fingerprint, Wording }
 
+const max_revisions = 100
+
 pub table Verdict | is_consent: Bool {
   agreed          | true
   approved        | true
@@ -19,7 +21,14 @@ pub data Opinion { verdict: Verdict, remark: Phrase? = none }
 
 pub data Seal { holder: Name, opinion: Opinion, at: Moment, fingerprint: Fingerprint }
 
-pub type Status = circulating | returned | approved | approved_with_conditions | rejected
+pub type Status =
+  | circulating
+  | returned
+  | approved
+  | approved_with_conditions
+  | rejected
+  | withdrawn
+  | superseded  // A later revision has replaced it.
 
 pub type Circular {
   pub readonly edition: Edition,
@@ -29,6 +38,8 @@ pub type Circular {
   pub readonly route: Route,
   pub readonly readers: List<Name> = [],
   pub readonly seals: List<Seal> = [],
+  pub readonly is_withdrawn: Bool = false,
+  pub readonly is_superseded: Bool = false,
 }
 
 pub Circular is store.Row
@@ -46,6 +57,8 @@ pub fn Circular.new(chart: Chart, edition: Edition, author: Name, text: Wording)
 // ## Progress
 
 pub fn Circular.status(self) -> Status {
+  if @is_superseded { return :superseded }
+  if @is_withdrawn { return :withdrawn }
   if @has_verdict(:rejected) { return :rejected }
   if @has_verdict(:returned) { return :returned }
   if not @has_verdict(:approved) { return :circulating }
@@ -79,9 +92,19 @@ pub fn Circular.is_turn_of(self, holder: Name) -> Bool {
 
 pub fn Circular.is_visible_to(self, name: Name) -> Bool { name == @author or @has_reached(name) }
 
+// Whether someone may see one of a proposal's circulars, given with all of its later revisions.
+// Whoever sees a revision may look back at the earlier ones. But the current approver sees none of
+// them until the consultations end.
+pub fn may_see(viewer: Name, from_there_on: [Circular]) -> Bool {
+  current = from_there_on.last() else return false
+  if viewer == current.route.approver.holder { return current.is_visible_to(viewer) }
+  from_there_on.any(sheet => sheet.is_visible_to(viewer))
+}
+
 // ## Opening and sealing
 
 fn Circular.check_turn(self, holder: Name) {
+  if @is_superseded { fail Refusal.stale }
   if holder == @author { fail Refusal.own }
   if not @has_reached(holder) { fail Refusal.not_found }
   if @is_sealed_for(holder) { fail Refusal.sealed }
@@ -109,4 +132,26 @@ pub fn Circular.seal(edit self, chart: Chart, holder: Name, opinion: Opinion, no
   }
 
   @seals.push(Seal { holder, opinion, at: now, fingerprint: @fingerprint })
+}
+
+// ## What the author may do
+
+fn Circular.check_undecided(self, user: Name) {
+  if user != @author { fail Refusal.not_author }
+  if @is_superseded { fail Refusal.stale }
+  if @status() is not (:circulating | :returned) { fail Refusal.ended }
+}
+
+// Retires this circular, and returns the one for the new wording, which starts with no seals.
+pub fn Circular.revise(edit self, chart: Chart, user: Name, text: Wording) -> Circular {
+  @check_undecided(user)
+  if @edition.revision >= max_revisions { fail Refusal.too_many_revisions }
+  next = Circular(chart, Edition { ..@edition, revision: @edition.revision + 1 }, @author, text)
+  @is_superseded = true
+  next
+}
+
+pub fn Circular.withdraw(edit self, user: Name) {
+  @check_undecided(user)
+  @is_withdrawn = true
 }

@@ -92,3 +92,16 @@ test "an approver whose limit has been lowered can send it back, but not approve
   sheet.seal(lowered, "sato", Opinion { verdict: :returned }, Moment.epoch())
   expect sheet.status() == :returned
 }
+
+test "a proposal has at most 100 revisions" {
+  company_chart = example_chart()
+  text = Wording { cost: 5, departments: [], title: "Pens", body: "Red.\n" }
+  var sheet = new_circular()
+  for _ in 2..=100 {
+    next = sheet.revise(company_chart, "tanaka", text)
+    sheet = next
+  }
+
+  expect sheet.edition.revision == 100
+  expect sheet.revise(company_chart, "tanaka", text) fails :too_many_revisions
+}

@@ -181,3 +181,94 @@ test "a line of the text can't pass for a seal" {
     expect show("tanaka", "1").contains("title Pens\n| seal 1.1 approved\n| .\nfingerprint #")
   })
 }
+
+// ## Revisions
+
+test "a returned proposal is revised, and keeps its old seals only as history" {
+  with_server(() => {
+    submit_laptops()
+    expect stamp("suzuki", "RETURN 1.1 One is enough") == "OK 1.1 returned"
+    expect ask("tanaka", "REVISE 1.1 90000 - Laptop\nJust one.\n.") == "OK 1.2 circulating"
+    expect stamp("suzuki", "APPROVE 1.2") == "OK 1.2 approved"
+
+    shown = show("suzuki", "1")
+    expect shown.contains("\nvoid 1.1 returned by=suzuki fingerprint=")
+    expect shown.ends_with(" reason=One is enough\nseal 1.2 approved by=suzuki fingerprint=#")
+    expect show("suzuki", "1.1").contains("| Two of them.\nfingerprint #\nstatus superseded")
+  })
+}
+
+test "raising the cost reroutes it, and the old approver's opening no longer counts" {
+  with_server(() => {
+    expect ask("tanaka", "SUBMIT 100000 - Chairs\nOne.\n.") == "OK 1.1 circulating"
+    expect ask("suzuki", "OPEN 1").contains("cost 100000")
+    expect ask("tanaka", "REVISE 1.1 1000001 - Chairs\nTen.\n.") == "OK 1.2 circulating"
+    expect refusal("suzuki", "APPROVE 1.1") == "stale"
+    expect refusal("suzuki", "AGREE 1.2") == "unopened"
+    expect stamp("suzuki", "APPROVE 1.2").starts_with("ERR wrong_verdict")
+    for name in ["suzuki", "sato", "abe"] {
+      expect stamp(name, "AGREE 1.2") == "OK 1.2 circulating"
+    }
+
+    expect stamp("mori", "APPROVE 1.2") == "OK 1.2 approved"
+  })
+}
+
+test "a revision takes every wording off the approver's desk until it has gone round again" {
+  with_server(() => {
+    expect ask("tanaka", "SUBMIT 200000 - Desks\nOak.\n.") == "OK 1.1 circulating"
+    expect stamp("suzuki", "AGREE 1.1") == "OK 1.1 circulating"
+    expect ask("tanaka", "REVISE 1.1 200000 - Desks\nElm.\n.") == "OK 1.2 circulating"
+    for request in ["SHOW 1", "SHOW 1.1", "OPEN 1.2"] {
+      expect refusal("sato", request) == "not_found"
+    }
+
+    expect stamp("suzuki", "AGREE 1.2") == "OK 1.2 circulating"
+    expect ask("sato", "SHOW 1.1").contains("| Oak.")
+  })
+}
+
+test "a reader who is dropped from the route sees only the revision that reached them" {
+  with_server(() => {
+    expect ask("tanaka", "SUBMIT 5 legal Pens\nRed.\n.") == "OK 1.1 circulating"
+    expect ask("tanaka", "REVISE 1.1 5 - Pens\nBlue.\n.") == "OK 1.2 circulating"
+    expect ask("hara", "SHOW 1.1").contains("| Red.")
+    expect refusal("hara", "SHOW 1") == "not_found"
+  })
+}
+
+test "only the author revises or withdraws, and only before the decision" {
+  with_server(() => {
+    expect ask("tanaka", "SUBMIT 5 - Pens\nRed.\n.") == "OK 1.1 circulating"
+    request = each("REVISE 1.1 6 - Pens\nRed.\n.", "WITHDRAW 1.1")
+    expect refusal("suzuki", request) == "not_author"
+    expect refusal("tanaka", "REVISE 1.1 2000000000 - Pens\nGold.\n.") == "no_approver"
+    expect stamp("suzuki", each("APPROVE 1.1", "REJECT 1.1 No")).starts_with("OK 1.1")
+    expect refusal("tanaka", request) == "ended"
+  })
+}
+
+test "a withdrawn proposal takes no more seals" {
+  with_server(() => {
+    submit_laptops()
+    expect ask("suzuki", "OPEN 1").starts_with("OK")
+    expect ask("tanaka", "WITHDRAW 1.1") == "OK 1.1 withdrawn"
+    expect refusal("suzuki", "AGREE 1.1") == "ended"
+  })
+}
+
+test "when an approval races a higher cost, exactly one of them happens" {
+  with_server(() => {
+    expect ask("tanaka", "SUBMIT 5 - Pens\nRed.\n.") == "OK 1.1 circulating"
+    expect ask("suzuki", "OPEN 1").starts_with("OK")
+    replies = simulate(
+      only: [],
+      () => tasks.all(
+        () => refusal("suzuki", "APPROVE 1.1"),
+        () => refusal("tanaka", "REVISE 1.1 900000 - Pens\nGold.\n."),
+      ),
+    )
+    expect (replies.0 == "OK 1.1 approved" and replies.1 == "ended")
+      or (replies.0 == "stale" and replies.1 == "OK 1.2 circulating")
+  })
+}

@@ -10,11 +10,19 @@ pub type Request = query(Query) | command(Command)
 pub type Query = route(cost: Yen, departments: List<Name>) | show(Reference)
 
 // A request that changes what's saved.
-pub type Command = submit(Wording) | open(Reference) | seal(Edition, Opinion)
+pub type Command =
+  | submit(Wording)
+  | revise(Edition, Wording)
+  | withdraw(Edition)
+  | open(Reference)
+  | seal(Edition, Opinion)
 
 // Whether lines of text follow this one. They do even if its arguments are bad, so that a
 // proposal's text is never taken for commands.
-pub fn has_body(line: [u8]) -> Bool { line.cut(' ').0 == "SUBMIT" }
+pub fn has_body(line: [u8]) -> Bool {
+  (verb, _) = line.cut(' ')
+  verb == "SUBMIT" or verb == "REVISE"
+}
 
 pub fn parse_login(line: [u8]) -> Str? { (try line.strip_prefix("LOGIN ")).utf8() }
 
@@ -26,6 +34,11 @@ pub fn parse(line: [u8], body: [u8]) -> Request fails Refusal {
       :query(:route(parse_cost(cost), parse_departments(departments)))
     }
     "SUBMIT" => :command(:submit(parse_wording(arguments, body)))
+    "REVISE" => {
+      (edition, rest) = next_word(arguments)
+      :command(:revise(parse_edition(edition), parse_wording(rest, body)))
+    }
+    "WITHDRAW" => :command(:withdraw(parse_edition(arguments)))
     "SHOW" => :query(:show(parse_reference(arguments)))
     "OPEN" => :command(:open(parse_reference(arguments)))
     "AGREE" => :command(parse_seal(:agreed, arguments))

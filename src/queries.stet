@@ -15,9 +15,11 @@ pub fn run(state: State, chart: Chart, user: Name, query: Query) -> List<Text> {
   }
 }
 
-// The whole circular: its wording, how it stands, and its seals.
+// The whole circular: its wording, how it stands, and its seals, after those on earlier revisions.
 pub fn describe(state: State, sheet: Circular) -> List<Text> {
+  so_far = state.history(sheet.edition.proposal)
+    .filter(it => it.edition.revision <= sheet.edition.revision)
   state.wording_of(sheet).lines(sheet.edition, sheet.author)
     + replies.progress_lines(sheet)
-    + replies.seal_lines(sheet)
+    + so_far.flat_map(it => replies.seal_lines(it))
 }

@@ -1,18 +1,21 @@
 // Why a request was refused. The client gets "ERR", the case's name and the explanation.
-pub table Refusal | explanation: Str {
-  unknown         | "that isn't a command in UTF-8"
-  malformed       | "an argument is missing, extra or malformed"
-  too_long        | "the request is too long"
-  unauthorized    | "begin with LOGIN and a valid token"
-  no_department   | "the chart has no such department"
-  no_approver     | "none of the author's superiors may approve that much"
-  not_found       | "there's no such proposal, or it hasn't reached you"
-  own             | "nobody seals their own proposal"
-  sealed          | "that stop has its seal already"
-  ended           | "the proposal is no longer circulating"
-  unopened        | "OPEN this revision before you seal it"
-  wrong_verdict   | "a reader may AGREE or RETURN, and the approver APPROVE, REJECT or RETURN"
-  over_limit      | "the approver's limit no longer covers the cost, so RETURN it to be rerouted"
+pub table Refusal    | explanation: Str {
+  unknown            | "that isn't a command in UTF-8"
+  malformed          | "an argument is missing, extra or malformed"
+  too_long           | "the request is too long"
+  unauthorized       | "begin with LOGIN and a valid token"
+  no_department      | "the chart has no such department"
+  no_approver        | "none of the author's superiors may approve that much"
+  not_found          | "there's no such proposal, or it hasn't reached you"
+  own                | "nobody seals their own proposal"
+  sealed             | "that stop has its seal already"
+  ended              | "the proposal is no longer circulating"
+  unopened           | "OPEN this revision before you seal it"
+  wrong_verdict      | "a reader may AGREE or RETURN, and the approver APPROVE, REJECT or RETURN"
+  over_limit         | "the approver's limit no longer covers the cost, so RETURN it to be rerouted"
+  stale              | "a later revision has replaced that one"
+  not_author         | "only the author may do that"
+  too_many_revisions | "a proposal has at most 100 revisions, so withdraw it and submit another"
 }
 
 pub fn Refusal.reply(self) -> Text { "ERR {@name} {@explanation}" }

@@ -27,9 +27,10 @@ fn stop_state(sheet: Circular, holder: Name) -> Str {
 }
 
 pub fn seal_lines(sheet: Circular) -> List<Text> {
+  kind = if sheet.is_superseded { "void" } else { "seal" }
   sheet.seals.map(seal => {
     verdict = seal.opinion.verdict
-    var line = "seal {sheet.edition.label()} {verdict.name} by={seal.holder}"
+    var line = "{kind} {sheet.edition.label()} {verdict.name} by={seal.holder}"
     line.add(" at={seal.at} fingerprint={seal.fingerprint}")
     if seal.opinion.remark is some(remark) {
       line.add(if verdict.is_consent { " condition={remark}" } else { " reason={remark}" })

@@ -12,7 +12,8 @@ pub type EditionKey = (Number, Number)
 pub type State {
   // Wordings are long, so they're kept apart from the circulars, which each seal rewrites.
   pub wordings: store.Table<EditionKey, Wording> = store.Table(),
-  pub circulars: store.Table<Number, Circular> = store.Table(),
+  pub circulars: store.Table<EditionKey, Circular> = store.Table(),
+  pub proposal_count: Size = 0,
 }
 
 pub State is store.Tables
@@ -33,10 +34,15 @@ pub fn State.wording_of(self, sheet: Circular) -> Wording {
   @wordings.get(key_of(sheet.edition)) else panic("every circular has its wording")
 }
 
+// Returns a proposal's circulars, from its first revision to its current one.
+pub fn State.history(self, proposal: Number) -> List<Circular> {
+  @circulars.all().under(proposal).values()
+}
+
 // To someone who may not see it, a proposal looks the same as one that doesn't exist.
 pub fn State.visible_circular(self, viewer: Name, wanted: Reference) -> Circular fails Refusal {
-  sheet = @circulars.get(wanted.proposal) else fail Refusal.not_found
-  if not sheet.is_visible_to(viewer) or not wanted.matches(sheet.edition) { fail Refusal.not_found }
-
-  sheet
+  history = @history(wanted.proposal)
+  position = history.find_last_where(it => wanted.matches(it.edition)) else fail Refusal.not_found
+  if not circular.may_see(viewer, history[position..]) { fail Refusal.not_found }
+  history[position]
 }
