@@ -65,6 +65,10 @@ pub fn Chart.has(self, name: Name) -> Bool { @people.has(name) }
 
 pub fn Chart.is_head(self, name: Name) -> Bool { @departments.any(it => it.head == name) }
 
+pub fn Chart.is_deputy(self, name: Name, holder: Name) -> Bool {
+  @people.get(holder) is some(person) and person.deputies.has(name)
+}
+
 pub fn Chart.may_approve(self, name: Name, cost: Yen) -> Bool {
   @people.get(name) is some(person) and person.limit is some(limit) and cost <= limit
 }

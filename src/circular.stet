@@ -1,6 +1,7 @@
 // The sheet that goes round with one wording, and the rules for opening and sealing it. Other
 // modules can't write its fields, and each method makes its own checks.
 import server/store
+import ./attendance { Mandate }
 import ./chart { Chart }
 import ./refusal { Refusal }
 import ./route { Route }
@@ -19,7 +20,9 @@ pub table Verdict | is_consent: Bool {
 // The remark is the condition of a consent, or else the reason for withholding it.
 pub data Opinion { verdict: Verdict, remark: Phrase? = none }
 
-pub data Seal { holder: Name, opinion: Opinion, at: Moment, fingerprint: Fingerprint }
+// The reader or the giver is the stop's holder, or else their deputy.
+pub data Opening { reader: Name, holder: Name }
+pub data Seal { giver: Name, holder: Name, opinion: Opinion, at: Moment, fingerprint: Fingerprint }
 
 pub type Status =
   | circulating
@@ -36,7 +39,7 @@ pub type Circular {
   pub readonly cost: Yen,
   pub readonly fingerprint: Fingerprint,
   pub readonly route: Route,
-  pub readonly readers: List<Name> = [],
+  pub readonly openings: List<Opening> = [],
   pub readonly seals: List<Seal> = [],
   pub readonly is_withdrawn: Bool = false,
   pub readonly is_superseded: Bool = false,
@@ -90,35 +93,57 @@ pub fn Circular.is_turn_of(self, holder: Name) -> Bool {
   @status() is :circulating and @has_reached(holder) and not @is_sealed_for(holder)
 }
 
-pub fn Circular.is_visible_to(self, name: Name) -> Bool { name == @author or @has_reached(name) }
+// ## Who may see it
+
+// A deputy sees it only by opening it, which leaves a record and binds them to that stop.
+fn Circular.is_visible_to(self, name: Name) -> Bool {
+  name == @author or @has_reached(name) or @openings.any(it => it.reader == name)
+}
+
+pub fn Circular.is_withheld_from(self, name: Name) -> Bool {
+  name == @route.approver.holder and not @has_reached(name)
+}
 
 // Whether someone may see one of a proposal's circulars, given with all of its later revisions.
 // Whoever sees a revision may look back at the earlier ones. But the current approver sees none of
 // them until the consultations end.
 pub fn may_see(viewer: Name, from_there_on: [Circular]) -> Bool {
   current = from_there_on.last() else return false
-  if viewer == current.route.approver.holder { return current.is_visible_to(viewer) }
-  from_there_on.any(sheet => sheet.is_visible_to(viewer))
+  not current.is_withheld_from(viewer) and from_there_on.any(sheet => sheet.is_visible_to(viewer))
 }
 
 // ## Opening and sealing
 
-fn Circular.check_turn(self, holder: Name) {
+// Returns whose stop this person has opened it for, or else their own name.
+pub fn Circular.holder_served_by(self, actor: Name) -> Name {
+  @openings.first_where(it => it.reader == actor)?.holder else actor
+}
+
+fn Circular.check_turn(self, actor: Name, holder: Name) {
   if @is_superseded { fail Refusal.stale }
-  if holder == @author { fail Refusal.own }
+  if actor == @author or holder == @author { fail Refusal.own }
   if not @has_reached(holder) { fail Refusal.not_found }
   if @is_sealed_for(holder) { fail Refusal.sealed }
   if @status() is not :circulating { fail Refusal.ended }
 }
 
-pub fn Circular.open(edit self, reader: Name) {
-  @check_turn(reader)
-  if not @readers.has(reader) { @readers.push(reader) }
+// Nobody opens it for two stops. Otherwise one person could give seals that are meant to be
+// independent, or read it early as a consultant and then decide it.
+pub fn Circular.open(edit self, mandate: Mandate) {
+  opening = Opening { reader: mandate.actor, holder: mandate.holder }
+  @check_turn(opening.reader, opening.holder)
+  if @openings.has(opening) { return }
+  has_other_stop = (opening.reader != opening.holder and @route.has(opening.reader))
+    or @openings.any(it => it.reader == opening.reader)
+  if has_other_stop { fail Refusal.second_stop }
+  @openings.push(opening)
 }
 
-pub fn Circular.seal(edit self, chart: Chart, holder: Name, opinion: Opinion, now: Moment) {
-  @check_turn(holder)
-  if not @readers.has(holder) { fail Refusal.unopened }
+pub fn Circular.seal(edit self, chart: Chart, mandate: Mandate, opinion: Opinion, now: Moment) {
+  giver = mandate.actor
+  holder = mandate.holder
+  @check_turn(giver, holder)
+  if not @openings.has(Opening { reader: giver, holder }) { fail Refusal.unopened }
   is_approver = holder == @route.approver.holder
   match opinion.verdict {
     :agreed => if is_approver { fail Refusal.wrong_verdict }
@@ -131,7 +156,7 @@ pub fn Circular.seal(edit self, chart: Chart, holder: Name, opinion: Opinion, no
     fail Refusal.over_limit
   }
 
-  @seals.push(Seal { holder, opinion, at: now, fingerprint: @fingerprint })
+  @seals.push(Seal { giver, holder, opinion, at: now, fingerprint: @fingerprint })
 }
 
 // ## What the author may do

@@ -7,9 +7,14 @@ fn new_circular() -> Circular {
   Circular(example_chart(), Edition { proposal: 1, revision: 1 }, "tanaka", text)
 }
 
+fn in_person(name: Name) -> Mandate {
+  attendance.Attendance().mandate(example_chart(), name, name)
+    else panic("anyone acts as themselves")
+}
+
 fn Circular.stamp(edit self, name: Name, verdict: Verdict, remark: Phrase? = none) {
-  @open(name)
-  @seal(example_chart(), name, Opinion { verdict, remark }, Moment.epoch())
+  @open(in_person(name))
+  @seal(example_chart(), in_person(name), Opinion { verdict, remark }, Moment.epoch())
 }
 
 fn agreed_by(names: [Name]) -> Circular {
@@ -33,17 +38,17 @@ test "each step waits for all of the one before" {
 test "the approver can't see or open it while one consultation is left" {
   var sheet = agreed_by(["suzuki", "ueda"])
   expect sheet.viewers() == ["suzuki", "tanaka", "ueda", "hara"]
-  expect sheet.open("sato") fails :not_found
+  expect sheet.open(in_person("sato")) fails :not_found
 }
 
 test "a return stops it, for parallel readers too, and the approver never sees it" {
   var sheet = agreed_by(["suzuki"])
-  sheet.open("hara")
+  sheet.open(in_person("hara"))
   sheet.stamp("ueda", :returned, "Too dear")
   expect sheet.status() == :returned and sheet.turns().is_empty()
   expect sheet.seal(
     example_chart(),
-    "hara",
+    in_person("hara"),
     Opinion { verdict: :agreed },
     Moment.epoch(),
   ) fails :ended
@@ -68,7 +73,7 @@ test "a seal needs an opening, the right kind of verdict, and an empty place" {
   var sheet = new_circular()
   expect sheet.seal(
     example_chart(),
-    "suzuki",
+    in_person("suzuki"),
     Opinion { verdict: :agreed },
     Moment.epoch(),
   ) fails :unopened
@@ -82,14 +87,14 @@ test "a seal needs an opening, the right kind of verdict, and an empty place" {
 test "an approver whose limit has been lowered can send it back, but not approve it" {
   lowered = Chart(json.decode<chart.ChartFile>(chart_json.replace("1000000,", "499999,")))
   var sheet = agreed_by(["suzuki", "hara", "ueda"])
-  sheet.open("sato")
+  sheet.open(in_person("sato"))
   expect sheet.seal(
     lowered,
-    "sato",
+    in_person("sato"),
     Opinion { verdict: :approved },
     Moment.epoch(),
   ) fails :over_limit
-  sheet.seal(lowered, "sato", Opinion { verdict: :returned }, Moment.epoch())
+  sheet.seal(lowered, in_person("sato"), Opinion { verdict: :returned }, Moment.epoch())
   expect sheet.status() == :returned
 }
 

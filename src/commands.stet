@@ -1,8 +1,10 @@
 // The requests that write. Each edits a draft of the State, which is discarded if it's refused.
+import ./attendance { Mandate }
 import ./chart { Chart }
 import ./circular { Circular }
 import ./protocol { Command }
 import ./queries
+import ./refusal { Refusal }
 import ./replies
 import ./state { key_of, State }
 import ./terms { Edition, Name }
@@ -28,17 +30,38 @@ pub fn run(edit state: State, chart: Chart, user: Name, command: Command, now: M
       save(edit state, sheet)
     }
     :open(wanted) => {
-      var sheet = state.visible_circular(user, wanted)
-      sheet.open(user)
-      _ = save(edit state, sheet)
-      replies.listing(queries.describe(state, sheet))
+      sheet = state.visible_circular(user, wanted)
+      open(edit state, sheet, mandate_for(state, chart, user, sheet.holder_served_by(user)))
+    }
+    :open_for(wanted, holder) => {
+      mandate = mandate_for(state, chart, user, holder)
+      open(edit state, state.circular_to_open(mandate, wanted), mandate)
     }
     :seal(edition, opinion) => {
       var sheet = state.visible_circular(user, edition.reference())
-      sheet.seal(chart, user, opinion, now)
+      mandate = mandate_for(state, chart, user, sheet.holder_served_by(user))
+      sheet.seal(chart, mandate, opinion, now)
       save(edit state, sheet)
     }
+    :away(person) => {
+      state.attendance.mark_away(chart, user, person else user, now)
+      "OK"
+    }
+    :back(person) => {
+      state.attendance.mark_back(chart, user, person else user)
+      "OK"
+    }
   }
+}
+
+fn mandate_for(state: State, chart: Chart, user: Name, holder: Name) -> Mandate {
+  state.attendance.mandate(chart, user, holder) else fail Refusal.not_deputy
+}
+
+fn open(edit state: State, take sheet: Circular, mandate: Mandate) -> Text {
+  sheet.open(mandate)
+  _ = save(edit state, sheet)
+  replies.listing(queries.describe(state, sheet))
 }
 
 fn circulate(edit state: State, sheet: Circular, wording: Wording) -> Text {

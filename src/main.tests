@@ -272,3 +272,99 @@ test "when an approval races a higher cost, exactly one of them happens" {
       or (replies.0 == "stale" and replies.1 == "OK 1.2 circulating")
   })
 }
+
+// ## Deputies
+
+test "a deputy seals for someone who is away, and the circular says so" {
+  with_server(() => {
+    expect ask("tanaka", "SUBMIT 200000 it Desks\nOak.\n.") == "OK 1.1 circulating"
+    expect stamp("suzuki", "AGREE 1.1") == "OK 1.1 circulating"
+    expect refusal("ono", "OPEN 1 FOR ueda") == "not_deputy"
+    for name in ["ueda", "sato"] { expect ask(name, "AWAY") == "OK" }
+    expect refusal("hara", "OPEN 1 FOR ueda") == "not_deputy"
+    expect refusal("ito", "OPEN 1 FOR sato") == "not_found"
+    expect refusal("ono", "SHOW 1") == "not_found"
+
+    expect ask("ono", "OPEN 1 FOR ueda").contains("| Oak.")
+    expect ask("ono", "AGREE 1.1") == "OK 1.1 circulating"
+    expect ask("ito", "OPEN 1.1 FOR sato").contains("| Oak.")
+    expect ask("ito", "APPROVE 1.1") == "OK 1.1 approved"
+    expect show("sato", "1").ends_with("""
+      seal 1.1 agreed by=ono for=ueda fingerprint=#
+      seal 1.1 approved by=ito for=sato fingerprint=#
+      """)
+  })
+}
+
+test "an author can't seal their own proposal as a deputy" {
+  with_server(() => {
+    expect ask("suzuki", "AWAY") == "OK"
+    expect ask("tanaka", "SUBMIT 5 - Pens\nRed.\n.") == "OK 1.1 circulating"
+    for request in ["OPEN 1 FOR suzuki", "OPEN 1", "APPROVE 1.1"] {
+      expect refusal("tanaka", request) == "own"
+    }
+  })
+}
+
+test "the approver can't get an early look as a reader's deputy" {
+  with_server(() => {
+    expect ask("ueda", "AWAY") == "OK"
+    expect ask("sato", "SUBMIT 5 it Pens\nRed.\n.") == "OK 1.1 circulating"
+    expect refusal("mori", "OPEN 1 FOR ueda") == "not_found"
+  })
+}
+
+test "nobody takes two stops" {
+  with_server(() => {
+    for name in ["suzuki", "sato", "ueda", "abe"] { expect ask(name, "AWAY") == "OK" }
+    expect ask("tanaka", "SUBMIT 1000000 it Desks\nOak.\n.") == "OK 1.1 circulating"
+    expect ask("ito", "OPEN 1 FOR suzuki").starts_with("OK")
+    expect stamp("suzuki", "AGREE 1.1") == "OK 1.1 circulating"
+    expect ask("ono", "OPEN 1 FOR ueda").starts_with("OK")
+    expect refusal("ono", "OPEN 1 FOR abe") == "second_stop"
+    for name in ["ono", "abe"] { expect stamp(name, "AGREE 1.1") == "OK 1.1 circulating" }
+    for name in ["ito", "suzuki"] { expect refusal(name, "OPEN 1 FOR sato") == "second_stop" }
+  })
+}
+
+test "a deputy's right ends when the holder is back, who has to open it too" {
+  with_server(() => {
+    expect ask("suzuki", "AWAY") == "OK"
+    expect ask("tanaka", "SUBMIT 5 - Pens\nRed.\n.") == "OK 1.1 circulating"
+    expect ask("ito", "OPEN 1 FOR suzuki").starts_with("OK")
+    expect ask("suzuki", "BACK") == "OK"
+    expect refusal("ito", "APPROVE 1.1") == "not_deputy"
+    expect refusal("suzuki", "APPROVE 1.1") == "unopened"
+  })
+}
+
+test "a superior may mark someone away, but a deputy may not" {
+  with_server(() => {
+    for name in ["ono", "mori", "tanaka"] {
+      expect refusal(name, "AWAY ueda") == "not_superior"
+      expect refusal(name, "BACK ueda") == "not_superior"
+    }
+
+    expect refusal("kato", "AWAY nobody") == "not_superior"
+    expect ask("kato", "AWAY ueda") == "OK"
+    expect ask("tanaka", "SUBMIT 5 it Pens\nRed.\n.") == "OK 1.1 circulating"
+    expect ask("ono", "OPEN 1 FOR ueda").starts_with("OK")
+  })
+}
+
+test "when a holder and a deputy decide at once, only one seal is given" {
+  with_server(() => {
+    expect ask("suzuki", "AWAY") == "OK"
+    expect ask("tanaka", "SUBMIT 5 - Pens\nRed.\n.") == "OK 1.1 circulating"
+    for name in ["suzuki", "ito"] { expect ask(name, "OPEN 1 FOR suzuki").starts_with("OK") }
+    replies = simulate(
+      only: [],
+      () => tasks.all(
+        () => refusal("suzuki", "APPROVE 1.1"),
+        () => refusal("ito", "REJECT 1.1 No"),
+      ),
+    )
+    expect (replies.0 == "OK 1.1 approved" and replies.1 == "sealed")
+      or (replies.0 == "sealed" and replies.1 == "OK 1.1 rejected")
+  })
+}

@@ -15,7 +15,10 @@ pub type Command =
   | revise(Edition, Wording)
   | withdraw(Edition)
   | open(Reference)
+  | open_for(Reference, Name)
   | seal(Edition, Opinion)
+  | away(Name?)
+  | back(Name?)
 
 // Whether lines of text follow this one. They do even if its arguments are bad, so that a
 // proposal's text is never taken for commands.
@@ -40,11 +43,13 @@ pub fn parse(line: [u8], body: [u8]) -> Request fails Refusal {
     }
     "WITHDRAW" => :command(:withdraw(parse_edition(arguments)))
     "SHOW" => :query(:show(parse_reference(arguments)))
-    "OPEN" => :command(:open(parse_reference(arguments)))
+    "OPEN" => :command(parse_open(arguments))
     "AGREE" => :command(parse_seal(:agreed, arguments))
     "APPROVE" => :command(parse_seal(:approved, arguments))
     "RETURN" => :command(parse_seal(:returned, arguments))
     "REJECT" => :command(parse_seal(:rejected, arguments))
+    "AWAY" => :command(:away(parse_optional_name(arguments)))
+    "BACK" => :command(:back(parse_optional_name(arguments)))
     else => fail Refusal.unknown
   }
 }
@@ -62,6 +67,14 @@ fn parse_wording(arguments: Str, body: [u8]) -> Wording {
     departments: parse_departments(departments),
     title: parse_phrase(title),
     body: Body.of(body.utf8() else fail Refusal.malformed) else fail Refusal.malformed,
+  }
+}
+
+fn parse_open(arguments: Str) -> Command {
+  match arguments.words().list() {
+    [wanted] => :open(parse_reference(wanted))
+    [wanted, "FOR", holder] => :open_for(parse_reference(wanted), parse_name(holder))
+    else => fail Refusal.malformed
   }
 }
 
@@ -103,6 +116,10 @@ fn parse_departments(word: Str) -> List<Name> {
   names.sort()
   names.dedup()
   names
+}
+
+fn parse_optional_name(word: Str) -> Name? {
+  if word.is_empty() { none } else { parse_name(word) }
 }
 
 fn parse_name(word: Str) -> Name { Name.of(word) else fail Refusal.malformed }

@@ -16,6 +16,9 @@ pub table Refusal    | explanation: Str {
   stale              | "a later revision has replaced that one"
   not_author         | "only the author may do that"
   too_many_revisions | "a proposal has at most 100 revisions, so withdraw it and submit another"
+  not_deputy         | "you may act for someone only as their deputy, while they're away"
+  second_stop        | "you already have a part in this revision, and nobody has two"
+  not_superior       | "only that person may say so, or a superior who isn't their deputy"
 }
 
 pub fn Refusal.reply(self) -> Text { "ERR {@name} {@explanation}" }

@@ -23,14 +23,15 @@ fn stop_state(sheet: Circular, holder: Name) -> Str {
   if sheet.is_sealed_for(holder) { return "sealed" }
   if sheet.status() is not :circulating { return "unsealed" }
   if not sheet.is_turn_of(holder) { return "waiting" }
-  if sheet.readers.has(holder) { "opened" } else { "due" }
+  if sheet.openings.any(it => it.holder == holder) { "opened" } else { "due" }
 }
 
 pub fn seal_lines(sheet: Circular) -> List<Text> {
   kind = if sheet.is_superseded { "void" } else { "seal" }
   sheet.seals.map(seal => {
     verdict = seal.opinion.verdict
-    var line = "{kind} {sheet.edition.label()} {verdict.name} by={seal.holder}"
+    var line = "{kind} {sheet.edition.label()} {verdict.name} by={seal.giver}"
+    if seal.giver != seal.holder { line.add(" for={seal.holder}") }
     line.add(" at={seal.at} fingerprint={seal.fingerprint}")
     if seal.opinion.remark is some(remark) {
       line.add(if verdict.is_consent { " condition={remark}" } else { " reason={remark}" })

@@ -1,6 +1,7 @@
 // The stored data, and the rules that every change to it has to follow.
 import server/saved_state
 import server/store
+import ./attendance { Attendance, Mandate }
 import ./circular { Circular }
 import ./refusal { Refusal }
 import ./terms { Edition, Name, Number, Reference }
@@ -14,6 +15,7 @@ pub type State {
   pub wordings: store.Table<EditionKey, Wording> = store.Table(),
   pub circulars: store.Table<EditionKey, Circular> = store.Table(),
   pub proposal_count: Size = 0,
+  pub attendance: Attendance = Attendance.new(),
 }
 
 pub State is store.Tables
@@ -45,4 +47,12 @@ pub fn State.visible_circular(self, viewer: Name, wanted: Reference) -> Circular
   position = history.find_last_where(it => wanted.matches(it.edition)) else fail Refusal.not_found
   if not circular.may_see(viewer, history[position..]) { fail Refusal.not_found }
   history[position]
+}
+
+// Returns what the holder of a mandate would see, for their deputy to open.
+pub fn State.circular_to_open(self, mandate: Mandate, wanted: Reference) -> Circular fails Refusal {
+  current = @visible_circular(mandate.holder, Reference { proposal: wanted.proposal })
+  if current.is_withheld_from(mandate.actor) { fail Refusal.not_found }
+  if not wanted.matches(current.edition) { fail Refusal.stale }
+  current
 }

@@ -1,0 +1,40 @@
+// Who is away, and so who may act for whom.
+import server/store
+import ./chart { Chart }
+import ./refusal { Refusal }
+import ./terms { Name }
+
+data Absence { declared_by: Name, since: Moment }
+
+pub type Attendance { absences: store.Table<Name, Absence> = store.Table() }
+
+pub Attendance is store.Tables
+
+pub fn Attendance.new() -> Attendance { Attendance {} }
+
+// Shows that `actor` may act in the name of `holder`. Only this module can make one.
+pub check Mandate { pub actor: Name, pub holder: Name }
+
+pub fn Attendance.mandate(self, chart: Chart, actor: Name, holder: Name) -> Mandate? {
+  is_allowed = actor == holder or (@absences.has(holder) and chart.is_deputy(actor, holder))
+  if is_allowed { Mandate { actor, holder } } else { none }
+}
+
+pub fn Attendance.mark_away(edit self, chart: Chart, user: Name, person: Name, now: Moment) {
+  check_may_mark(chart, user, person)
+  @absences.put(person, Absence { declared_by: user, since: now })
+}
+
+pub fn Attendance.mark_back(edit self, chart: Chart, user: Name, person: Name) {
+  check_may_mark(chart, user, person)
+  @absences.remove(person)
+}
+
+// Someone who falls ill can't say so here, so a superior may. A superior who is also their deputy
+// may not, or they could hand themselves the seal.
+fn check_may_mark(chart: Chart, user: Name, person: Name) {
+  if user == person { return }
+  if not chart.superiors(person).has(user) or chart.is_deputy(user, person) {
+    fail Refusal.not_superior
+  }
+}
