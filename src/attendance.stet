@@ -20,6 +20,8 @@ pub fn Attendance.mandate(self, chart: Chart, actor: Name, holder: Name) -> Mand
   if is_allowed { Mandate { actor, holder } } else { none }
 }
 
+pub fn Attendance.absentees(self) -> List<Name> { @absences.all().keys() }
+
 pub fn Attendance.mark_away(edit self, chart: Chart, user: Name, person: Name, now: Moment) {
   check_may_mark(chart, user, person)
   @absences.put(person, Absence { declared_by: user, since: now })

@@ -96,7 +96,7 @@ pub fn Circular.is_turn_of(self, holder: Name) -> Bool {
 // ## Who may see it
 
 // A deputy sees it only by opening it, which leaves a record and binds them to that stop.
-fn Circular.is_visible_to(self, name: Name) -> Bool {
+pub fn Circular.is_visible_to(self, name: Name) -> Bool {
   name == @author or @has_reached(name) or @openings.any(it => it.reader == name)
 }
 
@@ -129,14 +129,19 @@ fn Circular.check_turn(self, actor: Name, holder: Name) {
 
 // Nobody opens it for two stops. Otherwise one person could give seals that are meant to be
 // independent, or read it early as a consultant and then decide it.
-pub fn Circular.open(edit self, mandate: Mandate) {
-  opening = Opening { reader: mandate.actor, holder: mandate.holder }
-  @check_turn(opening.reader, opening.holder)
-  if @openings.has(opening) { return }
-  has_other_stop = (opening.reader != opening.holder and @route.has(opening.reader))
-    or @openings.any(it => it.reader == opening.reader)
+pub fn Circular.check_may_open(self, mandate: Mandate) {
+  actor = mandate.actor
+  holder = mandate.holder
+  @check_turn(actor, holder)
+  has_other_stop = (actor != holder and @route.has(actor))
+    or @openings.any(it => it.reader == actor and it.holder != holder)
   if has_other_stop { fail Refusal.second_stop }
-  @openings.push(opening)
+}
+
+pub fn Circular.open(edit self, mandate: Mandate) {
+  @check_may_open(mandate)
+  opening = Opening { reader: mandate.actor, holder: mandate.holder }
+  if not @openings.has(opening) { @openings.push(opening) }
 }
 
 pub fn Circular.seal(edit self, chart: Chart, mandate: Mandate, opinion: Opinion, now: Moment) {

@@ -368,3 +368,46 @@ test "when a holder and a deputy decide at once, only one seal is given" {
       or (replies.0 == "sealed" and replies.1 == "OK 1.1 rejected")
   })
 }
+
+// ## Lists
+
+test "an inbox has what's waiting for that person now" {
+  with_server(() => {
+    submit_laptops()
+    waiting = "OK 1\n1.1 from=tanaka cost=500000 title=Laptops"
+    expect ask("suzuki", "INBOX") == waiting and ask("ueda", "INBOX") == "OK 0"
+    expect stamp("suzuki", "AGREE 1.1") == "OK 1.1 circulating"
+    for name in ["ueda", "hara"] { expect ask(name, "INBOX") == waiting }
+    for name in ["suzuki", "sato", "tanaka"] { expect ask(name, "INBOX") == "OK 0" }
+
+    expect stamp("hara", "RETURN 1.1 No contract") == "OK 1.1 returned"
+    expect ask("ueda", "INBOX") == "OK 0"
+    expect ask("tanaka", "MINE") == "OK 1\n1.1 returned cost=500000 title=Laptops"
+    expect ask("tanaka", "REVISE 1.1 5 - Pens\nRed.\n.") == "OK 1.2 circulating"
+    expect ask("tanaka", "MINE") == "OK 1\n1.2 circulating cost=5 title=Pens"
+    expect ask("suzuki", "MINE") == "OK 0"
+  })
+}
+
+test "a deputy's inbox has only what they may open, and no title until they do" {
+  with_server(() => {
+    expect ask("sato", "SUBMIT 5 finance,it Pens\nRed.\n.") == "OK 1.1 circulating"
+    expect ask("ono", "INBOX") == "OK 0"
+    for name in ["ueda", "abe"] { expect ask(name, "AWAY") == "OK" }
+    expect ask("ono", "INBOX") == "OK 2\n1.1 from=sato for=abe\n1.1 from=sato for=ueda"
+    expect ask("mori", "INBOX") == "OK 0"
+    expect ask("ono", "OPEN 1 FOR ueda").starts_with("OK")
+    expect ask("ono", "INBOX") == "OK 1\n1.1 from=sato for=ueda cost=5 title=Pens"
+  })
+}
+
+test "a long list comes in pages" {
+  with_server(() => {
+    expect ask("tanaka", "SUBMIT 5 - Pens\nRed.\n.\n".repeat(102) + "QUIT").contains("OK 102.1 ")
+    (name, request) = each(("suzuki", "INBOX"), ("tanaka", "MINE"))
+    expect first_words(ask(name, request)) == ["OK"] + List.filled_by(100, i => "{i + 1}.1")
+    expect first_words(ask(name, "{request} 100")) == ["OK", "101.1", "102.1"]
+  })
+}
+
+fn first_words(reply: Str) -> List<Text> { reply.lines().map(line => "{line.cut(' ').0}") }

@@ -7,7 +7,11 @@ import ./wording { Body, Wording }
 pub type Request = query(Query) | command(Command)
 
 // A request that only reads.
-pub type Query = route(cost: Yen, departments: List<Name>) | show(Reference)
+pub type Query =
+  | route(cost: Yen, departments: List<Name>)
+  | show(Reference)
+  | inbox(after: Int)
+  | mine(after: Int)
 
 // A request that changes what's saved.
 pub type Command =
@@ -43,6 +47,8 @@ pub fn parse(line: [u8], body: [u8]) -> Request fails Refusal {
     }
     "WITHDRAW" => :command(:withdraw(parse_edition(arguments)))
     "SHOW" => :query(:show(parse_reference(arguments)))
+    "INBOX" => :query(:inbox(parse_page_start(arguments)))
+    "MINE" => :query(:mine(parse_page_start(arguments)))
     "OPEN" => :command(parse_open(arguments))
     "AGREE" => :command(parse_seal(:agreed, arguments))
     "APPROVE" => :command(parse_seal(:approved, arguments))
@@ -100,6 +106,10 @@ fn parse_edition(word: Str) -> Edition {
 fn parse_reference(word: Str) -> Reference {
   (proposal, revision) = word.cut('.')
   Reference { proposal: parse_number(proposal), revision: revision.map(it => parse_number(it)) }
+}
+
+fn parse_page_start(word: Str) -> Int {
+  if word.is_empty() { 0 } else { parse_number(word) }
 }
 
 fn parse_number(word: Str) -> Number {

@@ -10,10 +10,24 @@ import ./wording { Wording }
 // A proposal's number, and a revision's.
 pub type EditionKey = (Number, Number)
 
+pub data CircularIndexes {
+  turn_of: store.Index<Name>,     // the holders whom it's waiting for
+  current_by: store.Index<Name>,  // its author, until it's superseded
+}
+
+pub CircularIndexes is store.Indexes<EditionKey, Circular> {
+  fn add_keys(edit self, _key: EditionKey, sheet: Circular) {
+    if not sheet.is_superseded { @current_by.add(sheet.author) }
+    for stop in sheet.route.stops() {
+      if sheet.is_turn_of(stop.holder) { @turn_of.add(stop.holder) }
+    }
+  }
+}
+
 pub type State {
   // Wordings are long, so they're kept apart from the circulars, which each seal rewrites.
   pub wordings: store.Table<EditionKey, Wording> = store.Table(),
-  pub circulars: store.Table<EditionKey, Circular> = store.Table(),
+  pub circulars: store.Table<EditionKey, Circular, store.InMemory, CircularIndexes> = store.Table(),
   pub proposal_count: Size = 0,
   pub attendance: Attendance = Attendance.new(),
 }
