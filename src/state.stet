@@ -41,7 +41,51 @@ pub State is saved_state.Stored {
   fn rules(before: State, after: State, edit tx: saved_state.Tx) {
     wordings_are_fixed = after.wordings.all_old_rows(before.wordings, _ => false)
     tx.guard_rule("a wording is never changed or removed", wordings_are_fixed)
+
+    only_grows = after.circulars.all_changes(before.circulars, (_, earlier, later) => {
+      earlier is none or (earlier is some(was) and later is some(now) and continues(was, now))
+    })
+
+    tx.guard_rule("a seal is never changed or removed, and a decision is final", only_grows)
+
+    fits_wording = after.circulars.all_changes(before.circulars, (key, earlier, later) => {
+      earlier is not none or (later is some(sheet) and after.has_wording_for(key, sheet))
+    })
+
+    tx.guard_rule("a circular has the cost and fingerprint of its saved wording", fits_wording)
+
+    one_is_current = after.circulars.all_changes(before.circulars, ((proposal, revision), _, _) => {
+      after.is_linked(proposal, revision)
+        and (revision == 1 or after.is_linked(proposal, revision - 1))
+    })
+
+    tx.guard_rule("a proposal's last revision is its only current one", one_is_current)
   }
+}
+
+fn continues(was: Circular, now: Circular) -> Bool {
+  is_same_sheet = (now.edition, now.author, now.cost, now.fingerprint, now.route)
+    == (was.edition, was.author, was.cost, was.fingerprint, was.route)
+  keeps_marks = now.seals.first_items(was.seals.size) == was.seals
+    and now.openings.first_items(was.openings.size) == was.openings
+  match was.status() {
+    :circulating => is_same_sheet and keeps_marks
+    :returned => is_same_sheet and keeps_marks and now.seals.size == was.seals.size
+    :approved | :approved_with_conditions | :rejected | :withdrawn | :superseded => now == was
+  }
+}
+
+fn State.has_wording_for(self, key: EditionKey, sheet: Circular) -> Bool {
+  wording = @wordings.get(key) else return false
+  key == key_of(sheet.edition)
+    and sheet.cost == wording.cost
+    and sheet.fingerprint == wording.fingerprint(sheet.edition, sheet.author)
+}
+
+// Whether this revision exists, and is superseded exactly if another follows it.
+fn State.is_linked(self, proposal: Number, revision: Number) -> Bool {
+  sheet = @circulars.get((proposal, revision)) else return false
+  sheet.is_superseded == @circulars.has((proposal, revision + 1))
 }
 
 pub fn key_of(edition: Edition) -> EditionKey { (edition.proposal, edition.revision) }

@@ -1,0 +1,61 @@
+// These tests break each rule in `State.rules` on purpose, which the commands never do.
+import ./commands
+import ./company { example_chart }
+import ./protocol
+
+const first: EditionKey = (1, 1)
+
+fn State.run(edit self, user: Name, line: Str) {
+  :command(command) = protocol.parse(line, "Red.\n") else panic("that isn't a command")
+  _ = commands.run(edit self, example_chart(), user, command, Moment.epoch())
+}
+
+// A proposal that suzuki has opened, and has then answered with these requests.
+fn state_after(requests: [Str]) -> State {
+  var state = State {}
+  state.run("tanaka", "SUBMIT 5 - Pens")
+  state.run("suzuki", "OPEN 1")
+  for request in requests { state.run("suzuki", request) }
+
+  state
+}
+
+fn State.first_circular(self) -> Circular { @history(1)[0] }
+
+fn is_allowed(before: State, make_edit: fn(edit State) fails Refusal) -> Bool {
+  var after = copy before, tx = saved_state.fake_tx("", Moment.epoch())
+  make_edit(edit after)
+  saved_state.run_rules(before, after, edit tx)
+  tx.broken_rule is none
+}
+
+test "a wording can't be edited" {
+  expect not is_allowed(state_after([]), state => {
+    _ = state.wordings.update(first, wording => { wording.cost = 6 })
+  })
+}
+
+test "a seal can't be removed or replaced" {
+  before = state_after([each("APPROVE 1.1", "RETURN 1.1 No")])
+  other = if each(true, false) { state_after([]) } else { state_after(["REJECT 1.1 No"]) }
+  expect not is_allowed(before, state => state.circulars.put(first, other.first_circular()))
+  expect not is_allowed(before, state => state.circulars.remove(first))
+}
+
+test "a circular can't be saved with another wording" {
+  sheet = state_after([]).first_circular()
+  title = each("Pens", "Pencils")
+  expect (title == "Pens") == is_allowed(State {}, state => {
+    state.wordings.insert(first, Wording { cost: 5, departments: [], title, body: "Red.\n" })
+    state.circulars.insert(first, sheet)
+  })
+}
+
+test "a revision can't circulate beside the one that it replaces" {
+  before = state_after([])
+  expect is_allowed(before, state => state.run("tanaka", "REVISE 1.1 6 - Pens"))
+  expect not is_allowed(before, state => {
+    state.run("tanaka", "REVISE 1.1 6 - Pens")
+    state.circulars.put(first, before.first_circular())
+  })
+}
