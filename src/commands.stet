@@ -10,6 +10,11 @@ import ./state { key_of, State }
 import ./terms { Edition, Name }
 import ./wording { Wording }
 
+// Nothing is ever removed, so each author has a share of the room. A revision counts as the size of
+// its text, plus a fixed amount for its title and its circular.
+const max_bytes_per_author = 64 << 20
+const bytes_per_circular = 2_048
+
 // Returns the reply.
 pub fn run(edit state: State, chart: Chart, user: Name, command: Command, now: Moment) -> Text {
   match command {
@@ -65,6 +70,9 @@ fn open(edit state: State, take sheet: Circular, mandate: Mandate) -> Text {
 }
 
 fn circulate(edit state: State, sheet: Circular, wording: Wording) -> Text {
+  used = (state.bytes_by_author.get(sheet.author) else 0) + wording.body.size + bytes_per_circular
+  if used > max_bytes_per_author { fail Refusal.quota }
+  state.bytes_by_author.put(sheet.author, used)
   state.wordings.insert(key_of(sheet.edition), wording)
   save(edit state, sheet)
 }

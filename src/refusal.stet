@@ -19,6 +19,7 @@ pub table Refusal    | explanation: Str {
   not_deputy         | "you may act for someone only as their deputy, while they're away"
   second_stop        | "you already have a part in this revision, and nobody has two"
   not_superior       | "only that person may say so, or a superior who isn't their deputy"
+  quota              | "your proposals have used up your 64 MiB"
 }
 
 pub fn Refusal.reply(self) -> Text { "ERR {@name} {@explanation}" }

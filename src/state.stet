@@ -29,6 +29,7 @@ pub type State {
   pub wordings: store.Table<EditionKey, Wording> = store.Table(),
   pub circulars: store.Table<EditionKey, Circular, store.InMemory, CircularIndexes> = store.Table(),
   pub proposal_count: Size = 0,
+  pub bytes_by_author: store.Table<Name, Int> = store.Table(),
   pub attendance: Attendance = Attendance.new(),
 }
 
