@@ -16,6 +16,11 @@ pub fn Attendance.new() -> Attendance { Attendance {} }
 pub check Mandate { pub actor: Name, pub holder: Name }
 
 pub fn Attendance.mandate(self, chart: Chart, actor: Name, holder: Name) -> Mandate? {
+  claim if result is some(given) { given.actor == actor and given.holder == holder }
+  claim if actor != holder and result is not none {
+    @absences.row(holder) is not none and chart.is_deputy(actor, holder)
+  }
+
   is_allowed = actor == holder or (@absences.has(holder) and chart.is_deputy(actor, holder))
   if is_allowed { Mandate { actor, holder } } else { none }
 }

@@ -44,10 +44,59 @@ pub type Circular {
   pub readonly is_withdrawn: Bool = false,
   pub readonly is_superseded: Bool = false,
 }
+  // **Own proposal.** The author has no seal on it, in any name, and none is given in theirs.
+  claim every seal in @seals { seal.giver != @author and seal.holder != @author }
+
+  // **Exact wording.** Each seal bears this wording's fingerprint, and its giver opened it.
+  // allow(slow-guard): a route is as long as the operator's chart makes it
+  claim every seal in @seals {
+    seal.fingerprint == @fingerprint
+      and @openings.has(Opening { reader: seal.giver, holder: seal.holder })
+  }
+
+  // **Approver last.** If it has been opened by or for the approver, every other stop has agreed.
+  // allow(slow-guard): a route is as long as the operator's chart makes it
+  claim every opening in @openings {
+    if opening.reader == @route.approver.holder or opening.holder == @route.approver.holder {
+      every stop in @route.consulted {
+        any seal in @seals {
+          seal.holder == stop.holder and seal.opinion.verdict is :agreed
+        }
+      }
+    }
+  }
+
+  // So that an approver's deputy can't have read it earlier for another stop, nobody has two.
+  // allow(slow-guard): a route is as long as the operator's chart makes it
+  claim every opening in @openings {
+    (opening.reader == opening.holder or not @route.has(opening.reader))
+      and @openings.all(other => other.reader != opening.reader or other.holder == opening.holder)
+  }
+
+  // Only the approver's stop decides it.
+  claim every seal in @seals {
+    if seal.opinion.verdict is :approved | :rejected { seal.holder == @route.approver.holder }
+  }
+
+// Every stop before the approver's has a seal that agrees, with or without a condition.
+spec fn Circular.all_have_agreed(self) -> Bool {
+  every stop in @route.consulted {
+    any seal in @seals {
+      seal.holder == stop.holder and seal.opinion.verdict is :agreed
+    }
+  }
+}
 
 pub Circular is store.Row
 
 pub fn Circular.new(chart: Chart, edition: Edition, author: Name, text: Wording) -> Circular {
+  claim if succeeds {
+    result.cost == text.cost
+      and result.seals.is_empty()
+      and result.openings.is_empty()
+      and route.is_adequate(result.route, chart, author, text.cost, text.departments)
+  }
+
   Circular {
     edition,
     author,
@@ -60,13 +109,18 @@ pub fn Circular.new(chart: Chart, edition: Edition, author: Name, text: Wording)
 // ## Progress
 
 pub fn Circular.status(self) -> Status {
+  // Nothing counts as approved over a missing consultation.
+  claim if result is :approved | :approved_with_conditions { @all_have_agreed() }
+
   if @is_superseded { return :superseded }
   if @is_withdrawn { return :withdrawn }
   if @has_verdict(:rejected) { return :rejected }
-  if @has_verdict(:returned) { return :returned }
-  if not @has_verdict(:approved) { return :circulating }
-  has_conditions = @seals.any(seal => seal.opinion.remark is not none)
-  if has_conditions { :approved_with_conditions } else { :approved }
+  if @has_verdict(:approved) {
+    has_conditions = @seals.any(seal => seal.opinion.remark is not none)
+    return if has_conditions { :approved_with_conditions } else { :approved }
+  }
+
+  if @has_verdict(:returned) { :returned } else { :circulating }
 }
 
 fn Circular.has_verdict(self, verdict: Verdict) -> Bool {
@@ -108,6 +162,10 @@ pub fn Circular.is_withheld_from(self, name: Name) -> Bool {
 // Whoever sees a revision may look back at the earlier ones. But the current approver sees none of
 // them until the consultations end.
 pub fn may_see(viewer: Name, from_there_on: [Circular]) -> Bool {
+  claim if from_there_on.last() is some(latest) and viewer == latest.route.approver.holder {
+    result == latest.all_have_agreed()
+  }
+
   current = from_there_on.last() else return false
   not current.is_withheld_from(viewer) and from_there_on.any(sheet => sheet.is_visible_to(viewer))
 }
@@ -145,6 +203,30 @@ pub fn Circular.open(edit self, mandate: Mandate) {
 }
 
 pub fn Circular.seal(edit self, chart: Chart, mandate: Mandate, opinion: Opinion, now: Moment) {
+  // It adds exactly one seal, which says who acted for whom, to a stop that had none.
+  spec given = Seal {
+    giver: mandate.actor,
+    holder: mandate.holder,
+    opinion,
+    at: now,
+    fingerprint: old @fingerprint,
+  }
+
+  claim @seals == if succeeds { old @seals + [given] } else { old @seals }
+  claim if succeeds {
+    every earlier in old @seals { earlier.holder != mandate.holder }
+  }
+
+  // Nothing is sealed once it has been replaced, withdrawn, returned or decided.
+  claim if succeeds {
+    not old @is_superseded
+      and not old @is_withdrawn
+      and every earlier in old @seals { earlier.opinion.verdict is :agreed }
+  }
+
+  // **Limits.** An approval is within the limit of the person in whose name it's given.
+  claim if succeeds and opinion.verdict is :approved { chart.may_approve(mandate.holder, @cost) }
+
   giver = mandate.actor
   holder = mandate.holder
   @check_turn(giver, holder)
@@ -174,6 +256,19 @@ fn Circular.check_undecided(self, user: Name) {
 
 // Retires this circular, and returns the one for the new wording, which starts with no seals.
 pub fn Circular.revise(edit self, chart: Chart, user: Name, text: Wording) -> Circular {
+  // **Rerouting.** The new route suits the new cost, and no seal or opening carries over.
+  claim if succeeds {
+    @is_superseded
+      and result.author == @author
+      and result.cost == text.cost
+      and result.seals.is_empty()
+      and result.openings.is_empty()
+      and route.is_adequate(result.route, chart, @author, text.cost, text.departments)
+  }
+
+  // The cost of something that has been decided can't be changed.
+  claim if any seal in old @seals { seal.opinion.verdict is :approved | :rejected } { fails }
+
   @check_undecided(user)
   if @edition.revision >= max_revisions { fail Refusal.too_many_revisions }
   next = Circular(chart, Edition { ..@edition, revision: @edition.revision + 1 }, @author, text)

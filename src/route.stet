@@ -23,11 +23,31 @@ pub fn Route.has(self, name: Name) -> Bool {
   name == @approver.holder or @consulted.any(stop => stop.holder == name)
 }
 
+// The approver's limit covers the cost, and each department that's named, or whose threshold the
+// cost reaches, has its head on the route or as the author.
+pub spec fn is_adequate(
+  route: Route,
+  chart: Chart,
+  author: Name,
+  cost: Yen,
+  named: [Name],
+) -> Bool {
+  chart.may_approve(route.approver.holder, cost) and every department in chart.departments {
+    if named.has(department.name) or (department.consulted_from is some(low) and low <= cost) {
+      department.head == author
+        or department.head == route.approver.holder
+        or any stop in route.consulted { stop.holder == department.head }
+    }
+  }
+}
+
 // The approver is the author's nearest superior whose limit covers the cost. Before them come:
 // 1. the managers up to the head of the author's department, one at a time
 // 2. the heads of the affected departments, in parallel
 // 3. the remaining managers below the approver, one at a time
 pub fn derive(chart: Chart, author: Name, cost: Yen, named: [Name]) -> Route fails Refusal {
+  claim if succeeds { is_adequate(result, chart, author, cost, named) }
+
   affected = affected_departments(chart, cost, named)
   line = chart.superiors(author)
   rank = line.find_where(name => chart.may_approve(name, cost)) else fail Refusal.no_approver
@@ -35,12 +55,22 @@ pub fn derive(chart: Chart, author: Name, cost: Yen, named: [Name]) -> Route fai
   inside = managers_in_department(chart, author, managers)
 
   var consulted = List<Stop>()
-  for manager in managers[..inside] {
+  for at, manager in managers[..inside] {
+    invariant every done in managers[..at] { consulted.any(stop => stop.holder == done) }
+
     consulted.push(stop_for(manager, :manager, next_step(consulted), affected))
   }
 
   parallel_step = next_step(consulted)
-  for department in affected {
+  for at, department in affected {
+    invariant every done in affected[..at] {
+      done.head == author
+        or line[..=rank].has(done.head)
+        or consulted.any(stop => stop.holder == done.head)
+    }
+
+    invariant every manager in managers[..inside] { consulted.any(stop => stop.holder == manager) }
+
     head = department.head
     is_heard =
       head == author or line[..=rank].has(head) or consulted.any(stop => stop.holder == head)
@@ -49,7 +79,15 @@ pub fn derive(chart: Chart, author: Name, cost: Yen, named: [Name]) -> Route fai
     }
   }
 
-  for manager in managers[inside..] {
+  for at, manager in managers[inside..] {
+    invariant every done in affected {
+      done.head == author
+        or line[..=rank].has(done.head)
+        or consulted.any(stop => stop.holder == done.head)
+    }
+
+    invariant every done in managers[..inside + at] { consulted.any(stop => stop.holder == done) }
+
     consulted.push(stop_for(manager, :manager, next_step(consulted), affected))
   }
 
