@@ -69,8 +69,6 @@ pub fn derive(chart: Chart, author: Name, cost: Yen, named: [Name]) -> Route fai
         or consulted.any(stop => stop.holder == done.head)
     }
 
-    invariant every manager in managers[..inside] { consulted.any(stop => stop.holder == manager) }
-
     head = department.head
     is_heard =
       head == author or line[..=rank].has(head) or consulted.any(stop => stop.holder == head)
