@@ -4,7 +4,7 @@ import ./chart { Chart }
 import ./refusal { Refusal }
 import ./terms { Name }
 
-data Absence { declared_by: Name, since: Moment }
+pub data Absence { declared_by: Name, since: Moment }
 
 pub type Attendance { absences: store.Table<Name, Absence> = store.Table() }
 
@@ -25,7 +25,7 @@ pub fn Attendance.mandate(self, chart: Chart, actor: Name, holder: Name) -> Mand
   if is_allowed { Mandate { actor, holder } } else { none }
 }
 
-pub fn Attendance.absentees(self) -> List<Name> { @absences.all().keys() }
+pub fn Attendance.absentees(self) -> List<(Name, Absence)> { @absences.all().to_list() }
 
 pub fn Attendance.mark_away(edit self, chart: Chart, user: Name, person: Name, now: Moment) {
   check_may_mark(chart, user, person)

@@ -352,6 +352,15 @@ test "a superior may mark someone away, but a deputy may not" {
   })
 }
 
+test "anyone can see who is away, and who said so" {
+  with_server(() => {
+    expect ask("kato", "AWAY ueda") == "OK"
+    expect ask("tanaka", "ABSENT").starts_with("OK 1\nueda by=kato since=2027-03-01T09:")
+    expect ask("ueda", "BACK") == "OK"
+    expect ask("tanaka", "ABSENT") == "OK 0"
+  })
+}
+
 test "when a holder and a deputy decide at once, only one seal is given" {
   with_server(() => {
     expect ask("suzuki", "AWAY") == "OK"

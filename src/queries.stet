@@ -17,6 +17,8 @@ pub fn run(state: State, chart: Chart, user: Name, query: Query) -> List<Text> {
     :show(wanted) => describe(state, state.visible_circular(user, wanted))
     :inbox(after) => inbox(state, chart, user, after)
     :mine(after) => mine(state, user, after)
+    :absent => state.attendance.absentees()
+      .map(((name, absence)) => { "{name} by={absence.declared_by} since={absence.since}" })
   }
 }
 
@@ -39,7 +41,8 @@ fn mine(state: State, user: Name, after: Int) -> List<Text> {
 // What's waiting for the user, and for the absent people whose deputy they are.
 fn inbox(state: State, chart: Chart, user: Name, after: Int) -> List<Text> {
   var lines = Map<Number, List<Text>>()
-  for holder in [user] + state.attendance.absentees().filter(name => name != user) {
+  absent_others = state.attendance.absentees().map(it => it.0).filter(name => name != user)
+  for holder in [user] + absent_others {
     mandate = state.attendance.mandate(chart, user, holder) else continue
     for sheet in waiting_for(state, mandate, after) {
       lines.get_or_insert(sheet.edition.proposal, []).push(inbox_line(state, sheet, mandate))
