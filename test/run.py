@@ -1,0 +1,131 @@
+#!/usr/bin/env python3
+"""Runs the built server, for what a simulation can't show: real sockets, a real kill, and the
+largest sizes. The test runner sets PROGRAM and PORT, and starts this in an empty folder."""
+import hashlib
+import json
+import os
+import socket
+import subprocess
+from concurrent.futures import ThreadPoolExecutor
+
+PORT = int(os.environ["PORT"])
+HEADS = [f"head{i}" for i in range(100)]
+CHART = {
+    "people": [{"name": "社長", "limit": 2**63 - 1}]
+    + [{"name": name, "boss": "社長"} for name in ["田中", "hoarder"] + HEADS],
+    "departments": [{"name": f"d{i}", "head": head} for i, head in enumerate(HEADS)],
+}
+LARGEST_TEXT = "稟" * 10_922 + "a"  # With its newline, this is 32,768 bytes.
+LONGEST_PHRASE = "p" * 1_024
+
+
+def token(name):
+    return hashlib.sha256(name.encode()).hexdigest()
+
+
+def launch(chart):
+    with open("chart.json", "w") as file:
+        json.dump(chart, file)
+    tokens = ",".join(f"{person['name']}:{token(person['name'])}" for person in CHART["people"])
+    return subprocess.Popen(
+        [os.environ["PROGRAM"], "--listen", f"127.0.0.1:{PORT}", "--chart", "chart.json"],
+        env={**os.environ, "TOKENS": tokens},
+        stdout=subprocess.PIPE,
+    )
+
+
+class Server:
+    def __enter__(self):
+        self.process = launch(CHART)
+        assert self.process.stdout.readline().startswith(b"listening")
+        return self.process
+
+    def __exit__(self, *_):
+        self.process.kill()
+        self.process.wait()
+
+
+class Client:
+    def __init__(self, name):
+        self.socket = socket.create_connection(("127.0.0.1", PORT), timeout=60)
+        self.reader = self.socket.makefile("rb")
+        self.expect(f"LOGIN {token(name)}", f"OK {name}")
+
+    def line(self):
+        return self.reader.readline().decode().removesuffix("\n")
+
+    def ask(self, request):
+        self.socket.sendall(f"{request}\n".encode())
+        return self.line()
+
+    def expect(self, request, wanted):
+        reply = self.ask(request)
+        assert reply == wanted, f"{request[:40]} gave {reply}"
+
+    def listing(self, request):
+        status, count = self.ask(request).split(" ", 1)
+        assert status == "OK", f"{request} gave {count}"
+        return [self.line() for _ in range(int(count))]
+
+
+def agree(name, edition):
+    client = Client(name)
+    client.listing(f"OPEN {edition}")
+    client.expect(f"AGREE {edition} IF {LONGEST_PHRASE}", f"OK {edition} circulating")
+
+
+def circulate_the_largest_proposal():
+    """It has 100 revisions, and 100 departments seal the first and the last at the same time."""
+    author = Client("田中")
+    departments = ",".join(department["name"] for department in CHART["departments"])
+    wording = f"{2**63 - 1} {departments} {LONGEST_PHRASE}\n{LARGEST_TEXT}\n."
+    with ThreadPoolExecutor(len(HEADS)) as pool:
+        author.expect(f"SUBMIT {wording}", "OK 1.1 circulating")
+        list(pool.map(lambda name: agree(name, "1.1"), HEADS))
+        for revision in range(1, 100):
+            author.expect(f"REVISE 1.{revision} {wording}", f"OK 1.{revision + 1} circulating")
+        list(pool.map(lambda name: agree(name, "1.100"), HEADS))
+
+    approver = Client("社長")
+    assert len(approver.listing("INBOX")) == 1
+    opened = approver.listing("OPEN 1")
+    approver.expect("APPROVE 1.100", "OK 1.100 approved_with_conditions")
+    return opened
+
+
+def check_seals(opened, shown):
+    """Each seal bears the hash of the lines that the approver was sent."""
+    end = next(i for i, line in enumerate(opened) if line.startswith("fingerprint "))
+    fingerprint = hashlib.sha256("".join(line + "\n" for line in opened[:end]).encode()).hexdigest()
+    seals = [line for line in shown if line.startswith("seal ")]
+    voids = [line for line in shown if line.startswith("void ")]
+    assert len(seals) == 101 and all(f"fingerprint={fingerprint}" in line for line in seals)
+    assert len(voids) == 100 and not any(fingerprint in line for line in voids)
+
+
+def use_up_a_quota():
+    hoarder = Client("hoarder")
+    request = f"SUBMIT 1 - Big\n{LARGEST_TEXT}\n."
+    for i in range((64 << 20) // (32_768 + 2_048)):
+        hoarder.expect(request, f"OK {i + 2}.1 circulating")
+    assert hoarder.ask(request).startswith("ERR quota")
+    assert len(hoarder.listing("MINE")) == len(Client("社長").listing("INBOX")) == 100
+
+
+def send_the_most_lines():
+    author = Client("田中")
+    edition = author.ask("SUBMIT 1 - Tall\n" + "\n" * 32_766 + "a\n.").split()[1]
+    assert sum(line.startswith("|") for line in author.listing(f"SHOW {edition}")) == 32_767
+
+
+assert launch({"people": [{"name": "a", "boss": "a"}]}).wait(20) == 2
+
+with Server():
+    opened = circulate_the_largest_proposal()
+
+with Server() as server:
+    check_seals(opened, Client("田中").listing("SHOW 1"))
+    use_up_a_quota()
+    send_the_most_lines()
+    server.terminate()
+    assert server.wait(20) == 0
