@@ -11,9 +11,10 @@ import ./terms { Edition, Name }
 import ./wording { Wording }
 
 // Nothing is ever removed, so each author has a share of the room. A revision counts as the size of
-// its text, plus a fixed amount for its title and its circular.
+// its text, plus an allowance for its title and its circular, and one for each stop on its route.
 const max_bytes_per_author = 64 << 20
 const bytes_per_circular = 2_048
+const bytes_per_stop = 256
 
 // Returns the reply.
 pub fn run(edit state: State, chart: Chart, user: Name, command: Command, now: Moment) -> Text {
@@ -70,7 +71,8 @@ fn open(edit state: State, take sheet: Circular, mandate: Mandate) -> Text {
 }
 
 fn circulate(edit state: State, sheet: Circular, wording: Wording) -> Text {
-  used = (state.bytes_by_author.get(sheet.author) else 0) + wording.body.size + bytes_per_circular
+  size = wording.body.size + bytes_per_circular + bytes_per_stop * sheet.route.stops().size
+  used = (state.bytes_by_author.get(sheet.author) else 0) + size
   if used > max_bytes_per_author { fail Refusal.quota }
   state.bytes_by_author.put(sheet.author, used)
   state.wordings.insert(key_of(sheet.edition), wording)

@@ -106,7 +106,7 @@ def check_seals(opened, shown):
 def use_up_a_quota():
     hoarder = Client("hoarder")
     request = f"SUBMIT 1 - Big\n{LARGEST_TEXT}\n."
-    for i in range((64 << 20) // (32_768 + 2_048)):
+    for i in range((64 << 20) // (32_768 + 2_048 + 256)):
         hoarder.expect(request, f"OK {i + 2}.1 circulating")
     assert hoarder.ask(request).startswith("ERR quota")
     assert len(hoarder.listing("MINE")) == len(Client("社長").listing("INBOX")) == 100
