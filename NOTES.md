@@ -14,3 +14,18 @@
 4. A seal identifies the exact wording that its giver opened, and never counts for another.
 5. Only the person whose turn it is can seal, or their deputy while they're away, and the circular shows who acted for whom.
 6. A confirmed seal is never lost or altered, and a decision is final.
+
+## Other rules
+- A proposal that none of the author's superiors may approve is refused, so the person at the top of the chart can't submit one.
+- One return stops the whole circular, including those who are reading in parallel. Only the approver can reject.
+- An author may drop a department in a revision, unless the cost makes it compulsory. Its earlier seal stays in view as `void`.
+- A revision is seen by its author, by those whose turn has come, and by a deputy who has opened it. They also see the earlier revisions. To anyone else it doesn't exist.
+- The current approver sees no revision, not even one that they once read, while the current one lacks a consent.
+- A deputy's inbox shows a proposal's number and author, but not its cost or title until they open it.
+- A deputy acts with the absent person's limit, and can't pass the job on to a deputy of their own. Someone who is away may still seal in person, and the first seal counts.
+- Any superior may mark a person away or back, except one who is that person's deputy.
+- A new chart doesn't change a route that has been derived. If the approver's limit no longer covers the cost, they can't approve it. The author reroutes it by revising it, as they do if a reader has left.
+- Someone who isn't in the chart can't sign in, even with a token.
+- A text has at most 32,768 bytes, a request line 4,096, a title, condition or reason 1,024, and a name 64. None may hold a mark that changes the direction of text, or a control character other than a tab.
+- A proposal has at most 100 revisions. Nothing is deleted, and each author has 64 MiB in all. A revision counts as its text, plus 2,048 bytes, plus 256 for each stop.
+- A signed-in connection is closed after 30 minutes of silence, and a request has 10 minutes to arrive.

@@ -1,2 +1,85 @@
 # Approval Circular Desk
-A TCP server that routes a company's written proposals (稟議書) through consultation and approval.
+A TCP server that routes a company's written proposals (稟議書, *ringisho*) through consultation and approval. An author submits a text, a cost and the affected departments, and the server derives a route from the organization chart. Each reader opens the proposal and agrees, adds a condition or sends it back. The finished circular shows every seal, who acted for whom, and the exact wording that each one read.
+
+## Running it
+Build it with `stet build`, and start it with a token for each person:
+
+```sh
+tanaka=$(openssl rand -hex 16) suzuki=$(openssl rand -hex 16)
+TOKENS="tanaka:$tanaka,suzuki:$suzuki" tmp/main --listen 127.0.0.1:7000 --chart example/chart.json &
+```
+
+Once it's listening, talk to it with any line client. In bash, this submits a proposal and approves it:
+
+```sh
+say() { exec 3<> /dev/tcp/127.0.0.1/7000; printf '%s\n' "$@" QUIT >&3; cat <&3; }
+say "LOGIN $tanaka" "SUBMIT 80000 - 会議室の椅子" "Four chairs for the meeting room." .
+say "LOGIN $suzuki" INBOX "OPEN 1" "APPROVE 1.1 IF Get two quotes"
+say "LOGIN $tanaka" "SHOW 1"
+```
+
+It saves to the folder `data`, or to the one that `--data` names, and holds all of that in memory too. Connections aren't encrypted, so reach it from other machines through a TLS or SSH tunnel.
+
+## The chart
+[example/chart.json](example/chart.json) is a small company. A person has a `name` (one word, in any script), and may have a `boss`, an approval `limit` in yen, and `deputies`. A department has a `name` and a `head`. With `consulted_from`, it reads every proposal that costs that much or more. The chart and the tokens are read at startup.
+
+The approver is the author's nearest superior whose limit covers the cost. Before them come:
+1. the managers up to the head of the author's department, one at a time
+2. the heads of the affected departments, in parallel
+3. the remaining managers below the approver, one at a time
+
+## The protocol
+A request is a line of UTF-8. `7` is a proposal, and `7.2` is its second revision. DEPARTMENTS is a list such as `it,legal`, or `-` for none.
+
+| Request | What it does |
+|-|-|
+| `LOGIN token`, `QUIT` | Begin and end a connection |
+| `ROUTE cost DEPARTMENTS` | Lists the route that your proposal would take |
+| `SUBMIT cost DEPARTMENTS title` | Starts a proposal. Its text follows, and ends with a line that's just `.`. Double a dot that begins a line |
+| `REVISE 7.1 cost DEPARTMENTS title` | Replaces your undecided proposal, in the same way. It's routed afresh, with no seals |
+| `WITHDRAW 7.1` | Ends your undecided proposal |
+| `INBOX`, `MINE` | List what's waiting for you, and your own proposals, 100 at a time. `MINE 250` goes on after proposal 250 |
+| `OPEN 7`, `OPEN 7 FOR name` | Shows it and records that you read it, for yourself or as a deputy. A seal needs this first |
+| `AGREE 7.1`, `AGREE 7.1 IF condition` | A reader's consent |
+| `APPROVE 7.1`, `APPROVE 7.1 IF condition`, `REJECT 7.1 reason` | The approver's decision |
+| `RETURN 7.1 reason` | A reader or the approver sends it back to the author |
+| `SHOW 7`, `SHOW 7.1` | Shows the circular, or an earlier revision's |
+| `AWAY`, `BACK`, `AWAY name`, `BACK name` | Begin and end your absence, or a subordinate's |
+| `ABSENT` | Lists who is away |
+
+A change to a proposal is answered with its status, as in `OK 7.1 circulating`, once it's on disk. OPEN and the listings are answered with `OK n` and then n lines. A circular looks like this, with its hashes cut short:
+
+    proposal 7.2
+    author tanaka
+    cost 500000
+    departments it
+    title Laptops
+    | Two of them.
+    fingerprint 5f1c…
+    status approved_with_conditions
+    stop 1 manager suzuki departments=- sealed
+    stop 2 consultant ueda departments=it sealed
+    stop 3 approver sato departments=- sealed
+    void 7.1 returned by=suzuki at=2027-03-01T09:00:00Z fingerprint=90be… reason=Three is too many
+    seal 7.2 agreed by=suzuki at=2027-03-01T10:00:00Z fingerprint=5f1c…
+    seal 7.2 agreed by=ono for=ueda at=2027-03-02T02:00:00Z fingerprint=5f1c… condition=Encrypt them
+    seal 7.2 approved by=sato at=2027-03-02T05:00:00Z fingerprint=5f1c…
+
+The fingerprint is the SHA-256 of the lines above it, each with its newline, so anyone can check a seal against their copy. A `void` line is a seal on a revision that has been replaced. A stop is `waiting`, `due`, `opened`, `sealed`, or `unsealed` if the circular ended without it.
+
+A refusal is `ERR word explanation` ([src/refusal.stet](src/refusal.stet) lists them), and changes nothing. `ERR down` also saved nothing, and `ERR busy` means try again later. After `ERR unsure` or a lost reply, the change may have been saved. Anything but SUBMIT is safe to send again, and MINE shows whether that arrived. The server closes the connection after `unknown`, `too_long`, `unauthorized` and `busy`.
+
+## What's proved
+These hold of every circular, and of the functions that change one ([src/circular.stet](src/circular.stet)).
+- The author has no seal on their own proposal, even as a deputy, and none is given in their name.
+- Nobody opens a revision as the approver, or for them, until every other stop on its route has agreed, and nothing counts as approved before that. Until then, the test for who may see a proposal refuses its approver. Nobody opens one revision for two stops.
+- A seal bears its circular's fingerprint, and its giver opened that circular. Sealing adds one seal, to a stop that had none, and only while the proposal is circulating.
+- A new or revised proposal starts with no seals. Its approver's limit covers its cost, and each affected department's head is on its route or is its author. An approval is within the limit of the person in whose name it's given, and a decided proposal can't be revised.
+- Acting for another person takes being their deputy while they're away ([src/attendance.stet](src/attendance.stet)).
+
+**Checked on every change,** which isn't saved otherwise: a wording or a seal is never altered or removed, a decision is final, a new circular has its saved wording's cost and fingerprint, and only a proposal's last revision is current.
+
+**Only tested:** reading limits and deputies from the chart, which superiors are on a route and in what order, that what should be allowed is allowed, that each request applies the rules above and shows nothing more, the fingerprint's hash, sign-in, and surviving races, crashes and a full disk. [src/model.tests](src/model.tests) plays random games against a plain model, and [test/run.py](test/run.py) runs the largest sizes through the built server.
+
+## The code
+`talk` handles a connection, `protocol` parses its requests, and `commands`, `queries` and `replies` answer them. `chart`, `route`, `wording`, `circular` and `attendance` have the rules, and `state` has the saved tables. [NOTES.md](NOTES.md) lists the open questions and the smaller rules.
