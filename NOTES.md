@@ -22,6 +22,7 @@
 - A revision is seen by its author, by those whose turn has come, and by a deputy who has opened it. They also see the earlier revisions. To anyone else it doesn't exist.
 - The current approver sees no revision, not even one that they once read, while the current one lacks a consent.
 - A deputy's inbox shows a proposal's number and author, but not its cost or title until they open it.
+- Having one stop is a rule for each revision. Someone who read an earlier revision for one person may act for another on the next, even for the approver.
 - A deputy acts with the absent person's limit, and can't pass the job on to a deputy of their own. Someone who is away may still seal in person, and the first seal counts.
 - Any superior may mark a person away or back, except one who is that person's deputy.
 - A new chart doesn't change a route that has been derived. If the approver's limit no longer covers the cost, they can't approve it. The author reroutes it by revising it, as they do if a reader has left.

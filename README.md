@@ -75,11 +75,11 @@ These hold of every circular, and of the functions that change one ([src/circula
 - Nobody opens a revision as the approver, or for them, until every other stop on its route has agreed, and nothing counts as approved before that. Until then, the test for who may see a proposal refuses its approver. Nobody opens one revision for two stops.
 - A seal bears its circular's fingerprint, and its giver opened that circular. Sealing adds one seal, to a stop that had none, and only while the proposal is circulating.
 - A new or revised proposal starts with no seals. Its approver's limit covers its cost, and each affected department's head is on its route or is its author. An approval is within the limit of the person in whose name it's given, and a decided proposal can't be revised.
-- Acting for another person takes being their deputy while they're away ([src/attendance.stet](src/attendance.stet)).
+- A seal records who gave it and for whom. Sealing for another person takes being their deputy while they're away ([src/attendance.stet](src/attendance.stet)).
 
 **Checked on every change,** which isn't saved otherwise: a wording or a seal is never altered or removed, a decision is final, a new circular has its saved wording's cost and fingerprint, and only a proposal's last revision is current.
 
-**Only tested:** reading limits and deputies from the chart, which superiors are on a route and in what order, that what should be allowed is allowed, that each request applies the rules above and shows nothing more, the fingerprint's hash, sign-in, and surviving races, crashes and a full disk. [src/model.tests](src/model.tests) plays random games against a plain model, and [test/run.py](test/run.py) runs the largest sizes through the built server.
+**Only tested:** the chart's answers to whether a limit covers a cost and who is whose deputy, which superiors are on a route and in what order, that what should be allowed is allowed, that each request applies the rules above and shows nothing more, the fingerprint's hash, sign-in, and surviving races, crashes and a full disk. [src/model.tests](src/model.tests) plays random games against a plain model, and [test/run.py](test/run.py) runs the largest sizes through the built server.
 
 ## The code
 `talk` handles a connection, `protocol` parses its requests, and `commands`, `queries` and `replies` answer them. `chart`, `route`, `wording`, `circular` and `attendance` have the rules, and `state` has the saved tables. [NOTES.md](NOTES.md) lists the open questions and the smaller rules.
