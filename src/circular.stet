@@ -154,7 +154,7 @@ pub fn Circular.is_visible_to(self, name: Name) -> Bool {
   name == @author or @has_reached(name) or @openings.any(it => it.reader == name)
 }
 
-pub fn Circular.is_withheld_from(self, name: Name) -> Bool {
+fn Circular.is_withheld_from(self, name: Name) -> Bool {
   name == @route.approver.holder and not @has_reached(name)
 }
 
@@ -187,13 +187,18 @@ fn Circular.check_turn(self, actor: Name, holder: Name) {
 
 // Nobody opens it for two stops. Otherwise one person could give seals that are meant to be
 // independent, or read it early as a consultant and then decide it.
-pub fn Circular.check_may_open(self, mandate: Mandate) {
+fn Circular.check_may_open(self, mandate: Mandate) {
   actor = mandate.actor
   holder = mandate.holder
   @check_turn(actor, holder)
   has_other_stop = (actor != holder and @route.has(actor))
     or @openings.any(it => it.reader == actor and it.holder != holder)
   if has_other_stop { fail Refusal.second_stop }
+}
+
+pub fn Circular.may_open(self, mandate: Mandate) -> Bool {
+  @check_may_open(mandate) catch _ { return false }
+  true
 }
 
 pub fn Circular.open(edit self, mandate: Mandate) {

@@ -314,6 +314,34 @@ test "the approver can't get an early look as a reader's deputy" {
   })
 }
 
+test "to a deputy who can neither see nor open it, a proposal doesn't exist" {
+  with_server(() => {
+    for name in ["suzuki", "ueda", "abe"] { expect ask(name, "AWAY") == "OK" }
+    expect ask("suzuki", "SUBMIT 20000000 it Servers\nTen.\n.") == "OK 1.1 circulating"
+    for name in ["sato", "abe"] { expect stamp(name, "AGREE 1.1") == "OK 1.1 circulating" }
+
+    // The author's deputy, one whose holder has sealed, and one whose own stop comes later.
+    for (deputy, holder) in [("tanaka", "suzuki"), ("ono", "abe"), ("mori", "ueda")] {
+      for wanted in ["1", "1.1", "1.2", "2"] {
+        expect refusal(deputy, "OPEN {wanted} FOR {holder}") == "not_found"
+      }
+    }
+
+    expect refusal("ono", "OPEN 1.2 FOR ueda") == "stale"
+    expect ask("suzuki", "WITHDRAW 1.1") == "OK 1.1 withdrawn"
+    expect refusal("ono", "OPEN 1 FOR ueda") == "not_found"
+  })
+}
+
+test "a refusal doesn't tell a waiting superior whether the cost is within their limit" {
+  with_server(() => {
+    cost = each(10_000_000, 10_000_001)
+    expect ask("ueda", "SUBMIT {cost} - Servers\nTen.\n.") == "OK 1.1 circulating"
+    expect ask("ueda", "AWAY") == "OK"
+    expect refusal("mori", "OPEN 1 FOR ueda") == "not_found"
+  })
+}
+
 test "nobody takes two stops" {
   with_server(() => {
     for name in ["suzuki", "sato", "ueda", "abe"] { expect ask(name, "AWAY") == "OK" }

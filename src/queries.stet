@@ -57,7 +57,7 @@ fn waiting_for(state: State, mandate: Mandate, after: Int) -> List<Circular> {
   var found = List<Circular>()
   for row in state.circulars.all_with_key(it => it.turn_of, mandate.holder).after(after) {
     sheet = row.value()
-    sheet.check_may_open(mandate) catch _ { continue }
+    if not sheet.may_open(mandate) { continue }
     found.push(sheet)
     if found.size == page_size { break }
   }

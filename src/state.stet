@@ -111,7 +111,12 @@ pub fn State.visible_circular(self, viewer: Name, wanted: Reference) -> Circular
 // Returns what the holder of a mandate would see, for their deputy to open.
 pub fn State.circular_to_open(self, mandate: Mandate, wanted: Reference) -> Circular fails Refusal {
   current = @visible_circular(mandate.holder, Reference { proposal: wanted.proposal })
-  if current.is_withheld_from(mandate.actor) { fail Refusal.not_found }
+
+  // Any other refusal would tell a deputy about a proposal that they can neither see nor open.
+  if not (current.is_visible_to(mandate.actor) or current.may_open(mandate)) {
+    fail Refusal.not_found
+  }
+
   if not wanted.matches(current.edition) { fail Refusal.stale }
   current
 }
