@@ -79,7 +79,7 @@ These hold of every circular, and of the functions that change one ([src/circula
 
 **Checked on every change,** which isn't saved otherwise: a wording or a seal is never altered or removed, a decision is final, a new circular has its saved wording's cost and fingerprint, and only a proposal's last revision is current.
 
-**Only tested:** the chart's answers to whether a limit covers a cost and who is whose deputy, which superiors are on a route and in what order, that what should be allowed is allowed, that each request applies the rules above and shows nothing more, the fingerprint's hash, sign-in, and surviving races, crashes and a full disk. [src/model.tests](src/model.tests) plays random games against a plain model, and [test/run.py](test/run.py) runs the largest sizes through the built server.
+**Only tested:** the chart's answers to whether a limit covers a cost and who is whose deputy, which superiors are on a route and in what order, that what should be allowed is allowed, that each request applies the rules above and shows nothing more, the fingerprint's hash, sign-in, and surviving races, crashes and a full disk. [src/games.tests](src/games.tests) plays random games against a plain model, and [test/run.py](test/run.py) runs the largest sizes through the built server.
 
 ## The code
 `talk` handles a connection, `protocol` parses its requests, and `commands`, `queries` and `replies` answer them. `chart`, `route`, `wording`, `circular` and `attendance` have the rules, and `state` has the saved tables. [NOTES.md](NOTES.md) lists the open questions and the smaller rules.

@@ -19,6 +19,10 @@ pub const people: List<Text> = [
   "kato", "mori", "sato", "ito", "suzuki", "tanaka", "ueda", "abe", "ono", "hara",
 ]
 
+pub fn example_file() -> ChartFile {
+  json.decode<ChartFile>(chart_json) catch _ { panic("the example chart is well formed") }
+}
+
 pub fn example_chart() -> Chart {
-  Chart(json.decode<ChartFile>(chart_json)) catch _ { panic("the example chart is valid") }
+  Chart(example_file()) catch _ { panic("the example chart is valid") }
 }

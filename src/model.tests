@@ -1,210 +1,313 @@
-// Plays random games of one proposal against a plain model of the rules, which shares no code with
-// the server. After each move, it compares what everyone can open and see.
-import random
-import ./chart { Chart }
-import ./commands
-import ./company { example_chart, people }
-import ./protocol
-import ./queries
-import ./state { State }
+// A plain model of the desk, written from README.md and NOTES.md. It shares only the chart file's
+// records with the server, so that a slip in one isn't in both. games.tests compares the two.
+import codec
+import sha256
+import ./chart { ChartFile }
 
-// ## The model
+pub data Draft { cost: Int, departments: List<Text>, title: Text, line: Text }
 
-table superiors_of(name: Str) -> Str {
-  "tanaka"          => "suzuki sato mori kato"
-  "suzuki" or "ito" => "sato mori kato"
-  "sato" or "ueda"  => "mori kato"
-  "ono"             => "abe kato"
-  else              => "kato"
+pub type Move =
+  | route(Draft)
+  | submit(Draft)
+  | revise(number: Int, revision: Int, draft: Draft)
+  | withdraw(number: Int, revision: Int)
+  | open(number: Int, revision: Int?, holder: Text?)
+  | seal(number: Int, revision: Int, verdict: Verdict, remark: Text?)
+  | show(number: Int, revision: Int?)
+  | inbox(after: Int)
+  | mine(after: Int)
+  | away(Text)
+  | back(Text)
+  | absent
+
+pub table Verdict | verb: Str | remark_label: Str {
+  agreed          | "AGREE"   | "condition"
+  approved        | "APPROVE" | "condition"
+  returned        | "RETURN"  | "reason"
+  rejected        | "REJECT"  | "reason"
 }
 
-table limit_of(name: Str) -> Int {
-  "suzuki" => 100_000
-  "mori"   => 10_000_000
-  "kato"   => 1_000_000_000
-  else     => 1_000_000
+pub data Refused { word: Text }
+
+fn need(condition: Bool, word: Str) {
+  if not condition { fail Refused { word } }
 }
 
-table deputies_of(name: Str) -> Str {
-  "kato"   => "mori"
-  "sato"   => "ito suzuki"
-  "suzuki" => "tanaka ito"
-  "ueda"   => "ono mori"
-  "abe"    => "ono"
-  else     => ""
+pub fn commas(names: [Text]) -> Text {
+  if names.is_empty() { "-" } else { names.join(",") }
 }
 
-// Each stage reads in parallel, and the last one is the approver.
-fn stages_for(author: Str, cost: Int) -> List<List<Text>> {
-  var line = List<Text>()
-  for boss in superiors_of(author).words() {
-    line.push(boss)
-    if cost <= limit_of(boss) { break }
-  }
+// ## One revision
 
-  var heads: List<Text> = ["ueda", "hara"]
-  if cost >= 1_000_000 { heads.push("abe") }
-  heads.retain(head => head != author and not line.has(head))
+// The people of one stage read in parallel, and the last stage is the approver.
+pub data Stage { role: Text, names: List<Text> }
 
-  var stages: List<List<Text>> = line.map(name => List.filled(1, name))
-  executives_from = line.find_where(name => name == "mori" or name == "kato") else line.size - 1
-  stages.insert(executives_from, heads)
-  stages
-}
-
-type Model {
+pub data Paper {
+  number: Int,
+  revision: Int,
   author: Text,
-  stages: List<List<Text>>,
-  revision: Int = 1,
-  away: Set<Text> = Set(),
-  consents: Set<Text> = Set(),
+  draft: Draft,
+  stages: List<Stage>,
+  heads: List<(Text, Text)>,  // Each affected department, and its head.
+  status: Text = "circulating",
   opened_for: Map<Text, Text> = Map(),
-  is_returned: Bool = false,
-  is_decided: Bool = false,
+  verdicts: Map<Text, Verdict> = Map(),
+  has_condition: Bool = false,
+  seal_lines: List<Text> = [],
 }
 
-fn Model.reached(self) -> List<Text> {
+fn Paper.label(self) -> Text { "{@number}.{@revision}" }
+
+fn Paper.receipt(self) -> Text { "OK {@label()} {@status}" }
+
+fn Paper.summary(self) -> Text { "cost={@draft.cost} title={@draft.title}" }
+
+pub fn Paper.approver(self) -> Text { @stages[@stages.size - 1].names[0] }
+
+fn Paper.reached(self) -> List<Text> {
   var names = List<Text>()
   for stage in @stages {
-    names.extend(stage)
-    if not stage.all(name => @consents.has(name)) { break }
+    names.extend(stage.names)
+    if not stage.names.all(name => @verdicts.get(name) is some(:agreed)) { break }
   }
 
   names
 }
 
-fn Model.may_open(self, actor: Text, holder: Text) -> Bool {
-  is_stand_in = @away.has(holder)
-    and deputies_of(holder).words().has(actor)
-    and not @stages.any(stage => stage.has(actor))
-  actor != @author
-    and not (@is_returned or @is_decided)
-    and @reached().has(holder)
-    and not @consents.has(holder)
-    and (actor == holder or is_stand_in)
-    and (@opened_for.get(actor) else holder) == holder
-}
-
-fn Model.may_see(self, name: Text) -> Bool {
+fn Paper.is_seen_by(self, name: Text) -> Bool {
   name == @author or @reached().has(name) or @opened_for.has(name)
 }
 
-// ## The game
+// Returns why the actor can't take the holder's stop now, supposing that they may act for them.
+fn Paper.obstacle(self, actor: Text, holder: Text) -> Str? {
+  if @status == "superseded" { return "stale" }
+  if @author == actor or @author == holder { return "own" }
+  if not @reached().has(holder) { return "not_found" }
+  if @verdicts.has(holder) { return "sealed" }
+  if @status != "circulating" { return "ended" }
+  if actor != holder and @stages.any(stage => stage.names.has(actor)) { return "second_stop" }
+  if (@opened_for.get(actor) else holder) != holder { "second_stop" } else { none }
+}
 
-type Game { chart: Chart, model: Model, state: State = State {} }
+fn Paper.wording(self) -> Text {
+  "proposal {@label()}\nauthor {@author}\ncost {@draft.cost}\n"
+    + "departments {commas(@draft.departments.sorted())}\ntitle {@draft.title}\n| {@draft.line}\n"
+}
 
-// Returns none if it's refused, and then discards its edits, as the store would.
-fn Game.send(edit self, user: Str, line: Str) -> Text? {
-  var draft = copy @state
-  reply = match protocol.parse(line, "Text.\n") {
-    :query(query) => queries.run(draft, @chart, user, query).join("\n") catch _ { return none }
-    :command(command) => commands.run(edit draft, @chart, user, command, Moment.epoch()) catch _ {
-      return none
+fn Paper.fingerprint(self) -> Text { codec.hex(sha256.sha256(@wording())) }
+
+// Returns each holder, and the line for their stop.
+fn Paper.stops(self) -> List<(Text, Text)> {
+  var stops = List<(Text, Text)>()
+  for at, stage in @stages {
+    for name in stage.names {
+      departments = commas(@heads.filter(it => it.1 == name).map(it => it.0))
+      stops.push((name, "stop {at + 1} {stage.role} {name} departments={departments}"))
     }
   }
 
-  @state = draft
-  reply
+  stops
 }
 
-// Returns each actor who can open it now, and for whom.
-fn Game.compare(edit self) -> List<(Text, Text)> {
-  var possible = List<(Text, Text)>()
-  for actor in people {
-    expect (@send(actor, "SHOW 1") is not none) == @model.may_see(actor)
-    holders = people.filter(holder => @model.may_open(actor, holder))
-    expect (@send(actor, "INBOX") else panic("an inbox is never refused")).lines().size
-      == holders.size
-    for holder in holders { possible.push((actor, holder)) }
+fn Paper.progress(self, holder: Text) -> Str {
+  if @verdicts.has(holder) { return "sealed" }
+  if @status != "circulating" { return "unsealed" }
+  if @opened_for.values().has(holder) { return "opened" }
+  if @reached().has(holder) { "due" } else { "waiting" }
+}
+
+// ## The company
+
+pub data Model {
+  chart: ChartFile,
+  proposals: List<List<Paper>> = [],
+  absences: Map<Text, Text> = Map(),  // Each absent person's line in the listing.
+}
+
+fn Model.superiors(self, name: Text) -> List<Text> {
+  boss = @chart.people.first_where(it => it.name == name)?.boss else return []
+  List.filled(1, "{boss}") + @superiors(boss)
+}
+
+fn Model.limit(self, name: Text) -> Int {
+  @chart.people.first_where(it => it.name == name)?.limit else -1
+}
+
+fn Model.is_deputy(self, name: Text, holder: Text) -> Bool {
+  @chart.people.any(it => it.name == holder and it.deputies.any(deputy => deputy == name))
+}
+
+fn Model.may_act(self, actor: Text, holder: Text) -> Bool {
+  actor == holder or (@absences.has(holder) and @is_deputy(actor, holder))
+}
+
+// Returns those for whom the actor could open this revision now, starting with the actor.
+pub fn Model.holders(self, paper: Paper, actor: Text) -> List<Text> {
+  names = List.filled(1, actor) + @absences.keys().sorted().filter(name => name != actor)
+  names.filter(holder => @may_act(actor, holder) and paper.obstacle(actor, holder) is none)
+}
+
+fn Model.new_paper(self, number: Int, revision: Int, author: Text, draft: Draft) -> Paper {
+  for name in draft.departments {
+    need(@chart.departments.any(it => it.name == name), "no_department")
   }
 
-  possible
-}
-
-fn Game.try_to_open(edit self, actor: Text, holder: Text) {
-  is_allowed = @model.may_open(actor, holder)
-  expect (@send(actor, "OPEN 1 FOR {holder}") is not none) == is_allowed
-  if is_allowed { @model.opened_for[actor] = holder }
-}
-
-fn Game.try_to_seal(edit self, actor: Text, is_return: Bool) {
-  holder = copy (@model.opened_for.get(actor) else "")
-  is_last = @model.stages[@model.stages.size - 1].has(holder)
-  edition = "1.{@model.revision}"
-  consent = if is_last { "APPROVE {edition}" } else { "AGREE {edition} IF so" }
-  is_allowed = @model.may_open(actor, holder)
-  expect (@send(actor, if is_return { "RETURN {edition} No" } else { consent }) is not none)
-    == is_allowed
-  if not is_allowed { return }
-  if is_return {
-    @model.is_returned = true
-  } else {
-    @model.consents.add(holder)
-    @model.is_decided = is_last
-  }
-}
-
-fn Game.try_to_revise(edit self, cost: Int) {
-  was = copy @model
-  reply = @send(was.author, "REVISE 1.{was.revision} {cost} it,legal Title")
-  expect (reply is none) == was.is_decided
-  if was.is_decided { return }
-  stages = stages_for(was.author, cost)
-  @model = Model { author: was.author, stages, revision: was.revision + 1, away: was.away }
-}
-
-fn Game.toggle_absence(edit self, name: Text) {
-  is_leaving = @model.away.add(name)
-  if not is_leaving { @model.away.swap_remove(name) }
-  expect @send(name, if is_leaving { "AWAY" } else { "BACK" }) == "OK"
-}
-
-// Returns the model as the game left it.
-fn play(seed: u64) -> Model {
-  costs = [100_000, 100_001, 1_000_000, 1_000_001, 10_000_001]
-  var rng = random.new(seed)
-  author = people[1 + rng.below(people.size - 1)]
-  cost = costs[rng.below(costs.size)]
-  var game = Game {
-    chart: example_chart(),
-    model: Model { author, stages: stages_for(author, cost) },
-  }
-
-  expect game.send(author, "SUBMIT {cost} it,legal Title") == "OK 1.1 circulating"
-  for name in people {
-    if rng.below(3) > 0 { game.toggle_absence(name) }
-  }
-
-  for _ in 0..40 {
-    // Half of the moves are by someone whose turn it is, so that games get to their end.
-    possible = game.compare()
-    (actor, holder) = if possible.is_empty() or rng.below(2) == 0 {
-      (people[rng.below(people.size)], people[rng.below(people.size)])
-    } else {
-      possible[rng.below(possible.size)]
-    }
-
-    match rng.below(30) {
-      0 => game.try_to_revise(costs[rng.below(costs.size)])
-      1 => game.try_to_seal(actor, true)
-      2..=4 => game.toggle_absence(holder)
-      5..=9 => game.try_to_open(actor, holder)
-      10..=14 => game.try_to_seal(actor, false)
-      else => {
-        game.try_to_open(actor, holder)
-        game.try_to_seal(actor, false)
-      }
+  var heads = List<(Text, Text)>()
+  for department in @chart.departments {
+    is_compulsory = department.consulted_from is some(low) and draft.cost >= low
+    if is_compulsory or draft.departments.has(department.name) {
+      heads.push((department.name, department.head))
     }
   }
 
-  game.model
+  var early = List<Stage>(), late = List<Stage>(), heard: List<Text> = [author]
+  for boss in @superiors(author) {
+    is_past_a_head = @chart.departments.any(it => heard.has(it.head))
+    heard.push(boss)
+    if draft.cost > @limit(boss) {
+      edit side = if is_past_a_head { late } else { early }
+      side.push(Stage { role: "manager", names: [boss] })
+      continue
+    }
+
+    names = Set.of(heads.map(it => it.1).filter(head => not heard.has(head))).keys()
+    if not names.is_empty() { early.push(Stage { role: "consultant", names }) }
+    late.push(Stage { role: "approver", names: [boss] })
+    return Paper { number, revision, author, draft, stages: early + late, heads }
+  }
+
+  fail Refused { word: "no_approver" }
 }
 
-test "the server agrees with a plain model" {
-  set_time_limit(120s)
-  endings = List.filled_by(200, seed => play(u64(seed)))
+// ## Requests
 
-  // The games would show little unless they got this far.
-  expect endings.count(it => it.is_decided and it.revision > 1) >= 10
-  expect endings.count(it => it.opened_for.any((actor, holder) => actor != holder)) >= 10
+// Returns a revision that the viewer may see.
+fn Model.find(self, viewer: Text, number: Int, revision: Int?) -> Paper {
+  papers = @proposals.get(number - 1) else fail Refused { word: "not_found" }
+  current = papers[papers.size - 1]
+  wanted = revision else papers.size
+  need(papers.any(it => it.revision >= wanted and it.is_seen_by(viewer)), "not_found")
+  need(viewer != current.approver() or current.reached().has(viewer), "not_found")
+  papers[wanted - 1]
+}
+
+fn Model.save(edit self, paper: Paper) -> Text {
+  @proposals[paper.number - 1][paper.revision - 1] = paper
+  paper.receipt()
+}
+
+fn listing(lines: [Text]) -> Text { (List.filled(1, "OK {lines.size}") + lines).join("\n") }
+
+fn Model.show(self, paper: Paper) -> Text {
+  var text = "{paper.wording()}fingerprint {paper.fingerprint()}\nstatus {paper.status}"
+  for (holder, line) in paper.stops() { text.add("\n{line} {paper.progress(holder)}") }
+  for earlier in @proposals[paper.number - 1][..paper.revision] {
+    kind = if earlier.status == "superseded" { "void" } else { "seal" }
+    for line in earlier.seal_lines { text.add("\n{kind} {earlier.label()} {line}") }
+  }
+
+  "OK {text.lines().size}\n{text}"
+}
+
+fn Model.open(edit self, user: Text, number: Int, revision: Int?, named: Text?) -> Text {
+  need(@may_act(user, named else user), "not_deputy")
+  var paper = @find(named else user, number, if named is none { revision } else { none })
+  holder: Text = named else paper.opened_for.get(user) else user
+  need(@may_act(user, holder), "not_deputy")
+  obstacle = paper.obstacle(user, holder)
+  need(named is none or obstacle is none or paper.is_seen_by(user), "not_found")
+  need(revision is none or revision == paper.revision, "stale")
+  if obstacle is some(word) { fail Refused { word } }
+  paper.opened_for[user] = holder
+  _ = @save(paper)
+  @show(paper)
+}
+
+fn Model.seal(
+  edit self,
+  user: Text,
+  take paper: Paper,
+  verdict: Verdict,
+  remark: Text?,
+  now: Moment,
+) -> Text {
+  holder: Text = paper.opened_for.get(user) else user
+  need(@may_act(user, holder), "not_deputy")
+  if paper.obstacle(user, holder) is some(word) { fail Refused { word } }
+  need(paper.opened_for.has(user), "unopened")
+  need(
+    verdict == :returned or (verdict == :agreed) == (holder != paper.approver()),
+    "wrong_verdict",
+  )
+  need(verdict != :approved or paper.draft.cost <= @limit(holder), "over_limit")
+
+  givers = if user == holder { "by={user}" } else { "by={user} for={holder}" }
+  ending = if remark is some(words) { " {verdict.remark_label}={words}" } else { "" }
+  paper.seal_lines.push(
+    "{verdict.name} {givers} at={now} fingerprint={paper.fingerprint()}{ending}"
+  )
+  paper.verdicts[holder] = verdict
+  if remark is not none { paper.has_condition = true }
+  if verdict != :agreed { paper.status = verdict.name }
+  if verdict == :approved and paper.has_condition { paper.status.add("_with_conditions") }
+  @save(paper)
+}
+
+fn check_undecided(user: Text, paper: Paper) {
+  need(user == paper.author, "not_author")
+  need(paper.status != "superseded", "stale")
+  need(paper.status is "circulating" | "returned", "ended")
+}
+
+// Returns the current revision of each proposal whose number is greater than `after`.
+pub fn Model.current(self, after: Int = 0) -> List<Paper> {
+  @proposals.map(papers => papers[papers.size - 1]).filter(paper => paper.number > after)
+}
+
+fn Model.inbox_lines(self, user: Text, paper: Paper) -> List<Text> {
+  ending = if paper.is_seen_by(user) { " {paper.summary()}" } else { "" }
+  @holders(paper, user).map(holder => {
+    "{paper.label()} from={paper.author}{if holder == user { "" } else { " for={holder}" }}{ending}"
+  })
+}
+
+pub fn Model.answer(edit self, user: Text, move: Move, now: Moment) -> Text fails Refused {
+  match move {
+    :route(draft) => listing(@new_paper(0, 0, user, draft).stops().map(it => it.1))
+    :submit(draft) => {
+      paper = @new_paper(@proposals.size + 1, 1, user, draft)
+      @proposals.push([paper])
+      paper.receipt()
+    }
+    :revise(number, revision, draft) => {
+      paper = @find(user, number, revision)
+      check_undecided(user, paper)
+      next = @new_paper(number, revision + 1, user, draft)
+      _ = @save(Paper { ..paper, status: "superseded" })
+      @proposals[number - 1].push(next)
+      next.receipt()
+    }
+    :withdraw(number, revision) => {
+      paper = @find(user, number, revision)
+      check_undecided(user, paper)
+      @save(Paper { ..paper, status: "withdrawn" })
+    }
+    :open(number, revision, holder) => @open(user, number, revision, holder)
+    :seal(number, revision, verdict, remark) =>
+      @seal(user, @find(user, number, revision), verdict, remark, now)
+    :show(number, revision) => @show(@find(user, number, revision))
+    :inbox(after) => listing(@current(after).flat_map(paper => @inbox_lines(user, paper)))
+    :mine(after) => {
+      own = @current(after).filter(paper => paper.author == user)
+      listing(own.map(paper => "{paper.label()} {paper.status} {paper.summary()}"))
+    }
+    :away(name) | :back(name) => {
+      is_over = @superiors(name).has(user) and not @is_deputy(user, name)
+      need(user == name or is_over, "not_superior")
+      @absences[name] = "{name} by={user} since={now}"
+      if move is :back(_) { @absences.swap_remove(name) }
+      "OK"
+    }
+    :absent => listing(@absences.values().sorted())
+  }
 }

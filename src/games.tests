@@ -1,0 +1,240 @@
+// Plays random games against the model in model.tests. Each reply has to be the model's, word for
+// word, and each change has to pass the store's rules.
+import random { Rng }
+import server/saved_state
+import ./chart { Chart, ChartFile }
+import ./commands
+import ./company { example_file, people }
+import ./model { Draft, Model, Move, Paper, Verdict }
+import ./protocol
+import ./queries
+import ./replies
+import ./state { State }
+import ./terms { Name, Yen }
+
+// Costs and limits come from one short list, so that they're often equal or a yen apart.
+const amounts: List<Yen> = [
+  0, 100_000, 100_001, 1_000_000, 1_000_001, 10_000_000, 10_000_001, 1_000_000_000,
+]
+
+fn reference(number: Int, revision: Int?) -> Text {
+  if revision is some(given) { "{number}.{given}" } else { "{number}" }
+}
+
+fn request_line(user: Text, move: Move) -> Text {
+  match move {
+    :route(draft) => "ROUTE {draft.cost} {model.commas(draft.departments)}"
+    :submit(draft) => "SUBMIT {draft.cost} {model.commas(draft.departments)} {draft.title}"
+    :revise(number, revision, draft) =>
+      "REVISE {number}.{revision} {draft.cost} {model.commas(draft.departments)} {draft.title}"
+    :withdraw(number, revision) => "WITHDRAW {number}.{revision}"
+    :open(number, revision, none) => "OPEN {reference(number, revision)}"
+    :open(number, revision, some(holder)) => "OPEN {reference(number, revision)} FOR {holder}"
+    :seal(number, revision, verdict, none) => "{verdict.verb} {number}.{revision}"
+    :seal(number, revision, verdict, some(remark)) => {
+      lead = if verdict is :agreed | :approved { "IF " } else { "" }
+      "{verdict.verb} {number}.{revision} {lead}{remark}"
+    }
+    :show(number, revision) => "SHOW {reference(number, revision)}"
+    :inbox(after) => if after == 0 { "INBOX" } else { "INBOX {after}" }
+    :mine(after) => if after == 0 { "MINE" } else { "MINE {after}" }
+    :away(name) => if name == user { "AWAY" } else { "AWAY {name}" }
+    :back(name) => if name == user { "BACK" } else { "BACK {name}" }
+    :absent => "ABSENT"
+  }
+}
+
+// ## Comparing
+
+type Game {
+  rng: Rng,
+  chart: Chart,
+  model: Model,
+  state: State = State {},
+  now: Moment = Moment.epoch(),
+  events: Set<Text> = Set(),  // The kinds of refusal and of circular that have come up.
+}
+
+// A refused command's edits are discarded, as the store would discard them.
+fn Game.ask_server(edit self, user: Name, move: Move) -> Text {
+  body = if move is :submit(draft) | :revise(_, _, draft) { "{draft.line}\n" } else { "" }
+  match protocol.parse(request_line(user, move), body) {
+    :query(query) => replies.listing(queries.run(@state, @chart, user, query))
+    :command(command) => {
+      var after = copy @state, tx = saved_state.fake_tx("", @now)
+      reply = commands.run(edit after, @chart, user, command, @now)
+      saved_state.run_rules(@state, after, edit tx)
+      expect tx.broken_rule is none
+      @state = after
+      reply
+    }
+  }
+}
+
+fn Game.compare(edit self, user: Text, move: Move) {
+  @now += 1s
+  reply = @ask_server(user, move) catch refusal { "ERR {refusal.name}" }
+  expected = @model.answer(user, move, @now) catch refused { "ERR {refused.word}" }
+  request = "{user}> {request_line(user, move)}"  // so that a failure shows it
+  expect "{request}: {reply}" == "{request}: {expected}"
+  if reply.starts_with("ERR") { @events.add(reply) }
+}
+
+fn Game.compare_every_circular(edit self) {
+  for paper in @model.proposals.flat_map(papers => papers) {
+    for name in people { @compare(name, :show(paper.number, paper.revision)) }
+    @events.add(paper.status)
+    if paper.revision > 1 and paper.status.starts_with("approved") {
+      @events.add("an approved revision")
+    }
+
+    if paper.seal_lines.any(line => line.contains(" for=")) { @events.add("a deputy's seal") }
+  }
+}
+
+// ## Choosing moves
+
+fn pick<T: Copy>(edit rng: Rng, items: [T]) -> T { items[rng.below(items.size)] }
+
+// Redraws about this share of a chart. A boss is listed before their people, so there's no circle.
+// Limits needn't grow towards the top, and one person may head several departments.
+fn reshuffled(edit rng: Rng, take file: ChartFile, share: F64) -> ChartFile {
+  names = file.people.map(it => it.name)
+  for at, edit person in file.people {
+    if at > 0 and rng.chance(share) { person.boss = pick(edit rng, names[..at].last_items(4)) }
+    if at > 0 and rng.chance(share) { person.limit = amounts.get(rng.below(amounts.size + 3)) }
+    if rng.chance(share) {
+      person.deputies = rng.sample(names, 3).filter(name => name != person.name)
+    }
+  }
+
+  for edit department in file.departments {
+    if rng.chance(share) {
+      department.head = pick(edit rng, names)
+      department.consulted_from = amounts.get(rng.below(amounts.size * 3))
+    }
+  }
+
+  file
+}
+
+fn any_draft(edit rng: Rng) -> Draft {
+  names: List<Text> = ["sales", "it", "finance", "legal"]
+  var departments = rng.sample(names, rng.below(4))
+  if rng.chance(0.03) { departments.push("magic") }
+  cost = pick(edit rng, amounts)
+  Draft { cost, departments, title: "Title {rng.below(999)}", line: "Text {rng.below(999)}" }
+}
+
+fn any_seal(edit rng: Rng, number: Int, revision: Int, verdict: Verdict) -> Move {
+  has_remark = verdict is :returned | :rejected or rng.chance(0.25)
+  :seal(number, revision, verdict, if has_remark { "Remark {rng.below(999)}" } else { none })
+}
+
+// Any request at all, mostly about this revision, but also about old ones and ones that don't
+// exist.
+fn any_move(edit rng: Rng, paper: Paper) -> Move {
+  number = if rng.chance(0.9) { paper.number } else { rng.between(1, 5) }
+  revision = if rng.chance(0.6) { paper.revision } else { rng.between(1, paper.revision + 1) }
+  optional_revision: Int? = if rng.chance(0.5) { revision } else { none }
+  match rng.below(20) {
+    0 => :route(any_draft(edit rng))
+    1 | 2 => :revise(number, revision, any_draft(edit rng))
+    3 => :withdraw(number, revision)
+    4 => :show(number, optional_revision)
+    5 => if rng.chance(0.5) { :inbox(number - 1) } else { :mine(number - 1) }
+    6 => :away(pick(edit rng, people))
+    7 => :back(pick(edit rng, people))
+    8 => :absent
+    9 | 10 => :open(number, optional_revision, none)
+    11..=14 => :open(number, optional_revision, pick(edit rng, people))
+    else => any_seal(edit rng, number, revision, pick(edit rng, Verdict.all))
+  }
+}
+
+// Each of the holder's deputies tries to open it for them.
+fn Game.send_deputies(edit self, paper: Paper, holder: Text) {
+  for deputy in @model.chart.people.filter(it => it.name == holder).flat_map(it => it.deputies) {
+    @compare(deputy, :open(paper.number, @rng.between(1, paper.revision), holder))
+  }
+}
+
+// Someone whose turn it is opens it or seals it or both, so that games get to their end.
+fn Game.advance(edit self, paper: Paper) {
+  turns = people.flat_map(actor => @model.holders(paper, actor).map(holder => (actor, holder)))
+  (actor, holder) = @rng.choice(turns) else return
+  if @rng.chance(0.2) { @send_deputies(paper, holder) }
+  if @rng.chance(0.9) {
+    @compare(actor, :open(paper.number, none, if actor == holder { none } else { holder }))
+  }
+
+  consent: Verdict = if holder == paper.approver() { :approved } else { :agreed }
+  verdict = if @rng.chance(0.7) { consent } else { pick(edit @rng, Verdict.all) }
+  if @rng.chance(0.8) {
+    @compare(actor, any_seal(edit @rng, paper.number, paper.revision, verdict))
+  }
+}
+
+fn Game.take_turn(edit self) {
+  name = pick(edit @rng, people)
+  papers = @model.current()
+  if papers.is_empty() or (papers.size < 4 and @rng.chance(0.1)) {
+    return @compare(name, :submit(any_draft(edit @rng)))
+  }
+
+  paper = pick(edit @rng, papers)
+  match @rng.below(30) {
+    0 => {
+      @model.chart = reshuffled(edit @rng, @model.chart, 0.4)
+      @chart = Chart(@model.chart)
+    }
+    1 => @compare(paper.author, :revise(paper.number, paper.revision, any_draft(edit @rng)))
+    2..=4 => @compare(name, if @model.absences.has(name) { :back(name) } else { :away(name) })
+    5..=7 => @compare(paper.author, any_move(edit @rng, paper))
+    8..=10 => @compare(@rng.choice(paper.opened_for.keys()) else name, any_move(edit @rng, paper))
+    11..=13 => @compare(name, any_move(edit @rng, paper))
+    14..=16 => @send_deputies(paper, name)
+    else => @advance(paper)
+  }
+
+  @compare(paper.author, :mine(0))
+  for viewer in people {
+    @compare(viewer, :inbox(0))
+    @compare(viewer, :show(paper.number, none))
+  }
+}
+
+// Half of the games begin with the example chart. Returns what came up.
+fn play(seed: u64) -> Set<Text> {
+  var rng = random.new(seed)
+  file = reshuffled(edit rng, example_file(), if seed % 2 == 0 { 0.0 } else { 1.0 })
+  var game = Game { rng, chart: Chart(file), model: Model { chart: file } }
+  for name in people {
+    if game.rng.chance(0.6) { game.compare(name, :away(name)) }
+  }
+
+  for _ in 0..60 { game.take_turn() }
+  game.compare_every_circular()
+  game.events
+}
+
+test "the server agrees with a plain model, in games that reach every ending and refusal" {
+  set_time_limit(120s)
+  games = List.filled_by(200, seed => play(u64(seed)))
+
+  refusals = """
+    no_department no_approver not_found own sealed ended unopened wrong_verdict over_limit stale
+    not_author not_deputy second_stop not_superior
+    """
+  statuses = "circulating returned approved approved_with_conditions rejected withdrawn superseded"
+  var wanted: List<Text> = ["an approved revision", "a deputy's seal"]
+  for word in refusals.words() { wanted.push("ERR {word}") }
+  for word in statuses.words() { wanted.push(word) }
+  expect wanted.filter(event => games.count(it => it.has(event)) < 10) == []
+}
+
+// `stet test --for` keeps drawing new seeds for this one.
+test "the server agrees with a plain model, in any game" (seed: u64) {
+  set_time_limit(120s)
+  _ = play(seed)
+}
