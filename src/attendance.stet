@@ -15,11 +15,15 @@ pub fn Attendance.new() -> Attendance { Attendance {} }
 // Shows that `actor` may act in the name of `holder`. Only this module can make one.
 pub check Mandate { pub actor: Name, pub holder: Name }
 
+pub spec fn Attendance.is_away(self, name: Name) -> Bool { @absences.row(name) is not none }
+
+pub spec fn Attendance.may_act(self, chart: Chart, actor: Name, holder: Name) -> Bool {
+  actor == holder or (@is_away(holder) and chart.is_deputy(actor, holder))
+}
+
 pub fn Attendance.mandate(self, chart: Chart, actor: Name, holder: Name) -> Mandate? {
   claim if result is some(given) { given.actor == actor and given.holder == holder }
-  claim if actor != holder and result is not none {
-    @absences.row(holder) is not none and chart.is_deputy(actor, holder)
-  }
+  claim (result is not none) == @may_act(chart, actor, holder)
 
   is_allowed = actor == holder or (@absences.has(holder) and chart.is_deputy(actor, holder))
   if is_allowed { Mandate { actor, holder } } else { none }
