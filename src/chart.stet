@@ -38,7 +38,6 @@ pub fn Chart.new(file: ChartFile) -> Chart fails BadChart {
   var people = Map<Name, Person>(), department_names = Set<Name>()
   for at, person in file.people {
     invariant every done in file.people[..at] { people.get(done.name) == done }
-    invariant every name, done in people { done.name == name and file.people.has(done) }
 
     if people.has(person.name) { fail BadChart { why: "{person.name} is listed twice" } }
     people[person.name] = person
@@ -81,7 +80,11 @@ pub fn Chart.has(self, name: Name) -> Bool {
   @people.has(name)
 }
 
-pub fn Chart.is_head(self, name: Name) -> Bool { @departments.any(it => it.head == name) }
+pub fn Chart.is_head(self, name: Name) -> Bool {
+  claim result == any department in @departments { department.head == name }
+
+  @departments.any(it => it.head == name)
+}
 
 pub fn Chart.is_deputy(self, name: Name, holder: Name) -> Bool {
   claim result == any person in @listed { person.name == holder and person.deputies.has(name) }
@@ -123,23 +126,16 @@ pub fn Chart.superiors(self, name: Name) -> List<Name> {
   var superiors = List<Name>(), next = @people.get(name)?.boss
   while next is some(boss) {
     invariant next == @boss_of(superiors.last() else name)
-    invariant superiors.is_empty() or superiors.get(0) == @boss_of(name)
     invariant every i in 0..superiors.size - 1 { @boss_of(superiors[i]) == superiors.get(i + 1) }
 
     superiors.push(boss)
     next = @people.get(boss)?.boss
   }
 
-  prove @is_line(superiors)
   prove every i in 0..superiors.size {
     every j in 0..i { superiors[j] != superiors[i] }
   } by {
     line_never_repeats(self, superiors, j, i)
-  }
-
-  prove every i in 0..superiors.size { superiors[i] != name } by {
-    prove @boss_of(superiors[i]) == superiors.get(i + 1)
-    if i + 1 < superiors.size { line_never_repeats(self, superiors, 0, i + 1) }
   }
 
   superiors
@@ -150,9 +146,6 @@ proof fn line_never_repeats(chart: Chart, line: [Name], low: Int, high: Int) {
   require chart.is_line(line), 0 <= low < high < line.size
   decreases line.size - high
   claim line[low] != line[high]
-
-  prove chart.boss_of(line[low]) == line.get(low + 1)
-  prove chart.boss_of(line[high]) == line.get(high + 1)
 
   if high + 1 < line.size { line_never_repeats(chart, line, low + 1, high + 1) }
 }
