@@ -46,6 +46,7 @@ pub type Circular {
 }
   // **Own proposal.** The author has no seal on it, in any name, and none is given in theirs.
   claim every seal in @seals { seal.giver != @author and seal.holder != @author }
+  claim not @route.has(@author)
 
   // **Exact wording.** Each seal bears this wording's fingerprint, and its giver opened it.
   // allow(slow-guard): a route is as long as the operator's chart makes it
@@ -78,6 +79,12 @@ pub type Circular {
     if seal.opinion.verdict is :approved | :rejected { seal.holder == @route.approver.holder }
   }
 
+  // No seal follows a return or a decision, and what's decided isn't withdrawn or replaced.
+  claim every i in 0..@seals.size - 1 { @seals[i].opinion.verdict is :agreed }
+  claim every seal in @seals {
+    if seal.opinion.verdict is :approved | :rejected { not @is_withdrawn and not @is_superseded }
+  }
+
 // Every stop before the approver's has a seal that agrees, with or without a condition.
 spec fn Circular.all_have_agreed(self) -> Bool {
   every stop in @route.consulted {
@@ -85,6 +92,43 @@ spec fn Circular.all_have_agreed(self) -> Bool {
       seal.holder == stop.holder and seal.opinion.verdict is :agreed
     }
   }
+}
+
+spec fn Circular.approver_has(self, verdict: Verdict) -> Bool {
+  any seal in @seals {
+    seal.holder == @route.approver.holder and seal.opinion.verdict == verdict
+  }
+}
+
+spec fn Circular.is_circulating(self) -> Bool {
+  not @is_superseded
+    and not @is_withdrawn
+    and every seal in @seals { seal.opinion.verdict is :agreed }
+}
+
+// This person has a stop, and every stop with an earlier step has agreed.
+pub spec fn Circular.has_come_to(self, holder: Name) -> Bool {
+  if holder == @route.approver.holder { return @all_have_agreed() }
+  own = @route.consulted.first_where(stop => stop.holder == holder) else return false
+  every stop in @route.consulted {
+    if stop.step < own.step {
+      any seal in @seals {
+        seal.holder == stop.holder and seal.opinion.verdict is :agreed
+      }
+    }
+  }
+}
+
+// It's the holder's turn, and the actor is neither the author nor bound to another stop.
+pub spec fn Circular.awaits(self, actor: Name, holder: Name) -> Bool {
+  @is_circulating()
+    and @has_come_to(holder)
+    and (every seal in @seals { seal.holder != holder })
+    and actor != @author
+    and (actor == holder or not @route.has(actor))
+    and every opening in @openings {
+      if opening.reader == actor { opening.holder == holder }
+    }
 }
 
 pub Circular is store.Row
@@ -112,6 +156,19 @@ pub fn Circular.status(self) -> Status {
   // Nothing counts as approved over a missing consultation.
   claim if result is :approved | :approved_with_conditions { @all_have_agreed() }
 
+  // It's approved or rejected exactly if the approver's seal says so.
+  claim (result is :approved | :approved_with_conditions) == @approver_has(:approved)
+  claim (result is :rejected) == @approver_has(:rejected)
+
+  // An approval is plain exactly if nobody set a condition.
+  claim if @approver_has(:approved) {
+    (result is :approved) == every seal in @seals { seal.opinion.remark is none }
+  }
+
+  claim (result is :circulating) == @is_circulating()
+  claim (result is :superseded) == @is_superseded
+  claim (result is :withdrawn) == (@is_withdrawn and not @is_superseded)
+
   if @is_superseded { return :superseded }
   if @is_withdrawn { return :withdrawn }
   if @has_verdict(:rejected) { return :rejected }
@@ -137,6 +194,8 @@ fn Circular.has_consent_of(self, holder: Name) -> Bool {
 
 // Whether it has come as far as this person's stop. It stays true after they've sealed.
 fn Circular.has_reached(self, holder: Name) -> Bool {
+  claim result == @has_come_to(holder)
+
   consulted = @route.consulted
   if holder == @route.approver.holder { return consulted.all(it => @has_consent_of(it.holder)) }
   own = consulted.first_where(it => it.holder == holder) else return false
@@ -197,14 +256,34 @@ fn Circular.check_may_open(self, mandate: Mandate) {
 }
 
 pub fn Circular.may_open(self, mandate: Mandate) -> Bool {
+  claim result == @awaits(mandate.actor, mandate.holder)
+
   @check_may_open(mandate) catch _ { return false }
   true
 }
 
 pub fn Circular.open(edit self, mandate: Mandate) {
+  claim succeeds == (old self).awaits(mandate.actor, mandate.holder)
+
   @check_may_open(mandate)
   opening = Opening { reader: mandate.actor, holder: mandate.holder }
   if not @openings.has(opening) { @openings.push(opening) }
+}
+
+pub spec fn Circular.accepts(
+  self,
+  chart: Chart,
+  giver: Name,
+  holder: Name,
+  verdict: Verdict,
+) -> Bool {
+  is_approver = holder == @route.approver.holder
+  @awaits(giver, holder) and @openings.has(Opening { reader: giver, holder }) and match verdict {
+    :agreed => not is_approver
+    :approved => is_approver and chart.may_approve(holder, @cost)
+    :rejected => is_approver
+    :returned => true
+  }
 }
 
 pub fn Circular.seal(edit self, chart: Chart, mandate: Mandate, opinion: Opinion, now: Moment) {
@@ -231,6 +310,10 @@ pub fn Circular.seal(edit self, chart: Chart, mandate: Mandate, opinion: Opinion
 
   // **Limits.** An approval is within the limit of the person in whose name it's given.
   claim if succeeds and opinion.verdict is :approved { chart.may_approve(mandate.holder, @cost) }
+
+  // **Turns.** It's accepted exactly if it's this stop's turn, the giver has opened it for that
+  // stop, and the verdict is one that the stop may give.
+  claim succeeds == (old self).accepts(chart, mandate.actor, mandate.holder, opinion.verdict)
 
   giver = mandate.actor
   holder = mandate.holder
