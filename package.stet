@@ -5,3 +5,6 @@ limits src/main.stet
   may listen on $--listen
   may read $--chart, $BACKUP_SENT
   may edit $--data, data
+
+  // A change that skipped its proof could break a rule that README.md calls proved.
+  nobody may use saved_state.Tx.skip_proof

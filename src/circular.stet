@@ -8,7 +8,7 @@ import ./route { Route }
 import ./terms { Edition, Name, Phrase, Yen }
 import ./wording { Fingerprint, Wording }
 
-const max_revisions = 100
+pub const max_revisions = 100
 
 pub table Verdict | is_consent: Bool {
   agreed          | true

@@ -61,7 +61,35 @@ pub State is saved_state.Stored {
     })
 
     tx.guard_rule("a proposal's last revision is its only current one", one_is_current)
+
+    // No change that the server makes can break those rules. Only tests skip this proof.
+    if not tx.skips_proof {
+      proved require if before.is_valid() { after.is_valid() }
+      proved require wordings_are_fixed
+      proved require if before.is_valid() { only_grows }
+      proved require if before.is_valid() { fits_wording }
+      proved require if before.is_valid() { one_is_current }
+    }
   }
+}
+
+// What's true of a new store, and stays true after every change.
+pub spec fn State.is_valid(self) -> Bool {
+  every key: EditionKey {
+    if @circulars.row(key) is some(sheet) { @is_filed_at(key, sheet) }
+  }
+}
+
+pub proof fn new_state_is_valid() { claim State {}.is_valid() }
+
+// It's saved under its own number, in a run of revisions from 1 of which only the last is current.
+spec fn State.is_filed_at(self, key: EditionKey, sheet: Circular) -> Bool {
+  (proposal, revision) = key
+  key == key_of(sheet.edition)
+    and proposal <= @proposal_count
+    and revision <= circular.max_revisions
+    and sheet.is_superseded == (@circulars.row((proposal, revision + 1)) is not none)
+    and (revision == 1 or @circulars.row((proposal, revision - 1)) is not none)
 }
 
 fn continues(was: Circular, now: Circular) -> Bool {
@@ -97,11 +125,23 @@ pub fn State.wording_of(self, sheet: Circular) -> Wording {
 
 // Returns a proposal's circulars, from its first revision to its current one.
 pub fn State.history(self, proposal: Number) -> List<Circular> {
-  @circulars.all().under(proposal).values()
+  claim every i in 0..result.size { @circulars.row((proposal, i + 1)) == result[i] }
+  claim @circulars.row((proposal, result.size + 1)) is none
+
+  var sheets = List<Circular>()
+  while @circulars.get((proposal, sheets.size + 1)) is some(sheet) {
+    invariant every i in 0..sheets.size { @circulars.row((proposal, i + 1)) == sheets[i] }
+
+    sheets.push(sheet)
+  }
+
+  sheets
 }
 
 // To someone who may not see it, a proposal looks the same as one that doesn't exist.
 pub fn State.visible_circular(self, viewer: Name, wanted: Reference) -> Circular fails Refusal {
+  claim if @is_valid() and succeeds { @circulars.row(key_of(result.edition)) == result }
+
   history = @history(wanted.proposal)
   position = history.find_last_where(it => wanted.matches(it.edition)) else fail Refusal.not_found
   if not circular.may_see(viewer, history[position..]) { fail Refusal.not_found }
