@@ -208,8 +208,19 @@ pub fn Circular.is_turn_of(self, holder: Name) -> Bool {
 
 // ## Who may see it
 
+pub spec fn Circular.admits(self, name: Name) -> Bool {
+  name == @author or @has_come_to(name) or any opening in @openings { opening.reader == name }
+}
+
+// This person is to decide the current revision, which still lacks a consent.
+pub spec fn Circular.keeps_waiting(self, name: Name) -> Bool {
+  not @is_superseded and name == @route.approver.holder and not @all_have_agreed()
+}
+
 // A deputy sees it only by opening it, which leaves a record and binds them to that stop.
 pub fn Circular.is_visible_to(self, name: Name) -> Bool {
+  claim result == @admits(name)
+
   name == @author or @has_reached(name) or @openings.any(it => it.reader == name)
 }
 

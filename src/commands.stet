@@ -1,12 +1,13 @@
 // The requests that write. Each edits a draft of the State, which is discarded if it's refused.
 import ./attendance { Mandate }
 import ./chart { Chart }
-import ./circular { Circular }
+import ./circular { Circular, Opening, Seal, Verdict }
 import ./protocol { Command }
 import ./queries
 import ./refusal { Refusal }
 import ./replies
-import ./state { key_of, State }
+import ./route
+import ./state { EditionKey, key_of, State }
 import ./terms { Edition, Name }
 import ./wording { Wording }
 
@@ -18,6 +19,43 @@ const bytes_per_stop = 256
 
 // Returns the reply.
 pub fn run(edit state: State, chart: Chart, user: Name, command: Command, now: Moment) -> Text {
+  // These speak of every saved circular, so a new kind of command has to keep them too.
+  claim if succeeds and (old state).is_valid() {
+    every key: EditionKey { has_fair_seals(old state, state, key, user, command, now) }
+  }
+
+  claim if succeeds and (old state).is_valid() {
+    every key: EditionKey {
+      has_fair_openings(old state, state, key, chart, user, command)
+    }
+  }
+
+  claim if succeeds and (old state).is_valid() {
+    every key: EditionKey {
+      is_authors_doing(old state, state, key, chart, user, command)
+    }
+  }
+
+  // A seal is accepted exactly if it's the user's to give.
+  claim if (old state).is_valid() and command is :seal(edition, opinion) {
+    succeeds == may_seal(old state, chart, user, edition, opinion.verdict)
+  }
+
+  // An opening is recorded only for the circular that's in the reply.
+  claim if succeeds and (old state).is_valid() {
+    every key: EditionKey {
+      if state.circulars.row(key) is some(sheet) and sheet.openings != openings_at(old state, key) {
+        result == replies.listing(queries.describe(state, sheet))
+      }
+    }
+  }
+
+  // Nobody gains the right to act for another by a request of their own.
+  claim every holder: Name {
+    state.attendance.may_act(chart, user, holder)
+      == (old state).attendance.may_act(chart, user, holder)
+  }
+
   match command {
     :submit(wording) => {
       state.proposal_count += 1
@@ -83,4 +121,86 @@ fn circulate(edit state: State, sheet: Circular, wording: Wording) -> Text {
 fn save(edit state: State, sheet: Circular) -> Text {
   state.circulars.put(key_of(sheet.edition), sheet)
   "OK {sheet.edition.label()} {sheet.status().name}"
+}
+
+// ## What a request may do to a saved circular
+
+spec fn seals_at(state: State, key: EditionKey) -> [Seal] {
+  state.circulars.row(key)?.seals else []
+}
+
+spec fn openings_at(state: State, key: EditionKey) -> [Opening] {
+  state.circulars.row(key)?.openings else []
+}
+
+// A seal request adds the user's own seal to the revision that it names. Nothing else changes one.
+spec fn has_fair_seals(
+  before: State,
+  after: State,
+  key: EditionKey,
+  user: Name,
+  command: Command,
+  now: Moment,
+) -> Bool {
+  if command is :seal(edition, opinion) and key == key_of(edition) {
+    sheet = before.circulars.row(key) else return false
+    holder = sheet.holder_served_by(user)
+    seal = Seal { giver: user, holder, opinion, at: now, fingerprint: sheet.fingerprint }
+    return seals_at(after, key) == sheet.seals + [seal]
+  }
+
+  seals_at(after, key) == seals_at(before, key)
+}
+
+spec fn may_seal(
+  state: State,
+  chart: Chart,
+  user: Name,
+  edition: Edition,
+  verdict: Verdict,
+) -> Bool {
+  sheet = state.circulars.row(key_of(edition)) else return false
+  holder = sheet.holder_served_by(user)
+  state.attendance.may_act(chart, user, holder) and sheet.accepts(chart, user, holder, verdict)
+}
+
+// A new opening is the user's own, by OPEN, for a stop that's due and that they may act for.
+spec fn has_fair_openings(
+  before: State,
+  after: State,
+  key: EditionKey,
+  chart: Chart,
+  user: Name,
+  command: Command,
+) -> Bool {
+  every opening in openings_at(after, key) {
+    openings_at(before, key).has(opening)
+      or (command is :open(_) | :open_for(_, _)
+        and opening.reader == user
+        and before.attendance.may_act(chart, user, opening.holder)
+        and before.circulars.row(key) is some(sheet)
+        and sheet.awaits(user, opening.holder))
+  }
+}
+
+// Only its author begins, replaces or withdraws a circular. A new one has the wording that they
+// sent, and the route that the wording calls for.
+spec fn is_authors_doing(
+  before: State,
+  after: State,
+  key: EditionKey,
+  chart: Chart,
+  user: Name,
+  command: Command,
+) -> Bool {
+  sheet = after.circulars.row(key) else return before.circulars.row(key) is none
+  if before.circulars.row(key) is some(was) {
+    return was.author == user
+      or (sheet.is_withdrawn == was.is_withdrawn and sheet.is_superseded == was.is_superseded)
+  }
+
+  command is :submit(wording) | :revise(_, wording)
+    and sheet.author == user
+    and after.wordings.row(key) == wording
+    and route.is_adequate(sheet.route, chart, user, wording.cost, wording.departments)
 }

@@ -5,7 +5,7 @@ import ./circular { Circular }
 import ./protocol { Query }
 import ./replies
 import ./route
-import ./state { State }
+import ./state { key_of, State }
 import ./terms { Name, Number }
 
 const page_size = 100
@@ -24,6 +24,10 @@ pub fn run(state: State, chart: Chart, user: Name, query: Query) -> List<Text> {
 
 // The whole circular: its wording, how it stands, and its seals, after those on earlier revisions.
 pub fn describe(state: State, sheet: Circular) -> List<Text> {
+  // It begins with the very lines that the fingerprint is made from.
+  claim state.wordings.row(key_of(sheet.edition)) is some(wording)
+    and wording.lines(sheet.edition, sheet.author).is_prefix_of(result)
+
   so_far = state.history(sheet.edition.proposal)
     .filter(it => it.edition.revision <= sheet.edition.revision)
   state.wording_of(sheet).lines(sheet.edition, sheet.author)

@@ -127,6 +127,11 @@ pub fn State.wording_of(self, sheet: Circular) -> Wording {
 pub fn State.history(self, proposal: Number) -> List<Circular> {
   claim every i in 0..result.size { @circulars.row((proposal, i + 1)) == result[i] }
   claim @circulars.row((proposal, result.size + 1)) is none
+  claim if @is_valid() {
+    every revision: Number {
+      @circulars.row((proposal, revision)) == result.get(revision - 1)
+    }
+  }
 
   var sheets = List<Circular>()
   while @circulars.get((proposal, sheets.size + 1)) is some(sheet) {
@@ -135,12 +140,58 @@ pub fn State.history(self, proposal: Number) -> List<Circular> {
     sheets.push(sheet)
   }
 
+  prove every revision: Number {
+    if @is_valid() and revision > sheets.size { @circulars.row((proposal, revision)) is none }
+  } by {
+    revisions_have_no_gap(self, proposal, sheets.size + 1, revision)
+  }
+
   sheets
+}
+
+proof fn revisions_have_no_gap(state: State, proposal: Number, low: Number, high: Number) {
+  require state.is_valid(), low <= high, state.circulars.row((proposal, low)) is none
+  decreases high
+  claim state.circulars.row((proposal, high)) is none
+
+  if low < high { revisions_have_no_gap(state, proposal, low, high - 1) }
+}
+
+// The rule for who may see a revision: it or a later one admits them, and they aren't the approver
+// who's still waiting.
+pub spec fn State.shows(self, viewer: Name, proposal: Number, revision: Number) -> Bool {
+  is_admitted = any later: Number {
+    later >= revision and @circulars.row((proposal, later)) is some(sheet) and sheet.admits(viewer)
+  }
+
+  is_admitted and every other: Number {
+    if @circulars.row((proposal, other)) is some(sheet) { not sheet.keeps_waiting(viewer) }
+  }
+}
+
+// Whether this is the revision that's wanted, and the viewer may see it.
+pub spec fn State.finds(self, viewer: Name, wanted: Reference, revision: Number) -> Bool {
+  sheet = @circulars.row((wanted.proposal, revision)) else return false
+  is_wanted = if wanted.revision is some(named) {
+    named == revision
+  } else {
+    not sheet.is_superseded
+  }
+
+  is_wanted and @shows(viewer, wanted.proposal, revision)
 }
 
 // To someone who may not see it, a proposal looks the same as one that doesn't exist.
 pub fn State.visible_circular(self, viewer: Name, wanted: Reference) -> Circular fails Refusal {
-  claim if @is_valid() and succeeds { @circulars.row(key_of(result.edition)) == result }
+  claim if @is_valid() and succeeds {
+    @circulars.row((wanted.proposal, result.edition.revision)) == result
+      and @finds(viewer, wanted, result.edition.revision)
+  }
+
+  claim if fails { fails Refusal.not_found }
+  claim if @is_valid() and fails {
+    every revision: Number { not @finds(viewer, wanted, revision) }
+  }
 
   history = @history(wanted.proposal)
   position = history.find_last_where(it => wanted.matches(it.edition)) else fail Refusal.not_found
