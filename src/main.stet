@@ -11,8 +11,17 @@ import server/config
 import server/listener
 import server/saved_state
 import ./chart { Chart, ChartFile }
+import ./circular { Circular }
+import ./commands
 import ./state { database }
 import ./talk
+
+// These keep new code from going round the claims on a connection and on a request.
+claim never uses saved_state.Database.change except [talk.respond]
+claim never uses saved_state.Database.state except [talk.respond]
+claim never uses talk.respond except [talk.handle_connection]
+claim never uses Circular.open except [commands.run]
+claim never uses Circular.seal except [commands.run]
 
 data Options is cli.Cli {
   listen: net.Address,  // where clients connect

@@ -65,6 +65,21 @@ test "someone who has left the chart can't sign in" {
   with_server(() => { expect refusal("retired", "QUIT") == "unauthorized" })
 }
 
+test "a connection keeps its own user, whoever else signs in" {
+  with_server(() => {
+    for name in ["tanaka", "suzuki"] {
+      expect write_bytes(name, "LOGIN {token(name)}\n", 1s).bytes() == "OK {name}\n"
+    }
+
+    expect write_bytes("tanaka", "SUBMIT 5 - Pens\nRed.\n.\n", 1s).bytes() == "OK 1.1 circulating\n"
+    expect write_bytes("suzuki", "OPEN 1\n", 1s).bytes().contains("\nauthor tanaka\n")
+    expect write_bytes("tanaka", "APPROVE 1.1\n", 1s).bytes().starts_with("ERR own")
+    again = write_bytes("tanaka", "LOGIN {token("suzuki")}\nAPPROVE 1.1\n", 1s)
+    expect again.bytes().starts_with("ERR unknown") and again.is_closed()
+    expect write_bytes("suzuki", "APPROVE 1.1\n", 1s).bytes() == "OK 1.1 approved\n"
+  })
+}
+
 test "a proposal's text never runs as commands" {
   with_server(() => {
     text = "SUBMIT 5 - Pens\nRed.\n."

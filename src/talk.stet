@@ -31,6 +31,13 @@ pub fn handle_connection(
   chart: Chart,
   tokens: config.Tokens,
 ) {
+  // Every request runs in the name of the person whose token was accepted on this connection.
+  claim before respond(_, name, _, _) {
+    chart.has(name)
+      and last auth_throttle.verify_token_text returned :valid(owner)
+      and owner == name
+  }
+
   user = sign_in(edit connection, chart, tokens) else return
   connection.idle_timeout = signed_in_idle_timeout
   connection.send("OK {user}\n")
@@ -91,6 +98,9 @@ fn read_body(edit connection: listener.Connection) -> List<u8> {
 }
 
 fn respond(chart: Chart, user: Name, line: [u8], body: [u8]) -> Text {
+  claim before queries.run(_, _, name, _) { name == user }
+  claim before commands.run(_, _, name, _, _) { name == user }
+
   match protocol.parse(line, body) {
     :query(query) => replies.listing(queries.run(database.state(), chart, user, query))
     :command(command) => database.change(rules.no_caller(), (state, tx) => {
