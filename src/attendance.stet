@@ -29,6 +29,16 @@ pub fn Attendance.mandate(self, chart: Chart, actor: Name, holder: Name) -> Mand
   if is_allowed { Mandate { actor, holder } } else { none }
 }
 
+// Returns the actor's own mandate, and then one for each absent person whose deputy they are.
+pub fn Attendance.mandates(self, chart: Chart, actor: Name) -> List<Mandate> {
+  claim every given in result {
+    given.actor == actor and @may_act(chart, actor, given.holder)
+  }
+
+  absent_others = @absentees().map(it => it.0).filter(name => name != actor)
+  ([actor] + absent_others).filter_map(holder => @mandate(chart, actor, holder))
+}
+
 pub fn Attendance.absentees(self) -> List<(Name, Absence)> { @absences.all().to_list() }
 
 pub fn Attendance.mark_away(edit self, chart: Chart, user: Name, person: Name, now: Moment) {

@@ -203,6 +203,11 @@ fn Circular.has_reached(self, holder: Name) -> Bool {
 }
 
 pub fn Circular.is_turn_of(self, holder: Name) -> Bool {
+  claim result
+    == (@is_circulating()
+      and @has_come_to(holder)
+      and every seal in @seals { seal.holder != holder })
+
   @status() is :circulating and @has_reached(holder) and not @is_sealed_for(holder)
 }
 

@@ -2,13 +2,12 @@
 import ./attendance { Mandate }
 import ./chart { Chart }
 import ./circular { Circular }
+import ./pages { are_rising, is_page, page_size }
 import ./protocol { Query }
 import ./replies
 import ./route
-import ./state { key_of, State }
+import ./state { EditionKey, key_of, State }
 import ./terms { Name, Number }
-
-const page_size = 100
 
 pub fn run(state: State, chart: Chart, user: Name, query: Query) -> List<Text> {
   match query {
@@ -36,40 +35,90 @@ pub fn describe(state: State, sheet: Circular) -> List<Text> {
 }
 
 fn mine(state: State, user: Name, after: Int) -> List<Text> {
-  sheets = state.circulars.all_with_key(it => it.current_by, user).after(after).limit(page_size)
-  sheets.values().map(sheet => {
-    "{sheet.edition.label()} {sheet.status().name} {summary(state, sheet)}"
-  })
+  written_by(state, user, after).map(key => own_line(state, key))
+}
+
+spec fn is_written_by(state: State, key: EditionKey, user: Name) -> Bool {
+  state.circulars.row(key) is some(sheet) and sheet.author == user and not sheet.is_superseded
+}
+
+fn written_by(state: State, user: Name, after: Int) -> List<EditionKey> {
+  claim is_page(result, key => key.0 > after and is_written_by(state, key, user))
+
+  walk = state.circulars.all_with_key(it => it.current_by, user).after(after)
+  prove every key: EditionKey {
+    (walk.rows_left().get(key) is not none) == (key.0 > after and is_written_by(state, key, user))
+  }
+
+  walk.limit(page_size).keys()
+}
+
+fn own_line(state: State, key: EditionKey) -> Text {
+  sheet = state.circular_at(key)
+  "{sheet.edition.label()} {sheet.status().name} {summary(state, sheet)}"
 }
 
 // What's waiting for the user, and for the absent people whose deputy they are.
 fn inbox(state: State, chart: Chart, user: Name, after: Int) -> List<Text> {
+  first_page(
+    state.attendance.mandates(chart, user).map(mandate => inbox_lines(state, mandate, after))
+  )
+}
+
+// A page holds all of a proposal's lines, since the next one begins after its number.
+fn first_page(lists: [List<(Number, Text)>]) -> List<Text> {
   var lines = Map<Number, List<Text>>()
-  absent_others = state.attendance.absentees().map(it => it.0).filter(name => name != user)
-  for holder in [user] + absent_others {
-    mandate = state.attendance.mandate(chart, user, holder) else continue
-    for sheet in waiting_for(state, mandate, after) {
-      lines.get_or_insert(sheet.edition.proposal, []).push(inbox_line(state, sheet, mandate))
-    }
+  for list in lists {
+    for (proposal, line) in list { lines.get_or_insert(proposal, []).push(line) }
   }
 
-  // A page holds all of a proposal's lines, since the next one begins after its number.
   lines.entry_list().sorted_by(it => it.key).first_items(page_size).flat_map(it => it.value)
 }
 
-fn waiting_for(state: State, mandate: Mandate, after: Int) -> List<Circular> {
-  var found = List<Circular>()
+// Returns each line with its proposal's number.
+fn inbox_lines(state: State, mandate: Mandate, after: Int) -> List<(Number, Text)> {
+  waiting_for(state, mandate, after).map(key => (key.0, inbox_line(state, key, mandate)))
+}
+
+spec fn is_waiting_for(state: State, key: EditionKey, actor: Name, holder: Name) -> Bool {
+  state.circulars.row(key) is some(sheet) and sheet.awaits(actor, holder)
+}
+
+fn waiting_for(state: State, mandate: Mandate, after: Int) -> List<EditionKey> {
+  claim is_page(
+    result,
+    key => key.0 > after and is_waiting_for(state, key, mandate.actor, mandate.holder),
+  )
+
+  var found = List<EditionKey>()
   for row in state.circulars.all_with_key(it => it.turn_of, mandate.holder).after(after) {
-    sheet = row.value()
-    if not sheet.may_open(mandate) { continue }
-    found.push(sheet)
+    invariant found.size < page_size and are_rising(found)
+    invariant every key in found {
+      key.0 > after and is_waiting_for(state, key, mandate.actor, mandate.holder)
+    }
+
+    invariant every key: EditionKey {
+      if _rest.rows_left().get(key) is not none {
+        every done in found { done < key }
+      }
+    }
+
+    invariant every key: EditionKey {
+      if key.0 > after and is_waiting_for(state, key, mandate.actor, mandate.holder) {
+        found.has(key) or _rest.rows_left().get(key) is not none
+      }
+    }
+
+    if not row.value().may_open(mandate) { continue }
+    found.push(row.key())
     if found.size == page_size { break }
   }
 
   found
 }
 
-fn inbox_line(state: State, sheet: Circular, mandate: Mandate) -> Text {
+fn inbox_line(state: State, key: EditionKey, mandate: Mandate) -> Text {
+  sheet = state.circular_at(key)
   var line = "{sheet.edition.label()} from={sheet.author}"
   if mandate.actor != mandate.holder { line.add(" for={mandate.holder}") }
   if sheet.is_visible_to(mandate.actor) { line.add(" {summary(state, sheet)}") }

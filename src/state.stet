@@ -17,8 +17,24 @@ pub data CircularIndexes {
 
 pub CircularIndexes is store.Indexes<EditionKey, Circular> {
   fn add_keys(edit self, _key: EditionKey, sheet: Circular) {
+    claim every name: Name {
+      @current_by.has(name)
+        == ((old @current_by).has(name) or (name == sheet.author and not sheet.is_superseded))
+    }
+
+    claim every name: Name {
+      @turn_of.has(name) == ((old @turn_of).has(name) or sheet.is_turn_of(name))
+    }
+
     if not sheet.is_superseded { @current_by.add(sheet.author) }
-    for stop in sheet.route.stops() {
+    stops = sheet.route.stops()
+    for at, stop in stops {
+      invariant every name: Name {
+        @turn_of.has(name)
+          == ((old @turn_of).has(name)
+            or (sheet.is_turn_of(name) and stops[..at].any(it => it.holder == name)))
+      }
+
       if sheet.is_turn_of(stop.holder) { @turn_of.add(stop.holder) }
     }
   }
@@ -118,6 +134,10 @@ fn State.is_linked(self, proposal: Number, revision: Number) -> Bool {
 }
 
 pub fn key_of(edition: Edition) -> EditionKey { (edition.proposal, edition.revision) }
+
+pub fn State.circular_at(self, key: EditionKey) -> Circular {
+  @circulars.get(key) else panic("the key came from one of this table's indexes")
+}
 
 pub fn State.wording_of(self, sheet: Circular) -> Wording {
   @wordings.get(key_of(sheet.edition)) else panic("every circular has its wording")
