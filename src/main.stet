@@ -13,6 +13,7 @@ import server/saved_state
 import ./chart { Chart, ChartFile }
 import ./circular { Circular }
 import ./commands
+import ./privacy
 import ./state { database }
 import ./talk
 

@@ -20,3 +20,30 @@ pub spec fn are_rising(keys: [EditionKey]) -> Bool {
     every j in 0..i { keys[j] < keys[i] }
   }
 }
+
+pub proof fn page_is_unique(a: [EditionKey], b: [EditionKey], belongs: fn(EditionKey) -> Bool) {
+  require is_page(a, belongs), is_page(b, belongs)
+  claim a == b
+
+  starts_agree(a, b, belongs, min(a.size, b.size))
+  if a.size < b.size { prove belongs(b[a.size]) }
+  if b.size < a.size { prove belongs(a[b.size]) }
+}
+
+proof fn starts_agree(
+  a: [EditionKey],
+  b: [EditionKey],
+  belongs: fn(EditionKey) -> Bool,
+  count: Int,
+) {
+  require is_page(a, belongs), is_page(b, belongs), 0 <= count <= min(a.size, b.size)
+  decreases count
+  claim every i in 0..count { a[i] == b[i] }
+
+  if count > 0 {
+    starts_agree(a, b, belongs, count - 1)
+    prove belongs(a[count - 1]) and belongs(b[count - 1])
+    prove not (a[count - 1] < b[count - 1])
+    prove not (b[count - 1] < a[count - 1])
+  }
+}

@@ -1,4 +1,6 @@
 // The requests that only read. Each returns the lines of a listing.
+part proofs/queries
+
 import ./attendance { Mandate }
 import ./chart { Chart }
 import ./circular { Circular }
@@ -23,15 +25,12 @@ pub fn run(state: State, chart: Chart, user: Name, query: Query) -> List<Text> {
 
 // The whole circular: its wording, how it stands, and its seals, after those on earlier revisions.
 pub fn describe(state: State, sheet: Circular) -> List<Text> {
-  // It begins with the very lines that the fingerprint is made from.
-  claim state.wordings.row(key_of(sheet.edition)) is some(wording)
-    and wording.lines(sheet.edition, sheet.author).is_prefix_of(result)
-
-  so_far = state.history(sheet.edition.proposal)
-    .filter(it => it.edition.revision <= sheet.edition.revision)
-  state.wording_of(sheet).lines(sheet.edition, sheet.author)
-    + replies.progress_lines(sheet)
-    + so_far.flat_map(it => replies.seal_lines(it))
+  history = state.history(sheet.edition.proposal)
+  replies.circular_lines(
+    sheet,
+    state.wording_of(sheet),
+    history.first_items(sheet.edition.revision),
+  )
 }
 
 fn mine(state: State, user: Name, after: Int) -> List<Text> {

@@ -2,6 +2,7 @@
 import ./circular { Circular }
 import ./route { Stop }
 import ./terms { Name }
+import ./wording { Wording }
 
 pub fn listing(lines: [Text]) -> Text {
   var reply = "OK {lines.size}"
@@ -14,7 +15,17 @@ pub fn stop_line(stop: Stop) -> Text {
   "stop {stop.step} {stop.role.name} {stop.holder} departments={terms.list_word(stop.departments)}"
 }
 
-pub fn progress_lines(sheet: Circular) -> List<Text> {
+// `so_far` has each of the proposal's circulars up to this one.
+pub fn circular_lines(sheet: Circular, wording: Wording, so_far: [Circular]) -> List<Text> {
+  // It begins with the very lines that the fingerprint is made from.
+  claim wording.lines(sheet.edition, sheet.author).is_prefix_of(result)
+
+  wording.lines(sheet.edition, sheet.author)
+    + progress_lines(sheet)
+    + so_far.flat_map(it => seal_lines(it))
+}
+
+fn progress_lines(sheet: Circular) -> List<Text> {
   heading: List<Text> = ["fingerprint {sheet.fingerprint}", "status {sheet.status().name}"]
   heading + sheet.route.stops().map(stop => "{stop_line(stop)} {stop_state(sheet, stop.holder)}")
 }
@@ -26,7 +37,7 @@ fn stop_state(sheet: Circular, holder: Name) -> Str {
   if sheet.openings.any(it => it.holder == holder) { "opened" } else { "due" }
 }
 
-pub fn seal_lines(sheet: Circular) -> List<Text> {
+fn seal_lines(sheet: Circular) -> List<Text> {
   kind = if sheet.is_superseded { "void" } else { "seal" }
   sheet.seals.map(seal => {
     verdict = seal.opinion.verdict

@@ -1,0 +1,115 @@
+// Lemmas for privacy.stet, which say that each listing is the same in two stores that look alike.
+part of queries
+
+import /src/privacy { look_alike, show_the_same }
+
+pub proof fn descriptions_agree(a: State, b: State, viewer: Name, sheet: Circular) {
+  require show_the_same(a, b, viewer),
+    a.shows(viewer, sheet.edition.proposal, sheet.edition.revision)
+  require a.circulars.row(key_of(sheet.edition)) is not none
+  claim if describe(a, sheet) returns one and describe(b, sheet) returns other { one == other }
+
+  (proposal, revision) = key_of(sheet.edition)
+  prove every earlier in 1..=revision { a.shows(viewer, proposal, earlier) }
+  prove every earlier in 1..=revision {
+    a.circulars.row((proposal, earlier)) == b.circulars.row((proposal, earlier))
+  }
+
+  if a.history(proposal) returns left and b.history(proposal) returns right {
+    prove left.size >= revision and right.size >= revision
+    prove every i in 0..revision { left[i] == right[i] }
+    prove left.first_items(revision) == right.first_items(revision)
+  }
+}
+
+pub proof fn own_lists_agree(a: State, b: State, user: Name, after: Int) {
+  require show_the_same(a, b, user)
+  claim if mine(a, user, after) returns one and mine(b, user, after) returns other { one == other }
+
+  prove every key: EditionKey {
+    if is_written_by(a, key, user) { a.shows(user, key.0, key.1) }
+  } by {
+    state.current_is_shown(a, user, key)
+  }
+
+  prove every key: EditionKey {
+    if is_written_by(b, key, user) { b.shows(user, key.0, key.1) }
+  } by {
+    state.current_is_shown(b, user, key)
+  }
+
+  prove every key: EditionKey { is_written_by(a, key, user) == is_written_by(b, key, user) }
+
+  if written_by(a, user, after) returns left and written_by(b, user, after) returns right {
+    pages.page_is_unique(left, right, key => key.0 > after and is_written_by(a, key, user))
+    prove every key in left {
+      if own_line(a, key) returns x and own_line(b, key) returns y { x == y }
+    }
+  }
+}
+
+pub proof fn inboxes_agree(a: State, b: State, chart: Chart, user: Name, after: Int) {
+  require look_alike(a, b, chart, user)
+  claim if inbox(a, chart, user, after) returns one and inbox(b, chart, user, after) returns other {
+    one == other
+  }
+
+  if a.attendance.mandates(chart, user) returns mandates {
+    prove every mandate in mandates {
+      if inbox_lines(a, mandate, after) returns x and inbox_lines(b, mandate, after) returns y {
+        x == y
+      }
+    } by {
+      inbox_lines_agree(a, b, chart, mandate, after)
+    }
+  }
+}
+
+proof fn inbox_lines_agree(a: State, b: State, chart: Chart, mandate: Mandate, after: Int) {
+  require look_alike(a, b, chart, mandate.actor),
+    a.attendance.may_act(chart, mandate.actor, mandate.holder)
+  claim if inbox_lines(a, mandate, after) returns one
+      and inbox_lines(b, mandate, after) returns other {
+    one == other
+  }
+
+  (actor, holder) = (mandate.actor, mandate.holder)
+  prove every key: EditionKey {
+    is_waiting_for(a, key, actor, holder) == is_waiting_for(b, key, actor, holder)
+  } by {
+    prove privacy.offered_author(a, key, actor, holder)
+      == privacy.offered_author(b, key, actor, holder)
+  }
+
+  if waiting_for(a, mandate, after) returns left and waiting_for(b, mandate, after) returns right {
+    pages.page_is_unique(
+      left,
+      right,
+      key => key.0 > after and is_waiting_for(a, key, actor, holder),
+    )
+    prove every key in left {
+      if inbox_line(a, key, mandate) returns x and inbox_line(b, key, mandate) returns y { x == y }
+    } by {
+      inbox_line_agrees(a, b, key, mandate)
+    }
+  }
+}
+
+proof fn inbox_line_agrees(a: State, b: State, key: EditionKey, mandate: Mandate) {
+  require show_the_same(a, b, mandate.actor), is_waiting_for(a, key, mandate.actor, mandate.holder)
+  require privacy.offered_author(a, key, mandate.actor, mandate.holder)
+    == privacy.offered_author(b, key, mandate.actor, mandate.holder)
+  claim if inbox_line(a, key, mandate) returns one and inbox_line(b, key, mandate) returns other {
+    one == other
+  }
+
+  prove a.circulars.row(key) is some(sheet)
+      and sheet.admits(mandate.actor) == a.shows(mandate.actor, key.0, key.1) by {
+    state.current_is_shown(a, mandate.actor, key)
+  }
+
+  prove b.circulars.row(key) is some(sheet)
+      and sheet.admits(mandate.actor) == b.shows(mandate.actor, key.0, key.1) by {
+    state.current_is_shown(b, mandate.actor, key)
+  }
+}
