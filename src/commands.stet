@@ -45,7 +45,7 @@ pub fn run(edit state: State, chart: Chart, user: Name, command: Command, now: M
   claim if succeeds and (old state).is_valid() {
     every key: EditionKey {
       if state.circulars.row(key) is some(sheet) and sheet.openings != openings_at(old state, key) {
-        result == replies.listing(queries.describe(state, sheet))
+        result == replies.listing(queries.describe(old state, sheet))
       }
     }
   }
@@ -104,8 +104,9 @@ fn mandate_for(state: State, chart: Chart, user: Name, holder: Name) -> Mandate 
 
 fn open(edit state: State, take sheet: Circular, mandate: Mandate) -> Text {
   sheet.open(mandate)
+  reply = replies.listing(queries.describe(state, sheet))
   _ = save(edit state, sheet)
-  replies.listing(queries.describe(state, sheet))
+  reply
 }
 
 fn circulate(edit state: State, sheet: Circular, wording: Wording) -> Text {

@@ -1,6 +1,7 @@
 // Proves that a reply depends only on what its reader may see. Nothing calls this code.
+part proofs/privacy
+
 import ./chart { Chart }
-import ./circular { Circular }
 import ./commands
 import ./protocol { Command, Query }
 import ./queries
@@ -52,13 +53,14 @@ pub spec fn offered_author(state: State, key: EditionKey, actor: Name, holder: N
 
 pub type Outcome<T> = replied(T) | refused(Refusal)
 
-pub fn ask(state: State, chart: Chart, user: Name, query: Query) -> Outcome<List<Text>> {
+pub fn query_reply(state: State, chart: Chart, user: Name, query: Query) -> Outcome<List<Text>> {
   :replied(queries.run(state, chart, user, query) catch refusal { return :refused(refusal) })
 }
 
 pub proof fn queries_keep_secrets(a: State, b: State, chart: Chart, user: Name, query: Query) {
   require look_alike(a, b, chart, user)
-  claim if ask(a, chart, user, query) returns one and ask(b, chart, user, query) returns other {
+  claim if query_reply(a, chart, user, query) returns one
+      and query_reply(b, chart, user, query) returns other {
     one == other
   }
 
@@ -75,17 +77,73 @@ pub proof fn queries_keep_secrets(a: State, b: State, chart: Chart, user: Name, 
   }
 }
 
-pub fn look_up(state: State, viewer: Name, wanted: Reference) -> Circular? {
-  state.visible_circular(viewer, wanted) catch _ { return none }
+pub fn command_reply(
+  state: State,
+  chart: Chart,
+  user: Name,
+  command: Command,
+  now: Moment,
+) -> Outcome<Text> {
+  var draft = copy state
+
+  // allow(lost-edit): only the reply is compared
+  :replied(commands.run(edit draft, chart, user, command, now) catch refusal {
+    return :refused(refusal)
+  })
 }
 
-pub proof fn lookups_agree(a: State, b: State, viewer: Name, wanted: Reference) {
-  require show_the_same(a, b, viewer)
-  claim if look_up(a, viewer, wanted) returns one and look_up(b, viewer, wanted) returns other {
+// Whether this is a deputy's request to open what's due for someone who is away.
+spec fn is_due_opening(state: State, chart: Chart, user: Name, command: Command) -> Bool {
+  command is :open_for(wanted, holder)
+    and holder != user
+    and state.attendance.may_act(chart, user, holder)
+    and any revision: Number {
+      offered_author(state, (wanted.proposal, revision), user, holder) is not none
+    }
+}
+
+// That one request is left out, since it shows them the proposal, and records that it did.
+pub proof fn commands_keep_secrets(
+  a: State,
+  b: State,
+  chart: Chart,
+  user: Name,
+  command: Command,
+  now: Moment,
+) {
+  require look_alike(a, b, chart, user), not is_due_opening(a, chart, user, command)
+  claim if command_reply(a, chart, user, command, now) returns one
+      and command_reply(b, chart, user, command, now) returns other {
     one == other
   }
 
-  prove every revision: Number {
-    a.finds(viewer, wanted, revision) == b.finds(viewer, wanted, revision)
+  match command {
+    :revise(edition, _) | :withdraw(edition) | :seal(edition, _) =>
+      lookups_agree(a, b, user, edition.reference())
+    :open(wanted) => {
+      lookups_agree(a, b, user, wanted)
+      if look_up(a, user, wanted) returns some(sheet) {
+        queries.descriptions_agree(a, b, user, sheet)
+      }
+    }
+    :open_for(wanted, holder) => if a.attendance.mandate(chart, user, holder) is some(mandate) {
+      deputy_lookups_agree(a, b, chart, mandate, wanted)
+      if look_up_for(a, mandate, wanted) returns :replied(sheet) {
+        queries.descriptions_agree(a, b, user, sheet)
+      }
+    }
+    :submit(_) | :away(_) | :back(_) => {}
+  }
+
+  if command_reply(a, chart, user, command, now) returns one
+      and command_reply(b, chart, user, command, now) returns other {
+    prove if command is :away(_) { one == other }
+    prove if command is :back(_) { one == other }
+    prove if command is :withdraw(_) { one == other }
+    prove if command is :seal(_, _) { one == other }
+    prove if command is :open(_) { one == other }
+    prove if command is :open_for(_, _) { one == other }
+    prove if command is :submit(_) { one == other }
+    prove if command is :revise(_, _) { one == other }
   }
 }

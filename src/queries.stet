@@ -26,11 +26,8 @@ pub fn run(state: State, chart: Chart, user: Name, query: Query) -> List<Text> {
 // The whole circular: its wording, how it stands, and its seals, after those on earlier revisions.
 pub fn describe(state: State, sheet: Circular) -> List<Text> {
   history = state.history(sheet.edition.proposal)
-  replies.circular_lines(
-    sheet,
-    state.wording_of(sheet),
-    history.first_items(sheet.edition.revision),
-  )
+  earlier = history.first_items(sheet.edition.revision - 1)
+  replies.circular_lines(sheet, state.wording_of(sheet), earlier)
 }
 
 fn mine(state: State, user: Name, after: Int) -> List<Text> {

@@ -15,14 +15,15 @@ pub fn stop_line(stop: Stop) -> Text {
   "stop {stop.step} {stop.role.name} {stop.holder} departments={terms.list_word(stop.departments)}"
 }
 
-// `so_far` has each of the proposal's circulars up to this one.
-pub fn circular_lines(sheet: Circular, wording: Wording, so_far: [Circular]) -> List<Text> {
+// `earlier` has the revisions that came before this one.
+pub fn circular_lines(sheet: Circular, wording: Wording, earlier: [Circular]) -> List<Text> {
   // It begins with the very lines that the fingerprint is made from.
   claim wording.lines(sheet.edition, sheet.author).is_prefix_of(result)
 
   wording.lines(sheet.edition, sheet.author)
     + progress_lines(sheet)
-    + so_far.flat_map(it => seal_lines(it))
+    + earlier.flat_map(it => seal_lines(it))
+    + seal_lines(sheet)
 }
 
 fn progress_lines(sheet: Circular) -> List<Text> {

@@ -18,7 +18,7 @@ pub proof fn descriptions_agree(a: State, b: State, viewer: Name, sheet: Circula
   if a.history(proposal) returns left and b.history(proposal) returns right {
     prove left.size >= revision and right.size >= revision
     prove every i in 0..revision { left[i] == right[i] }
-    prove left.first_items(revision) == right.first_items(revision)
+    prove left.first_items(revision - 1) == right.first_items(revision - 1)
   }
 }
 

@@ -1,0 +1,81 @@
+// Lemmas which say that a request finds the same circular in two stores that look alike.
+part of privacy
+
+import /src/attendance { Mandate }
+import /src/circular { Circular }
+
+fn look_up(state: State, viewer: Name, wanted: Reference) -> Circular? {
+  state.visible_circular(viewer, wanted) catch _ { return none }
+}
+
+proof fn lookups_agree(a: State, b: State, viewer: Name, wanted: Reference) {
+  require show_the_same(a, b, viewer)
+  claim if look_up(a, viewer, wanted) returns one and look_up(b, viewer, wanted) returns other {
+    one == other
+  }
+
+  prove every revision: Number {
+    a.finds(viewer, wanted, revision) == b.finds(viewer, wanted, revision)
+  }
+}
+
+fn look_up_for(state: State, mandate: Mandate, wanted: Reference) -> Outcome<Circular> {
+  :replied(state.circular_to_open(mandate, wanted) catch refusal { return :refused(refusal) })
+}
+
+proof fn deputy_lookups_agree(
+  a: State,
+  b: State,
+  chart: Chart,
+  mandate: Mandate,
+  wanted: Reference,
+) {
+  require look_alike(a, b, chart, mandate.actor),
+    a.attendance.may_act(chart, mandate.actor, mandate.holder)
+  require not is_due_opening(a, chart, mandate.actor, :open_for(wanted, mandate.holder))
+  claim if look_up_for(a, mandate, wanted) returns one
+      and look_up_for(b, mandate, wanted) returns other {
+    one == other
+  }
+
+  claim if look_up_for(a, mandate, wanted) returns :replied(sheet) {
+    a.circulars.row(state.key_of(sheet.edition)) == sheet
+      and a.shows(mandate.actor, sheet.edition.proposal, sheet.edition.revision)
+  }
+
+  (actor, holder, proposal) = (mandate.actor, mandate.holder, wanted.proposal)
+  prove every revision: Number {
+    offered_author(a, (proposal, revision), actor, holder)
+      == offered_author(b, (proposal, revision), actor, holder)
+  }
+
+  current = Reference { proposal }
+  if look_up(a, holder, current) returns some(sheet) { current_agrees(a, b, actor, holder, sheet) }
+  if look_up(b, holder, current) returns some(sheet) { current_agrees(b, a, actor, holder, sheet) }
+}
+
+// If the actor sees the current revision that the holder finds, the holder finds it in both stores.
+proof fn current_agrees(a: State, b: State, actor: Name, holder: Name, sheet: Circular) {
+  require show_the_same(a, b, actor), a.circulars.row(state.key_of(sheet.edition)) == sheet
+  require a.finds(holder, Reference { proposal: sheet.edition.proposal }, sheet.edition.revision)
+  claim if sheet.admits(actor) {
+    a.shows(actor, sheet.edition.proposal, sheet.edition.revision)
+  }
+
+  claim if sheet.admits(actor)
+      and look_up(b, holder, Reference { proposal: sheet.edition.proposal }) returns other {
+    other == sheet
+  }
+
+  key = state.key_of(sheet.edition)
+  state.current_is_shown(a, actor, key)
+  state.current_is_shown(a, holder, key)
+  state.current_is_shown(b, holder, key)
+  if sheet.admits(actor) {
+    prove b.circulars.row(key) == sheet
+    prove b.finds(holder, Reference { proposal: key.0 }, key.1)
+    if look_up(b, holder, Reference { proposal: key.0 }) returns some(other) {
+      state.current_is_last(b, key.0, key.1, other.edition.revision)
+    }
+  }
+}
