@@ -178,6 +178,51 @@ test "to the waiting approver and to outsiders, a proposal doesn't exist" {
   })
 }
 
+// Returns the replies to every kind of request that could tell this person about proposal 1.
+fn pry(name: Str) -> Text {
+  var requests: List<Text> = ["INBOX", "MINE", "ABSENT", "SHOW 1", "OPEN 1"]
+  for edition in ["1.1", "1.2", "1.3"] {
+    for verb in ["SHOW", "OPEN", "AGREE", "APPROVE", "WITHDRAW"] {
+      requests.push("{verb} {edition}")
+    }
+
+    for verb in ["RETURN", "REJECT"] { requests.push("{verb} {edition} No") }
+    for holder in company.people { requests.push("OPEN {edition} FOR {holder}") }
+    requests.push("REVISE {edition} 5 - Pens\nRed.\n.")
+  }
+
+  replies = ask(name, requests.join("\n") + "\nQUIT")
+  expect replies.ends_with("\nOK")
+  replies
+}
+
+test "the waiting approver, their deputy and an outsider get the replies that they got before it" {
+  with_server(() => {
+    for name in ["sato", "ueda"] { expect ask(name, "AWAY") == "OK" }
+
+    // The approver is mori, who is also ueda's deputy, or else sato, whose deputy is ito.
+    (author, manager, cost, name) = each(
+      ("ito", "sato", 2_000_000, "mori"),
+      ("tanaka", "suzuki", 200_000, "sato"),
+      ("tanaka", "suzuki", 200_000, "ito"),
+      ("tanaka", "suzuki", 200_000, "kato"),
+    )
+    before = pry(name)
+    for (user, request) in [
+      (author, "SUBMIT # it,legal Desks\nOak.\n."),
+      (manager, "OPEN 1\nAGREE 1.1"),
+      ("hara", "OPEN 1\nAGREE 1.1 IF Leased"),
+      ("ono", "OPEN 1 FOR ueda\nRETURN 1.1 Too heavy"),
+      (author, "REVISE 1.1 # it Tables\nElm.\n."),
+      (author, "WITHDRAW 1.2"),
+    ] {
+      reply = ask(user, request.replace("#", "{cost}"))
+      expect reply.starts_with("OK") and not reply.contains("ERR")
+      expect pry(name) == before
+    }
+  })
+}
+
 test "departments that seal at the same time both count" {
   with_server(() => {
     submit_laptops()

@@ -2,6 +2,7 @@
 part proofs/privacy
 
 import ./chart { Chart }
+import ./circular { Circular }
 import ./commands
 import ./protocol { Command, Query }
 import ./queries
@@ -146,4 +147,71 @@ pub proof fn commands_keep_secrets(
     prove if command is :submit(_) { one == other }
     prove if command is :revise(_, _) { one == other }
   }
+}
+
+// ## Who is kept out
+// The claims above rest on `State.shows`. This part names the people whom a proposal must be kept
+// from without using that rule, so that a slip in it would be caught here.
+
+spec fn is_waiting_approver(sheet: Circular, name: Name) -> Bool {
+  name == sheet.route.approver.holder and any stop in sheet.route.consulted {
+    every seal in sheet.seals {
+      seal.holder != stop.holder or seal.opinion.verdict is not :agreed
+    }
+  }
+}
+
+// They have no part in it, and can stand in for nobody on it, except an approver who is waiting.
+spec fn is_bystander(state: State, chart: Chart, sheet: Circular, name: Name) -> Bool {
+  name != sheet.author
+    and not sheet.route.has(name)
+    and (every opening in sheet.openings { opening.reader != name })
+    and every holder: Name {
+      if sheet.route.has(holder)
+          and not sheet.is_superseded
+          and state.attendance.may_act(chart, name, holder) {
+        is_waiting_approver(sheet, holder)
+      }
+    }
+}
+
+pub spec fn is_kept_out(state: State, chart: Chart, name: Name, proposal: Number) -> Bool {
+  is_waiting = any revision: Number {
+    state.circulars.row((proposal, revision)) is some(sheet)
+      and not sheet.is_superseded
+      and is_waiting_approver(sheet, name)
+  }
+
+  is_waiting or every revision: Number {
+    if state.circulars.row((proposal, revision)) is some(sheet) {
+      is_bystander(state, chart, sheet, name)
+    }
+  }
+}
+
+// To the waiting approver, their deputy or an outsider, nothing about a proposal makes a
+// difference.
+pub proof fn kept_out_see_nothing(a: State, b: State, chart: Chart, name: Name, hidden: Number) {
+  require a.is_valid(), b.is_valid()
+  require is_kept_out(a, chart, name, hidden), is_kept_out(b, chart, name, hidden)
+  require every key: EditionKey {
+    key.0 == hidden
+      or (a.circulars.row(key) == b.circulars.row(key)
+        and a.wordings.row(key) == b.wordings.row(key))
+  }
+
+  require identical(a.attendance, b.attendance), a.proposal_count == b.proposal_count
+  require a.bytes_by_author.row(name) == b.bytes_by_author.row(name)
+  claim look_alike(a, b, chart, name)
+
+  nothing_is_shown(a, chart, name, hidden)
+  nothing_is_shown(b, chart, name, hidden)
+  prove every proposal: Number {
+    every revision: Number {
+      a.shows(name, proposal, revision) == b.shows(name, proposal, revision)
+    }
+  }
+
+  prove show_the_same(a, b, name)
+  prove offer_the_same(a, b, chart, name)
 }

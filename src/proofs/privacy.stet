@@ -1,8 +1,7 @@
-// Lemmas which say that a request finds the same circular in two stores that look alike.
+// Lemmas about which circulars a request can find.
 part of privacy
 
 import /src/attendance { Mandate }
-import /src/circular { Circular }
 
 fn look_up(state: State, viewer: Name, wanted: Reference) -> Circular? {
   state.visible_circular(viewer, wanted) catch _ { return none }
@@ -77,5 +76,28 @@ proof fn current_agrees(a: State, b: State, actor: Name, holder: Name, sheet: Ci
     if look_up(b, holder, Reference { proposal: key.0 }) returns some(other) {
       state.current_is_last(b, key.0, key.1, other.edition.revision)
     }
+  }
+}
+
+proof fn nothing_is_shown(a: State, chart: Chart, name: Name, proposal: Number) {
+  require a.is_valid(), is_kept_out(a, chart, name, proposal)
+  claim every revision: Number { not a.shows(name, proposal, revision) }
+  claim every key: EditionKey {
+    every holder: Name {
+      if key.0 == proposal and a.attendance.may_act(chart, name, holder) {
+        offered_author(a, key, name, holder) is none
+      }
+    }
+  }
+
+  prove every one: Number {
+    every other: Number {
+      if a.circulars.row((proposal, one))?.is_superseded == false
+          and a.circulars.row((proposal, other))?.is_superseded == false {
+        one == other
+      }
+    }
+  } by {
+    state.current_is_last(a, proposal, one, other)
   }
 }
