@@ -92,7 +92,9 @@ pub State is saved_state.Stored {
 // What's true of a new store, and stays true after every change.
 pub spec fn State.is_valid(self) -> Bool {
   every key: EditionKey {
-    if @circulars.row(key) is some(sheet) { @is_filed_at(key, sheet) }
+    if @circulars.row(key) is some(sheet) {
+      @is_filed_at(key, sheet) and @matches_wording(key, sheet)
+    }
   }
 }
 
@@ -106,6 +108,14 @@ spec fn State.is_filed_at(self, key: EditionKey, sheet: Circular) -> Bool {
     and revision <= circular.max_revisions
     and sheet.is_superseded == (@circulars.row((proposal, revision + 1)) is not none)
     and (revision == 1 or @circulars.row((proposal, revision - 1)) is not none)
+}
+
+spec fn State.matches_wording(self, key: EditionKey, sheet: Circular) -> Bool {
+  wording = @wordings.row(key) else return false
+  sheet.cost == wording.cost
+    and if wording.fingerprint(sheet.edition, sheet.author) returns hash {
+      hash == sheet.fingerprint
+    }
 }
 
 fn continues(was: Circular, now: Circular) -> Bool {
