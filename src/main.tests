@@ -1,6 +1,6 @@
 // These tests run the real main on a simulated network, disk and clock.
 import tasks
-import server/scenarios { close, power_loss, set_disk_fault, start, write_bytes }
+import server/scenarios { close, power_loss, set_disk_fault, start, wait, write_bytes }
 import ./company
 
 with scenarios
@@ -94,6 +94,24 @@ test "a text may have 32,768 bytes and no more" {
   with_server(() => {
     expect refusal("tanaka", "SUBMIT 5 - Pens\n{"a".repeat(32_767)}\n\n.") == "too_long"
     expect ask("tanaka", "SUBMIT 5 - Pens\n..{"a".repeat(32_766)}\n.") == "OK 1.1 circulating"
+  })
+}
+
+test "a request line may have 4,096 bytes and no more" {
+  with_server(() => {
+    expect ask("tanaka", "MINE".pad_end(4_096)) == "OK 0"
+    expect refusal("tanaka", "MINE".pad_end(4_097)) == "too_long"
+  })
+}
+
+test "a connection is closed after 30 minutes of silence, or 10 in the middle of a request" {
+  with_server(() => {
+    (unfinished, limit) = each(("", 30m), ("SUBMIT 5 - Pens\nRed", 10m))
+    _ = write_bytes("tanaka", "LOGIN {token("tanaka")}\n{unfinished}", 1s)
+    wait(limit - 1m)
+    expect not write_bytes("tanaka", "", 1s).is_closed()
+    wait(2m)
+    expect write_bytes("tanaka", "", 1s).is_closed()
   })
 }
 
@@ -504,6 +522,24 @@ test "a long list comes in pages" {
     (name, request) = each(("suzuki", "INBOX"), ("tanaka", "MINE"))
     expect first_words(ask(name, request)) == ["OK"] + List.filled_by(100, i => "{i + 1}.1")
     expect first_words(ask(name, "{request} 100")) == ["OK", "101.1", "102.1"]
+  })
+}
+
+test "the pages of an inbox that mixes one's own stops with a deputy's miss nothing" {
+  with_server(() => {
+    expect ask("sato", "AWAY") == "OK"
+    for (author, count) in [("ito", 60), ("tanaka", 102), ("ito", 42)] {
+      expect not ask(author, "SUBMIT 5 - Pens\nRed.\n.\n".repeat(count) + "QUIT").contains("ERR")
+    }
+
+    for (request, after, count) in [
+      ("INBOX", 0, 100),
+      ("INBOX 100", 100, 100),
+      ("INBOX 200", 200, 4),
+    ] {
+      expect first_words(ask("suzuki", request))
+        == ["OK"] + List.filled_by(count, i => "{after + i + 1}.1")
+    }
   })
 }
 

@@ -37,6 +37,12 @@ test "a seal names its revision, and may carry a condition or must carry a reaso
   expect parse(line, "") fails :malformed
 }
 
+test "a name may have 64 bytes and a phrase 1,024, and no more" {
+  (line, limit) = each(("AWAY ", 64), ("SUBMIT 5 - ", 1_024), ("RETURN 7.2 ", 1_024))
+  expect parse("{line}{"a".repeat(limit)}", "a\n") succeeds
+  expect parse("{line}{"a".repeat(limit + 1)}", "a\n") fails :malformed
+}
+
 test "no request makes the parser panic" (line: List<u8>, body: List<u8>) {
   _ = parse(line, body) catch _ {}
 }

@@ -42,6 +42,29 @@ test "a seal can't be removed or replaced" {
   expect not is_allowed(before, state => state.circulars.remove(first))
 }
 
+test "while it circulates, its seals, its openings and its route stay as they are" {
+  (submit, open, agree) = ("SUBMIT 200000 - Pens", "OPEN 1", "AGREE 1.1 IF Red")
+  requests: List<Str> = each(
+    [submit, open, agree],
+    [submit, open, "AGREE 1.1"],
+    [submit, open],
+    [submit],
+    ["SUBMIT 200000 it Pens", open],
+  )
+  var before = State {}, other = State {}
+  for at, request in requests {
+    other.run(if at == 0 { "tanaka" } else { "suzuki" }, request)
+  }
+
+  so_far: List<Str> = each([submit, open], [submit, open, agree])
+  for at, request in so_far {
+    before.run(if at == 0 { "tanaka" } else { "suzuki" }, request)
+  }
+
+  expect is_allowed(before, state => state.circulars.put(first, other.first_circular()))
+    == (requests.first_items(so_far.size) == so_far)
+}
+
 test "a circular can't be saved with another wording" {
   sheet = state_after([]).first_circular()
   title = each("Pens", "Pencils")
