@@ -26,8 +26,6 @@ pub proof fn page_is_unique(a: [EditionKey], b: [EditionKey], belongs: fn(Editio
   claim a == b
 
   starts_agree(a, b, belongs, min(a.size, b.size))
-  if a.size < b.size { prove belongs(b[a.size]) }
-  if b.size < a.size { prove belongs(a[b.size]) }
 }
 
 proof fn starts_agree(
@@ -40,10 +38,5 @@ proof fn starts_agree(
   decreases count
   claim every i in 0..count { a[i] == b[i] }
 
-  if count > 0 {
-    starts_agree(a, b, belongs, count - 1)
-    prove belongs(a[count - 1]) and belongs(b[count - 1])
-    prove not (a[count - 1] < b[count - 1])
-    prove not (b[count - 1] < a[count - 1])
-  }
+  if count > 0 { starts_agree(a, b, belongs, count - 1) }
 }

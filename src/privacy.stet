@@ -211,7 +211,4 @@ pub proof fn kept_out_see_nothing(a: State, b: State, chart: Chart, name: Name, 
       a.shows(name, proposal, revision) == b.shows(name, proposal, revision)
     }
   }
-
-  prove show_the_same(a, b, name)
-  prove offer_the_same(a, b, chart, name)
 }

@@ -168,6 +168,7 @@ pub fn derive(chart: Chart, author: Name, cost: Yen, named: [Name]) -> Route fai
     prove route.consults_departments(chart, author, cost, named)
     prove route.has_distinct_people(author)
     prove route.has_steps_in_order()
+    prove (stops.find_where(stop => stop.role is :consultant) else inside) == inside
     prove route.consults_after_own_head(chart, author)
   }
 

@@ -1,4 +1,6 @@
 // The stored data, and the rules that every change to it has to follow.
+part proofs/state
+
 import server/saved_state
 import server/store
 import ./attendance { Attendance, Mandate }
@@ -164,11 +166,7 @@ pub fn State.history(self, proposal: Number) -> List<Circular> {
   }
 
   var sheets = List<Circular>()
-  while @circulars.get((proposal, sheets.size + 1)) is some(sheet) {
-    invariant every i in 0..sheets.size { @circulars.row((proposal, i + 1)) == sheets[i] }
-
-    sheets.push(sheet)
-  }
+  while @circulars.get((proposal, sheets.size + 1)) is some(sheet) { sheets.push(sheet) }
 
   prove every revision: Number {
     if @is_valid() and revision > sheets.size { @circulars.row((proposal, revision)) is none }
@@ -177,14 +175,6 @@ pub fn State.history(self, proposal: Number) -> List<Circular> {
   }
 
   sheets
-}
-
-proof fn revisions_have_no_gap(state: State, proposal: Number, low: Number, high: Number) {
-  require state.is_valid(), low <= high, state.circulars.row((proposal, low)) is none
-  decreases high
-  claim state.circulars.row((proposal, high)) is none
-
-  if low < high { revisions_have_no_gap(state, proposal, low, high - 1) }
 }
 
 // The rule for who may see a revision: it or a later one admits them, and they aren't the approver
@@ -196,40 +186,6 @@ pub spec fn State.shows(self, viewer: Name, proposal: Number, revision: Number) 
 
   is_admitted and every other: Number {
     if @circulars.row((proposal, other)) is some(sheet) { not sheet.keeps_waiting(viewer) }
-  }
-}
-
-// For a current revision, that comes down to whether it admits them.
-pub proof fn current_is_shown(state: State, viewer: Name, key: EditionKey) {
-  require state.is_valid()
-  claim if state.circulars.row(key) is some(sheet) and not sheet.is_superseded {
-    state.shows(viewer, key.0, key.1) == sheet.admits(viewer)
-  }
-
-  if state.circulars.row(key) is some(sheet) and not sheet.is_superseded {
-    prove every other: Number {
-      if state.circulars.row((key.0, other)) is some(it) {
-        other == key.1 or (other < key.1 and it.is_superseded)
-      }
-    } by {
-      current_is_last(state, key.0, key.1, other)
-    }
-  }
-}
-
-pub proof fn current_is_last(state: State, proposal: Number, current: Number, other: Number) {
-  require state.is_valid()
-  claim if state.circulars.row((proposal, current))?.is_superseded == false
-      and state.circulars.row((proposal, other)) is some(sheet) {
-    other == current or (other < current and sheet.is_superseded)
-  }
-
-  if current < other and state.circulars.row((proposal, current + 1)) is none {
-    revisions_have_no_gap(state, proposal, current + 1, other)
-  }
-
-  if other < current and state.circulars.row((proposal, other + 1)) is none {
-    revisions_have_no_gap(state, proposal, other + 1, current)
   }
 }
 

@@ -70,13 +70,7 @@ proof fn current_agrees(a: State, b: State, actor: Name, holder: Name, sheet: Ci
   state.current_is_shown(a, actor, key)
   state.current_is_shown(a, holder, key)
   state.current_is_shown(b, holder, key)
-  if sheet.admits(actor) {
-    prove b.circulars.row(key) == sheet
-    prove b.finds(holder, Reference { proposal: key.0 }, key.1)
-    if look_up(b, holder, Reference { proposal: key.0 }) returns some(other) {
-      state.current_is_last(b, key.0, key.1, other.edition.revision)
-    }
-  }
+  if sheet.admits(actor) { prove b.finds(holder, Reference { proposal: key.0 }, key.1) }
 }
 
 proof fn nothing_is_shown(a: State, chart: Chart, name: Name, proposal: Number) {

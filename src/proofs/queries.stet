@@ -11,15 +11,6 @@ pub proof fn descriptions_agree(a: State, b: State, viewer: Name, sheet: Circula
 
   (proposal, revision) = key_of(sheet.edition)
   prove every earlier in 1..=revision { a.shows(viewer, proposal, earlier) }
-  prove every earlier in 1..=revision {
-    a.circulars.row((proposal, earlier)) == b.circulars.row((proposal, earlier))
-  }
-
-  if a.history(proposal) returns left and b.history(proposal) returns right {
-    prove left.size >= revision and right.size >= revision
-    prove every i in 0..revision { left[i] == right[i] }
-    prove left.first_items(revision - 1) == right.first_items(revision - 1)
-  }
 }
 
 pub proof fn own_lists_agree(a: State, b: State, user: Name, after: Int) {
@@ -42,9 +33,6 @@ pub proof fn own_lists_agree(a: State, b: State, user: Name, after: Int) {
 
   if written_by(a, user, after) returns left and written_by(b, user, after) returns right {
     pages.page_is_unique(left, right, key => key.0 > after and is_written_by(a, key, user))
-    prove every key in left {
-      if own_line(a, key) returns x and own_line(b, key) returns y { x == y }
-    }
   }
 }
 
@@ -76,9 +64,6 @@ proof fn inbox_lines_agree(a: State, b: State, chart: Chart, mandate: Mandate, a
   (actor, holder) = (mandate.actor, mandate.holder)
   prove every key: EditionKey {
     is_waiting_for(a, key, actor, holder) == is_waiting_for(b, key, actor, holder)
-  } by {
-    prove privacy.offered_author(a, key, actor, holder)
-      == privacy.offered_author(b, key, actor, holder)
   }
 
   if waiting_for(a, mandate, after) returns left and waiting_for(b, mandate, after) returns right {
@@ -101,11 +86,6 @@ proof fn inbox_line_agrees(a: State, b: State, key: EditionKey, mandate: Mandate
     == privacy.offered_author(b, key, mandate.actor, mandate.holder)
   claim if inbox_line(a, key, mandate) returns one and inbox_line(b, key, mandate) returns other {
     one == other
-  }
-
-  prove a.circulars.row(key) is some(sheet)
-      and sheet.admits(mandate.actor) == a.shows(mandate.actor, key.0, key.1) by {
-    state.current_is_shown(a, mandate.actor, key)
   }
 
   prove b.circulars.row(key) is some(sheet)
