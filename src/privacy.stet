@@ -44,7 +44,7 @@ pub spec fn offer_the_same(a: State, b: State, chart: Chart, viewer: Name) -> Bo
   }
 }
 
-pub spec fn offered_author(state: State, key: EditionKey, actor: Name, holder: Name) -> Name? {
+spec fn offered_author(state: State, key: EditionKey, actor: Name, holder: Name) -> Name? {
   if state.circulars.row(key) is some(sheet) and sheet.awaits(actor, holder) {
     sheet.author
   } else {

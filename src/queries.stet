@@ -73,48 +73,56 @@ fn first_page(lists: [List<(Number, Text)>]) -> List<Text> {
 
 // Returns each line with its proposal's number.
 fn inbox_lines(state: State, mandate: Mandate, after: Int) -> List<(Number, Text)> {
-  waiting_for(state, mandate, after).map(key => (key.0, inbox_line(state, key, mandate)))
+  waiting_for(state, mandate, after)
+    .map(((key, sheet)) => (key.0, inbox_line(state, sheet, mandate)))
 }
 
 spec fn is_waiting_for(state: State, key: EditionKey, actor: Name, holder: Name) -> Bool {
   state.circulars.row(key) is some(sheet) and sheet.awaits(actor, holder)
 }
 
-fn waiting_for(state: State, mandate: Mandate, after: Int) -> List<EditionKey> {
+spec fn keys_of(rows: [(EditionKey, Circular)]) -> [EditionKey] { rows.map(row => row.0) }
+
+fn waiting_for(state: State, mandate: Mandate, after: Int) -> List<(EditionKey, Circular)> {
+  claim every (key, sheet) in result { state.circulars.row(key) == sheet }
   claim is_page(
-    result,
+    keys_of(result),
     key => key.0 > after and is_waiting_for(state, key, mandate.actor, mandate.holder),
   )
 
-  var found = List<EditionKey>()
+  var found = List<(EditionKey, Circular)>()
   for row in state.circulars.all_with_key(it => it.turn_of, mandate.holder).after(after) {
-    invariant found.size < page_size and are_rising(found)
-    invariant every key in found {
-      key.0 > after and is_waiting_for(state, key, mandate.actor, mandate.holder)
+    invariant found.size < page_size and are_rising(keys_of(found))
+    invariant every (key, sheet) in found {
+      key.0 > after
+        and state.circulars.row(key) == sheet
+        and sheet.awaits(mandate.actor, mandate.holder)
     }
 
     invariant every key: EditionKey {
       if _rest.rows_left().get(key) is not none {
-        every done in found { done < key }
+        every done in keys_of(found) { done < key }
       }
     }
 
     invariant every key: EditionKey {
       if key.0 > after and is_waiting_for(state, key, mandate.actor, mandate.holder) {
-        found.has(key) or _rest.rows_left().get(key) is not none
+        keys_of(found).has(key) or _rest.rows_left().get(key) is not none
       }
     }
 
-    if not row.value().may_open(mandate) { continue }
-    found.push(row.key())
+    sheet = row.value()
+    if not sheet.may_open(mandate) { continue }
+    spec earlier = keys_of(found)
+    found.push((row.key(), sheet))
+    prove keys_of(found) == earlier + [row.key()]
     if found.size == page_size { break }
   }
 
   found
 }
 
-fn inbox_line(state: State, key: EditionKey, mandate: Mandate) -> Text {
-  sheet = state.circular_at(key)
+fn inbox_line(state: State, sheet: Circular, mandate: Mandate) -> Text {
   var line = "{sheet.edition.label()} from={sheet.author}"
   if mandate.actor != mandate.holder { line.add(" for={mandate.holder}") }
   if sheet.is_visible_to(mandate.actor) { line.add(" {summary(state, sheet)}") }

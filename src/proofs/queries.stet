@@ -68,28 +68,23 @@ proof fn inbox_lines_agree(a: State, b: State, chart: Chart, mandate: Mandate, a
 
   if waiting_for(a, mandate, after) returns left and waiting_for(b, mandate, after) returns right {
     pages.page_is_unique(
-      left,
-      right,
+      keys_of(left),
+      keys_of(right),
       key => key.0 > after and is_waiting_for(a, key, actor, holder),
     )
-    prove every key in left {
-      if inbox_line(a, key, mandate) returns x and inbox_line(b, key, mandate) returns y { x == y }
+    prove left.size == right.size
+    prove every i in 0..left.size {
+      left[i].0 == right[i].0
+        and if inbox_line(a, left[i].1, mandate) returns x
+            and inbox_line(b, right[i].1, mandate) returns y {
+              x == y
+            }
     } by {
-      inbox_line_agrees(a, b, key, mandate)
+      key = left[i].0
+      prove keys_of(left)[i] == key and keys_of(right)[i] == key
+      prove is_waiting_for(a, key, actor, holder) and is_waiting_for(b, key, actor, holder)
+      state.current_is_shown(a, actor, key)
+      state.current_is_shown(b, actor, key)
     }
-  }
-}
-
-proof fn inbox_line_agrees(a: State, b: State, key: EditionKey, mandate: Mandate) {
-  require show_the_same(a, b, mandate.actor), is_waiting_for(a, key, mandate.actor, mandate.holder)
-  require privacy.offered_author(a, key, mandate.actor, mandate.holder)
-    == privacy.offered_author(b, key, mandate.actor, mandate.holder)
-  claim if inbox_line(a, key, mandate) returns one and inbox_line(b, key, mandate) returns other {
-    one == other
-  }
-
-  prove b.circulars.row(key) is some(sheet)
-      and sheet.admits(mandate.actor) == b.shows(mandate.actor, key.0, key.1) by {
-    state.current_is_shown(b, mandate.actor, key)
   }
 }
