@@ -21,6 +21,8 @@ import ./talk
 claim never uses saved_state.Database.change except [talk.respond]
 claim never uses saved_state.Database.state except [talk.respond]
 claim never uses talk.respond except [talk.handle_connection]
+claim never uses Circular.new except [commands.run]
+claim never uses Circular.withdraw except [commands.run]
 claim never uses Circular.open except [commands.run]
 claim never uses Circular.seal except [commands.run]
 

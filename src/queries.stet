@@ -30,6 +30,14 @@ pub fn describe(state: State, sheet: Circular) -> List<Text> {
   replies.circular_lines(sheet, state.wording_of(sheet), earlier)
 }
 
+// A reader is shown the wording that was saved with that circular.
+pub proof fn shows_saved_wording(state: State, sheet: Circular) {
+  claim if describe(state, sheet) returns lines {
+    state.wordings.row((sheet.edition.proposal, sheet.edition.revision)) is some(wording)
+      and wording.lines(sheet.edition, sheet.author).is_prefix_of(lines)
+  }
+}
+
 fn mine(state: State, user: Name, after: Int) -> List<Text> {
   written_by(state, user, after).map(key => own_line(state, key))
 }
