@@ -20,6 +20,7 @@
 - One return stops the whole circular, including those who are reading in parallel. Only the approver can reject.
 - An author may drop a department in a revision, unless the cost makes it compulsory. Its earlier seal stays in view as `void`.
 - A revision is seen by its author, by those whose turn has come, and by a deputy who has opened it. They also see the earlier revisions. To anyone else it doesn't exist.
+- Proposals are numbered in one sequence, so an author can tell how many others have been submitted.
 - The current approver sees no revision, not even one that they once read, while the current one lacks a consent.
 - A deputy's inbox shows a proposal's number and author, but not its cost or title until they open it. One that they can neither see nor open doesn't exist for them, even if the absent person sees it.
 - Having one stop is a rule for each revision. Someone who read an earlier revision for one person may act for another on the next, even for the approver.

@@ -70,16 +70,39 @@ The fingerprint is the SHA-256 of the lines above it, each with its newline, so 
 A refusal is `ERR word explanation` ([src/refusal.stet](src/refusal.stet) lists them), and changes nothing. `ERR down` also saved nothing, and `ERR busy` means try again later. After `ERR unsure` or a lost reply, the change may have been saved. Anything but SUBMIT is safe to send again, and MINE shows whether that arrived. The server closes the connection after `unknown`, `too_long`, `unauthorized` and `busy`.
 
 ## What's proved
-These hold of every circular, and of the functions that change one ([src/circular.stet](src/circular.stet)).
-- The author has no seal on their own proposal, even as a deputy, and none is given in their name.
-- Nobody opens a revision as the approver, or for them, until every other stop on its route has agreed, and nothing counts as approved before that. Until then, the test for who may see a proposal refuses its approver. Nobody opens one revision for two stops.
-- A seal bears its circular's fingerprint, and its giver opened that circular. Sealing adds one seal, to a stop that had none, and only while the proposal is circulating.
-- A new or revised proposal starts with no seals. Its approver's limit covers its cost, and each affected department's head is on its route or is its author. An approval is within the limit of the person in whose name it's given, and a decided proposal can't be revised.
-- A seal records who gave it and for whom. Sealing for another person takes being their deputy while they're away ([src/attendance.stet](src/attendance.stet)).
+**Requests** ([src/talk.stet](src/talk.stet), [src/commands.stet](src/commands.stet))
+- Each request runs as the person whose token was accepted on its connection, and who is in the chart.
+- A seal comes only from a request to seal that revision, and bears that person's name, whom they acted for, their verdict and remark, and the circular's fingerprint.
+- A seal is accepted exactly when the proposal is circulating, every earlier step has agreed, the stop has no seal yet, the giver has opened it for that stop, and the verdict suits the stop. The giver is the stop's holder, or their deputy while they're away. An approval also has to be within the holder's limit in today's chart.
+- An opening is recorded only for the person who asked, and the reply then shows that circular's saved wording.
+- Only its author begins, replaces or withdraws a circular. A new or revised one has the wording that they sent, no seals, and a route as described below.
+- Nobody gains the right to act for another by a request of their own.
 
-**Checked on every change,** which isn't saved otherwise: a wording or a seal is never altered or removed, a decision is final, a new circular has its saved wording's cost and fingerprint, and only a proposal's last revision is current.
+**Circulars** ([src/circular.stet](src/circular.stet))
+- The author has no stop and no seal on their own proposal, even as a deputy.
+- Nobody opens a revision as the approver, or for them, until every other stop has agreed. Nobody opens one revision for two stops.
+- It's approved or rejected exactly if the approver's stop has a seal that says so. An approval is plain exactly if no seal has a condition.
 
-**Only tested:** the chart's answers to whether a limit covers a cost and who is whose deputy, which superiors are on a route and in what order, that what should be allowed is allowed, that each request applies the rules above and shows nothing more, the fingerprint's hash, sign-in, and surviving races, crashes and a full disk. [src/games.tests](src/games.tests) plays random games against a plain model, and [test/run.py](test/run.py) runs the largest sizes through the built server.
+**Routes and the chart** ([src/route.stet](src/route.stet), [src/chart.stet](src/chart.stet))
+- Limits, deputies and bosses are those that the chart's file lists.
+- A route goes from the author by way of each one's boss, skipping nobody, to the first whose limit covers the cost. Each affected department's head is on it or is the author. Nobody else is on it, nobody is on it twice, and it's in the order given above.
+- There is a route whenever the departments exist and a superior's limit covers the cost.
+
+**Saved data** ([src/state.stet](src/state.stet))
+- No request alters or removes a wording, an opening, a seal or a route, and a decision is final.
+- Each circular has its saved wording's cost and fingerprint, and only a proposal's last revision is current.
+- These are also checked on every change, which isn't saved otherwise.
+
+**Privacy** ([src/privacy.stet](src/privacy.stet))
+- No reply or refusal depends on a revision that its reader may not see, whether on its wording, cost, route or seals, or on its being there. There are two exceptions. A deputy learns the number and author of what they could open now, and may open it. And proposals are numbered in one sequence.
+- In particular, a proposal makes no other difference to its approver while a consent is missing. Nor does it to someone who has had no part in it and can stand in for nobody on its route but that approver.
+
+**Where the proofs stop**
+- They begin at a parsed request and a decoded chart, and end at the reply's text or lines. They say nothing of timing, or of a request that panics.
+- They take the word of Stet's libraries for the store and for whose token is whose. They hold of data that this server wrote, and not of a folder that was edited by hand.
+- Privacy is proved of one request at a time.
+
+**Only tested:** parsing, the layout of replies (including how a seal is printed), merging an inbox's lines into a page, the departments named on each stop, that a revision or a withdrawal is accepted when it should be, who may mark someone away, refusing a bad chart, the fingerprint's hash, the limits on sizes and time, and surviving races, crashes and a full disk. [src/games.tests](src/games.tests) plays random games, with several proposals and changing charts, and compares each reply with a plain model's. [test/run.py](test/run.py) runs the largest sizes through the built server.
 
 ## The code
-`talk` handles a connection, `protocol` parses its requests, and `commands`, `queries` and `replies` answer them. `chart`, `route`, `wording`, `circular` and `attendance` have the rules, and `state` has the saved tables. [NOTES.md](NOTES.md) lists the open questions and the smaller rules.
+`talk` handles a connection, `protocol` parses its requests, and `commands`, `queries` and `replies` answer them. `chart`, `route`, `wording`, `circular` and `attendance` have the rules, and `state` has the saved tables. `pages` says what a page of a listing is, `privacy` states what a reply may depend on, and src/proofs has lemmas. [NOTES.md](NOTES.md) lists the open questions and the smaller rules.
