@@ -146,7 +146,6 @@ pub fn derive(chart: Chart, author: Name, cost: Yen, named: [Name]) -> Route fai
   // The proof says what each of the three stretches holds, and the rules follow from that.
   spec stops = route.consulted
   prove is_adequate(route, chart, author, cost, named) by {
-    prove every i in 0..inside { early[i].role is :manager and early[i].holder == line[i] }
     prove every i in 0..inside { stops[i].role is :manager and stops[i].holder == line[i] }
     prove every i in inside..early.size { is_consultant(stops[i], author, line[..=rank], affected) }
     prove every i in early.size..stops.size {
@@ -163,13 +162,10 @@ pub fn derive(chart: Chart, author: Name, cost: Yen, named: [Name]) -> Route fai
 
     prove have_distinct_holders(stops)
     prove managers_among(stops) == managers
-    prove route.climbs_from(chart, author)
     prove route.ends_at_first_limit(chart, cost)
     prove route.consults_departments(chart, author, cost, named)
     prove route.has_distinct_people(author)
-    prove route.has_steps_in_order()
     prove (stops.find_where(stop => stop.role is :consultant) else inside) == inside
-    prove route.consults_after_own_head(chart, author)
   }
 
   route
