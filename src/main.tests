@@ -1,6 +1,6 @@
 // These tests run the real main on a simulated network, disk and clock.
 import tasks
-import server/scenarios { close, power_loss, set_disk_fault, start, wait, write_bytes }
+import server/scenarios { close, power_loss, set_disk_fault, start, wait, write_bytes, write_file }
 import ./company
 
 with scenarios
@@ -464,6 +464,15 @@ test "anyone can see who is away, and who said so" {
     expect ask("tanaka", "ABSENT").starts_with("OK 1\nueda by=kato since=2027-03-01T09:")
     expect ask("ueda", "BACK") == "OK"
     expect ask("tanaka", "ABSENT") == "OK 0"
+  })
+}
+
+test "someone who leaves the company while they're away is no longer listed" {
+  with_server(() => {
+    for name in ["ono", "ueda"] { expect ask(name, "AWAY") == "OK" }
+    write_file("chart.json", company.chart_json.replace("\"ono\"", "\"noda\""))
+    start([])
+    expect first_words(ask("kato", "ABSENT")) == ["OK", "ueda"]
   })
 }
 
