@@ -48,6 +48,7 @@ fn request_line(user: Text, move: Move) -> Text {
 
 type Game {
   rng: Rng,
+  staff: ChartFile,  // All who have worked here. The chart may leave one of them out.
   chart: Chart,
   model: Model,
   state: State = State {},
@@ -72,6 +73,7 @@ fn Game.ask_server(edit self, user: Name, move: Move) -> Text {
 }
 
 fn Game.compare(edit self, user: Text, move: Move) {
+  if not @model.employs(user) { return }  // They can't sign in.
   @now += 1s
   reply = @ask_server(user, move) catch refusal { "ERR {refusal.name}" }
   expected = @model.answer(user, move, @now) catch refused { "ERR {refused.word}" }
@@ -116,6 +118,29 @@ fn reshuffled(edit rng: Rng, take file: ChartFile, share: F64) -> ChartFile {
   }
 
   file
+}
+
+// The leaver's boss takes over their people and their departments.
+fn without(take file: ChartFile, leaver: Text) -> ChartFile {
+  heir = file.people.first_where(it => it.name == leaver)?.boss else return file
+  file.people.retain(it => it.name != leaver)
+  for edit person in file.people {
+    if person.boss is some(boss) and boss == leaver { person.boss = heir }
+    person.deputies.retain(name => name != leaver)
+  }
+
+  for edit department in file.departments {
+    if department.head == leaver { department.head = heir }
+  }
+
+  file
+}
+
+// Whoever had left comes back, and someone may leave.
+fn Game.change_chart(edit self) {
+  @staff = reshuffled(edit @rng, @staff, 0.4)
+  @model.chart = if @rng.chance(0.5) { without(@staff, pick(edit @rng, people)) } else { @staff }
+  @chart = Chart(@model.chart)
 }
 
 fn any_draft(edit rng: Rng) -> Draft {
@@ -184,10 +209,7 @@ fn Game.take_turn(edit self) {
 
   paper = pick(edit @rng, papers)
   match @rng.below(30) {
-    0 => {
-      @model.chart = reshuffled(edit @rng, @model.chart, 0.4)
-      @chart = Chart(@model.chart)
-    }
+    0 => @change_chart()
     1 => @compare(paper.author, :revise(paper.number, paper.revision, any_draft(edit @rng)))
     2..=4 => @compare(name, if @model.absences.has(name) { :back(name) } else { :away(name) })
     5..=7 => @compare(paper.author, any_move(edit @rng, paper))
@@ -197,6 +219,7 @@ fn Game.take_turn(edit self) {
     else => @advance(paper)
   }
 
+  @compare(name, :absent)
   @compare(paper.author, :mine(0))
   for viewer in people {
     @compare(viewer, :inbox(0))
@@ -208,7 +231,7 @@ fn Game.take_turn(edit self) {
 fn play(seed: u64) -> Set<Text> {
   var rng = random.new(seed)
   file = reshuffled(edit rng, example_file(), if seed % 2 == 0 { 0.0 } else { 1.0 })
-  var game = Game { rng, chart: Chart(file), model: Model { chart: file } }
+  var game = Game { rng, staff: file, chart: Chart(file), model: Model { chart: file } }
   for name in people {
     if game.rng.chance(0.6) { game.compare(name, :away(name)) }
   }

@@ -124,6 +124,8 @@ pub data Model {
   absences: Map<Text, Text> = Map(),  // Each absent person's line in the listing.
 }
 
+pub fn Model.employs(self, name: Text) -> Bool { @chart.people.any(it => it.name == name) }
+
 fn Model.superiors(self, name: Text) -> List<Text> {
   boss = @chart.people.first_where(it => it.name == name)?.boss else return []
   List.filled(1, "{boss}") + @superiors(boss)
@@ -308,6 +310,6 @@ pub fn Model.answer(edit self, user: Text, move: Move, now: Moment) -> Text fail
       if move is :back(_) { @absences.swap_remove(name) }
       "OK"
     }
-    :absent => listing(@absences.values().sorted())
+    :absent => listing(@absences.filter((name, _) => @employs(name)).values().sorted())
   }
 }
