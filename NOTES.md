@@ -27,7 +27,7 @@
 - A deputy acts with the absent person's limit, and can't pass the job on to a deputy of their own. Someone who is away may still seal in person, and the first seal counts.
 - Any superior may mark a person away or back, except one who is that person's deputy.
 - A new chart doesn't change a route that has been derived. If the approver's limit no longer covers the cost, they can't approve it. The author reroutes it by revising it, as they do if a reader has left.
-- Someone who isn't in the chart can't sign in, even with a token.
+- Someone who isn't in the chart can't sign in, even with a token, and isn't listed as away. If they return to the chart, so does their absence.
 - A text has at most 32,768 bytes, a request line 4,096, a title, condition or reason 1,024, and a name 64. None may hold a mark that changes the direction of text, or a control character other than a tab.
 - A proposal has at most 100 revisions. Nothing is deleted, and each author has 64 MiB in all. A revision counts as its text, plus 2,048 bytes, plus 256 for each stop.
 - A signed-in connection is closed after 30 minutes of silence, and a request has 10 minutes to arrive.

@@ -35,11 +35,14 @@ pub fn Attendance.mandates(self, chart: Chart, actor: Name) -> List<Mandate> {
     given.actor == actor and @may_act(chart, actor, given.holder)
   }
 
-  absent_others = @absentees().map(it => it.0).filter(name => name != actor)
+  absent_others = @absentees(chart).map(it => it.0).filter(name => name != actor)
   ([actor] + absent_others).filter_map(holder => @mandate(chart, actor, holder))
 }
 
-pub fn Attendance.absentees(self) -> List<(Name, Absence)> { @absences.all().to_list() }
+// An absence outlasts its person's place in the chart, and nobody can then end it.
+pub fn Attendance.absentees(self, chart: Chart) -> List<(Name, Absence)> {
+  @absences.all().to_list().filter(((name, _)) => chart.has(name))
+}
 
 pub fn Attendance.mark_away(edit self, chart: Chart, user: Name, person: Name, now: Moment) {
   check_may_mark(chart, user, person)

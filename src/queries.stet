@@ -18,7 +18,7 @@ pub fn run(state: State, chart: Chart, user: Name, query: Query) -> List<Text> {
     :show(wanted) => describe(state, state.visible_circular(user, wanted))
     :inbox(after) => inbox(state, chart, user, after)
     :mine(after) => mine(state, user, after)
-    :absent => state.attendance.absentees()
+    :absent => state.attendance.absentees(chart)
       .map(((name, absence)) => { "{name} by={absence.declared_by} since={absence.since}" })
   }
 }
