@@ -467,6 +467,16 @@ test "anyone can see who is away, and who said so" {
   })
 }
 
+test "a second AWAY doesn't change when an absence began, or who declared it" {
+  with_server(() => {
+    expect ask("kato", "AWAY ueda") == "OK"
+    before = ask("tanaka", "ABSENT")
+    wait(1m)
+    expect ask(each("kato", "ueda"), "AWAY ueda") == "OK"
+    expect ask("tanaka", "ABSENT") == before
+  })
+}
+
 test "someone who leaves the company while they're away is no longer listed" {
   with_server(() => {
     for name in ["ono", "ueda"] { expect ask(name, "AWAY") == "OK" }
