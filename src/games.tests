@@ -6,7 +6,7 @@ import ./chart { Chart, ChartFile }
 import ./commands
 import ./company { example_file, people }
 import ./model { Draft, Model, Move, Paper, Verdict }
-import ./protocol
+import ./protocol { Command }
 import ./queries
 import ./replies
 import ./state { State }
@@ -67,9 +67,19 @@ fn Game.ask_server(edit self, user: Name, move: Move) -> Text {
       saved_state.run_rules(@state, after, edit tx)
       expect tx.broken_rule is none
       @state = after
+      if command is not :submit(_) { @check_repeat(user, command) }
       reply
     }
   }
+}
+
+// A client that loses a reply sends its request again, which must change nothing more.
+fn Game.check_repeat(self, user: Name, command: Command) {
+  var after = copy @state
+  _ = commands.run(edit after, @chart, user, command, @now + 1s) catch _ { return }
+  expect after.attendance.absentees(@chart) == @state.attendance.absentees(@chart)
+  expect after.circulars.all().to_list() == @state.circulars.all().to_list()
+  expect after.bytes_by_author.all().to_list() == @state.bytes_by_author.all().to_list()
 }
 
 fn Game.compare(edit self, user: Text, move: Move) {
