@@ -25,7 +25,7 @@
 - A deputy's inbox shows a proposal's number and author, but not its cost or title until they open it. One that they can neither see nor open doesn't exist for them, even if the absent person sees it.
 - Having one stop is a rule for each revision. Someone who read an earlier revision for one person may act for another on the next, even for the approver.
 - A deputy acts with the absent person's limit, and can't pass the job on to a deputy of their own. Someone who is away may still seal in person, and the first seal counts.
-- Any superior may mark a person away or back, except one who is that person's deputy.
+- Any superior may mark a person away or back, except one who is that person's deputy. Marking someone who is away already changes nothing.
 - A new chart doesn't change a route that has been derived. If the approver's limit no longer covers the cost, they can't approve it. The author reroutes it by revising it, as they do if a reader has left.
 - Someone who isn't in the chart can't sign in, even with a token, and isn't listed as away. If they return to the chart, so does their absence.
 - A text has at most 32,768 bytes, a request line 4,096, a title, condition or reason 1,024, and a name 64. None may hold a mark that changes the direction of text, or a control character other than a tab.

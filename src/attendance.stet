@@ -46,7 +46,9 @@ pub fn Attendance.absentees(self, chart: Chart) -> List<(Name, Absence)> {
 
 pub fn Attendance.mark_away(edit self, chart: Chart, user: Name, person: Name, now: Moment) {
   check_may_mark(chart, user, person)
-  @absences.put(person, Absence { declared_by: user, since: now })
+  if not @absences.has(person) {
+    @absences.put(person, Absence { declared_by: user, since: now })
+  }
 }
 
 pub fn Attendance.mark_back(edit self, chart: Chart, user: Name, person: Name) {

@@ -306,7 +306,7 @@ pub fn Model.answer(edit self, user: Text, move: Move, now: Moment) -> Text fail
     :away(name) | :back(name) => {
       is_over = @superiors(name).has(user) and not @is_deputy(user, name)
       need(user == name or is_over, "not_superior")
-      @absences[name] = "{name} by={user} since={now}"
+      if not @absences.has(name) { @absences[name] = "{name} by={user} since={now}" }
       if move is :back(_) { @absences.swap_remove(name) }
       "OK"
     }
