@@ -405,9 +405,19 @@ test "to a deputy who can neither see nor open it, a proposal doesn't exist" {
       }
     }
 
-    expect refusal("ono", "OPEN 1.2 FOR ueda") == "stale"
+    expect ask("ono", "INBOX") == "OK 1\n1.1 from=suzuki for=ueda"
     expect ask("suzuki", "WITHDRAW 1.1") == "OK 1.1 withdrawn"
     expect refusal("ono", "OPEN 1 FOR ueda") == "not_found"
+  })
+}
+
+test "a deputy is told that a revision was replaced only if it was" {
+  with_server(() => {
+    expect ask("ueda", "AWAY") == "OK"
+    expect ask("tanaka", "SUBMIT 5 it Pens\nRed.\n.") == "OK 1.1 circulating"
+    expect ask("tanaka", "REVISE 1.1 5 it Pens\nBlue.\n.") == "OK 1.2 circulating"
+    expect refusal("ono", "OPEN 1.1 FOR ueda") == "stale"
+    expect refusal("ono", "OPEN 1.3 FOR ueda") == "not_found"
   })
 }
 
