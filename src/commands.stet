@@ -50,6 +50,9 @@ pub fn run(edit state: State, chart: Chart, user: Name, command: Command, now: M
     }
   }
 
+  // Nobody is told that a revision has been replaced unless it has.
+  claim if (old state).is_valid() and fails Refusal.stale { names_replaced(old state, command) }
+
   // Nobody gains the right to act for another by a request of their own.
   claim every holder: Name {
     state.attendance.may_act(chart, user, holder)
@@ -163,6 +166,18 @@ spec fn may_seal(
   sheet = state.circulars.row(key_of(edition)) else return false
   holder = sheet.holder_served_by(user)
   state.attendance.may_act(chart, user, holder) and sheet.accepts(chart, user, holder, verdict)
+}
+
+spec fn names_replaced(state: State, command: Command) -> Bool {
+  wanted = match command {
+    :revise(edition, _) | :withdraw(edition) | :seal(edition, _) => edition.reference()
+    :open(reference) | :open_for(reference, _) => reference
+    :submit(_) | :away(_) | :back(_) => return false
+  }
+
+  wanted.revision is some(revision)
+    and state.circulars.row((wanted.proposal, revision)) is some(sheet)
+    and sheet.is_superseded
 }
 
 // A new opening is the user's own, by OPEN, for a stop that's due and that they may act for.

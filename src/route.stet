@@ -125,6 +125,7 @@ pub fn derive(chart: Chart, author: Name, cost: Yen, named: [Name]) -> Route fai
   claim if succeeds { is_adequate(result, chart, author, cost, named) }
 
   // It's refused only for an unknown department, or a cost that no superior may approve.
+  claim if fails { fails Refusal.no_department or fails Refusal.no_approver }
   claim if every name in named { chart.departments.any(it => it.name == name) } {
     succeeds == any name in chart.superiors(author) { chart.may_approve(name, cost) }
   }
@@ -245,6 +246,7 @@ fn add_consultants(
 
 fn affected_departments(chart: Chart, cost: Yen, named: [Name]) -> List<Department> {
   claim succeeds == every name in named { chart.departments.any(it => it.name == name) }
+  claim if fails { fails Refusal.no_department }
   claim if succeeds {
     result == chart.departments.filter(it => is_affected(it, cost, named))
   }
