@@ -218,6 +218,7 @@ fn Model.open(edit self, user: Text, number: Int, revision: Int?, named: Text?) 
   need(@may_act(user, holder), "not_deputy")
   obstacle = paper.obstacle(user, holder)
   need(named is none or obstacle is none or paper.is_seen_by(user), "not_found")
+  need((revision else 1) <= paper.revision, "not_found")
   need(revision is none or revision == paper.revision, "stale")
   if obstacle is some(word) { fail Refused { word } }
   paper.opened_for[user] = holder

@@ -228,6 +228,8 @@ pub fn State.circular_to_open(self, mandate: Mandate, wanted: Reference) -> Circ
     fail Refusal.not_found
   }
 
-  if not wanted.matches(current.edition) { fail Refusal.stale }
+  revision = wanted.revision else current.edition.revision
+  if revision > current.edition.revision { fail Refusal.not_found }
+  if revision < current.edition.revision { fail Refusal.stale }
   current
 }
