@@ -18,10 +18,10 @@ say "LOGIN $suzuki" INBOX "OPEN 1" "APPROVE 1.1 IF Get two quotes"
 say "LOGIN $tanaka" "SHOW 1"
 ```
 
-It saves to the folder `data`, or to the one that `--data` names, and holds all of that in memory too. Connections aren't encrypted, so reach it from other machines through a TLS or SSH tunnel.
+It saves to the folder `data`, or to the one that `--data` names, and holds all of that in memory too. Stop the server before you move or replace that folder. Connections aren't encrypted, so reach it from other machines through a TLS or SSH tunnel.
 
 ## The chart
-[example/chart.json](example/chart.json) is a small company. A person has a `name` (one word, in any script), and may have a `boss`, an approval `limit` in yen, and `deputies`. A department has a `name` and a `head`. With `consulted_from`, it reads every proposal that costs that much or more. The chart and the tokens are read at startup.
+[example/chart.json](example/chart.json) is a small company. A person has a `name` (one word, in any script), and may have a `boss`, an approval `limit` in yen, and `deputies`. A department has a `name` and a `head`. With `consulted_from`, it reads every proposal that costs that much or more. The chart and the tokens are read at startup. A name is all that identifies a person, so keep it when theirs changes, and never give it to someone else.
 
 The approver is the author's nearest superior whose limit covers the cost. Before them come:
 1. the managers up to the head of the author's department, one at a time
@@ -77,11 +77,12 @@ A refusal is `ERR word explanation` ([src/refusal.stet](src/refusal.stet) lists 
 - An opening is recorded only for the person who asked, and the reply then shows that circular's saved wording.
 - Only its author begins, replaces or withdraws a circular. A new or revised one has the wording that they sent, no seals, and a route as described below.
 - Nobody gains the right to act for another by a request of their own.
+- A request is refused as `stale` only if the revision that it names has been replaced.
 
 **Circulars** ([src/circular.stet](src/circular.stet))
 - The author has no stop and no seal on their own proposal, even as a deputy.
-- Nobody opens a revision as the approver, or for them, until every other stop has agreed. Nobody opens one revision for two stops.
-- It's approved or rejected exactly if the approver's stop has a seal that says so. An approval is plain exactly if no seal has a condition.
+- Nobody opens a revision as the approver, or for them, until every other stop has agreed. Nobody opens one revision for two stops. Either way, they may have read an earlier revision for another stop.
+- It's approved or rejected exactly if the approver's stop has a seal that says so. An approval is plain exactly if no seal on that revision has a condition.
 
 **Routes and the chart** ([src/route.stet](src/route.stet), [src/chart.stet](src/chart.stet))
 - Limits, deputies and bosses are those that the chart's file lists.
@@ -94,15 +95,19 @@ A refusal is `ERR word explanation` ([src/refusal.stet](src/refusal.stet) lists 
 - These are also checked on every change, which isn't saved otherwise.
 
 **Privacy** ([src/privacy.stet](src/privacy.stet))
-- No reply or refusal depends on a revision that its reader may not see, whether on its wording, cost, route or seals, or on its being there. There are two exceptions. A deputy learns the number and author of what they could open now, and may open it. And proposals are numbered in one sequence.
+- No reply or refusal depends on a revision that its reader may not see ([NOTES.md](NOTES.md) says who may), whether on its wording, cost, route or seals, or on its being there. There are three exceptions:
+  - A deputy learns the number and author of what they could open now, and may open it. That the reply to this request gives away nothing else is only tested.
+  - Whoever saw an earlier revision can tell that it has been replaced. If they lose sight of it, they can also tell that they're the new approver.
+  - Proposals are numbered in one sequence.
 - In particular, a proposal makes no other difference to its approver while a consent is missing. Nor does it to someone who has had no part in it and can stand in for nobody on its route but that approver.
 
 **Where the proofs stop**
 - They begin at a parsed request and a decoded chart, and end at the reply's text or lines. They say nothing of timing, or of a request that panics.
+- They know a person only by name, so someone whose name changes in the chart is another person.
 - They take the word of Stet's libraries for the store and for whose token is whose. They hold of data that this server wrote, and not of a folder that was edited by hand.
 - Privacy is proved of one request at a time.
 
-**Only tested:** parsing, the layout of replies (including how a seal is printed), merging an inbox's lines into a page, the departments named on each stop, that a revision or a withdrawal is accepted when it should be, who may mark someone away, refusing a bad chart, the fingerprint's hash, the limits on sizes and time, and surviving races, crashes and a full disk. [src/games.tests](src/games.tests) plays random games, with several proposals and changing charts, and compares each reply with a plain model's. [test/run.py](test/run.py) runs the largest sizes through the built server.
+**Only tested:** parsing, the layout of replies (including how a seal is printed), that the lines which are shown and hashed hold the whole wording, that an inbox leaves nothing out, the departments named on each stop, that any request but a seal is accepted when it should be, that a repeat changes nothing, who is listed as away and who may mark them, refusing a bad chart, the fingerprint's hash, the limits on sizes and time, and surviving races, crashes and a full disk. [src/games.tests](src/games.tests) plays random games, with several proposals and changing charts, and compares each reply with a plain model's. [test/run.py](test/run.py) runs the largest sizes through the built server.
 
 ## The code
 `talk` handles a connection, `protocol` parses its requests, and `commands`, `queries` and `replies` answer them. `chart`, `route`, `wording`, `circular` and `attendance` have the rules, and `state` has the saved tables. `pages` says what a page of a listing is, `privacy` states what a reply may depend on, and src/proofs has lemmas. [NOTES.md](NOTES.md) lists the open questions and the smaller rules.
