@@ -110,4 +110,4 @@ A refusal is `ERR word explanation` ([src/refusal.stet](src/refusal.stet) lists 
 **Only tested:** parsing, the layout of replies (including how a seal is printed), that the lines which are shown and hashed hold the whole wording, that an inbox leaves nothing out, the departments named on each stop, that any request but a seal is accepted when it should be, that a repeat changes nothing, who is listed as away and who may mark them, refusing a bad chart, the fingerprint's hash, the limits on sizes and time, and surviving races, crashes and a full disk. [src/games.tests](src/games.tests) plays random games, with several proposals and changing charts, and compares each reply with a plain model's. [test/run.py](test/run.py) runs the largest sizes through the built server.
 
 ## The code
-`talk` handles a connection, `protocol` parses its requests, and `commands`, `queries` and `replies` answer them. `chart`, `route`, `wording`, `circular` and `attendance` have the rules, and `state` has the saved tables. `pages` says what a page of a listing is, `privacy` states what a reply may depend on, and src/proofs has lemmas. [NOTES.md](NOTES.md) lists the open questions and the smaller rules.
+`talk` handles a connection, `protocol` parses its requests, and `commands`, `queries` and `replies` answer them. `chart`, `route`, `wording`, `circular` and `attendance` have the rules, and `state` has the saved tables. `pages` says what a page of a listing is, `privacy` states what a reply may depend on, and src/proofs has lemmas. [NOTES.md](NOTES.md) lists the rules that must always hold, and the smaller ones.
