@@ -28,6 +28,8 @@ The approver is the author's nearest superior whose limit covers the cost. Befor
 2. the heads of the affected departments, in parallel
 3. the remaining managers below the approver, one at a time
 
+A department that objects stays on the route. Once a stop that lists it is sealed with a return or a condition, it's affected in every later revision of that proposal, whether or not the author names it. The `departments` line and the fingerprint hold only what the author sent. A new proposal starts with no objections, even if it repeats an old one's text, so `ROUTE` and `SUBMIT` take no account of them.
+
 ## The protocol
 A request is a line of UTF-8. `7` is a proposal, and `7.2` is its second revision. DEPARTMENTS is a list such as `it,legal`, or `-` for none.
 
@@ -36,7 +38,7 @@ A request is a line of UTF-8. `7` is a proposal, and `7.2` is its second revisio
 | `LOGIN token`, `QUIT` | Begin and end a connection |
 | `ROUTE cost DEPARTMENTS` | Lists the route that your proposal would take |
 | `SUBMIT cost DEPARTMENTS title` | Starts a proposal. Its text follows, and ends with a line that's just `.`. Double a dot that begins a line |
-| `REVISE 7.1 cost DEPARTMENTS title` | Replaces your undecided proposal, in the same way. It's routed afresh, with no seals |
+| `REVISE 7.1 cost DEPARTMENTS title` | Replaces your undecided proposal, in the same way. It's routed afresh, with no seals, and keeps the departments that have objected |
 | `WITHDRAW 7.1` | Ends your undecided proposal |
 | `INBOX`, `MINE` | List what's waiting for you, and your own proposals, 100 at a time. `MINE 250` goes on after proposal 250 |
 | `OPEN 7`, `OPEN 7 FOR name` | Shows it and records that you read it, for yourself or as a deputy. A seal needs this first |

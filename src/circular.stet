@@ -133,12 +133,25 @@ pub spec fn Circular.awaits(self, actor: Name, holder: Name) -> Bool {
 
 pub Circular is store.Row
 
-pub fn Circular.new(chart: Chart, edition: Edition, author: Name, text: Wording) -> Circular {
+pub fn Circular.new(
+  chart: Chart,
+  edition: Edition,
+  author: Name,
+  text: Wording,
+  objectors: Set<Name>,
+) -> Circular {
   claim if succeeds {
     result.cost == text.cost
       and result.seals.is_empty()
       and result.openings.is_empty()
-      and route.is_adequate(result.route, chart, author, text.cost, text.departments)
+      and route.is_adequate(
+        result.route,
+        chart,
+        author,
+        text.cost,
+        text.departments,
+        name => objectors.has(name),
+      )
   }
 
   Circular {
@@ -146,7 +159,7 @@ pub fn Circular.new(chart: Chart, edition: Edition, author: Name, text: Wording)
     author,
     cost: text.cost,
     fingerprint: text.fingerprint(edition, author),
-    route: route.derive(chart, author, text.cost, text.departments),
+    route: route.derive(chart, author, text.cost, text.departments, objectors),
   }
 }
 
@@ -209,6 +222,31 @@ pub fn Circular.is_turn_of(self, holder: Name) -> Bool {
       and every seal in @seals { seal.holder != holder })
 
   @status() is :circulating and @has_reached(holder) and not @is_sealed_for(holder)
+}
+
+// ## Objections
+
+// A stop that lists this department has been sealed with a return or a condition.
+pub spec fn Circular.has_objection_from(self, department: Name) -> Bool {
+  any stop in @route.consulted + [@route.approver] {
+    stop.departments.has(department) and any seal in @seals {
+      seal.holder == stop.holder
+        and (seal.opinion.verdict is :returned
+          or (seal.opinion.verdict is :agreed | :approved and seal.opinion.remark is not none))
+    }
+  }
+}
+
+fn Opinion.is_objection(self) -> Bool {
+  @verdict is :returned or (@verdict.is_consent and @remark is not none)
+}
+
+// Returns the departments that have objected to this revision.
+pub fn Circular.objectors(self) -> List<Name> {
+  claim every name: Name { result.has(name) == @has_objection_from(name) }
+
+  holders = Set.of(@seals.filter(seal => seal.opinion.is_objection()).map(seal => seal.holder))
+  @route.stops().filter(stop => holders.has(stop.holder)).flat_map(stop => stop.departments)
 }
 
 // ## Who may see it
@@ -359,7 +397,13 @@ fn Circular.check_undecided(self, user: Name) {
 }
 
 // Retires this circular, and returns the one for the new wording, which starts with no seals.
-pub fn Circular.revise(edit self, chart: Chart, user: Name, text: Wording) -> Circular {
+pub fn Circular.revise(
+  edit self,
+  chart: Chart,
+  user: Name,
+  text: Wording,
+  objectors: Set<Name>,
+) -> Circular {
   // **Rerouting.** The new route suits the new cost, and no seal or opening carries over.
   claim if succeeds {
     @is_superseded
@@ -367,7 +411,14 @@ pub fn Circular.revise(edit self, chart: Chart, user: Name, text: Wording) -> Ci
       and result.cost == text.cost
       and result.seals.is_empty()
       and result.openings.is_empty()
-      and route.is_adequate(result.route, chart, @author, text.cost, text.departments)
+      and route.is_adequate(
+        result.route,
+        chart,
+        @author,
+        text.cost,
+        text.departments,
+        name => objectors.has(name),
+      )
   }
 
   // The cost of something that has been decided can't be changed.
@@ -375,7 +426,13 @@ pub fn Circular.revise(edit self, chart: Chart, user: Name, text: Wording) -> Ci
 
   @check_undecided(user)
   if @edition.revision >= max_revisions { fail Refusal.too_many_revisions }
-  next = Circular(chart, Edition { ..@edition, revision: @edition.revision + 1 }, @author, text)
+  next = Circular(
+    chart,
+    Edition { ..@edition, revision: @edition.revision + 1 },
+    @author,
+    text,
+    objectors,
+  )
   @is_superseded = true
   next
 }

@@ -4,7 +4,7 @@ import ./company { chart_json, example_chart }
 // Its route is suzuki, then ueda and hara together, and then sato, who decides.
 fn new_circular() -> Circular {
   text = Wording { cost: 500_000, departments: ["it", "legal"], title: "Laptops", body: "Two.\n" }
-  Circular(example_chart(), Edition { proposal: 1, revision: 1 }, "tanaka", text)
+  Circular(example_chart(), Edition { proposal: 1, revision: 1 }, "tanaka", text, objectors: Set())
 }
 
 fn in_person(name: Name) -> Mandate {
@@ -103,10 +103,10 @@ test "a proposal has at most 100 revisions" {
   text = Wording { cost: 5, departments: [], title: "Pens", body: "Red.\n" }
   var sheet = new_circular()
   for _ in 2..=100 {
-    next = sheet.revise(company_chart, "tanaka", text)
+    next = sheet.revise(company_chart, "tanaka", text, objectors: Set())
     sheet = next
   }
 
   expect sheet.edition.revision == 100
-  expect sheet.revise(company_chart, "tanaka", text) fails :too_many_revisions
+  expect sheet.revise(company_chart, "tanaka", text, objectors: Set()) fails :too_many_revisions
 }

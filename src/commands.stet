@@ -63,11 +63,11 @@ pub fn run(edit state: State, chart: Chart, user: Name, command: Command, now: M
     :submit(wording) => {
       state.proposal_count += 1
       edition = Edition { proposal: state.proposal_count, revision: 1 }
-      circulate(edit state, Circular(chart, edition, user, wording), wording)
+      circulate(edit state, Circular(chart, edition, user, wording, objectors: Set()), wording)
     }
     :revise(edition, wording) => {
       var sheet = state.visible_circular(user, edition.reference())
-      next = sheet.revise(chart, user, wording)
+      next = sheet.revise(chart, user, wording, state.objectors(edition.proposal))
       _ = save(edit state, sheet)
       circulate(edit state, next, wording)
     }
@@ -200,7 +200,7 @@ spec fn has_fair_openings(
 }
 
 // Only its author begins, replaces or withdraws a circular. A new one has the wording that they
-// sent, and the route that the wording calls for.
+// sent, and the route that the wording and the earlier objections call for.
 spec fn is_authors_doing(
   before: State,
   after: State,
@@ -218,5 +218,12 @@ spec fn is_authors_doing(
   command is :submit(wording) | :revise(_, wording)
     and sheet.author == user
     and after.wordings.row(key) == wording
-    and route.is_adequate(sheet.route, chart, user, wording.cost, wording.departments)
+    and route.is_adequate(
+      sheet.route,
+      chart,
+      user,
+      wording.cost,
+      wording.departments,
+      name => before.has_objected(name, key.0),
+    )
 }

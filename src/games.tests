@@ -100,6 +100,14 @@ fn Game.compare_every_circular(edit self) {
       @events.add("an approved revision")
     }
 
+    if paper.revision > 1 {
+      objectors = @model.proposals[paper.number - 1][paper.revision - 2].objectors
+      for name in objectors.filter(it => not paper.draft.departments.has(it)) {
+        is_kept = paper.heads.any(it => it.0 == name)
+        @events.add(if is_kept { "an objector that's kept" } else { "an objector that's gone" })
+      }
+    }
+
     if paper.seal_lines.any(line => line.contains(" for=")) { @events.add("a deputy's seal") }
   }
 }
@@ -146,10 +154,14 @@ fn without(take file: ChartFile, leaver: Text) -> ChartFile {
   file
 }
 
-// Whoever had left comes back, and someone may leave.
+// Whoever had left comes back, and someone may leave. So may a department that has objected.
 fn Game.change_chart(edit self) {
   @staff = reshuffled(edit @rng, @staff, 0.4)
   @model.chart = if @rng.chance(0.5) { without(@staff, pick(edit @rng, people)) } else { @staff }
+  if @rng.chance(0.5) and @rng.choice(@model.current().flat_map(it => it.objectors)) is some(name) {
+    @model.chart.departments.retain(it => it.name != name)
+  }
+
   @chart = Chart(@model.chart)
 }
 
@@ -210,6 +222,12 @@ fn Game.advance(edit self, paper: Paper) {
   }
 }
 
+// The author revises it, sometimes under a new chart.
+fn Game.answer_return(edit self, paper: Paper) {
+  if @rng.chance(0.3) { @change_chart() }
+  @compare(paper.author, :revise(paper.number, paper.revision, any_draft(edit @rng)))
+}
+
 fn Game.take_turn(edit self) {
   name = pick(edit @rng, people)
   papers = @model.current()
@@ -226,6 +244,7 @@ fn Game.take_turn(edit self) {
     8..=10 => @compare(@rng.choice(paper.opened_for.keys()) else name, any_move(edit @rng, paper))
     11..=13 => @compare(name, any_move(edit @rng, paper))
     14..=16 => @send_deputies(paper, name)
+    17..=23 if paper.status == "returned" => @answer_return(paper)
     else => @advance(paper)
   }
 
@@ -260,7 +279,12 @@ test "the server agrees with a plain model, in games that reach every ending and
     not_author not_deputy second_stop not_superior
     """
   statuses = "circulating returned approved approved_with_conditions rejected withdrawn superseded"
-  var wanted: List<Text> = ["an approved revision", "a deputy's seal"]
+  var wanted: List<Text> = [
+    "an approved revision",
+    "a deputy's seal",
+    "an objector that's kept",
+    "an objector that's gone",
+  ]
   for word in refusals.words() { wanted.push("ERR {word}") }
   for word in statuses.words() { wanted.push(word) }
   expect wanted.filter(event => games.count(it => it.has(event)) < 10) == []

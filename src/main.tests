@@ -351,6 +351,127 @@ test "when an approval races a higher cost, exactly one of them happens" {
   })
 }
 
+// ## Objections
+
+// Has tanaka revise proposal 1, and returns the new revision's stops without their progress.
+fn stops_after_revising(revision: Int, terms: Str) -> Text {
+  expect ask("tanaka", "REVISE 1.{revision} {terms} Laptops\nTwo of them.\n.")
+    == "OK 1.{revision + 1} circulating"
+  stops = ask("tanaka", "SHOW 1").lines().filter_map(line => line.strip_prefix("stop "))
+  stops.map(stop => stop.cut_last(' ').0).join("\n")
+}
+
+test "a department that returns it or sets a condition stays on the route, even once it agrees" {
+  with_server(() => {
+    submit_laptops()
+    expect stamp("suzuki", "AGREE 1.1") == "OK 1.1 circulating"
+    expect stamp("ueda", "AGREE 1.1 IF Encrypt them") == "OK 1.1 circulating"
+    expect stamp("hara", "RETURN 1.1 No contract") == "OK 1.1 returned"
+    stops = """
+      1 manager suzuki departments=-
+      2 consultant ueda departments=it
+      2 consultant hara departments=legal
+      3 approver sato departments=-
+      """
+    expect stops_after_revising(1, "500000 -") == stops
+    expect show("tanaka", "1").contains("\ndepartments -\n")
+
+    for name in ["suzuki", "ueda"] { expect stamp(name, "AGREE 1.2") == "OK 1.2 circulating" }
+    expect refusal("sato", "OPEN 1") == "not_found"
+    expect stamp("hara", "AGREE 1.2") == "OK 1.2 circulating"
+    expect stops_after_revising(2, "500000 -") == stops
+  })
+}
+
+test "a deputy's return keeps a department that's no longer compulsory, and a plain consent doesn't" {
+  with_server(() => {
+    expect ask("tanaka", "SUBMIT 1000000 it Laptops\nFour.\n.") == "OK 1.1 circulating"
+    for name in ["suzuki", "ueda"] { expect stamp(name, "AGREE 1.1") == "OK 1.1 circulating" }
+    expect ask("abe", "AWAY") == "OK"
+    expect ask("ono", "OPEN 1 FOR abe").starts_with("OK")
+    expect ask("ono", "RETURN 1.1 No budget") == "OK 1.1 returned"
+    expect stops_after_revising(1, "80000 -")
+      == "1 consultant abe departments=finance\n2 approver suzuki departments=-"
+  })
+}
+
+test "an approver's return keeps the departments that their stop lists, and no others" {
+  with_server(() => {
+    (departments, stops) = each(
+      ("sales", "1 consultant sato departments=sales\n2 approver suzuki departments=-"),
+      ("-", "1 approver suzuki departments=-"),
+    )
+    expect ask("tanaka", "SUBMIT 500000 {departments} Laptops\nTwo.\n.") == "OK 1.1 circulating"
+    expect stamp("suzuki", "AGREE 1.1") == "OK 1.1 circulating"
+    expect stamp("sato", "RETURN 1.1 Too dear") == "OK 1.1 returned"
+    expect stops_after_revising(1, "80000 -") == stops
+  })
+}
+
+test "a manager's condition keeps the department that they head" {
+  with_server(() => {
+    expect ask("tanaka", "SUBMIT 2000000 sales Laptops\nEight.\n.") == "OK 1.1 circulating"
+    expect stamp("suzuki", "AGREE 1.1") == "OK 1.1 circulating"
+    expect stamp("sato", "AGREE 1.1 IF Leased") == "OK 1.1 circulating"
+    expect stops_after_revising(1, "80000 -")
+      == "1 consultant sato departments=sales\n2 approver suzuki departments=-"
+  })
+}
+
+fn restart_with_chart(old_text: Str, new_text: Str) {
+  expect company.chart_json.count(old_text) == 1
+  write_file("chart.json", company.chart_json.replace(old_text, new_text))
+  start([])
+}
+
+test "an objection follows its department to a new head, and out of the chart and back" {
+  with_server(() => {
+    expect ask("tanaka", "SUBMIT 80000 legal Laptops\nOne.\n.") == "OK 1.1 circulating"
+    expect stamp("hara", "RETURN 1.1 No contract") == "OK 1.1 returned"
+    restart_with_chart(`"head": "hara"`, `"head": "ito"`)
+    expect stops_after_revising(1, "80000 -")
+      == "1 consultant ito departments=legal\n2 approver suzuki departments=-"
+
+    restart_with_chart(",\n    " + `{ "name": "legal", "head": "hara" }`, "")
+    expect stops_after_revising(2, "80000 -") == "1 approver suzuki departments=-"
+
+    // The author seals nothing of their own, even for a department that has objected.
+    restart_with_chart(`"head": "hara"`, `"head": "tanaka"`)
+    expect stops_after_revising(3, "80000 -") == "1 approver suzuki departments=-"
+
+    restart_with_chart(`"head": "hara"`, `"head": "sato"`)
+    expect stops_after_revising(4, "500000 -")
+      == "1 manager suzuki departments=-\n2 approver sato departments=legal"
+  })
+}
+
+test "a new proposal starts with no objections" {
+  with_server(() => {
+    expect ask("tanaka", "SUBMIT 5 legal Pens\nRed.\n.") == "OK 1.1 circulating"
+    expect stamp("hara", "RETURN 1.1 No contract") == "OK 1.1 returned"
+    expect ask("tanaka", "ROUTE 5 -") == "OK 1\nstop 1 approver suzuki departments=-"
+    expect ask("tanaka", "SUBMIT 5 - Pens\nRed.\n.") == "OK 2.1 circulating"
+    expect stamp("suzuki", "APPROVE 2.1") == "OK 2.1 approved"
+  })
+}
+
+test "when a return races a revision, the department stays exactly if its return was accepted" {
+  with_server(() => {
+    expect ask("tanaka", "SUBMIT 5 legal Pens\nRed.\n.") == "OK 1.1 circulating"
+    expect ask("hara", "OPEN 1").starts_with("OK")
+    replies = simulate(
+      only: [],
+      () => tasks.all(
+        () => refusal("hara", "RETURN 1.1 No contract"),
+        () => refusal("tanaka", "REVISE 1.1 5 - Pens\nRed.\n."),
+      ),
+    )
+    expect replies.1 == "OK 1.2 circulating"
+    is_kept = show("tanaka", "1").contains("stop 1 consultant hara departments=legal")
+    expect replies.0 == if is_kept { "OK 1.1 returned" } else { "stale" }
+  })
+}
+
 // ## Deputies
 
 test "a deputy seals for someone who is away, and the circular says so" {

@@ -53,6 +53,7 @@ pub data Paper {
   opened_for: Map<Text, Text> = Map(),
   verdicts: Map<Text, Verdict> = Map(),
   has_condition: Bool = false,
+  objectors: List<Text> = [],  // The departments that have objected to it or an earlier revision.
   seal_lines: List<Text> = [],
 }
 
@@ -149,7 +150,14 @@ pub fn Model.holders(self, paper: Paper, actor: Text) -> List<Text> {
   names.filter(holder => @may_act(actor, holder) and paper.obstacle(actor, holder) is none)
 }
 
-fn Model.new_paper(self, number: Int, revision: Int, author: Text, draft: Draft) -> Paper {
+fn Model.new_paper(
+  self,
+  number: Int,
+  revision: Int,
+  author: Text,
+  draft: Draft,
+  objectors: [Text] = [],
+) -> Paper {
   for name in draft.departments {
     need(@chart.departments.any(it => it.name == name), "no_department")
   }
@@ -157,7 +165,7 @@ fn Model.new_paper(self, number: Int, revision: Int, author: Text, draft: Draft)
   var heads = List<(Text, Text)>()
   for department in @chart.departments {
     is_compulsory = department.consulted_from is some(low) and draft.cost >= low
-    if is_compulsory or draft.departments.has(department.name) {
+    if is_compulsory or objectors.has(department.name) or draft.departments.has(department.name) {
       heads.push((department.name, department.head))
     }
   }
@@ -175,7 +183,7 @@ fn Model.new_paper(self, number: Int, revision: Int, author: Text, draft: Draft)
     names = Set.of(heads.map(it => it.1).filter(head => not heard.has(head))).keys()
     if not names.is_empty() { early.push(Stage { role: "consultant", names }) }
     late.push(Stage { role: "approver", names: [boss] })
-    return Paper { number, revision, author, draft, stages: early + late, heads }
+    return Paper { number, revision, author, draft, stages: early + late, heads, objectors }
   }
 
   fail Refused { word: "no_approver" }
@@ -251,6 +259,10 @@ fn Model.seal(
   )
   paper.verdicts[holder] = verdict
   if remark is not none { paper.has_condition = true }
+  if verdict == :returned or (verdict == :agreed and remark is not none) {
+    paper.objectors.extend(paper.heads.filter(it => it.1 == holder).map(it => it.0))
+  }
+
   if verdict != :agreed { paper.status = verdict.name }
   if verdict == :approved and paper.has_condition { paper.status.add("_with_conditions") }
   @save(paper)
@@ -285,7 +297,7 @@ pub fn Model.answer(edit self, user: Text, move: Move, now: Moment) -> Text fail
     :revise(number, revision, draft) => {
       paper = @find(user, number, revision)
       check_undecided(user, paper)
-      next = @new_paper(number, revision + 1, user, draft)
+      next = @new_paper(number, revision + 1, user, draft, paper.objectors)
       _ = @save(Paper { ..paper, status: "superseded" })
       @proposals[number - 1].push(next)
       next.receipt()

@@ -13,8 +13,9 @@ import ./terms { Name, Number }
 
 pub fn run(state: State, chart: Chart, user: Name, query: Query) -> List<Text> {
   match query {
-    :route(cost, departments) =>
-      route.derive(chart, user, cost, departments).stops().map(stop => replies.stop_line(stop))
+    :route(cost, departments) => route.derive(chart, user, cost, departments, objectors: Set())
+      .stops()
+      .map(stop => replies.stop_line(stop))
     :show(wanted) => describe(state, state.visible_circular(user, wanted))
     :inbox(after) => inbox(state, chart, user, after)
     :mine(after) => mine(state, user, after)

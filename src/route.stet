@@ -31,10 +31,11 @@ pub spec fn is_adequate(
   author: Name,
   cost: Yen,
   named: [Name],
+  has_objected: fn(Name) -> Bool,
 ) -> Bool {
   route.climbs_from(chart, author)
     and route.ends_at_first_limit(chart, cost)
-    and route.consults_departments(chart, author, cost, named)
+    and route.consults_departments(chart, author, cost, named, has_objected)
     and route.has_distinct_people(author)
     and route.has_steps_in_order()
     and route.consults_after_own_head(chart, author)
@@ -55,8 +56,15 @@ spec fn Route.ends_at_first_limit(self, chart: Chart, cost: Yen) -> Bool {
     and every manager in managers_among(@consulted) { not chart.may_approve(manager, cost) }
 }
 
-spec fn is_affected(department: Department, cost: Yen, named: [Name]) -> Bool {
-  named.has(department.name) or (department.consulted_from is some(low) and low <= cost)
+spec fn is_affected(
+  department: Department,
+  cost: Yen,
+  named: [Name],
+  has_objected: fn(Name) -> Bool,
+) -> Bool {
+  named.has(department.name)
+    or has_objected(department.name)
+    or (department.consulted_from is some(low) and low <= cost)
 }
 
 // Each affected department's head is on it or is the author, and nobody else is added.
@@ -66,16 +74,19 @@ spec fn Route.consults_departments(
   author: Name,
   cost: Yen,
   named: [Name],
+  has_objected: fn(Name) -> Bool,
 ) -> Bool {
   has_all = every department in chart.departments {
-    if is_affected(department, cost, named) { department.head == author or @has(department.head) }
+    if is_affected(department, cost, named, has_objected) {
+      department.head == author or @has(department.head)
+    }
   }
 
   has_all and every stop in @consulted {
     stop.role is :manager or any department in chart.departments {
       stop.role is :consultant
         and department.head == stop.holder
-        and is_affected(department, cost, named)
+        and is_affected(department, cost, named, has_objected)
     }
   }
 }
@@ -121,16 +132,20 @@ spec fn Route.consults_after_own_head(self, chart: Chart, author: Name) -> Bool 
 // 1. the managers up to the head of the author's department, one at a time
 // 2. the heads of the affected departments, in parallel
 // 3. the remaining managers below the approver, one at a time
-pub fn derive(chart: Chart, author: Name, cost: Yen, named: [Name]) -> Route fails Refusal {
-  claim if succeeds { is_adequate(result, chart, author, cost, named) }
+// `objectors` are the departments that have objected to an earlier revision.
+pub fn derive(chart: Chart, author: Name, cost: Yen, named: [Name], objectors: Set<Name>) -> Route
+    fails Refusal {
+  claim if succeeds {
+    is_adequate(result, chart, author, cost, named, name => objectors.has(name))
+  }
 
-  // It's refused only for an unknown department, or a cost that no superior may approve.
+  // It's refused only for naming an unknown department, or a cost that no superior may approve.
   claim if fails { fails Refusal.no_department or fails Refusal.no_approver }
   claim if every name in named { chart.departments.any(it => it.name == name) } {
     succeeds == any name in chart.superiors(author) { chart.may_approve(name, cost) }
   }
 
-  affected = affected_departments(chart, cost, named)
+  affected = affected_departments(chart, cost, named, objectors)
   line = chart.superiors(author)
   rank = line.find_where(name => chart.may_approve(name, cost)) else fail Refusal.no_approver
   managers = line[..rank]
@@ -146,7 +161,7 @@ pub fn derive(chart: Chart, author: Name, cost: Yen, named: [Name]) -> Route fai
 
   // The proof says what each of the three stretches holds, and the rules follow from that.
   spec stops = route.consulted
-  prove is_adequate(route, chart, author, cost, named) by {
+  prove is_adequate(route, chart, author, cost, named, name => objectors.has(name)) by {
     prove every i in 0..inside { stops[i].role is :manager and stops[i].holder == line[i] }
     prove every i in inside..early.size { is_consultant(stops[i], author, line[..=rank], affected) }
     prove every i in early.size..stops.size {
@@ -164,7 +179,7 @@ pub fn derive(chart: Chart, author: Name, cost: Yen, named: [Name]) -> Route fai
     prove have_distinct_holders(stops)
     prove managers_among(stops) == managers
     prove route.ends_at_first_limit(chart, cost)
-    prove route.consults_departments(chart, author, cost, named)
+    prove route.consults_departments(chart, author, cost, named, name => objectors.has(name))
     prove route.has_distinct_people(author)
     prove (stops.find_where(stop => stop.role is :consultant) else inside) == inside
   }
@@ -244,11 +259,18 @@ fn add_consultants(
   }
 }
 
-fn affected_departments(chart: Chart, cost: Yen, named: [Name]) -> List<Department> {
+// An objector that has left the chart is skipped.
+fn affected_departments(
+  chart: Chart,
+  cost: Yen,
+  named: [Name],
+  objectors: Set<Name>,
+) -> List<Department> {
   claim succeeds == every name in named { chart.departments.any(it => it.name == name) }
   claim if fails { fails Refusal.no_department }
   claim if succeeds {
-    result == chart.departments.filter(it => is_affected(it, cost, named))
+    result
+      == chart.departments.filter(it => is_affected(it, cost, named, name => objectors.has(name)))
   }
 
   for name in named {
@@ -256,7 +278,9 @@ fn affected_departments(chart: Chart, cost: Yen, named: [Name]) -> List<Departme
   }
 
   chart.departments.filter(it => {
-    named.has(it.name) or (it.consulted_from is some(threshold) and cost >= threshold)
+    named.has(it.name)
+      or objectors.has(it.name)
+      or (it.consulted_from is some(threshold) and cost >= threshold)
   })
 }
 

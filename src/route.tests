@@ -2,7 +2,7 @@ import ./company { example_chart, people }
 
 // Shows each stop as its step and its holder.
 fn outline(author: Name, cost: Yen, named: List<Name> = []) -> Text {
-  route = derive(example_chart(), author, cost, named)
+  route = derive(example_chart(), author, cost, named, objectors: Set())
   route.stops().map(stop => "{stop.step}:{stop.holder}").join(" ")
 }
 
@@ -26,7 +26,8 @@ test "someone with no limit approves nothing, but reads" {
     ],
   }
 
-  expect derive(Chart(file), "a", 0, []).stops().map(stop => stop.holder) == ["b", "c"]
+  expect derive(Chart(file), "a", 0, [], objectors: Set()).stops().map(stop => stop.holder)
+    == ["b", "c"]
 }
 
 test "departments read in parallel, after the author's own and before the executives" {
@@ -56,8 +57,8 @@ test "a higher cost drops nobody, and nobody is on a route twice or on their own
   company = example_chart()
   author = people[each(1..people.size)]
   for i in 1..costs.size {
-    lower = derive(company, author, costs[i - 1], named)
-    higher = derive(company, author, costs[i], named)
+    lower = derive(company, author, costs[i - 1], named, objectors: Set())
+    higher = derive(company, author, costs[i], named, objectors: Set())
     expect lower.stops().all(stop => higher.has(stop.holder))
     expect Set.of(higher.stops().map(stop => stop.holder)).size == higher.stops().size
     expect not higher.has(author)

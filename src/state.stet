@@ -177,6 +177,22 @@ pub fn State.history(self, proposal: Number) -> List<Circular> {
   sheets
 }
 
+pub spec fn State.has_objected(self, department: Name, proposal: Number) -> Bool {
+  any revision: Number {
+    @circulars.row((proposal, revision)) is some(sheet) and sheet.has_objection_from(department)
+  }
+}
+
+// Returns the departments that have objected to any revision. The last route alone wouldn't tell,
+// since it skips one that was out of the chart at the time.
+pub fn State.objectors(self, proposal: Number) -> Set<Name> {
+  claim if @is_valid() {
+    every name: Name { result.has(name) == @has_objected(name, proposal) }
+  }
+
+  Set.of(@history(proposal).flat_map(sheet => sheet.objectors()))
+}
+
 // The rule for who may see a revision: it or a later one admits them, and they aren't the approver
 // who's still waiting.
 pub spec fn State.shows(self, viewer: Name, proposal: Number, revision: Number) -> Bool {
