@@ -18,7 +18,7 @@ say "LOGIN $suzuki" INBOX "OPEN 1" "APPROVE 1.1 IF Get two quotes"
 say "LOGIN $tanaka" "SHOW 1"
 ```
 
-It saves to the folder `data`, or to the one that `--data` names, and holds all of that in memory too. Stop the server before you move or replace that folder. Connections aren't encrypted, so reach it from other machines through a TLS or SSH tunnel.
+It saves to the folder `data`, or to the one that `--data` names, and holds all of that in memory too. Stop the server before you move or replace that folder. Copy it before an upgrade, since an older build may refuse what a newer one has saved. Connections aren't encrypted, so reach it from other machines through a TLS or SSH tunnel.
 
 ## The chart
 [example/chart.json](example/chart.json) is a small company. A person has a `name` (one word, in any script), and may have a `boss`, an approval `limit` in yen, and `deputies`. A department has a `name` and a `head`. With `consulted_from`, it reads every proposal that costs that much or more. The chart and the tokens are read at startup. A name is all that identifies a person, so keep it when theirs changes, and never give it to someone else.
@@ -64,10 +64,10 @@ A change to a proposal is answered with its status, as in `OK 7.1 circulating`, 
     stop 3 approver sato departments=- sealed
     void 7.1 returned by=suzuki at=2027-03-01T09:00:00Z fingerprint=90be… reason=Three is too many
     seal 7.2 agreed by=suzuki at=2027-03-01T10:00:00Z fingerprint=5f1c…
-    seal 7.2 agreed by=ono for=ueda at=2027-03-02T02:00:00Z fingerprint=5f1c… condition=Encrypt them
+    seal 7.2 agreed by=ono for=ueda away_by=kato at=2027-03-02T02:00:00Z fingerprint=5f1c… condition=Encrypt them
     seal 7.2 approved by=sato at=2027-03-02T05:00:00Z fingerprint=5f1c…
 
-The fingerprint is the SHA-256 of the lines above it, each with its newline, so anyone can check a seal against their copy. A `void` line is a seal on a revision that has been replaced. A stop is `waiting`, `due`, `opened`, `sealed`, or `unsealed` if the circular ended without it.
+The fingerprint is the SHA-256 of the lines above it, each with its newline, so anyone can check a seal against their copy. A `void` line is a seal on a revision that has been replaced. On a deputy's seal, `away_by` is whoever declared the absence that was in force when it was given. Seals saved before that was recorded don't have it. A stop is `waiting`, `due`, `opened`, `sealed`, or `unsealed` if the circular ended without it.
 
 A refusal is `ERR word explanation` ([src/refusal.stet](src/refusal.stet) lists them), and changes nothing. `ERR down` also saved nothing, and `ERR busy` means try again later. After `ERR unsure` or a lost reply, the change may have been saved. Anything but SUBMIT is safe to send again, and MINE shows whether that arrived. The server closes the connection after `unknown`, `too_long`, `unauthorized` and `busy`.
 

@@ -13,7 +13,11 @@ pub Attendance is store.Tables
 pub fn Attendance.new() -> Attendance { Attendance {} }
 
 // Shows that `actor` may act in the name of `holder`. Only this module can make one.
-pub check Mandate { pub actor: Name, pub holder: Name }
+pub check Mandate {
+  pub actor: Name,
+  pub holder: Name,
+  pub away_by: Name?,  // For a deputy, who declared the absence that allows it.
+}
 
 pub spec fn Attendance.is_away(self, name: Name) -> Bool { @absences.row(name) is not none }
 
@@ -21,12 +25,22 @@ pub spec fn Attendance.may_act(self, chart: Chart, actor: Name, holder: Name) ->
   actor == holder or (@is_away(holder) and chart.is_deputy(actor, holder))
 }
 
+// Who declared the absence that's now in force, unless the actor is acting in person.
+pub spec fn Attendance.declarer(self, actor: Name, holder: Name) -> Name? {
+  if actor == holder { none } else { @absences.row(holder)?.declared_by }
+}
+
 pub fn Attendance.mandate(self, chart: Chart, actor: Name, holder: Name) -> Mandate? {
-  claim if result is some(given) { given.actor == actor and given.holder == holder }
+  claim if result is some(given) {
+    given.actor == actor and given.holder == holder and given.away_by == @declarer(actor, holder)
+  }
+
   claim (result is not none) == @may_act(chart, actor, holder)
 
-  is_allowed = actor == holder or (@absences.has(holder) and chart.is_deputy(actor, holder))
-  if is_allowed { Mandate { actor, holder } } else { none }
+  if actor == holder { return Mandate { actor, holder, away_by: none } }
+  absence = try @absences.get(holder)
+  if not chart.is_deputy(actor, holder) { return none }
+  Mandate { actor, holder, away_by: absence.declared_by }
 }
 
 // Returns the actor's own mandate, and then one for each absent person whose deputy they are.

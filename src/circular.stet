@@ -22,7 +22,16 @@ pub data Opinion { verdict: Verdict, remark: Phrase? = none }
 
 // The reader or the giver is the stop's holder, or else their deputy.
 pub data Opening { reader: Name, holder: Name }
-pub data Seal { giver: Name, holder: Name, opinion: Opinion, at: Moment, fingerprint: Fingerprint }
+
+pub data Seal {
+  giver: Name,
+  holder: Name,
+  opinion: Opinion,
+  at: Moment,
+  fingerprint: Fingerprint,
+  // Who declared the holder's absence. It's none if given in person, or saved by an older build.
+  away_by: Name? = none,
+}
 
 pub type Status =
   | circulating
@@ -348,6 +357,7 @@ pub fn Circular.seal(edit self, chart: Chart, mandate: Mandate, opinion: Opinion
     opinion,
     at: now,
     fingerprint: old @fingerprint,
+    away_by: mandate.away_by,
   }
 
   claim @seals == if succeeds { old @seals + [given] } else { old @seals }
@@ -385,7 +395,14 @@ pub fn Circular.seal(edit self, chart: Chart, mandate: Mandate, opinion: Opinion
     fail Refusal.over_limit
   }
 
-  @seals.push(Seal { giver, holder, opinion, at: now, fingerprint: @fingerprint })
+  @seals.push(Seal {
+    giver,
+    holder,
+    opinion,
+    at: now,
+    fingerprint: @fingerprint,
+    away_by: mandate.away_by,
+  })
 }
 
 // ## What the author may do

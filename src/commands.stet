@@ -149,7 +149,8 @@ spec fn has_fair_seals(
   if command is :seal(edition, opinion) and key == key_of(edition) {
     sheet = before.circulars.row(key) else return false
     holder = sheet.holder_served_by(user)
-    seal = Seal { giver: user, holder, opinion, at: now, fingerprint: sheet.fingerprint }
+    away_by = before.attendance.declarer(user, holder)
+    seal = Seal { giver: user, holder, opinion, at: now, fingerprint: sheet.fingerprint, away_by }
     return seals_at(after, key) == sheet.seals + [seal]
   }
 

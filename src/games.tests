@@ -199,6 +199,13 @@ fn any_move(edit rng: Rng, paper: Paper) -> Move {
   }
 }
 
+// They say so themselves, though their boss may have said it first.
+fn Game.send_away(edit self, name: Text) {
+  boss = @model.chart.people.first_where(it => it.name == name)?.boss
+  if boss is some(user) and @rng.chance(0.5) { @compare(user, :away(name)) }
+  @compare(name, :away(name))
+}
+
 // Each of the holder's deputies tries to open it for them.
 fn Game.send_deputies(edit self, paper: Paper, holder: Text) {
   for deputy in @model.chart.people.filter(it => it.name == holder).flat_map(it => it.deputies) {
@@ -239,7 +246,7 @@ fn Game.take_turn(edit self) {
   match @rng.below(30) {
     0 => @change_chart()
     1 => @compare(paper.author, :revise(paper.number, paper.revision, any_draft(edit @rng)))
-    2..=4 => @compare(name, if @model.absences.has(name) { :back(name) } else { :away(name) })
+    2..=4 => if @model.absences.has(name) { @compare(name, :back(name)) } else { @send_away(name) }
     5..=7 => @compare(paper.author, any_move(edit @rng, paper))
     8..=10 => @compare(@rng.choice(paper.opened_for.keys()) else name, any_move(edit @rng, paper))
     11..=13 => @compare(name, any_move(edit @rng, paper))
@@ -262,7 +269,7 @@ fn play(seed: u64) -> Set<Text> {
   file = reshuffled(edit rng, example_file(), if seed % 2 == 0 { 0.0 } else { 1.0 })
   var game = Game { rng, staff: file, chart: Chart(file), model: Model { chart: file } }
   for name in people {
-    if game.rng.chance(0.6) { game.compare(name, :away(name)) }
+    if game.rng.chance(0.6) { game.send_away(name) }
   }
 
   for _ in 0..60 { game.take_turn() }

@@ -392,6 +392,7 @@ test "a deputy's return keeps a department that's no longer compulsory, and a pl
     expect ask("ono", "RETURN 1.1 No budget") == "OK 1.1 returned"
     expect stops_after_revising(1, "80000 -")
       == "1 consultant abe departments=finance\n2 approver suzuki departments=-"
+    expect ask("tanaka", "SHOW 1").contains("\nvoid 1.1 returned by=ono for=abe away_by=abe at=")
   })
 }
 
@@ -489,9 +490,35 @@ test "a deputy seals for someone who is away, and the circular says so" {
     expect ask("ito", "OPEN 1.1 FOR sato").contains("| Oak.")
     expect ask("ito", "APPROVE 1.1") == "OK 1.1 approved"
     expect show("sato", "1").ends_with("""
-      seal 1.1 agreed by=ono for=ueda fingerprint=#
-      seal 1.1 approved by=ito for=sato fingerprint=#
+      seal 1.1 agreed by=ono for=ueda away_by=ueda fingerprint=#
+      seal 1.1 approved by=ito for=sato away_by=sato fingerprint=#
       """)
+  })
+}
+
+test "a deputy's seal shows for good who declared the absence that was in force as it was given" {
+  with_server(() => {
+    expect ask("tanaka", "SUBMIT 80000 finance Pens\nRed.\n.") == "OK 1.1 circulating"
+    expect ask("abe", "AWAY") == "OK"
+    expect ask("ono", "OPEN 1 FOR abe").starts_with("OK")
+    expect ask("abe", "BACK") == "OK"
+    expect ask("kato", "AWAY abe") == "OK"
+    expect ask("ono", "AGREE 1.1") == "OK 1.1 circulating"
+    expect ask("abe", "BACK") == "OK"
+    start([])
+    expect ask("tanaka", "SHOW 1").contains("\nseal 1.1 agreed by=ono for=abe away_by=kato at=")
+    expect ask("abe", "AWAY") == "OK"
+    expect ask("tanaka", "REVISE 1.1 80000 - Pens\nBlue.\n.") == "OK 1.2 circulating"
+    expect ask("tanaka", "SHOW 1").contains("\nvoid 1.1 agreed by=ono for=abe away_by=kato at=")
+  })
+}
+
+test "a seal given in person names no declarer, even while its giver is away" {
+  with_server(() => {
+    expect ask("kato", "AWAY suzuki") == "OK"
+    expect ask("tanaka", "SUBMIT 5 - Pens\nRed.\n.") == "OK 1.1 circulating"
+    expect stamp("suzuki", "APPROVE 1.1") == "OK 1.1 approved"
+    expect show("tanaka", "1").ends_with("\nseal 1.1 approved by=suzuki fingerprint=#")
   })
 }
 

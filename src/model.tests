@@ -122,7 +122,7 @@ fn Paper.progress(self, holder: Text) -> Str {
 pub data Model {
   chart: ChartFile,
   proposals: List<List<Paper>> = [],
-  absences: Map<Text, Text> = Map(),  // Each absent person's line in the listing.
+  absences: Map<Text, (Text, Moment)> = Map(),  // Who said that each one is away, and when.
 }
 
 pub fn Model.employs(self, name: Text) -> Bool { @chart.people.any(it => it.name == name) }
@@ -252,7 +252,8 @@ fn Model.seal(
   )
   need(verdict != :approved or paper.draft.cost <= @limit(holder), "over_limit")
 
-  givers = if user == holder { "by={user}" } else { "by={user} for={holder}" }
+  var givers = "by={user}"
+  if user != holder { givers.add(" for={holder} away_by={@absences[holder].0}") }
   ending = if remark is some(words) { " {verdict.remark_label}={words}" } else { "" }
   paper.seal_lines.push(
     "{verdict.name} {givers} at={now} fingerprint={paper.fingerprint()}{ending}"
@@ -319,10 +320,13 @@ pub fn Model.answer(edit self, user: Text, move: Move, now: Moment) -> Text fail
     :away(name) | :back(name) => {
       is_over = @superiors(name).has(user) and not @is_deputy(user, name)
       need(user == name or is_over, "not_superior")
-      if not @absences.has(name) { @absences[name] = "{name} by={user} since={now}" }
+      if not @absences.has(name) { @absences[name] = (user, now) }
       if move is :back(_) { @absences.swap_remove(name) }
       "OK"
     }
-    :absent => listing(@absences.filter((name, _) => @employs(name)).values().sorted())
+    :absent => {
+      staff = @absences.filter((name, _) => @employs(name))
+      listing(staff.map((name, it) => "{name} by={it.0} since={it.1}").sorted())
+    }
   }
 }

@@ -44,6 +44,7 @@ fn seal_lines(sheet: Circular) -> List<Text> {
     verdict = seal.opinion.verdict
     var line = "{kind} {sheet.edition.label()} {verdict.name} by={seal.giver}"
     if seal.giver != seal.holder { line.add(" for={seal.holder}") }
+    if seal.away_by is some(name) { line.add(" away_by={name}") }
     line.add(" at={seal.at} fingerprint={seal.fingerprint}")
     if seal.opinion.remark is some(remark) {
       line.add(if verdict.is_consent { " condition={remark}" } else { " reason={remark}" })
