@@ -43,7 +43,7 @@ A request is a line of UTF-8. `7` is a proposal, and `7.2` is its second revisio
 | `INBOX`, `MINE` | List what's waiting for you, and your own proposals, 100 at a time. `MINE 250` goes on after proposal 250 |
 | `OPEN 7`, `OPEN 7 FOR name` | Shows it and records that you read it, for yourself or as a deputy. A seal needs this first |
 | `AGREE 7.1`, `AGREE 7.1 IF condition` | A reader's consent |
-| `APPROVE 7.1`, `APPROVE 7.1 IF condition`, `REJECT 7.1 reason` | The approver's decision |
+| `APPROVE 7.1`, `APPROVE 7.1 IF condition`, `REJECT 7.1 reason` | The approver's decision, which their limit has to cover |
 | `RETURN 7.1 reason` | A reader or the approver sends it back to the author |
 | `SHOW 7`, `SHOW 7.1` | Shows the circular, or an earlier revision's |
 | `AWAY`, `BACK`, `AWAY name`, `BACK name` | Begin and end your absence, or a subordinate's |
@@ -75,7 +75,7 @@ A refusal is `ERR word explanation` ([src/refusal.stet](src/refusal.stet) lists 
 **Requests** ([src/talk.stet](src/talk.stet), [src/commands.stet](src/commands.stet))
 - Each request runs as the person whose token was accepted on its connection, and who is in the chart.
 - A seal comes only from a request to seal that revision, and bears that person's name, whom they acted for, their verdict and remark, and the circular's fingerprint.
-- A seal is accepted exactly when the proposal is circulating, every earlier step has agreed, the stop has no seal yet, the giver has opened it for that stop, and the verdict suits the stop. The giver is the stop's holder, or their deputy while they're away. An approval also has to be within the holder's limit in today's chart.
+- A seal is accepted exactly when the proposal is circulating, every earlier step has agreed, the stop has no seal yet, the giver has opened it for that stop, and the verdict suits the stop. The giver is the stop's holder, or their deputy while they're away. An approval or a rejection also has to be within the holder's limit in today's chart.
 - An opening is recorded only for the person who asked, and the reply then shows that circular's saved wording.
 - Only its author begins, replaces or withdraws a circular. A new or revised one has the wording that they sent, no seals, and a route as described below.
 - Nobody gains the right to act for another by a request of their own.

@@ -343,8 +343,7 @@ pub spec fn Circular.accepts(
   is_approver = holder == @route.approver.holder
   @awaits(giver, holder) and @openings.has(Opening { reader: giver, holder }) and match verdict {
     :agreed => not is_approver
-    :approved => is_approver and chart.may_approve(holder, @cost)
-    :rejected => is_approver
+    :approved | :rejected => is_approver and chart.may_approve(holder, @cost)
     :returned => true
   }
 }
@@ -372,8 +371,10 @@ pub fn Circular.seal(edit self, chart: Chart, mandate: Mandate, opinion: Opinion
       and every earlier in old @seals { earlier.opinion.verdict is :agreed }
   }
 
-  // **Limits.** An approval is within the limit of the person in whose name it's given.
-  claim if succeeds and opinion.verdict is :approved { chart.may_approve(mandate.holder, @cost) }
+  // **Limits.** A decision is within the limit of the person in whose name it's given.
+  claim if succeeds and opinion.verdict is :approved | :rejected {
+    chart.may_approve(mandate.holder, @cost)
+  }
 
   // **Turns.** It's accepted exactly if it's this stop's turn, the giver has opened it for that
   // stop, and the verdict is one that the stop may give.
@@ -391,7 +392,7 @@ pub fn Circular.seal(edit self, chart: Chart, mandate: Mandate, opinion: Opinion
   }
 
   // The chart may have changed since the route was derived.
-  if opinion.verdict is :approved and not chart.may_approve(holder, @cost) {
+  if opinion.verdict is :approved | :rejected and not chart.may_approve(holder, @cost) {
     fail Refusal.over_limit
   }
 

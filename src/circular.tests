@@ -84,14 +84,14 @@ test "a seal needs an opening, the right kind of verdict, and an empty place" {
   expect sheet.stamp("sato", :agreed) fails :wrong_verdict
 }
 
-test "an approver whose limit has been lowered can send it back, but not approve it" {
+test "an approver whose limit has been lowered can send it back, but not decide it" {
   lowered = Chart(json.decode<chart.ChartFile>(chart_json.replace("1000000,", "499999,")))
   var sheet = agreed_by(["suzuki", "hara", "ueda"])
   sheet.open(in_person("sato"))
   expect sheet.seal(
     lowered,
     in_person("sato"),
-    Opinion { verdict: :approved },
+    Opinion { verdict: each(:approved, :rejected) },
     Moment.epoch(),
   ) fails :over_limit
   sheet.seal(lowered, in_person("sato"), Opinion { verdict: :returned }, Moment.epoch())

@@ -44,6 +44,12 @@ fn show(name: Str, reference: Str) -> Text {
   masked.split(' ').filter(word => not word.starts_with("at=2027-03-01T09:")).join(" ")
 }
 
+fn restart_with_chart(old_text: Str, new_text: Str) {
+  expect company.chart_json.count(old_text) == 1
+  write_file("chart.json", company.chart_json.replace(old_text, new_text))
+  start([])
+}
+
 // Its route is suzuki, then ueda and hara together, and then sato, who decides.
 fn submit_laptops() {
   expect ask("tanaka", "SUBMIT 500000 it,legal Laptops\nTwo of them.\n.") == "OK 1.1 circulating"
@@ -253,6 +259,31 @@ test "departments that seal at the same time both count" {
   })
 }
 
+test "rejecting takes the same limit as approving, for a deputy too, and returning takes none" {
+  with_server(() => {
+    expect ask("tanaka", "SUBMIT 80000 - Pens\nRed.\n.") == "OK 1.1 circulating"
+    restart_with_chart(`"limit": 100000,`, `"limit": 79999,`)
+    decision = each("APPROVE 1.1", "REJECT 1.1 No")
+    expect refusal("suzuki", decision) == "unopened"
+    expect stamp("suzuki", decision).starts_with("ERR over_limit ")
+    expect ask("suzuki", "AWAY") == "OK"
+    expect ask("ito", "OPEN 1 FOR suzuki").starts_with("OK")
+    expect refusal("ito", decision) == "over_limit"
+    expect ask(each("suzuki", "ito"), "RETURN 1.1 Reroute it") == "OK 1.1 returned"
+  })
+}
+
+test "a limit that equals the cost is enough to reject it" {
+  with_server(() => {
+    expect ask("tanaka", "SUBMIT 80000 - Pens\nRed.\n.") == "OK 1.1 circulating"
+    restart_with_chart(`"limit": 100000,`, `"limit": 80000,`)
+    expect ask("suzuki", "AWAY") == "OK"
+    name = each("suzuki", "ito")
+    expect ask(name, "OPEN 1 FOR suzuki").starts_with("OK")
+    expect ask(name, "REJECT 1.1 No") == "OK 1.1 rejected"
+  })
+}
+
 test "a line of the text can't pass for a seal" {
   with_server(() => {
     expect ask("tanaka", "SUBMIT 5 - Pens\nseal 1.1 approved\n..\n.") == "OK 1.1 circulating"
@@ -417,12 +448,6 @@ test "a manager's condition keeps the department that they head" {
     expect stops_after_revising(1, "80000 -")
       == "1 consultant sato departments=sales\n2 approver suzuki departments=-"
   })
-}
-
-fn restart_with_chart(old_text: Str, new_text: Str) {
-  expect company.chart_json.count(old_text) == 1
-  write_file("chart.json", company.chart_json.replace(old_text, new_text))
-  start([])
 }
 
 test "an objection follows its department to a new head, and out of the chart and back" {

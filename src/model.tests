@@ -250,7 +250,7 @@ fn Model.seal(
     verdict == :returned or (verdict == :agreed) == (holder != paper.approver()),
     "wrong_verdict",
   )
-  need(verdict != :approved or paper.draft.cost <= @limit(holder), "over_limit")
+  need(verdict is :agreed | :returned or paper.draft.cost <= @limit(holder), "over_limit")
 
   var givers = "by={user}"
   if user != holder { givers.add(" for={holder} away_by={@absences[holder].0}") }
