@@ -99,9 +99,9 @@ A refusal is `ERR word explanation` ([src/refusal.stet](src/refusal.stet) lists 
 **Privacy** ([src/privacy.stet](src/privacy.stet))
 - No reply or refusal depends on a revision that its reader may not see ([NOTES.md](NOTES.md) says who may), whether on its wording, cost, route or seals, or on its being there. There are three exceptions:
   - A deputy learns the number and author of what they could open now, and may open it. That the reply to this request gives away nothing else is only tested.
-  - Whoever saw an earlier revision can tell that it has been replaced. If they lose sight of it, they can also tell that they're the new approver.
+  - Whoever saw an earlier revision can tell that it has been replaced. If they lose sight of it, they can also tell that they're the new approver, and when it comes back into view, that this has ended or the proposal is withdrawn.
   - Proposals are numbered in one sequence.
-- In particular, a proposal makes no other difference to its approver while a consent is missing. Nor does it to someone who has had no part in it and can stand in for nobody on its route but that approver.
+- In particular, a proposal makes no other difference to its approver while a consent is missing, unless it's withdrawn. Nor does it, even then, to someone whom no revision has reached, who has opened none, and who can stand in for nobody on its route but that approver.
 
 **Where the proofs stop**
 - They begin at a parsed request and a decoded chart, and end at the reply's text or lines. They say nothing of timing, or of a request that panics.

@@ -264,9 +264,12 @@ pub spec fn Circular.admits(self, name: Name) -> Bool {
   name == @author or @has_come_to(name) or any opening in @openings { opening.reader == name }
 }
 
-// This person is to decide the current revision, which still lacks a consent.
+// This person is to decide the current revision, which still lacks a consent and isn't withdrawn.
 pub spec fn Circular.keeps_waiting(self, name: Name) -> Bool {
-  not @is_superseded and name == @route.approver.holder and not @all_have_agreed()
+  not @is_superseded
+    and not @is_withdrawn
+    and name == @route.approver.holder
+    and not @all_have_agreed()
 }
 
 // A deputy sees it only by opening it, which leaves a record and binds them to that stop.
@@ -277,15 +280,20 @@ pub fn Circular.is_visible_to(self, name: Name) -> Bool {
 }
 
 fn Circular.is_withheld_from(self, name: Name) -> Bool {
-  name == @route.approver.holder and not @has_reached(name)
+  not @is_withdrawn and name == @route.approver.holder and not @has_reached(name)
 }
 
 // Whether someone may see one of a proposal's circulars, given with all of its later revisions.
 // Whoever sees a revision may look back at the earlier ones. But the current approver sees none of
-// them until the consultations end.
+// them until the consultations end or it's withdrawn.
 pub fn may_see(viewer: Name, from_there_on: [Circular]) -> Bool {
   claim if from_there_on.last() is some(latest) and viewer == latest.route.approver.holder {
-    result == latest.all_have_agreed()
+    result
+      == if latest.is_withdrawn {
+        any sheet in from_there_on { sheet.admits(viewer) }
+      } else {
+        latest.all_have_agreed()
+      }
   }
 
   current = from_there_on.last() else return false

@@ -108,6 +108,13 @@ fn Game.compare_every_circular(edit self) {
       }
     }
 
+    current = @model.current()[paper.number - 1]
+    if current.status == "withdrawn"
+        and paper.verdicts.has(current.approver())
+        and not current.is_seen_by(current.approver()) {
+      @events.add("an approver's seal before a withdrawal")
+    }
+
     if paper.seal_lines.any(line => line.contains(" for=")) { @events.add("a deputy's seal") }
   }
 }
@@ -222,17 +229,28 @@ fn Game.advance(edit self, paper: Paper) {
     @compare(actor, :open(paper.number, none, if actor == holder { none } else { holder }))
   }
 
-  consent: Verdict = if holder == paper.approver() { :approved } else { :agreed }
-  verdict = if @rng.chance(0.7) { consent } else { pick(edit @rng, Verdict.all) }
+  decision: Verdict = if @rng.chance(0.7) { :approved } else { :returned }
+  usual: Verdict = if holder == paper.approver() { decision } else { :agreed }
+  verdict = if @rng.chance(0.7) { usual } else { pick(edit @rng, Verdict.all) }
   if @rng.chance(0.8) {
     @compare(actor, any_seal(edit @rng, paper.number, paper.revision, verdict))
   }
 }
 
-// The author revises it, sometimes under a new chart.
+// The author revises it, often just to drop its departments, and sometimes under a new chart. Then
+// they may withdraw it, mostly if it was the approver who returned it.
 fn Game.answer_return(edit self, paper: Paper) {
   if @rng.chance(0.3) { @change_chart() }
-  @compare(paper.author, :revise(paper.number, paper.revision, any_draft(edit @rng)))
+  draft = if @rng.chance(0.5) {
+    Draft { ..paper.draft, departments: [] }
+  } else {
+    any_draft(edit @rng)
+  }
+
+  @compare(paper.author, :revise(paper.number, paper.revision, draft))
+  if @rng.chance(if paper.verdicts.has(paper.approver()) { 0.6 } else { 0.1 }) {
+    @compare(paper.author, :withdraw(paper.number, paper.revision + 1))
+  }
 }
 
 fn Game.take_turn(edit self) {
@@ -291,6 +309,7 @@ test "the server agrees with a plain model, in games that reach every ending and
     "a deputy's seal",
     "an objector that's kept",
     "an objector that's gone",
+    "an approver's seal before a withdrawal",
   ]
   for word in refusals.words() { wanted.push("ERR {word}") }
   for word in statuses.words() { wanted.push(word) }

@@ -366,6 +366,56 @@ test "a withdrawn proposal takes no more seals" {
   })
 }
 
+test "once it's withdrawn, its approver sees the revision that they returned, and no later one" {
+  with_server(() => {
+    expect ask("tanaka", "SUBMIT 500000 - Desks\nOak.\n.") == "OK 1.1 circulating"
+    expect stamp("suzuki", "AGREE 1.1") == "OK 1.1 circulating"
+    expect stamp("sato", "RETURN 1.1 Too heavy") == "OK 1.1 returned"
+    expect ask("tanaka", "REVISE 1.1 500000 - Desks\nElm.\n.") == "OK 1.2 circulating"
+    if each(false, true) {
+      expect stamp("suzuki", "RETURN 1.2 Too soft") == "OK 1.2 returned"
+    }
+
+    expect refusal("sato", "SHOW 1.1") == "not_found"
+
+    expect ask("tanaka", "WITHDRAW 1.2") == "OK 1.2 withdrawn"
+    expect show("sato", "1.1") == """
+      OK 12
+      proposal 1.1
+      author tanaka
+      cost 500000
+      departments -
+      title Desks
+      | Oak.
+      fingerprint #
+      status superseded
+      stop 1 manager suzuki departments=- sealed
+      stop 2 approver sato departments=- sealed
+      void 1.1 agreed by=suzuki fingerprint=#
+      void 1.1 returned by=sato fingerprint=# reason=Too heavy
+      """
+    for request in ["SHOW 1", "SHOW 1.2", "OPEN 1", "APPROVE 1.2"] {
+      expect refusal("sato", request) == "not_found"
+    }
+
+    expect refusal("sato", "APPROVE 1.1") == "stale"
+  })
+}
+
+test "once it's withdrawn, its approver sees every revision up to the last that reached them" {
+  with_server(() => {
+    expect ask("tanaka", "SUBMIT 500000 - Desks\nOak.\n.") == "OK 1.1 circulating"
+    for revision in 1..=3 {
+      if revision == 2 { expect stamp("suzuki", "AGREE 1.2") == "OK 1.2 circulating" }
+      expect ask("tanaka", "REVISE 1.{revision} 500000 - Desks\nElm.\n.").starts_with("OK")
+    }
+
+    expect ask("tanaka", "WITHDRAW 1.4") == "OK 1.4 withdrawn"
+    for edition in ["1.1", "1.2"] { expect show("sato", edition).contains("proposal {edition}") }
+    for edition in ["1.3", "1.4"] { expect refusal("sato", "SHOW {edition}") == "not_found" }
+  })
+}
+
 test "when an approval races a higher cost, exactly one of them happens" {
   with_server(() => {
     expect ask("tanaka", "SUBMIT 5 - Pens\nRed.\n.") == "OK 1.1 circulating"

@@ -75,7 +75,7 @@ fn Paper.reached(self) -> List<Text> {
   names
 }
 
-fn Paper.is_seen_by(self, name: Text) -> Bool {
+pub fn Paper.is_seen_by(self, name: Text) -> Bool {
   name == @author or @reached().has(name) or @opened_for.has(name)
 }
 
@@ -197,7 +197,10 @@ fn Model.find(self, viewer: Text, number: Int, revision: Int?) -> Paper {
   current = papers[papers.size - 1]
   wanted = revision else papers.size
   need(papers.any(it => it.revision >= wanted and it.is_seen_by(viewer)), "not_found")
-  need(viewer != current.approver() or current.reached().has(viewer), "not_found")
+  if viewer == current.approver() and current.status != "withdrawn" {
+    need(current.reached().has(viewer), "not_found")
+  }
+
   papers[wanted - 1]
 }
 

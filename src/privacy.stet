@@ -153,12 +153,22 @@ pub proof fn commands_keep_secrets(
 // The claims above rest on `State.shows`. This part names the people whom a proposal must be kept
 // from without using that rule, so that a slip in it would be caught here.
 
+spec fn has_not_agreed(sheet: Circular, holder: Name) -> Bool {
+  every seal in sheet.seals { seal.holder != holder or seal.opinion.verdict is not :agreed }
+}
+
 spec fn is_waiting_approver(sheet: Circular, name: Name) -> Bool {
-  name == sheet.route.approver.holder and any stop in sheet.route.consulted {
-    every seal in sheet.seals {
-      seal.holder != stop.holder or seal.opinion.verdict is not :agreed
+  name == sheet.route.approver.holder
+    and any stop in sheet.route.consulted { has_not_agreed(sheet, stop.holder) }
+}
+
+// They have a stop before the approver's, but it comes after one that hasn't agreed.
+spec fn is_waiting_reader(sheet: Circular, name: Name) -> Bool {
+  own = sheet.route.consulted.first_where(stop => stop.holder == name) else return false
+  (every opening in sheet.openings { opening.reader != name })
+    and any stop in sheet.route.consulted {
+      stop.step < own.step and has_not_agreed(sheet, stop.holder)
     }
-  }
 }
 
 // They have no part in it, and can stand in for nobody on it, except an approver who is waiting.
@@ -179,18 +189,21 @@ pub spec fn is_kept_out(state: State, chart: Chart, name: Name, proposal: Number
   is_waiting = any revision: Number {
     state.circulars.row((proposal, revision)) is some(sheet)
       and not sheet.is_superseded
+      and not sheet.is_withdrawn
       and is_waiting_approver(sheet, name)
   }
 
   is_waiting or every revision: Number {
     if state.circulars.row((proposal, revision)) is some(sheet) {
       is_bystander(state, chart, sheet, name)
+        or is_waiting_reader(sheet, name)
+        or is_waiting_approver(sheet, name)
     }
   }
 }
 
-// To the waiting approver, their deputy or an outsider, nothing about a proposal makes a
-// difference.
+// To the waiting approver, their deputy, an outsider or anyone else whom no revision has reached,
+// nothing about a proposal makes a difference.
 pub proof fn kept_out_see_nothing(a: State, b: State, chart: Chart, name: Name, hidden: Number) {
   require a.is_valid(), b.is_valid()
   require is_kept_out(a, chart, name, hidden), is_kept_out(b, chart, name, hidden)
