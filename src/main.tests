@@ -7,12 +7,12 @@ with scenarios
 
 fn token(name: Str) -> Text { "the-test-token-of-{name}" }
 
-fn with_server(scenario: fn()) {
+fn with_server(saved: [(Str, [u8])] = [], scenario: fn()) {
   tokens = (company.people + ["retired"]).map(name => "{name}:{token(name)}").join(",")
   scenarios.run(
     main,
     settings: ["--listen", "127.0.0.1:8090", "--chart", "chart.json", "TOKENS={tokens}"],
-    files: [("chart.json", company.chart_json)],
+    files: [("chart.json", company.chart_json.bytes)] + saved,
     scenario,
   )
 }
@@ -796,6 +796,37 @@ test "the pages of an inbox that mixes one's own stops with a deputy's miss noth
 }
 
 fn first_words(reply: Str) -> List<Text> { reply.lines().map(line => "{line.cut(' ').0}") }
+
+// ## Older data
+
+// A build that didn't yet keep objections or record `away_by` wrote this folder. On 1.1, ono set a
+// condition for abe, whom kato had marked away, and hara returned it. Then 1.2 dropped them both.
+const old_data: [(Str, [u8])] = embed "../test/old_data/"
+
+test "saved routes and seals stay as they are, and their objections count at the next revision" {
+  with_server(old_data, () => {
+    hash = "5f92a8229cb3b445a06bfd0062f369a9cbd6c027125b88e58fbfb73a3e2dd67e"
+    given = "at=2027-01-07T22:22:06.096Z fingerprint={hash}"
+    seals = """
+      void 1.1 agreed by=ono for=abe {given} condition=Refillable
+      void 1.1 returned by=hara {given} reason=No contract
+      """
+    expect ask("tanaka", "SHOW 1")
+      .ends_with("\nstatus circulating\nstop 1 approver suzuki departments=- due\n{seals}")
+    expect stops_after_revising(2, "80000 -") == """
+      1 consultant abe departments=finance
+      1 consultant hara departments=legal
+      2 approver suzuki departments=-
+      """
+
+    // The absence was saved with its declarer, so a new seal names them.
+    expect ask("ono", "OPEN 1 FOR abe").starts_with("OK")
+    expect ask("ono", "AGREE 1.3") == "OK 1.3 circulating"
+    start([])
+    expect ask("tanaka", "SHOW 1")
+      .contains("\n{seals}\nseal 1.3 agreed by=ono for=abe away_by=kato ")
+  })
+}
 
 // ## Failures
 

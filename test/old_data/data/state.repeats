@@ -1,0 +1,1 @@
+VёБEZ)є ЉлњІW3п`У а0t‡ќбn‡ыZ„”Ка	
