@@ -255,7 +255,17 @@ pub fn Circular.objectors(self) -> List<Name> {
   claim every name: Name { result.has(name) == @has_objection_from(name) }
 
   holders = Set.of(@seals.filter(seal => seal.opinion.is_objection()).map(seal => seal.holder))
-  @route.stops().filter(stop => holders.has(stop.holder)).flat_map(stop => stop.departments)
+  prove every name: Name {
+    holders.has(name) == any seal in @seals { seal.holder == name and seal.opinion.is_objection() }
+  }
+
+  objecting = @route.stops().filter(stop => holders.has(stop.holder))
+  departments = objecting.flat_map(stop => stop.departments)
+  prove every name: Name {
+    departments.has(name) == any stop in objecting { stop.departments.has(name) }
+  }
+
+  departments
 }
 
 // ## Who may see it

@@ -119,8 +119,11 @@ pub proof fn commands_keep_secrets(
   }
 
   match command {
-    :revise(edition, _) | :withdraw(edition) | :seal(edition, _) =>
+    :revise(edition, _) => {
       lookups_agree(a, b, user, edition.reference())
+      histories_agree(a, b, user, edition.proposal, edition.revision)
+    }
+    :withdraw(edition) | :seal(edition, _) => lookups_agree(a, b, user, edition.reference())
     :open(wanted) => {
       lookups_agree(a, b, user, wanted)
       if look_up(a, user, wanted) returns some(sheet) {
@@ -145,7 +148,11 @@ pub proof fn commands_keep_secrets(
     prove if command is :open(_) { one == other }
     prove if command is :open_for(_, _) { one == other }
     prove if command is :submit(_) { one == other }
-    prove if command is :revise(_, _) { one == other }
+    if command is :revise(edition, _) {
+      is_current = a.finds(user, Reference { proposal: edition.proposal }, edition.revision)
+      prove if not is_current { one == other }
+      prove if is_current { one == other }
+    }
   }
 }
 

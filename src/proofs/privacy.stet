@@ -18,6 +18,24 @@ proof fn lookups_agree(a: State, b: State, viewer: Name, wanted: Reference) {
   }
 }
 
+// Whoever sees the current revision sees all the earlier ones, and so every objection.
+proof fn histories_agree(a: State, b: State, viewer: Name, proposal: Number, revision: Number) {
+  require show_the_same(a, b, viewer)
+  claim if a.finds(viewer, Reference { proposal }, revision)
+      and a.history(proposal) returns one
+      and b.history(proposal) returns other {
+    identical(one, other)
+  }
+
+  if a.finds(viewer, Reference { proposal }, revision)
+      and a.history(proposal) returns left
+      and b.history(proposal) returns right {
+    prove every earlier in 1..=revision { a.shows(viewer, proposal, earlier) }
+    prove left.size == revision and right.size == revision
+    prove left == right
+  }
+}
+
 fn look_up_for(state: State, mandate: Mandate, wanted: Reference) -> Outcome<Circular> {
   :replied(state.circular_to_open(mandate, wanted) catch refusal { return :refused(refusal) })
 }
