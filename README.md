@@ -78,6 +78,7 @@ A refusal is `ERR word explanation` ([src/refusal.stet](src/refusal.stet) lists 
 - A seal is accepted exactly when the proposal is circulating, every earlier step has agreed, the stop has no seal yet, the giver has opened it for that stop, and the verdict suits the stop. The giver is the stop's holder, or their deputy while they're away. An approval or a rejection also has to be within the holder's limit in today's chart.
 - An opening is recorded only for the person who asked, and the reply then shows that circular's saved wording.
 - Only its author begins, replaces or withdraws a circular. A new or revised one has the wording that they sent, no seals, and a route as described below.
+- A department in the chart is affected exactly if the author names it, the cost makes it compulsory, or a stop that lists it has a return or a condition on any earlier revision of that proposal.
 - Nobody gains the right to act for another by a request of their own.
 - A request is refused as `stale` only if the revision that it names has been replaced.
 
@@ -89,7 +90,8 @@ A refusal is `ERR word explanation` ([src/refusal.stet](src/refusal.stet) lists 
 **Routes and the chart** ([src/route.stet](src/route.stet), [src/chart.stet](src/chart.stet))
 - Limits, deputies and bosses are those that the chart's file lists.
 - A route goes from the author by way of each one's boss, skipping nobody, to the first whose limit covers the cost. Each affected department's head is on it or is the author. Nobody else is on it, nobody is on it twice, and it's in the order given above.
-- There is a route whenever the departments exist and a superior's limit covers the cost.
+- A stop lists exactly the affected departments that its holder heads.
+- There is a route whenever the named departments exist and a superior's limit covers the cost.
 
 **Saved data** ([src/state.stet](src/state.stet))
 - No request alters or removes a wording, an opening, a seal or a route, and a decision is final.
@@ -109,7 +111,7 @@ A refusal is `ERR word explanation` ([src/refusal.stet](src/refusal.stet) lists 
 - They take the word of Stet's libraries for the store and for whose token is whose. They hold of data that this server wrote, and not of a folder that was edited by hand.
 - Privacy is proved of one request at a time.
 
-**Only tested:** parsing, the layout of replies (including how a seal is printed), that the lines which are shown and hashed hold the whole wording, that an inbox leaves nothing out, the departments named on each stop, that any request but a seal is accepted when it should be, that a repeat changes nothing, who is listed as away and who may mark them, refusing a bad chart, the fingerprint's hash, the limits on sizes and time, and surviving races, crashes and a full disk. [src/games.tests](src/games.tests) plays random games, with several proposals and changing charts, and compares each reply with a plain model's. [test/run.py](test/run.py) runs the largest sizes through the built server.
+**Only tested:** parsing, the layout of replies (including how a seal is printed), that the lines which are shown and hashed hold the whole wording, that an inbox leaves nothing out, that any request but a seal is accepted when it should be, that a repeat changes nothing, who is listed as away and who may mark them, refusing a bad chart, the fingerprint's hash, the limits on sizes and time, and surviving races, crashes and a full disk. [src/games.tests](src/games.tests) plays random games, with several proposals and changing charts, and compares each reply with a plain model's. [test/run.py](test/run.py) runs the largest sizes through the built server.
 
 ## The code
 `talk` handles a connection, `protocol` parses its requests, and `commands`, `queries` and `replies` answer them. `chart`, `route`, `wording`, `circular` and `attendance` have the rules, and `state` has the saved tables. `pages` says what a page of a listing is, `privacy` states what a reply may depend on, and src/proofs has lemmas. [NOTES.md](NOTES.md) lists the rules that must always hold, and the smaller ones.

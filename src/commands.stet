@@ -63,6 +63,10 @@ pub fn run(edit state: State, chart: Chart, user: Name, command: Command, now: M
     :submit(wording) => {
       state.proposal_count += 1
       edition = Edition { proposal: state.proposal_count, revision: 1 }
+      prove if (old state).is_valid() {
+        every name: Name { not (old state).has_objected(name, edition.proposal) }
+      }
+
       circulate(edit state, Circular(chart, edition, user, wording, objectors: Set()), wording)
     }
     :revise(edition, wording) => {

@@ -36,6 +36,7 @@ pub spec fn is_adequate(
   route.climbs_from(chart, author)
     and route.ends_at_first_limit(chart, cost)
     and route.consults_departments(chart, author, cost, named, has_objected)
+    and route.lists_departments(chart, cost, named, has_objected)
     and route.has_distinct_people(author)
     and route.has_steps_in_order()
     and route.consults_after_own_head(chart, author)
@@ -89,6 +90,24 @@ spec fn Route.consults_departments(
         and is_affected(department, cost, named, has_objected)
     }
   }
+}
+
+// A stop lists just the affected departments that its holder heads. Objections are traced by these.
+spec fn Route.lists_departments(
+  self,
+  chart: Chart,
+  cost: Yen,
+  named: [Name],
+  has_objected: fn(Name) -> Bool,
+) -> Bool {
+  affected = chart.departments.filter(it => is_affected(it, cost, named, has_objected))
+  lists_own(@approver, affected) and every stop in @consulted { lists_own(stop, affected) }
+}
+
+spec fn lists_own(stop: Stop, affected: [Department]) -> Bool {
+  opaque
+
+  stop.departments == affected.filter(it => it.head == stop.holder).map(it => it.name)
 }
 
 spec fn Route.has_distinct_people(self, author: Name) -> Bool {
@@ -180,6 +199,7 @@ pub fn derive(chart: Chart, author: Name, cost: Yen, named: [Name], objectors: S
     prove managers_among(stops) == managers
     prove route.ends_at_first_limit(chart, cost)
     prove route.consults_departments(chart, author, cost, named, name => objectors.has(name))
+    prove route.lists_departments(chart, cost, named, name => objectors.has(name))
     prove route.has_distinct_people(author)
     prove (stops.find_where(stop => stop.role is :consultant) else inside) == inside
   }
@@ -193,6 +213,7 @@ fn add_managers(edit stops: List<Stop>, managers: [Name], affected: [Department]
     stops[i].role is :manager and stops[i].holder == managers[i - old stops.size]
   }
 
+  claim every i in old stops.size..stops.size { lists_own(stops[i], affected) }
   claim every manager in managers { stops.any(stop => stop.holder == manager) }
   claim managers_among(stops) == managers_among(old stops) + managers
   claim if are_in_order(old stops) { are_in_order(stops) }
@@ -203,6 +224,7 @@ fn add_managers(edit stops: List<Stop>, managers: [Name], affected: [Department]
       stops[i].role is :manager and stops[i].holder == managers[i - old stops.size]
     }
 
+    invariant every i in old stops.size..stops.size { lists_own(stops[i], affected) }
     invariant every done in managers[..at] { stops.any(stop => stop.holder == done) }
     invariant managers_among(stops) == managers_among(old stops) + managers[..at]
     invariant if are_in_order(old stops) { are_in_order(stops) }
@@ -229,6 +251,7 @@ fn add_consultants(
   proved require are_in_order(stops) and have_distinct_holders(stops)
   claim (old stops).is_prefix_of(stops) and managers_among(stops) == managers_among(old stops)
   claim are_in_order(stops) and have_distinct_holders(stops)
+  claim every i in old stops.size..stops.size { lists_own(stops[i], affected) }
   claim every i in old stops.size..stops.size {
     is_consultant(stops[i], author, superiors, affected)
   }
@@ -241,6 +264,7 @@ fn add_consultants(
   for at, department in affected {
     invariant (old stops).is_prefix_of(stops) and managers_among(stops) == managers_among(old stops)
     invariant are_in_order(stops) and have_distinct_holders(stops)
+    invariant every i in old stops.size..stops.size { lists_own(stops[i], affected) }
     invariant every stop in stops {
       if stop.role is :consultant { stop.step == step } else { stop.step < step }
     }
