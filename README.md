@@ -75,6 +75,7 @@ A refusal is `ERR word explanation` ([src/refusal.stet](src/refusal.stet) lists 
 **Requests** ([src/talk.stet](src/talk.stet), [src/commands.stet](src/commands.stet))
 - Each request runs as the person whose token was accepted on its connection, and who is in the chart.
 - A seal comes only from a request to seal that revision, and bears that person's name, whom they acted for, their verdict and remark, and the circular's fingerprint.
+- A deputy's seal also records who sent the `AWAY` that began the absence then in force. One given in person records nobody.
 - A seal is accepted exactly when the proposal is circulating, every earlier step has agreed, the stop has no seal yet, the giver has opened it for that stop, and the verdict suits the stop. The giver is the stop's holder, or their deputy while they're away. An approval or a rejection also has to be within the holder's limit in today's chart.
 - An opening is recorded only for the person who asked, and the reply then shows that circular's saved wording.
 - Only its author begins, replaces or withdraws a circular. A new or revised one has the wording that they sent, no seals, and a route as described below.

@@ -25,14 +25,14 @@ pub spec fn Attendance.may_act(self, chart: Chart, actor: Name, holder: Name) ->
   actor == holder or (@is_away(holder) and chart.is_deputy(actor, holder))
 }
 
-// Who declared the absence that's now in force, unless the actor is acting in person.
-pub spec fn Attendance.declarer(self, actor: Name, holder: Name) -> Name? {
-  if actor == holder { none } else { @absences.row(holder)?.declared_by }
-}
+// Who declared the absence that's now in force.
+pub spec fn Attendance.declarer(self, name: Name) -> Name? { @absences.row(name)?.declared_by }
 
 pub fn Attendance.mandate(self, chart: Chart, actor: Name, holder: Name) -> Mandate? {
   claim if result is some(given) {
-    given.actor == actor and given.holder == holder and given.away_by == @declarer(actor, holder)
+    given.actor == actor
+      and given.holder == holder
+      and given.away_by == if actor == holder { none } else { @declarer(holder) }
   }
 
   claim (result is not none) == @may_act(chart, actor, holder)

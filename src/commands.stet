@@ -59,6 +59,17 @@ pub fn run(edit state: State, chart: Chart, user: Name, command: Command, now: M
       == (old state).attendance.may_act(chart, user, holder)
   }
 
+  // An absence names whoever sent the AWAY that began it, for as long as it lasts.
+  claim every name: Name {
+    if state.attendance.declarer(name) is some(declarer) {
+      if (old state).attendance.declarer(name) is some(earlier) {
+        declarer == earlier
+      } else {
+        declarer == user and command is :away(person) and name == (person else user)
+      }
+    }
+  }
+
   match command {
     :submit(wording) => {
       state.proposal_count += 1
@@ -153,7 +164,7 @@ spec fn has_fair_seals(
   if command is :seal(edition, opinion) and key == key_of(edition) {
     sheet = before.circulars.row(key) else return false
     holder = sheet.holder_served_by(user)
-    away_by = before.attendance.declarer(user, holder)
+    away_by = if user == holder { none } else { before.attendance.declarer(holder) }
     seal = Seal { giver: user, holder, opinion, at: now, fingerprint: sheet.fingerprint, away_by }
     return seals_at(after, key) == sheet.seals + [seal]
   }
