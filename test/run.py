@@ -118,6 +118,23 @@ def send_the_most_lines():
     assert sum(line.startswith("|") for line in author.listing(f"SHOW {edition}")) == 32_767
 
 
+def keep_the_most_objectors():
+    """All 100 departments set a condition on the first revision, and the other 99 name none."""
+    author = Client("田中")
+    departments = ",".join(department["name"] for department in CHART["departments"])
+    first = author.ask(f"SUBMIT 1 {departments} Pens\nRed.\n.").split()[1]
+    with ThreadPoolExecutor(len(HEADS)) as pool:
+        list(pool.map(lambda name: agree(name, first), HEADS))
+
+    number = first.removesuffix(".1")
+    for revision in range(1, 100):
+        request = f"REVISE {number}.{revision} 1 - Pens\nRed.\n."
+        author.expect(request, f"OK {number}.{revision + 1} circulating")
+
+    stops = [line for line in author.listing(f"SHOW {number}") if line.startswith("stop 1 ")]
+    assert stops == [f"stop 1 consultant head{i} departments=d{i} due" for i in range(100)]
+
+
 assert launch({"people": [{"name": "a", "boss": "a"}]}).wait(20) == 2
 
 with Server():
@@ -127,5 +144,6 @@ with Server() as server:
     check_seals(opened, Client("田中").listing("SHOW 1"))
     use_up_a_quota()
     send_the_most_lines()
+    keep_the_most_objectors()
     server.terminate()
     assert server.wait(20) == 0
