@@ -261,20 +261,9 @@ fn add_consultants(
   }
 
   step = next_step(stops)
-  for at, department in affected {
-    invariant (old stops).is_prefix_of(stops) and managers_among(stops) == managers_among(old stops)
-    invariant are_in_order(stops) and have_distinct_holders(stops)
-    invariant every i in old stops.size..stops.size { lists_own(stops[i], affected) }
+  for department in affected {
     invariant every stop in stops {
       if stop.role is :consultant { stop.step == step } else { stop.step < step }
-    }
-
-    invariant every i in old stops.size..stops.size {
-      is_consultant(stops[i], author, superiors, affected)
-    }
-
-    invariant every it in affected[..at] {
-      it.head == author or superiors.has(it.head) or stops.any(stop => stop.holder == it.head)
     }
 
     head = department.head

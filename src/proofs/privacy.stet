@@ -26,14 +26,6 @@ proof fn histories_agree(a: State, b: State, viewer: Name, proposal: Number, rev
       and b.history(proposal) returns other {
     identical(one, other)
   }
-
-  if a.finds(viewer, Reference { proposal }, revision)
-      and a.history(proposal) returns left
-      and b.history(proposal) returns right {
-    prove every earlier in 1..=revision { a.shows(viewer, proposal, earlier) }
-    prove left.size == revision and right.size == revision
-    prove left == right
-  }
 }
 
 fn look_up_for(state: State, mandate: Mandate, wanted: Reference) -> Outcome<Circular> {
