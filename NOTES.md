@@ -12,18 +12,24 @@ None.
 6. A confirmed seal is never lost or altered, and a decision is final.
 7. No revision escapes a department in the chart that has returned that proposal or set a condition on it.
 8. A deputy's seal shows for good who declared the absence that allowed it, unless it was saved before that was recorded.
+9. Only its keeper, or their deputy while they're away, settles a condition, and never the author. A proposal is settled exactly when all its conditions are.
+10. A report is cleared or refused only by someone who opened the circular with that report on it.
+11. No confirmed follow-up is lost or altered, and a settled condition stays settled.
 
 ## Other rules
 - A proposal that none of the author's superiors may approve is refused, so the person at the top of the chart can't submit one.
 - One return stops the whole circular, including those who are reading in parallel. Only the approver can reject.
-- A condition counts as consent, and needn't be met before approval. The approver reads it, and the approval is recorded as conditional.
+- A condition counts as consent, and needn't be met before approval. The approver reads it, and the approval is recorded as conditional. From then on it's followed up until it's settled. An approval with no condition stays `approved`.
+- A condition's keeper is worked out from today's chart, so a holder who comes back takes it over again. A report that's waiting goes to the new keeper, and any opening for them since that report counts.
+- Opening for a report binds a deputy to that keeper's stop, for the whole revision. A deputy who has another stop on it can't open it, so their CLEAR or REFUSE of a report is `unopened`, and not `not_keeper`.
+- A condition has at most 10 reports. Once the tenth is refused, or while the author isn't in the chart, an outstanding one can only be waived. It stays in the author's inbox until then.
 - Every revision is routed afresh and voids all seals, even one that lowers the cost or mends a typo.
 - An approved cost is final, so an overrun needs a new proposal.
 - A department has objected once a stop that lists it is sealed with a return or a condition, in person or by a deputy, whatever the stop's role. It's affected in every later revision, as if the cost made it compulsory, and a later plain consent doesn't release it.
 - The head of a department that has objected is whoever the chart names when the revision is made. While the department isn't in the chart, it's skipped.
 - An author may drop a department in a revision, unless it has objected or the cost makes it compulsory. Its earlier seal stays in view as `void`.
 - An approver who heads an affected department isn't consulted, and their decision speaks for it. Nor is an author who heads one, even if it objected under another head. So nobody in finance reads a proposal by its head, whatever the cost.
-- A revision is seen by its author, by those whose turn has come, and by a deputy who has opened it. They also see the earlier revisions. To anyone else it doesn't exist.
+- A revision is seen by its author, by those whose turn has come, and by a deputy who has opened it, for a seal or for a report. They also see the earlier revisions. To anyone else it doesn't exist.
 - Proposals are numbered in one sequence, so an author can tell how many others have been submitted.
 - The current approver sees no revision, not even one that they once read, while the current one lacks a consent. Once it's withdrawn, they see a revision if it or a later one had reached them, as any other reader does.
 - A deputy's inbox shows a proposal's number and author, but not its cost or title until they open it. One that they can neither see nor open doesn't exist for them, even if the absent person sees it.
@@ -36,6 +42,6 @@ None.
 - If the approver's limit no longer covers the cost, they and their deputies can return it, but can't approve or reject it. The author reroutes it by revising it, as they do if a reader has left.
 - A name is all that identifies a person. An author who is renamed in the chart loses their proposals, and can approve them as a deputy. A newcomer with a leaver's name gets the leaver's proposals and stops.
 - Someone who isn't in the chart can't sign in, even with a token, and isn't listed as away. If they return to the chart, so does their absence.
-- A text has at most 32,768 bytes, a request line 4,096, a title, condition or reason 1,024, and a name 64. None may hold a mark that changes the direction of text, or a control character other than a tab.
-- A proposal has at most 100 revisions. Nothing is deleted, and each author has 64 MiB in all. A revision counts as its text, plus 2,048 bytes, plus 256 for each stop.
+- A text has at most 32,768 bytes, a request line 4,096, a title, condition, reason or evidence 1,024, and a name 64. None may hold a mark that changes the direction of text, or a control character other than a tab.
+- A proposal has at most 100 revisions. Nothing is deleted, and each author has 64 MiB in all. A revision counts as its text, plus 2,048 bytes, plus 256 for each stop. Follow-ups don't count.
 - A signed-in connection is closed after 30 minutes of silence, and a request has 10 minutes to arrive.
