@@ -426,6 +426,8 @@ pub fn Circular.seal(edit self, chart: Chart, mandate: Mandate, opinion: Opinion
 
 // ## What the author may do
 
+pub fn Circular.needs_author(self) -> Bool { @status() is :returned }
+
 fn Circular.check_undecided(self, user: Name) {
   if user != @author { fail Refusal.not_author }
   if @is_superseded { fail Refusal.stale }

@@ -768,6 +768,18 @@ test "a deputy's inbox has only what they may open, and no title until they do" 
   })
 }
 
+test "a returned proposal is in its author's inbox, and not their deputy's, until they answer" {
+  with_server(() => {
+    expect ask("suzuki", "SUBMIT 80000 - Chairs\nFour.\n.") == "OK 1.1 circulating"
+    expect ask("suzuki", "AWAY") == "OK"
+    expect stamp("sato", "RETURN 1.1 Too many") == "OK 1.1 returned"
+    expect ask("suzuki", "INBOX") == "OK 1\n1.1 from=suzuki todo=revise cost=80000 title=Chairs"
+    expect ask("ito", "INBOX") == "OK 0"
+    expect ask("suzuki", each("REVISE 1.1 5 - Chair\nOne.\n.", "WITHDRAW 1.1")).starts_with("OK")
+    expect ask("suzuki", "INBOX") == "OK 0"
+  })
+}
+
 test "a long list comes in pages" {
   with_server(() => {
     expect ask("tanaka", "SUBMIT 5 - Pens\nRed.\n.\n".repeat(102) + "QUIT").contains("OK 102.1 ")

@@ -285,6 +285,10 @@ pub fn Model.current(self, after: Int = 0) -> List<Paper> {
 
 fn Model.inbox_lines(self, user: Text, paper: Paper) -> List<Text> {
   ending = if paper.is_seen_by(user) { " {paper.summary()}" } else { "" }
+  if user == paper.author and paper.status == "returned" {
+    return ["{paper.label()} from={user} todo=revise{ending}"]
+  }
+
   @holders(paper, user).map(holder => {
     "{paper.label()} from={paper.author}{if holder == user { "" } else { " for={holder}" }}{ending}"
   })

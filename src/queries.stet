@@ -87,7 +87,13 @@ fn inbox_lines(state: State, mandate: Mandate, after: Int) -> List<(Number, Text
 }
 
 spec fn is_waiting_for(state: State, key: EditionKey, actor: Name, holder: Name) -> Bool {
-  state.circulars.row(key) is some(sheet) and sheet.awaits(actor, holder)
+  sheet = state.circulars.row(key) else return false
+  sheet.awaits(actor, holder) or is_authors_turn(sheet, actor, holder)
+}
+
+// No deputy does an author's work.
+fn is_authors_turn(sheet: Circular, actor: Name, holder: Name) -> Bool {
+  actor == sheet.author and holder == sheet.author and sheet.needs_author()
 }
 
 spec fn keys_of(rows: [(EditionKey, Circular)]) -> [EditionKey] { rows.map(row => row.0) }
@@ -105,7 +111,7 @@ fn waiting_for(state: State, mandate: Mandate, after: Int) -> List<(EditionKey, 
     invariant every (key, sheet) in found {
       key.0 > after
         and state.circulars.row(key) == sheet
-        and sheet.awaits(mandate.actor, mandate.holder)
+        and is_waiting_for(state, key, mandate.actor, mandate.holder)
     }
 
     invariant every key: EditionKey {
@@ -121,7 +127,10 @@ fn waiting_for(state: State, mandate: Mandate, after: Int) -> List<(EditionKey, 
     }
 
     sheet = row.value()
-    if not sheet.may_open(mandate) { continue }
+    if not (sheet.may_open(mandate) or is_authors_turn(sheet, mandate.actor, mandate.holder)) {
+      continue
+    }
+
     spec earlier = keys_of(found)
     found.push((row.key(), sheet))
     prove keys_of(found) == earlier + [row.key()]
@@ -134,6 +143,7 @@ fn waiting_for(state: State, mandate: Mandate, after: Int) -> List<(EditionKey, 
 fn inbox_line(state: State, sheet: Circular, mandate: Mandate) -> Text {
   var line = "{sheet.edition.label()} from={sheet.author}"
   if mandate.actor != mandate.holder { line.add(" for={mandate.holder}") }
+  if sheet.status() is :returned { line.add(" todo=revise") }
   if sheet.is_visible_to(mandate.actor) { line.add(" {summary(state, sheet)}") }
   line
 }

@@ -13,7 +13,7 @@ import ./wording { Wording }
 pub type EditionKey = (Number, Number)
 
 pub data CircularIndexes {
-  turn_of: store.Index<Name>,     // the holders whom it's waiting for
+  turn_of: store.Index<Name>,     // the holders or the author whom it's waiting for
   current_by: store.Index<Name>,  // its author, until it's superseded
 }
 
@@ -25,7 +25,10 @@ pub CircularIndexes is store.Indexes<EditionKey, Circular> {
     }
 
     claim every name: Name {
-      @turn_of.has(name) == ((old @turn_of).has(name) or sheet.is_turn_of(name))
+      @turn_of.has(name)
+        == ((old @turn_of).has(name)
+          or sheet.is_turn_of(name)
+          or (name == sheet.author and sheet.needs_author()))
     }
 
     if not sheet.is_superseded { @current_by.add(sheet.author) }
@@ -39,6 +42,8 @@ pub CircularIndexes is store.Indexes<EditionKey, Circular> {
 
       if sheet.is_turn_of(stop.holder) { @turn_of.add(stop.holder) }
     }
+
+    if sheet.needs_author() { @turn_of.add(sheet.author) }
   }
 }
 
