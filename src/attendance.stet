@@ -19,6 +19,8 @@ pub check Mandate {
   pub away_by: Name?,  // For a deputy, who declared the absence that allows it.
 }
 
+pub fn in_person(name: Name) -> Mandate { Mandate { actor: name, holder: name, away_by: none } }
+
 pub spec fn Attendance.is_away(self, name: Name) -> Bool { @absences.row(name) is not none }
 
 pub spec fn Attendance.may_act(self, chart: Chart, actor: Name, holder: Name) -> Bool {
@@ -37,7 +39,7 @@ pub fn Attendance.mandate(self, chart: Chart, actor: Name, holder: Name) -> Mand
 
   claim (result is not none) == @may_act(chart, actor, holder)
 
-  if actor == holder { return Mandate { actor, holder, away_by: none } }
+  if actor == holder { return in_person(actor) }
   absence = try @absences.get(holder)
   if not chart.is_deputy(actor, holder) { return none }
   Mandate { actor, holder, away_by: absence.declared_by }

@@ -1,7 +1,9 @@
 // The sheet that goes round with one wording, and the rules for opening and sealing it. Other
 // modules can't write its fields, and each method makes its own checks.
+part conditions
+
 import server/store
-import ./attendance { Mandate }
+import ./attendance { Attendance, in_person, Mandate }
 import ./chart { Chart }
 import ./refusal { Refusal }
 import ./route { Route }
@@ -38,6 +40,7 @@ pub type Status =
   | returned
   | approved
   | approved_with_conditions
+  | approved_conditions_settled
   | rejected
   | withdrawn
   | superseded  // A later revision has replaced it.
@@ -52,6 +55,7 @@ pub type Circular {
   pub readonly seals: List<Seal> = [],
   pub readonly is_withdrawn: Bool = false,
   pub readonly is_superseded: Bool = false,
+  pub readonly followups: List<Followup> = [],
 }
   // **Own proposal.** The author has no seal on it, in any name, and none is given in theirs.
   claim every seal in @seals { seal.giver != @author and seal.holder != @author }
@@ -176,10 +180,13 @@ pub fn Circular.new(
 
 pub fn Circular.status(self) -> Status {
   // Nothing counts as approved over a missing consultation.
-  claim if result is :approved | :approved_with_conditions { @all_have_agreed() }
+  claim if result is :approved | :approved_with_conditions | :approved_conditions_settled {
+    @all_have_agreed()
+  }
 
   // It's approved or rejected exactly if the approver's seal says so.
-  claim (result is :approved | :approved_with_conditions) == @approver_has(:approved)
+  claim (result is :approved | :approved_with_conditions | :approved_conditions_settled)
+    == @approver_has(:approved)
   claim (result is :rejected) == @approver_has(:rejected)
 
   // An approval is plain exactly if nobody set a condition.
@@ -195,8 +202,9 @@ pub fn Circular.status(self) -> Status {
   if @is_withdrawn { return :withdrawn }
   if @has_verdict(:rejected) { return :rejected }
   if @has_verdict(:approved) {
-    has_conditions = @seals.any(seal => seal.opinion.remark is not none)
-    return if has_conditions { :approved_with_conditions } else { :approved }
+    if @seals.all(seal => seal.opinion.remark is none) { return :approved }
+    has_unsettled = @seals.any(seal => @is_unsettled(seal.holder))
+    return if has_unsettled { :approved_with_conditions } else { :approved_conditions_settled }
   }
 
   if @has_verdict(:returned) { :returned } else { :circulating }
@@ -230,7 +238,7 @@ pub fn Circular.is_turn_of(self, holder: Name) -> Bool {
       and @has_come_to(holder)
       and every seal in @seals { seal.holder != holder })
 
-  @status() is :circulating and @has_reached(holder) and not @is_sealed_for(holder)
+  not @is_sealed_for(holder) and @status() is :circulating and @has_reached(holder)
 }
 
 // ## Objections

@@ -7,11 +7,6 @@ fn new_circular() -> Circular {
   Circular(example_chart(), Edition { proposal: 1, revision: 1 }, "tanaka", text, objectors: Set())
 }
 
-fn in_person(name: Name) -> Mandate {
-  attendance.Attendance().mandate(example_chart(), name, name)
-    else panic("anyone acts as themselves")
-}
-
 fn Circular.stamp(edit self, name: Name, verdict: Verdict, remark: Phrase? = none) {
   @open(in_person(name))
   @seal(example_chart(), in_person(name), Opinion { verdict, remark }, Moment.epoch())

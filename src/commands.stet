@@ -105,6 +105,11 @@ pub fn run(edit state: State, chart: Chart, user: Name, command: Command, now: M
       sheet.seal(chart, mandate, opinion, now)
       save(edit state, sheet)
     }
+    :follow_up(edition, update) => {
+      var sheet = state.visible_circular(user, edition.reference())
+      sheet.follow_up(chart, state.attendance, user, update, now)
+      save(edit state, sheet)
+    }
     :away(person) => {
       state.attendance.mark_away(chart, user, person else user, now)
       "OK"
@@ -186,7 +191,8 @@ spec fn may_seal(
 
 spec fn names_replaced(state: State, command: Command) -> Bool {
   wanted = match command {
-    :revise(edition, _) | :withdraw(edition) | :seal(edition, _) => edition.reference()
+    :revise(edition, _) | :withdraw(edition) | :seal(edition, _) | :follow_up(edition, _) =>
+      edition.reference()
     :open(reference) | :open_for(reference, _) => reference
     :submit(_) | :away(_) | :back(_) => return false
   }

@@ -5,7 +5,7 @@ import server/saved_state
 import ./chart { Chart, ChartFile }
 import ./commands
 import ./company { example_file, people }
-import ./model { Draft, Model, Move, Paper, Verdict }
+import ./model { Deed, Draft, Model, Move, Paper, Verdict }
 import ./protocol { Command }
 import ./queries
 import ./replies
@@ -35,6 +35,8 @@ fn request_line(user: Text, move: Move) -> Text {
       lead = if verdict is :agreed | :approved { "IF " } else { "" }
       "{verdict.verb} {number}.{revision} {lead}{remark}"
     }
+    :follow_up(number, revision, name, deed, remark) =>
+      "{deed.verb} {number}.{revision} {name} {remark}"
     :show(number, revision) => "SHOW {reference(number, revision)}"
     :inbox(after) => if after == 0 { "INBOX" } else { "INBOX {after}" }
     :mine(after) => if after == 0 { "MINE" } else { "MINE {after}" }
@@ -90,6 +92,14 @@ fn Game.compare(edit self, user: Text, move: Move) {
   request = "{user}> {request_line(user, move)}"  // so that a failure shows it
   expect "{request}: {reply}" == "{request}: {expected}"
   if reply.starts_with("ERR") { @events.add(reply) }
+}
+
+fn Game.compare_views(edit self, paper: Paper) {
+  @compare(paper.author, :mine(0))
+  for viewer in people {
+    @compare(viewer, :inbox(0))
+    @compare(viewer, :show(paper.number, none))
+  }
 }
 
 fn Game.compare_every_circular(edit self) {
@@ -274,15 +284,11 @@ fn Game.take_turn(edit self) {
   }
 
   @compare(name, :absent)
-  @compare(paper.author, :mine(0))
-  for viewer in people {
-    @compare(viewer, :inbox(0))
-    @compare(viewer, :show(paper.number, none))
-  }
+  @compare_views(paper)
 }
 
-// Half of the games begin with the example chart. Returns what came up.
-fn play(seed: u64) -> Set<Text> {
+// Half of the games begin with the example chart.
+fn new_game(seed: u64) -> Game {
   var rng = random.new(seed)
   file = reshuffled(edit rng, example_file(), if seed % 2 == 0 { 0.0 } else { 1.0 })
   var game = Game { rng, staff: file, chart: Chart(file), model: Model { chart: file } }
@@ -290,6 +296,12 @@ fn play(seed: u64) -> Set<Text> {
     if game.rng.chance(0.6) { game.send_away(name) }
   }
 
+  game
+}
+
+// Returns what came up.
+fn play(seed: u64) -> Set<Text> {
+  var game = new_game(seed)
   for _ in 0..60 { game.take_turn() }
   game.compare_every_circular()
   game.events
@@ -320,4 +332,87 @@ test "the server agrees with a plain model, in games that reach every ending and
 test "the server agrees with a plain model, in any game" (seed: u64) {
   set_time_limit(120s)
   _ = play(seed)
+}
+
+// ## Games about conditions
+// Few of the games above get as far as an approval with conditions, so these go straight there.
+
+// Someone whose turn it is consents, mostly with a condition.
+fn Game.consent(edit self, paper: Paper) {
+  turns = people.flat_map(actor => @model.holders(paper, actor).map(holder => (actor, holder)))
+  (actor, holder) = @rng.choice(turns) else return
+  verdict: Verdict = if holder == paper.approver() { :approved } else { :agreed }
+  remark: Text? = if @rng.chance(0.7) { "Remark {@rng.below(999)}" } else { none }
+  @compare(actor, :open(paper.number, none, holder))
+  @compare(actor, :seal(paper.number, paper.revision, verdict, remark))
+}
+
+// Someone sends a follow-up, which is mostly one that they may send.
+fn Game.follow_up(edit self, paper: Paper) {
+  anyone = pick(edit @rng, people)
+  name: Text = if @rng.chance(0.95) {
+    @rng.choice(paper.conditions.keys()) else anyone
+  } else {
+    anyone
+  }
+
+  keeper = @model.keeper(paper, name) else anyone
+  deed: Deed = if @rng.chance(0.1) { :waived } else { :reported }
+  usual = if deed == :reported { paper.author } else { keeper }
+  others: List<Text> = [anyone, paper.author, paper.approver()]
+  user: Text = if @rng.chance(0.8) { usual } else { pick(edit @rng, others) }
+  revision = if @rng.chance(0.9) { paper.revision } else { @rng.between(1, paper.revision + 1) }
+  @compare(user, :follow_up(paper.number, revision, name, deed, "Remark {@rng.below(999)}"))
+}
+
+fn Game.take_followup_turn(edit self, paper: Paper) {
+  name = pick(edit @rng, people)
+  match @rng.below(20) {
+    0 | 1 => @change_chart()
+    2 | 3 => if @model.absences.has(name) { @compare(name, :back(name)) } else { @send_away(name) }
+    4 | 5 => @compare(@rng.choice(paper.opened_for.keys()) else name, any_move(edit @rng, paper))
+    6 => @compare(paper.author, any_move(edit @rng, paper))
+    else => @follow_up(paper)
+  }
+
+  @compare_views(paper)
+}
+
+fn play_conditions(seed: u64) -> Set<Text> {
+  var game = new_game(seed)
+  for author in game.rng.sample(people, 2) {
+    game.compare(author, :submit(any_draft(edit game.rng)))
+  }
+
+  for turn in 0..70 {
+    paper = game.rng.choice(game.model.current()) else break
+    if turn >= 20 {
+      game.take_followup_turn(paper)
+      continue
+    }
+
+    match game.rng.below(10) {
+      0 => game.compare(paper.author, :revise(paper.number, paper.revision, paper.draft))
+      1 => game.follow_up(paper)
+      else => game.consent(paper)
+    }
+  }
+
+  game.compare_every_circular()
+  game.events
+}
+
+test "the server agrees with a plain model, in games that reach every follow-up and its refusals" {
+  set_time_limit(120s)
+  games = List.filled_by(150, seed => play_conditions(u64(seed)))
+
+  refusals = "not_found stale no_condition not_author own not_keeper settled reported"
+  var wanted: List<Text> = ["approved_conditions_settled"]
+  for word in refusals.words() { wanted.push("ERR {word}") }
+  expect wanted.filter(event => games.count(it => it.has(event)) < 10) == []
+}
+
+test "the server agrees with a plain model, in any game about conditions" (seed: u64) {
+  set_time_limit(120s)
+  _ = play_conditions(seed)
 }

@@ -25,6 +25,7 @@ claim never uses Circular.new except [commands.run]
 claim never uses Circular.withdraw except [commands.run]
 claim never uses Circular.open except [commands.run]
 claim never uses Circular.seal except [commands.run]
+claim never uses Circular.follow_up except [commands.run]
 
 data Options is cli.Cli {
   listen: net.Address,  // where clients connect

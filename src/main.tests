@@ -156,7 +156,7 @@ test "a proposal goes round, and the finished circular shows every seal" {
     expect stamp("ueda", "AGREE 1.1 IF 暗号化すること") == "OK 1.1 circulating"
     expect stamp("sato", "APPROVE 1.1") == "OK 1.1 approved_with_conditions"
     expect show("tanaka", "1") == """
-      OK 16
+      OK 17
       proposal 1.1
       author tanaka
       cost 500000
@@ -173,6 +173,7 @@ test "a proposal goes round, and the finished circular shows every seal" {
       seal 1.1 agreed by=hara fingerprint=#
       seal 1.1 agreed by=ueda fingerprint=# condition=暗号化すること
       seal 1.1 approved by=sato fingerprint=#
+      condition ueda outstanding
       """
   })
 }
@@ -211,6 +212,7 @@ fn pry(name: Str) -> Text {
     }
 
     for verb in ["RETURN", "REJECT"] { requests.push("{verb} {edition} No") }
+    for verb in ["REPORT", "WAIVE"] { requests.push("{verb} {edition} hara Done") }
     for holder in company.people { requests.push("OPEN {edition} FOR {holder}") }
     requests.push("REVISE {edition} 5 - Pens\nRed.\n.")
   }
@@ -733,6 +735,41 @@ test "when a holder and a deputy decide at once, only one seal is given" {
     )
     expect (replies.0 == "OK 1.1 approved" and replies.1 == "sealed")
       or (replies.0 == "sealed" and replies.1 == "OK 1.1 rejected")
+  })
+}
+
+// ## Conditions
+
+const unsettled: Str = "OK 1.1 approved_with_conditions"
+
+fn approve_laptops() {
+  submit_laptops()
+  expect stamp("suzuki", "AGREE 1.1") == "OK 1.1 circulating"
+  expect stamp("hara", "AGREE 1.1 IF Sign the NDA") == "OK 1.1 circulating"
+  expect stamp("ueda", "AGREE 1.1 IF Encrypt them") == "OK 1.1 circulating"
+  expect stamp("sato", "APPROVE 1.1") == unsettled
+}
+
+test "only the author reports and only the keeper waives, and neither does so twice" {
+  with_server(() => {
+    approve_laptops()
+    expect refusal("ueda", "OPEN 1") == "sealed"
+    expect refusal("tanaka", "REPORT 1.1 ueda") == "malformed"
+    expect refusal("tanaka", "REPORT 1.1 suzuki Done") == "no_condition"
+
+    report = "REPORT 1.1 ueda Done"
+    expect refusal("kato", report) == "not_found"
+    expect refusal("ueda", report) == "not_author"
+    expect ask("tanaka", report) == unsettled
+    expect refusal("tanaka", report) == "reported"
+
+    waiver = "WAIVE 1.1 ueda No need"
+    expect refusal("tanaka", waiver) == "own"
+    for name in ["sato", "hara"] { expect refusal(name, waiver) == "not_keeper" }
+    expect ask("ueda", waiver) == unsettled
+    expect refusal("ueda", waiver) == "settled"
+    expect refusal("tanaka", report) == "settled"
+    expect refusal("tanaka", "WITHDRAW 1.1") == "ended"
   })
 }
 

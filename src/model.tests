@@ -13,6 +13,7 @@ pub type Move =
   | withdraw(number: Int, revision: Int)
   | open(number: Int, revision: Int?, holder: Text?)
   | seal(number: Int, revision: Int, verdict: Verdict, remark: Text?)
+  | follow_up(number: Int, revision: Int, name: Text, deed: Deed, remark: Text)
   | show(number: Int, revision: Int?)
   | inbox(after: Int)
   | mine(after: Int)
@@ -25,6 +26,11 @@ pub table Verdict | verb: Str | remark_label: Str {
   approved        | "APPROVE" | "condition"
   returned        | "RETURN"  | "reason"
   rejected        | "REJECT"  | "reason"
+}
+
+pub table Deed | verb: Str | remark_label: Str? {
+  reported     | "REPORT"  | "evidence"
+  waived       | "WAIVE"   | "reason"
 }
 
 pub data Refused { word: Text }
@@ -42,6 +48,10 @@ pub fn commas(names: [Text]) -> Text {
 // The people of one stage read in parallel, and the last stage is the approver.
 pub data Stage { role: Text, names: List<Text> }
 
+pub data Condition { text: Text, state: Text = "outstanding", report_count: Int = 0 }
+
+fn Condition.is_settled(self) -> Bool { @state is "cleared" | "waived" }
+
 pub data Paper {
   number: Int,
   revision: Int,
@@ -52,9 +62,10 @@ pub data Paper {
   status: Text = "circulating",
   opened_for: Map<Text, Text> = Map(),
   verdicts: Map<Text, Verdict> = Map(),
-  has_condition: Bool = false,
+  conditions: Map<Text, Condition> = Map(),  // By their stops' holders, in the order sealed.
   objectors: List<Text> = [],  // The departments that have objected to it or an earlier revision.
   seal_lines: List<Text> = [],
+  followup_lines: List<Text> = [],
 }
 
 fn Paper.label(self) -> Text { "{@number}.{@revision}" }
@@ -64,6 +75,8 @@ fn Paper.receipt(self) -> Text { "OK {@label()} {@status}" }
 fn Paper.summary(self) -> Text { "cost={@draft.cost} title={@draft.title}" }
 
 pub fn Paper.approver(self) -> Text { @stages[@stages.size - 1].names[0] }
+
+pub fn Paper.is_approved(self) -> Bool { @status.starts_with("approved") }
 
 fn Paper.reached(self) -> List<Text> {
   var names = List<Text>()
@@ -144,6 +157,11 @@ fn Model.may_act(self, actor: Text, holder: Text) -> Bool {
   actor == holder or (@absences.has(holder) and @is_deputy(actor, holder))
 }
 
+pub fn Model.keeper(self, paper: Paper, name: Text) -> Text? {
+  names: List<Text> = [name, paper.approver()]
+  names.first_where(it => @employs(it))
+}
+
 // Returns those for whom the actor could open this revision now, starting with the actor.
 pub fn Model.holders(self, paper: Paper, actor: Text) -> List<Text> {
   names = List.filled(1, actor) + @absences.keys().sorted().filter(name => name != actor)
@@ -219,6 +237,11 @@ fn Model.show(self, paper: Paper) -> Text {
     for line in earlier.seal_lines { text.add("\n{kind} {earlier.label()} {line}") }
   }
 
+  if paper.is_approved() {
+    for name, condition in paper.conditions { text.add("\ncondition {name} {condition.state}") }
+    for line in paper.followup_lines { text.add("\nfollowup {paper.label()} {line}") }
+  }
+
   "OK {text.lines().size}\n{text}"
 }
 
@@ -262,13 +285,55 @@ fn Model.seal(
     "{verdict.name} {givers} at={now} fingerprint={paper.fingerprint()}{ending}"
   )
   paper.verdicts[holder] = verdict
-  if remark is not none { paper.has_condition = true }
+  if verdict is :agreed | :approved and remark is some(text) {
+    paper.conditions[holder] = Condition { text }
+  }
+
   if verdict == :returned or (verdict == :agreed and remark is not none) {
     paper.objectors.extend(paper.heads.filter(it => it.1 == holder).map(it => it.0))
   }
 
   if verdict != :agreed { paper.status = verdict.name }
-  if verdict == :approved and paper.has_condition { paper.status.add("_with_conditions") }
+  if verdict == :approved and not paper.conditions.is_empty() {
+    paper.status.add("_with_conditions")
+  }
+
+  @save(paper)
+}
+
+fn Model.follow_up(
+  edit self,
+  user: Text,
+  take paper: Paper,
+  name: Text,
+  deed: Deed,
+  remark: Text,
+  now: Moment,
+) -> Text {
+  need(paper.status != "superseded", "stale")
+  need(paper.is_approved() and paper.conditions.has(name), "no_condition")
+  if deed == :reported {
+    need(user == paper.author, "not_author")
+  } else {
+    need(user != paper.author, "own")
+    need(@keeper(paper, name) == user, "not_keeper")
+  }
+
+  edit condition = paper.conditions[name]
+  need(not condition.is_settled(), "settled")
+  if deed == :reported {
+    need(condition.state == "outstanding", "reported")
+    condition.report_count += 1
+    need(condition.report_count < 11, "too_many_reports")
+  }
+
+  condition.state = deed.name
+  ending = if deed.remark_label is some(label) { " {label}={remark}" } else { "" }
+  paper.followup_lines.push("{name} {deed.name} by={user} at={now}{ending}")
+  if paper.conditions.all((_, it) => it.is_settled()) {
+    paper.status = "approved_conditions_settled"
+  }
+
   @save(paper)
 }
 
@@ -318,6 +383,8 @@ pub fn Model.answer(edit self, user: Text, move: Move, now: Moment) -> Text fail
     :open(number, revision, holder) => @open(user, number, revision, holder)
     :seal(number, revision, verdict, remark) =>
       @seal(user, @find(user, number, revision), verdict, remark, now)
+    :follow_up(number, revision, name, deed, remark) =>
+      @follow_up(user, @find(user, number, revision), name, deed, remark, now)
     :show(number, revision) => @show(@find(user, number, revision))
     :inbox(after) => listing(@current(after).flat_map(paper => @inbox_lines(user, paper)))
     :mine(after) => {

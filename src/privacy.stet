@@ -123,7 +123,8 @@ pub proof fn commands_keep_secrets(
       lookups_agree(a, b, user, edition.reference())
       histories_agree(a, b, user, edition.proposal, edition.revision)
     }
-    :withdraw(edition) | :seal(edition, _) => lookups_agree(a, b, user, edition.reference())
+    :withdraw(edition) | :seal(edition, _) | :follow_up(edition, _) =>
+      lookups_agree(a, b, user, edition.reference())
     :open(wanted) => {
       lookups_agree(a, b, user, wanted)
       if look_up(a, user, wanted) returns some(sheet) {

@@ -1,5 +1,5 @@
 // Parses requests. README.md describes them.
-import ./circular { Opinion, Verdict }
+import ./circular { Action, Opinion, Update, Verdict }
 import ./refusal { Refusal }
 import ./terms { Edition, Name, Number, Phrase, Reference, Yen }
 import ./wording { Body, Wording }
@@ -22,6 +22,7 @@ pub type Command =
   | open(Reference)
   | open_for(Reference, Name)
   | seal(Edition, Opinion)
+  | follow_up(Edition, Update)
   | away(Name?)
   | back(Name?)
 
@@ -56,6 +57,8 @@ pub fn parse(line: [u8], body: [u8]) -> Request fails Refusal {
     "APPROVE" => :command(parse_seal(:approved, arguments))
     "RETURN" => :command(parse_seal(:returned, arguments))
     "REJECT" => :command(parse_seal(:rejected, arguments))
+    "REPORT" => :command(parse_followup(:reported, arguments))
+    "WAIVE" => :command(parse_followup(:waived, arguments))
     "AWAY" => :command(:away(parse_optional_name(arguments)))
     "BACK" => :command(:back(parse_optional_name(arguments)))
     else => fail Refusal.unknown
@@ -98,6 +101,13 @@ fn parse_seal(verdict: Verdict, arguments: Str) -> Command {
   }
 
   :seal(parse_edition(edition), Opinion { verdict, remark })
+}
+
+fn parse_followup(action: Action, arguments: Str) -> Command {
+  (edition, rest) = next_word(arguments)
+  (name, words) = next_word(rest)
+  remark = parse_phrase(words)
+  :follow_up(parse_edition(edition), Update { condition: parse_name(name), action, remark })
 }
 
 fn parse_edition(word: Str) -> Edition {

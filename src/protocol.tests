@@ -37,8 +37,22 @@ test "a seal names its revision, and may carry a condition or must carry a reaso
   expect parse(line, "") fails :malformed
 }
 
+test "a follow-up names its revision and its condition, and has evidence or a reason" {
+  edition = Edition { proposal: 7, revision: 2 }
+  expect parse("REPORT 7.2 上田 All  done", "") == :command(:follow_up(edition, Update {
+    condition: "上田",
+    action: :reported,
+    remark: "All  done",
+  }))
+
+  verb = each("REPORT", "WAIVE")
+  arguments = each("", "7.2", "7.2 ueda", "7 ueda Done", "7.2 a=b Done", "7.2 ueda Done\u{1b}[2K")
+  expect parse("{verb} {arguments}", "") fails :malformed
+}
+
 test "a name may have 64 bytes and a phrase 1,024, and no more" {
-  (line, limit) = each(("AWAY ", 64), ("SUBMIT 5 - ", 1_024), ("RETURN 7.2 ", 1_024))
+  (line, limit) =
+    each(("AWAY ", 64), ("SUBMIT 5 - ", 1_024), ("RETURN 7.2 ", 1_024), ("REPORT 7.2 ueda ", 1_024))
   expect parse("{line}{"a".repeat(limit)}", "a\n") succeeds
   expect parse("{line}{"a".repeat(limit + 1)}", "a\n") fails :malformed
 }

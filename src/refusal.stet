@@ -20,6 +20,11 @@ pub table Refusal    | explanation: Str {
   second_stop        | "you already have a part in this revision, and nobody has two"
   not_superior       | "only that person may say so, or a superior who isn't their deputy"
   quota              | "your proposals have used up your 64 MiB"
+  no_condition       | "that revision isn't approved, or has no condition of that name"
+  not_keeper         | "that's for the condition's keeper, whose deputy may only answer a report"
+  settled            | "that condition is settled already"
+  reported           | "a report on that condition awaits an answer"
+  too_many_reports   | "a condition has at most 10 reports, so ask its keeper to waive it"
 }
 
 pub fn Refusal.reply(self) -> Text { "ERR {@name} {@explanation}" }

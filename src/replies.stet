@@ -1,7 +1,7 @@
 // Writes the lines of replies. README.md describes them.
-import ./circular { Circular }
+import ./circular { Circular, Followup }
 import ./route { Stop }
-import ./terms { Name }
+import ./terms { Edition, Name }
 import ./wording { Wording }
 
 pub fn listing(lines: [Text]) -> Text {
@@ -24,6 +24,8 @@ pub fn circular_lines(sheet: Circular, wording: Wording, earlier: [Circular]) ->
     + progress_lines(sheet)
     + earlier.flat_map(it => seal_lines(it))
     + seal_lines(sheet)
+    + standing_lines(sheet)
+    + sheet.followups.map(it => followup_line(sheet.edition, it))
 }
 
 fn progress_lines(sheet: Circular) -> List<Text> {
@@ -52,4 +54,22 @@ fn seal_lines(sheet: Circular) -> List<Text> {
 
     line
   })
+}
+
+fn standing_lines(sheet: Circular) -> List<Text> {
+  sheet.seals.filter_map(seal => {
+    standing = try sheet.standing_of(seal.holder)
+    "condition {seal.holder} {standing.name}"
+  })
+}
+
+fn followup_line(edition: Edition, followup: Followup) -> Text {
+  update = followup.update
+  var line = "followup {edition.label()} {update.condition} {update.action.name}"
+  line.add(" by={followup.giver} at={followup.at}")
+  if update.remark is some(remark) {
+    line.add(if update.action is :reported { " evidence={remark}" } else { " reason={remark}" })
+  }
+
+  line
 }

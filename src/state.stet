@@ -70,7 +70,7 @@ pub State is saved_state.Stored {
       earlier is none or (earlier is some(was) and later is some(now) and continues(was, now))
     })
 
-    tx.guard_rule("a seal is never changed or removed, and a decision is final", only_grows)
+    tx.guard_rule("no seal or follow-up is changed or removed, and a decision is final", only_grows)
 
     fits_wording = after.circulars.all_changes(before.circulars, (key, earlier, later) => {
       earlier is not none or (later is some(sheet) and after.has_wording_for(key, sheet))
@@ -130,10 +130,12 @@ fn continues(was: Circular, now: Circular) -> Bool {
     == (was.edition, was.author, was.cost, was.fingerprint, was.route)
   keeps_marks = now.seals.first_items(was.seals.size) == was.seals
     and now.openings.first_items(was.openings.size) == was.openings
+    and now.followups.first_items(was.followups.size) == was.followups
   match was.status() {
     :circulating => is_same_sheet and keeps_marks
-    :returned => is_same_sheet and keeps_marks and now.seals.size == was.seals.size
-    :approved | :approved_with_conditions | :rejected | :withdrawn | :superseded => now == was
+    :returned | :approved_with_conditions =>
+      is_same_sheet and keeps_marks and now.seals.size == was.seals.size
+    :approved | :approved_conditions_settled | :rejected | :withdrawn | :superseded => now == was
   }
 }
 

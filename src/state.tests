@@ -42,6 +42,15 @@ test "a seal can't be removed or replaced" {
   expect not is_allowed(before, state => state.circulars.remove(first))
 }
 
+test "a follow-up can't be removed or replaced" {
+  approved = state_after(["APPROVE 1.1 IF Red"])
+  var before = copy approved, other = copy approved
+  before.run("tanaka", "REPORT 1.1 suzuki They're red")
+  if each(true, false) { before.run("suzuki", "WAIVE 1.1 suzuki No need") }
+  if each(true, false) { other.run("tanaka", "REPORT 1.1 suzuki They're pink") }
+  expect not is_allowed(before, state => state.circulars.put(first, other.first_circular()))
+}
+
 test "while it circulates, its seals, its openings and its route stay as they are" {
   (submit, open, agree) = ("SUBMIT 200000 - Pens", "OPEN 1", "AGREE 1.1 IF Red")
   requests: List<Str> = each(
