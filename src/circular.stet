@@ -56,6 +56,7 @@ pub type Circular {
   pub readonly is_withdrawn: Bool = false,
   pub readonly is_superseded: Bool = false,
   pub readonly followups: List<Followup> = [],
+  pub readonly bookmarks: List<Bookmark> = [],
 }
   // **Own proposal.** The author has no seal on it, in any name, and none is given in theirs.
   claim every seal in @seals { seal.giver != @author and seal.holder != @author }
@@ -132,16 +133,24 @@ pub spec fn Circular.has_come_to(self, holder: Name) -> Bool {
   }
 }
 
-// It's the holder's turn, and the actor is neither the author nor bound to another stop.
+// The actor is neither the author nor bound to another stop.
+spec fn Circular.is_free_for(self, actor: Name, holder: Name) -> Bool {
+  actor != @author and (actor == holder or not @route.has(actor)) and every opening in @openings {
+    if opening.reader == actor { opening.holder == holder }
+  }
+}
+
+// It's the holder's turn to seal, and the actor could take it.
 pub spec fn Circular.awaits(self, actor: Name, holder: Name) -> Bool {
   @is_circulating()
     and @has_come_to(holder)
     and (every seal in @seals { seal.holder != holder })
-    and actor != @author
-    and (actor == holder or not @route.has(actor))
-    and every opening in @openings {
-      if opening.reader == actor { opening.holder == holder }
-    }
+    and @is_free_for(actor, holder)
+}
+
+// The actor could open it for the holder, to seal it or to answer a report.
+pub spec fn Circular.offers(self, chart: Chart, actor: Name, holder: Name) -> Bool {
+  @awaits(actor, holder) or (@has_report_for(chart, holder) and @is_free_for(actor, holder))
 }
 
 pub Circular is store.Row
@@ -241,6 +250,10 @@ pub fn Circular.is_turn_of(self, holder: Name) -> Bool {
   not @is_sealed_for(holder) and @status() is :circulating and @has_reached(holder)
 }
 
+pub fn Circular.may_wait_for(self, holder: Name) -> Bool {
+  @is_turn_of(holder) or @may_have_report_for(holder)
+}
+
 // ## Objections
 
 // A stop that lists this department has been sealed with a return or a condition.
@@ -335,28 +348,30 @@ fn Circular.check_turn(self, actor: Name, holder: Name) {
 
 // Nobody opens it for two stops. Otherwise one person could give seals that are meant to be
 // independent, or read it early as a consultant and then decide it.
-fn Circular.check_may_open(self, mandate: Mandate) {
+fn Circular.check_may_open(self, chart: Chart, mandate: Mandate) {
   actor = mandate.actor
   holder = mandate.holder
-  @check_turn(actor, holder)
+  if not @has_report_for(chart, holder) { @check_turn(actor, holder) }
+  if actor == @author { fail Refusal.own }
   has_other_stop = (actor != holder and @route.has(actor))
     or @openings.any(it => it.reader == actor and it.holder != holder)
   if has_other_stop { fail Refusal.second_stop }
 }
 
-pub fn Circular.may_open(self, mandate: Mandate) -> Bool {
-  claim result == @awaits(mandate.actor, mandate.holder)
+pub fn Circular.may_open(self, chart: Chart, mandate: Mandate) -> Bool {
+  claim result == @offers(chart, mandate.actor, mandate.holder)
 
-  @check_may_open(mandate) catch _ { return false }
+  @check_may_open(chart, mandate) catch _ { return false }
   true
 }
 
-pub fn Circular.open(edit self, mandate: Mandate) {
-  claim succeeds == (old self).awaits(mandate.actor, mandate.holder)
+pub fn Circular.open(edit self, chart: Chart, mandate: Mandate) {
+  claim succeeds == (old self).offers(chart, mandate.actor, mandate.holder)
 
-  @check_may_open(mandate)
+  @check_may_open(chart, mandate)
   opening = Opening { reader: mandate.actor, holder: mandate.holder }
   if not @openings.has(opening) { @openings.push(opening) }
+  if @is_approved() { @move_bookmark(mandate.actor) }
 }
 
 pub spec fn Circular.accepts(

@@ -8,7 +8,7 @@ fn new_circular() -> Circular {
 }
 
 fn Circular.stamp(edit self, name: Name, verdict: Verdict, remark: Phrase? = none) {
-  @open(in_person(name))
+  @open(example_chart(), in_person(name))
   @seal(example_chart(), in_person(name), Opinion { verdict, remark }, Moment.epoch())
 }
 
@@ -33,12 +33,12 @@ test "each step waits for all of the one before" {
 test "the approver can't see or open it while one consultation is left" {
   var sheet = agreed_by(["suzuki", "ueda"])
   expect sheet.viewers() == ["suzuki", "tanaka", "ueda", "hara"]
-  expect sheet.open(in_person("sato")) fails :not_found
+  expect sheet.open(example_chart(), in_person("sato")) fails :not_found
 }
 
 test "a return stops it, for parallel readers too, and the approver never sees it" {
   var sheet = agreed_by(["suzuki"])
-  sheet.open(in_person("hara"))
+  sheet.open(example_chart(), in_person("hara"))
   sheet.stamp("ueda", :returned, "Too dear")
   expect sheet.status() == :returned and sheet.turns().is_empty()
   expect sheet.seal(
@@ -82,7 +82,7 @@ test "a seal needs an opening, the right kind of verdict, and an empty place" {
 test "an approver whose limit has been lowered can send it back, but not decide it" {
   lowered = Chart(json.decode<chart.ChartFile>(chart_json.replace("1000000,", "499999,")))
   var sheet = agreed_by(["suzuki", "hara", "ueda"])
-  sheet.open(in_person("sato"))
+  sheet.open(example_chart(), in_person("sato"))
   expect sheet.seal(
     lowered,
     in_person("sato"),

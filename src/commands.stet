@@ -93,11 +93,11 @@ pub fn run(edit state: State, chart: Chart, user: Name, command: Command, now: M
     }
     :open(wanted) => {
       sheet = state.visible_circular(user, wanted)
-      open(edit state, sheet, mandate_for(state, chart, user, sheet.holder_served_by(user)))
+      open(edit state, chart, sheet, mandate_for(state, chart, user, sheet.holder_served_by(user)))
     }
     :open_for(wanted, holder) => {
       mandate = mandate_for(state, chart, user, holder)
-      open(edit state, state.circular_to_open(mandate, wanted), mandate)
+      open(edit state, chart, state.circular_to_open(chart, mandate, wanted), mandate)
     }
     :seal(edition, opinion) => {
       var sheet = state.visible_circular(user, edition.reference())
@@ -125,8 +125,8 @@ fn mandate_for(state: State, chart: Chart, user: Name, holder: Name) -> Mandate 
   state.attendance.mandate(chart, user, holder) else fail Refusal.not_deputy
 }
 
-fn open(edit state: State, take sheet: Circular, mandate: Mandate) -> Text {
-  sheet.open(mandate)
+fn open(edit state: State, chart: Chart, take sheet: Circular, mandate: Mandate) -> Text {
+  sheet.open(chart, mandate)
   reply = replies.listing(queries.describe(state, sheet))
   _ = save(edit state, sheet)
   reply
@@ -202,7 +202,8 @@ spec fn names_replaced(state: State, command: Command) -> Bool {
     and sheet.is_superseded
 }
 
-// A new opening is the user's own, by OPEN, for a stop that's due and that they may act for.
+// A new opening is the user's own, by OPEN, for someone whom they may act for, and whose stop is
+// due or whom a report awaits.
 spec fn has_fair_openings(
   before: State,
   after: State,
@@ -217,7 +218,7 @@ spec fn has_fair_openings(
         and opening.reader == user
         and before.attendance.may_act(chart, user, opening.holder)
         and before.circulars.row(key) is some(sheet)
-        and sheet.awaits(user, opening.holder))
+        and sheet.offers(chart, user, opening.holder))
   }
 }
 

@@ -7,15 +7,19 @@ const max_reports = 10
 pub table Standing | is_settled: Bool {
   outstanding      | false
   reported         | false
+  cleared          | true
   waived           | true
 }
 
 pub table Action | outcome: Standing {
   reported       | :reported
+  cleared        | :cleared
+  refused        | :outstanding
   waived         | :waived
 }
 
-// What a request says about a condition. The remark is a report's evidence, or else a reason.
+// What a request says about a condition. The remark is a report's evidence, or the reason
+// for a refusal or a waiver.
 pub data Update { condition: Name, action: Action, remark: Phrase? = none }
 
 pub data Followup {
@@ -23,7 +27,11 @@ pub data Followup {
   holder: Name,  // In whose name it's given: the author's for a report, or else the keeper's.
   update: Update,
   at: Moment,
+  away_by: Name? = none,  // For a deputy, who declared the keeper's absence.
 }
+
+// How many follow-ups the circular had when this person last opened it for a report.
+pub data Bookmark { reader: Name, followup_count: Size }
 
 // ## How a condition stands
 
@@ -43,10 +51,44 @@ pub fn Circular.is_unsettled(self, condition: Name) -> Bool {
   @standing_of(condition) is some(standing) and not standing.is_settled
 }
 
+fn Circular.has_condition(self, standing: Standing) -> Bool {
+  @seals.any(seal => @standing_of(seal.holder) == standing)
+}
+
 // Returns none while both its holder and the approver are out of the chart.
 pub fn Circular.keeper_of(self, chart: Chart, condition: Name) -> Name? {
   if chart.has(condition) { return condition }
   if chart.has(@route.approver.holder) { @route.approver.holder } else { none }
+}
+
+pub fn Circular.has_report_for(self, chart: Chart, keeper: Name) -> Bool {
+  if not @is_approved() { return false }
+  @seals.any(
+    seal => @keeper_of(chart, seal.holder) == keeper
+      and @standing_of(seal.holder) is some(:reported)
+  )
+}
+
+// Whether some chart would give this person a report to answer. An index can't depend on the chart.
+pub fn Circular.may_have_report_for(self, name: Name) -> Bool {
+  if name == @route.approver.holder { return @has_condition(:reported) }
+  @standing_of(name) is some(:reported)
+}
+
+// ## Who has read a report
+
+fn Circular.move_bookmark(edit self, reader: Name) {
+  bookmark = Bookmark { reader, followup_count: @followups.size }
+  if @bookmarks.has(bookmark) { return }
+  @bookmarks.retain(it => it.reader != reader)
+  @bookmarks.push(bookmark)
+}
+
+// Whether the actor has opened it, for that holder, since this condition's last follow-up.
+fn Circular.is_read_by(self, mandate: Mandate, condition: Name) -> Bool {
+  latest = @followups.find_last_where(it => it.update.condition == condition) else return false
+  @openings.has(Opening { reader: mandate.actor, holder: mandate.holder })
+    and @bookmarks.any(it => it.reader == mandate.actor and it.followup_count > latest)
 }
 
 // ## Following one up
@@ -91,8 +133,18 @@ pub fn Circular.follow_up(
       if standing is :reported { fail Refusal.reported }
       if @report_count(update.condition) >= max_reports { fail Refusal.too_many_reports }
     }
+    :cleared | :refused => {
+      if standing is not :reported { fail Refusal.unreported }
+      if not @is_read_by(mandate, update.condition) { fail Refusal.unopened }
+    }
     :waived => {}
   }
 
-  @followups.push(Followup { giver: user, holder: mandate.holder, update, at: now })
+  @followups.push(Followup {
+    giver: user,
+    holder: mandate.holder,
+    update,
+    at: now,
+    away_by: mandate.away_by,
+  })
 }

@@ -35,6 +35,7 @@ fn request_line(user: Text, move: Move) -> Text {
       lead = if verdict is :agreed | :approved { "IF " } else { "" }
       "{verdict.verb} {number}.{revision} {lead}{remark}"
     }
+    :follow_up(number, revision, name, :cleared, _) => "CLEAR {number}.{revision} {name}"
     :follow_up(number, revision, name, deed, remark) =>
       "{deed.verb} {number}.{revision} {name} {remark}"
     :show(number, revision) => "SHOW {reference(number, revision)}"
@@ -126,6 +127,7 @@ fn Game.compare_every_circular(edit self) {
     }
 
     if paper.seal_lines.any(line => line.contains(" for=")) { @events.add("a deputy's seal") }
+    if paper.followup_lines.any(line => line.contains(" for=")) { @events.add("a deputy's answer") }
   }
 }
 
@@ -357,11 +359,20 @@ fn Game.follow_up(edit self, paper: Paper) {
   }
 
   keeper = @model.keeper(paper, name) else anyone
-  deed: Deed = if @rng.chance(0.1) { :waived } else { :reported }
-  usual = if deed == :reported { paper.author } else { keeper }
+  if @rng.chance(0.2) { @send_deputies(paper, keeper) }
+  answer: Deed = if @rng.chance(0.3) { :cleared } else { :refused }
+  due: Deed = if paper.conditions.get(name)?.state == "reported" { answer } else { :reported }
+  deed = if @rng.chance(0.75) { due } else { pick(edit @rng, Deed.all) }
+  actors = people.filter(actor => @model.holders(paper, actor).has(keeper))
+  usual: Text = if deed == :reported { paper.author } else { @rng.choice(actors) else keeper }
   others: List<Text> = [anyone, paper.author, paper.approver()]
   user: Text = if @rng.chance(0.8) { usual } else { pick(edit @rng, others) }
   revision = if @rng.chance(0.9) { paper.revision } else { @rng.between(1, paper.revision + 1) }
+  if @rng.chance(0.6) {
+    @compare(user, :open(paper.number, none, if @rng.chance(0.7) { keeper } else { none }))
+  }
+
+  if keeper != name and actors.has(user) { @events.add("a report for a leaver") }
   @compare(user, :follow_up(paper.number, revision, name, deed, "Remark {@rng.below(999)}"))
 }
 
@@ -406,8 +417,15 @@ test "the server agrees with a plain model, in games that reach every follow-up 
   set_time_limit(120s)
   games = List.filled_by(150, seed => play_conditions(u64(seed)))
 
-  refusals = "not_found stale no_condition not_author own not_keeper settled reported"
-  var wanted: List<Text> = ["approved_conditions_settled"]
+  refusals = """
+    not_found stale no_condition not_author own not_keeper settled reported unreported unopened
+    sealed not_deputy second_stop
+    """
+  var wanted: List<Text> = [
+    "approved_conditions_settled",
+    "a deputy's answer",
+    "a report for a leaver",
+  ]
   for word in refusals.words() { wanted.push("ERR {word}") }
   expect wanted.filter(event => games.count(it => it.has(event)) < 10) == []
 }

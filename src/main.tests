@@ -36,12 +36,16 @@ fn stamp(name: Str, request: Str) -> Text {
   if opened.starts_with("OK") { ask(name, request) } else { opened }
 }
 
-// Shows a circular, with its fingerprint as # and without the times of its seals.
+// Shows a circular, with its fingerprint as # and without its times.
 fn show(name: Str, reference: Str) -> Text {
   reply = ask(name, "SHOW {reference}")
   line = reply.lines().first_where(it => it.starts_with("fingerprint ")) else return reply
   masked = reply.replace(line.trim_prefix("fingerprint "), "#")
-  masked.split(' ').filter(word => not word.starts_with("at=2027-03-01T09:")).join(" ")
+  masked.lines().map(it => without_time(it)).join("\n")
+}
+
+fn without_time(line: Str) -> Text {
+  line.split(' ').filter(word => not word.starts_with("at=2027-03-01T09:")).join(" ")
 }
 
 fn restart_with_chart(old_text: Str, new_text: Str) {
@@ -212,7 +216,8 @@ fn pry(name: Str) -> Text {
     }
 
     for verb in ["RETURN", "REJECT"] { requests.push("{verb} {edition} No") }
-    for verb in ["REPORT", "WAIVE"] { requests.push("{verb} {edition} hara Done") }
+    for verb in ["REPORT", "REFUSE", "WAIVE"] { requests.push("{verb} {edition} hara Done") }
+    requests.push("CLEAR {edition} hara")
     for holder in company.people { requests.push("OPEN {edition} FOR {holder}") }
     requests.push("REVISE {edition} 5 - Pens\nRed.\n.")
   }
@@ -750,10 +755,42 @@ fn approve_laptops() {
   expect stamp("sato", "APPROVE 1.1") == unsettled
 }
 
+// Neither hara nor legal is in this chart.
+fn chart_without_hara() -> Text {
+  company.chart_json
+    .replace(",\n    " + `{ "name": "hara", "boss": "kato" }`, "")
+    .replace(",\n    " + `{ "name": "legal", "head": "hara" }`, "")
+}
+
+test "one condition is cleared and the other waived, and then the proposal is settled" {
+  with_server(() => {
+    approve_laptops()
+    expect ask("tanaka", "REPORT 1.1 ueda Disks encrypted") == unsettled
+    expect ask("ueda", "INBOX") == "OK 1\n1.1 from=tanaka todo=answer cost=500000 title=Laptops"
+    expect refusal("ueda", "CLEAR 1.1 ueda") == "unopened"
+    expect ask("ueda", "OPEN 1").ends_with(" evidence=Disks encrypted")
+    expect ask("ueda", "CLEAR 1.1 ueda") == unsettled
+    expect ask("hara", "WAIVE 1.1 hara We have one") == "OK 1.1 approved_conditions_settled"
+
+    expect ask("tanaka", "INBOX") == "OK 0"
+    expect ask("tanaka", "MINE")
+      == "OK 1\n1.1 approved_conditions_settled cost=500000 title=Laptops"
+    expect show("tanaka", "1").ends_with("""
+      seal 1.1 approved by=sato fingerprint=#
+      condition hara waived
+      condition ueda cleared
+      followup 1.1 ueda reported by=tanaka evidence=Disks encrypted
+      followup 1.1 ueda cleared by=ueda
+      followup 1.1 hara waived by=hara reason=We have one
+      """)
+  })
+}
+
 test "only the author reports and only the keeper waives, and neither does so twice" {
   with_server(() => {
     approve_laptops()
     expect refusal("ueda", "OPEN 1") == "sealed"
+    expect refusal("ueda", "CLEAR 1.1 ueda") == "unreported"
     expect refusal("tanaka", "REPORT 1.1 ueda") == "malformed"
     expect refusal("tanaka", "REPORT 1.1 suzuki Done") == "no_condition"
 
@@ -770,6 +807,116 @@ test "only the author reports and only the keeper waives, and neither does so tw
     expect refusal("ueda", waiver) == "settled"
     expect refusal("tanaka", report) == "settled"
     expect refusal("tanaka", "WITHDRAW 1.1") == "ended"
+  })
+}
+
+test "a deputy sees it once they open it for a report, and may clear a condition but not waive it" {
+  with_server(() => {
+    approve_laptops()
+    expect ask("kato", "AWAY ueda") == "OK"
+    expect ask("ono", "INBOX") == "OK 0"
+    expect refusal("ono", "OPEN 1 FOR ueda") == "not_found"
+
+    expect ask("tanaka", "REPORT 1.1 ueda Done") == unsettled
+    expect ask("ono", "INBOX") == "OK 1\n1.1 from=tanaka for=ueda todo=answer"
+    expect refusal("ono", "SHOW 1") == "not_found"
+    expect ask("ono", "OPEN 1 FOR ueda").starts_with("OK")
+    expect refusal("ono", "WAIVE 1.1 ueda No need") == "not_keeper"
+    expect ask("ono", "CLEAR 1.1 ueda") == unsettled
+
+    expect ask("ueda", "BACK") == "OK"
+    start([])
+    expect show("ono", "1").ends_with("\nfollowup 1.1 ueda cleared by=ono for=ueda away_by=kato")
+  })
+}
+
+test "an opening doesn't count for a later report, or once the keeper is back" {
+  with_server(() => {
+    approve_laptops()
+    expect ask("ueda", "AWAY") == "OK"
+    expect ask("tanaka", "REPORT 1.1 ueda One is done") == unsettled
+    expect ask("ono", "OPEN 1 FOR ueda").starts_with("OK")
+    expect stamp("ueda", "REFUSE 1.1 ueda Do both") == unsettled
+    expect refusal("ono", "CLEAR 1.1 ueda") == "unreported"
+
+    expect ask("tanaka", "REPORT 1.1 ueda Both are done") == unsettled
+    expect refusal("ono", "CLEAR 1.1 ueda") == "unopened"
+    expect ask("ono", "OPEN 1 FOR ueda").starts_with("OK")
+    expect ask("ueda", "BACK") == "OK"
+    expect refusal("ono", "CLEAR 1.1 ueda") == "not_keeper"
+  })
+}
+
+test "the approver keeps a leaver's condition, whatever their limit" {
+  with_server(() => {
+    approve_laptops()
+    write_file(
+      "chart.json",
+      chart_without_hara().replace(`1000000, "deputies": ["ito"`, `1, "deputies": ["ito"`),
+    )
+    start([])
+    expect ask("tanaka", "REPORT 1.1 hara Signed") == unsettled
+    expect ask("sato", "AWAY") == "OK"
+    expect ask("suzuki", "INBOX") == "OK 0"
+    expect refusal("suzuki", "OPEN 1 FOR sato") == "second_stop"
+    expect refusal("suzuki", "CLEAR 1.1 hara") == "unopened"
+    expect ask("ito", "OPEN 1 FOR sato").starts_with("OK")
+    expect ask("ito", "CLEAR 1.1 hara") == unsettled
+    expect show("ito", "1").ends_with("\nfollowup 1.1 hara cleared by=ito for=sato away_by=sato")
+  })
+}
+
+test "with its holder and the approver gone, a condition waits until one of them is back" {
+  with_server(() => {
+    approve_laptops()
+    write_file("chart.json", chart_without_hara().replace(`"sato"`, `"noda"`))
+    start([])
+    expect ask("tanaka", "REPORT 1.1 hara Signed") == unsettled
+    for name in ["suzuki", "ueda"] {
+      expect ask(name, "INBOX") == "OK 0"
+      expect refusal(name, "WAIVE 1.1 hara No need") == "not_keeper"
+    }
+
+    (keeper, leaver) = each(("hara", `"sato"`), ("sato", `"hara"`))
+    write_file("chart.json", company.chart_json.replace(leaver, `"noda"`))
+    start([])
+    expect stamp(keeper, "CLEAR 1.1 hara") == unsettled
+  })
+}
+
+test "an opening made before a condition changed keepers counts only if it was for the new one" {
+  with_server(() => {
+    expect ask("tanaka", "SUBMIT 5 legal Pens\nRed.\n.") == "OK 1.1 circulating"
+    expect stamp("hara", "AGREE 1.1 IF Sign the NDA") == "OK 1.1 circulating"
+    expect stamp("suzuki", "APPROVE 1.1 IF Get two quotes") == unsettled
+    restart_with_chart(`"hara", "boss": "kato"`, `"hara", "boss": "kato", "deputies": ["ito"]`)
+    for name in ["hara", "suzuki"] {
+      expect ask(name, "AWAY") == "OK"
+      expect ask("tanaka", "REPORT 1.1 {name} Done") == unsettled
+    }
+
+    expect ask("ito", "OPEN 1 FOR hara").starts_with("OK")
+    expect ask("suzuki", "OPEN 1").starts_with("OK")
+    write_file("chart.json", chart_without_hara())
+    start([])
+    expect ask("suzuki", "INBOX") == "OK 1\n1.1 from=tanaka todo=answer cost=5 title=Pens"
+    expect refusal("ito", "CLEAR 1.1 hara") == "unopened"
+    expect ask("suzuki", "CLEAR 1.1 hara") == unsettled
+  })
+}
+
+test "a condition has at most ten reports, and can still be waived" {
+  with_server(() => {
+    approve_laptops()
+    for _ in 0..10 {
+      expect ask("tanaka", "REPORT 1.1 ueda Done") == unsettled
+      expect stamp("ueda", "REFUSE 1.1 ueda No") == unsettled
+    }
+
+    expect refusal("tanaka", "REPORT 1.1 ueda Done") == "too_many_reports"
+    expect ask("tanaka", "REPORT 1.1 hara Signed") == unsettled
+    expect ask("ueda", "WAIVE 1.1 ueda Enough") == unsettled
+    expect ask("tanaka", "INBOX") == "OK 0"
   })
 }
 

@@ -30,6 +30,8 @@ pub table Verdict | verb: Str | remark_label: Str {
 
 pub table Deed | verb: Str | remark_label: Str? {
   reported     | "REPORT"  | "evidence"
+  cleared      | "CLEAR"   | none
+  refused      | "REFUSE"  | "reason"
   waived       | "WAIVE"   | "reason"
 }
 
@@ -48,7 +50,12 @@ pub fn commas(names: [Text]) -> Text {
 // The people of one stage read in parallel, and the last stage is the approver.
 pub data Stage { role: Text, names: List<Text> }
 
-pub data Condition { text: Text, state: Text = "outstanding", report_count: Int = 0 }
+pub data Condition {
+  text: Text,
+  state: Text = "outstanding",
+  report_count: Int = 0,
+  readers: List<(Text, Text)> = [],  // Who has opened it since the last report, and for whom.
+}
 
 fn Condition.is_settled(self) -> Bool { @state is "cleared" | "waived" }
 
@@ -93,12 +100,12 @@ pub fn Paper.is_seen_by(self, name: Text) -> Bool {
 }
 
 // Returns why the actor can't take the holder's stop now, supposing that they may act for them.
-fn Paper.obstacle(self, actor: Text, holder: Text) -> Str? {
+fn Paper.obstacle(self, actor: Text, holder: Text, has_report: Bool = false) -> Str? {
   if @status == "superseded" { return "stale" }
   if @author == actor or @author == holder { return "own" }
   if not @reached().has(holder) { return "not_found" }
-  if @verdicts.has(holder) { return "sealed" }
-  if @status != "circulating" { return "ended" }
+  if @verdicts.has(holder) and not has_report { return "sealed" }
+  if @status != "circulating" and not has_report { return "ended" }
   if actor != holder and @stages.any(stage => stage.names.has(actor)) { return "second_stop" }
   if (@opened_for.get(actor) else holder) != holder { "second_stop" } else { none }
 }
@@ -162,10 +169,18 @@ pub fn Model.keeper(self, paper: Paper, name: Text) -> Text? {
   names.first_where(it => @employs(it))
 }
 
+fn Model.obstacle_to_opening(self, paper: Paper, actor: Text, holder: Text) -> Str? {
+  has_report =
+    paper.conditions.any((name, it) => it.state == "reported" and @keeper(paper, name) == holder)
+  paper.obstacle(actor, holder, has_report)
+}
+
 // Returns those for whom the actor could open this revision now, starting with the actor.
 pub fn Model.holders(self, paper: Paper, actor: Text) -> List<Text> {
   names = List.filled(1, actor) + @absences.keys().sorted().filter(name => name != actor)
-  names.filter(holder => @may_act(actor, holder) and paper.obstacle(actor, holder) is none)
+  names.filter(
+    holder => @may_act(actor, holder) and @obstacle_to_opening(paper, actor, holder) is none
+  )
 }
 
 fn Model.new_paper(
@@ -250,14 +265,19 @@ fn Model.open(edit self, user: Text, number: Int, revision: Int?, named: Text?) 
   var paper = @find(named else user, number, if named is none { revision } else { none })
   holder: Text = named else paper.opened_for.get(user) else user
   need(@may_act(user, holder), "not_deputy")
-  obstacle = paper.obstacle(user, holder)
+  obstacle = @obstacle_to_opening(paper, user, holder)
   need(named is none or obstacle is none or paper.is_seen_by(user), "not_found")
   need((revision else 1) <= paper.revision, "not_found")
   need(revision is none or revision == paper.revision, "stale")
   if obstacle is some(word) { fail Refused { word } }
   paper.opened_for[user] = holder
+  for _, edit condition in paper.conditions { condition.readers.push((user, holder)) }
   _ = @save(paper)
   @show(paper)
+}
+
+fn Model.givers(self, user: Text, holder: Text) -> Text {
+  if user == holder { "by={user}" } else { "by={user} for={holder} away_by={@absences[holder].0}" }
 }
 
 fn Model.seal(
@@ -278,8 +298,7 @@ fn Model.seal(
   )
   need(verdict is :agreed | :returned or paper.draft.cost <= @limit(holder), "over_limit")
 
-  var givers = "by={user}"
-  if user != holder { givers.add(" for={holder} away_by={@absences[holder].0}") }
+  givers = @givers(user, holder)
   ending = if remark is some(words) { " {verdict.remark_label}={words}" } else { "" }
   paper.seal_lines.push(
     "{verdict.name} {givers} at={now} fingerprint={paper.fingerprint()}{ending}"
@@ -312,24 +331,32 @@ fn Model.follow_up(
 ) -> Text {
   need(paper.status != "superseded", "stale")
   need(paper.is_approved() and paper.conditions.has(name), "no_condition")
+  var holder = user
   if deed == :reported {
     need(user == paper.author, "not_author")
   } else {
     need(user != paper.author, "own")
-    need(@keeper(paper, name) == user, "not_keeper")
+    holder = @keeper(paper, name) else fail Refused { word: "not_keeper" }
+    need(if deed == :waived { user == holder } else { @may_act(user, holder) }, "not_keeper")
   }
 
   edit condition = paper.conditions[name]
   need(not condition.is_settled(), "settled")
   if deed == :reported {
     need(condition.state == "outstanding", "reported")
+    condition.readers.clear()
     condition.report_count += 1
     need(condition.report_count < 11, "too_many_reports")
   }
 
-  condition.state = deed.name
+  if deed is :cleared | :refused {
+    need(condition.state == "reported", "unreported")
+    need(condition.readers.has((user, holder)), "unopened")
+  }
+
+  condition.state = if deed == :refused { "outstanding" } else { deed.name }
   ending = if deed.remark_label is some(label) { " {label}={remark}" } else { "" }
-  paper.followup_lines.push("{name} {deed.name} by={user} at={now}{ending}")
+  paper.followup_lines.push("{name} {deed.name} {@givers(user, holder)} at={now}{ending}")
   if paper.conditions.all((_, it) => it.is_settled()) {
     paper.status = "approved_conditions_settled"
   }
@@ -354,8 +381,10 @@ fn Model.inbox_lines(self, user: Text, paper: Paper) -> List<Text> {
     return ["{paper.label()} from={user} todo=revise{ending}"]
   }
 
+  todo = if paper.is_approved() { " todo=answer" } else { "" }
   @holders(paper, user).map(holder => {
-    "{paper.label()} from={paper.author}{if holder == user { "" } else { " for={holder}" }}{ending}"
+    whose = if holder == user { "" } else { " for={holder}" }
+    "{paper.label()} from={paper.author}{whose}{todo}{ending}"
   })
 }
 

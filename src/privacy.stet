@@ -38,14 +38,21 @@ pub spec fn offer_the_same(a: State, b: State, chart: Chart, viewer: Name) -> Bo
   every key: EditionKey {
     every holder: Name {
       if a.attendance.may_act(chart, viewer, holder) {
-        offered_author(a, key, viewer, holder) == offered_author(b, key, viewer, holder)
+        offered_author(a, chart, key, viewer, holder)
+          == offered_author(b, chart, key, viewer, holder)
       }
     }
   }
 }
 
-spec fn offered_author(state: State, key: EditionKey, actor: Name, holder: Name) -> Name? {
-  if state.circulars.row(key) is some(sheet) and sheet.awaits(actor, holder) {
+spec fn offered_author(
+  state: State,
+  chart: Chart,
+  key: EditionKey,
+  actor: Name,
+  holder: Name,
+) -> Name? {
+  if state.circulars.row(key) is some(sheet) and sheet.offers(chart, actor, holder) {
     sheet.author
   } else {
     none
@@ -99,7 +106,7 @@ spec fn is_due_opening(state: State, chart: Chart, user: Name, command: Command)
     and holder != user
     and state.attendance.may_act(chart, user, holder)
     and any revision: Number {
-      offered_author(state, (wanted.proposal, revision), user, holder) is not none
+      offered_author(state, chart, (wanted.proposal, revision), user, holder) is not none
     }
 }
 
@@ -133,7 +140,7 @@ pub proof fn commands_keep_secrets(
     }
     :open_for(wanted, holder) => if a.attendance.mandate(chart, user, holder) is some(mandate) {
       deputy_lookups_agree(a, b, chart, mandate, wanted)
-      if look_up_for(a, mandate, wanted) returns :replied(sheet) {
+      if look_up_for(a, chart, mandate, wanted) returns :replied(sheet) {
         queries.descriptions_agree(a, b, user, sheet)
       }
     }

@@ -58,6 +58,8 @@ pub fn parse(line: [u8], body: [u8]) -> Request fails Refusal {
     "RETURN" => :command(parse_seal(:returned, arguments))
     "REJECT" => :command(parse_seal(:rejected, arguments))
     "REPORT" => :command(parse_followup(:reported, arguments))
+    "CLEAR" => :command(parse_followup(:cleared, arguments))
+    "REFUSE" => :command(parse_followup(:refused, arguments))
     "WAIVE" => :command(parse_followup(:waived, arguments))
     "AWAY" => :command(:away(parse_optional_name(arguments)))
     "BACK" => :command(:back(parse_optional_name(arguments)))
@@ -103,10 +105,12 @@ fn parse_seal(verdict: Verdict, arguments: Str) -> Command {
   :seal(parse_edition(edition), Opinion { verdict, remark })
 }
 
+// CLEAR ends with the condition's name. The others need evidence or a reason.
 fn parse_followup(action: Action, arguments: Str) -> Command {
   (edition, rest) = next_word(arguments)
   (name, words) = next_word(rest)
-  remark = parse_phrase(words)
+  if action is :cleared and not words.is_empty() { fail Refusal.malformed }
+  remark: Phrase? = if action is :cleared { none } else { parse_phrase(words) }
   :follow_up(parse_edition(edition), Update { condition: parse_name(name), action, remark })
 }
 

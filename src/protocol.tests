@@ -45,9 +45,15 @@ test "a follow-up names its revision and its condition, and has evidence or a re
     remark: "All  done",
   }))
 
-  verb = each("REPORT", "WAIVE")
+  verb = each("REPORT", "REFUSE", "WAIVE")
   arguments = each("", "7.2", "7.2 ueda", "7 ueda Done", "7.2 a=b Done", "7.2 ueda Done\u{1b}[2K")
   expect parse("{verb} {arguments}", "") fails :malformed
+}
+
+test "CLEAR takes nothing after the condition's name" {
+  expect parse("CLEAR 7.2 ueda", "")
+    is :command(:follow_up(_, Update { action: :cleared, remark: none, .. }))
+  expect parse(each("CLEAR 7.2", "CLEAR 7 ueda", "CLEAR 7.2 ueda Fine"), "") fails :malformed
 }
 
 test "a name may have 64 bytes and a phrase 1,024, and no more" {

@@ -66,7 +66,7 @@ fn own_line(state: State, key: EditionKey) -> Text {
 // What's waiting for the user, and for the absent people whose deputy they are.
 fn inbox(state: State, chart: Chart, user: Name, after: Int) -> List<Text> {
   first_page(
-    state.attendance.mandates(chart, user).map(mandate => inbox_lines(state, mandate, after))
+    state.attendance.mandates(chart, user).map(mandate => inbox_lines(state, chart, mandate, after))
   )
 }
 
@@ -81,14 +81,20 @@ fn first_page(lists: [List<(Number, Text)>]) -> List<Text> {
 }
 
 // Returns each line with its proposal's number.
-fn inbox_lines(state: State, mandate: Mandate, after: Int) -> List<(Number, Text)> {
-  waiting_for(state, mandate, after)
+fn inbox_lines(state: State, chart: Chart, mandate: Mandate, after: Int) -> List<(Number, Text)> {
+  waiting_for(state, chart, mandate, after)
     .map(((key, sheet)) => (key.0, inbox_line(state, sheet, mandate)))
 }
 
-spec fn is_waiting_for(state: State, key: EditionKey, actor: Name, holder: Name) -> Bool {
+spec fn is_waiting_for(
+  state: State,
+  chart: Chart,
+  key: EditionKey,
+  actor: Name,
+  holder: Name,
+) -> Bool {
   sheet = state.circulars.row(key) else return false
-  sheet.awaits(actor, holder) or is_authors_turn(sheet, actor, holder)
+  sheet.offers(chart, actor, holder) or is_authors_turn(sheet, actor, holder)
 }
 
 // No deputy does an author's work.
@@ -98,11 +104,16 @@ fn is_authors_turn(sheet: Circular, actor: Name, holder: Name) -> Bool {
 
 spec fn keys_of(rows: [(EditionKey, Circular)]) -> [EditionKey] { rows.map(row => row.0) }
 
-fn waiting_for(state: State, mandate: Mandate, after: Int) -> List<(EditionKey, Circular)> {
+fn waiting_for(
+  state: State,
+  chart: Chart,
+  mandate: Mandate,
+  after: Int,
+) -> List<(EditionKey, Circular)> {
   claim every (key, sheet) in result { state.circulars.row(key) == sheet }
   claim is_page(
     keys_of(result),
-    key => key.0 > after and is_waiting_for(state, key, mandate.actor, mandate.holder),
+    key => key.0 > after and is_waiting_for(state, chart, key, mandate.actor, mandate.holder),
   )
 
   var found = List<(EditionKey, Circular)>()
@@ -111,7 +122,7 @@ fn waiting_for(state: State, mandate: Mandate, after: Int) -> List<(EditionKey, 
     invariant every (key, sheet) in found {
       key.0 > after
         and state.circulars.row(key) == sheet
-        and is_waiting_for(state, key, mandate.actor, mandate.holder)
+        and is_waiting_for(state, chart, key, mandate.actor, mandate.holder)
     }
 
     invariant every key: EditionKey {
@@ -121,13 +132,14 @@ fn waiting_for(state: State, mandate: Mandate, after: Int) -> List<(EditionKey, 
     }
 
     invariant every key: EditionKey {
-      if key.0 > after and is_waiting_for(state, key, mandate.actor, mandate.holder) {
+      if key.0 > after and is_waiting_for(state, chart, key, mandate.actor, mandate.holder) {
         keys_of(found).has(key) or _rest.rows_left().get(key) is not none
       }
     }
 
     sheet = row.value()
-    if not (sheet.may_open(mandate) or is_authors_turn(sheet, mandate.actor, mandate.holder)) {
+    if not (sheet.may_open(chart, mandate)
+        or is_authors_turn(sheet, mandate.actor, mandate.holder)) {
       continue
     }
 
@@ -144,6 +156,7 @@ fn inbox_line(state: State, sheet: Circular, mandate: Mandate) -> Text {
   var line = "{sheet.edition.label()} from={sheet.author}"
   if mandate.actor != mandate.holder { line.add(" for={mandate.holder}") }
   if sheet.status() is :returned { line.add(" todo=revise") }
+  if sheet.status() is :approved_with_conditions { line.add(" todo=answer") }
   if sheet.is_visible_to(mandate.actor) { line.add(" {summary(state, sheet)}") }
   line
 }

@@ -24,6 +24,7 @@ pub table Refusal    | explanation: Str {
   not_keeper         | "that's for the condition's keeper, whose deputy may only answer a report"
   settled            | "that condition is settled already"
   reported           | "a report on that condition awaits an answer"
+  unreported         | "no report on that condition awaits an answer"
   too_many_reports   | "a condition has at most 10 reports, so ask its keeper to waive it"
 }
 

@@ -44,9 +44,8 @@ fn seal_lines(sheet: Circular) -> List<Text> {
   kind = if sheet.is_superseded { "void" } else { "seal" }
   sheet.seals.map(seal => {
     verdict = seal.opinion.verdict
-    var line = "{kind} {sheet.edition.label()} {verdict.name} by={seal.giver}"
-    if seal.giver != seal.holder { line.add(" for={seal.holder}") }
-    if seal.away_by is some(name) { line.add(" away_by={name}") }
+    var line = "{kind} {sheet.edition.label()} {verdict.name}"
+    add_givers(edit line, seal.giver, seal.holder, seal.away_by)
     line.add(" at={seal.at} fingerprint={seal.fingerprint}")
     if seal.opinion.remark is some(remark) {
       line.add(if verdict.is_consent { " condition={remark}" } else { " reason={remark}" })
@@ -66,10 +65,17 @@ fn standing_lines(sheet: Circular) -> List<Text> {
 fn followup_line(edition: Edition, followup: Followup) -> Text {
   update = followup.update
   var line = "followup {edition.label()} {update.condition} {update.action.name}"
-  line.add(" by={followup.giver} at={followup.at}")
+  add_givers(edit line, followup.giver, followup.holder, followup.away_by)
+  line.add(" at={followup.at}")
   if update.remark is some(remark) {
     line.add(if update.action is :reported { " evidence={remark}" } else { " reason={remark}" })
   }
 
   line
+}
+
+fn add_givers(edit line: Text, giver: Name, holder: Name, away_by: Name?) {
+  line.add(" by={giver}")
+  if giver != holder { line.add(" for={holder}") }
+  if away_by is some(name) { line.add(" away_by={name}") }
 }

@@ -4,6 +4,7 @@ part proofs/state
 import server/saved_state
 import server/store
 import ./attendance { Attendance, Mandate }
+import ./chart { Chart }
 import ./circular { Circular }
 import ./refusal { Refusal }
 import ./terms { Edition, Name, Number, Reference }
@@ -13,7 +14,7 @@ import ./wording { Wording }
 pub type EditionKey = (Number, Number)
 
 pub data CircularIndexes {
-  turn_of: store.Index<Name>,     // the holders or the author whom it's waiting for
+  turn_of: store.Index<Name>,     // the holders or the author whom it may be waiting for
   current_by: store.Index<Name>,  // its author, until it's superseded
 }
 
@@ -27,7 +28,7 @@ pub CircularIndexes is store.Indexes<EditionKey, Circular> {
     claim every name: Name {
       @turn_of.has(name)
         == ((old @turn_of).has(name)
-          or sheet.is_turn_of(name)
+          or sheet.may_wait_for(name)
           or (name == sheet.author and sheet.needs_author()))
     }
 
@@ -37,10 +38,10 @@ pub CircularIndexes is store.Indexes<EditionKey, Circular> {
       invariant every name: Name {
         @turn_of.has(name)
           == ((old @turn_of).has(name)
-            or (sheet.is_turn_of(name) and stops[..at].any(it => it.holder == name)))
+            or (sheet.may_wait_for(name) and stops[..at].any(it => it.holder == name)))
       }
 
-      if sheet.is_turn_of(stop.holder) { @turn_of.add(stop.holder) }
+      if sheet.may_wait_for(stop.holder) { @turn_of.add(stop.holder) }
     }
 
     if sheet.needs_author() { @turn_of.add(sheet.author) }
@@ -243,11 +244,12 @@ pub fn State.visible_circular(self, viewer: Name, wanted: Reference) -> Circular
 }
 
 // Returns what the holder of a mandate would see, for their deputy to open.
-pub fn State.circular_to_open(self, mandate: Mandate, wanted: Reference) -> Circular fails Refusal {
+pub fn State.circular_to_open(self, chart: Chart, mandate: Mandate, wanted: Reference) -> Circular
+    fails Refusal {
   current = @visible_circular(mandate.holder, Reference { proposal: wanted.proposal })
 
   // Any other refusal would tell a deputy about a proposal that they can neither see nor open.
-  if not (current.is_visible_to(mandate.actor) or current.may_open(mandate)) {
+  if not (current.is_visible_to(mandate.actor) or current.may_open(chart, mandate)) {
     fail Refusal.not_found
   }
 

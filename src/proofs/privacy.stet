@@ -28,8 +28,15 @@ proof fn histories_agree(a: State, b: State, viewer: Name, proposal: Number, rev
   }
 }
 
-fn look_up_for(state: State, mandate: Mandate, wanted: Reference) -> Outcome<Circular> {
-  :replied(state.circular_to_open(mandate, wanted) catch refusal { return :refused(refusal) })
+fn look_up_for(
+  state: State,
+  chart: Chart,
+  mandate: Mandate,
+  wanted: Reference,
+) -> Outcome<Circular> {
+  :replied(state.circular_to_open(chart, mandate, wanted) catch refusal {
+    return :refused(refusal)
+  })
 }
 
 proof fn deputy_lookups_agree(
@@ -42,20 +49,20 @@ proof fn deputy_lookups_agree(
   require look_alike(a, b, chart, mandate.actor),
     a.attendance.may_act(chart, mandate.actor, mandate.holder)
   require not is_due_opening(a, chart, mandate.actor, :open_for(wanted, mandate.holder))
-  claim if look_up_for(a, mandate, wanted) returns one
-      and look_up_for(b, mandate, wanted) returns other {
+  claim if look_up_for(a, chart, mandate, wanted) returns one
+      and look_up_for(b, chart, mandate, wanted) returns other {
     one == other
   }
 
-  claim if look_up_for(a, mandate, wanted) returns :replied(sheet) {
+  claim if look_up_for(a, chart, mandate, wanted) returns :replied(sheet) {
     a.circulars.row(state.key_of(sheet.edition)) == sheet
       and a.shows(mandate.actor, sheet.edition.proposal, sheet.edition.revision)
   }
 
   (actor, holder, proposal) = (mandate.actor, mandate.holder, wanted.proposal)
   prove every revision: Number {
-    offered_author(a, (proposal, revision), actor, holder)
-      == offered_author(b, (proposal, revision), actor, holder)
+    offered_author(a, chart, (proposal, revision), actor, holder)
+      == offered_author(b, chart, (proposal, revision), actor, holder)
   }
 
   current = Reference { proposal }
@@ -89,7 +96,7 @@ proof fn nothing_is_shown(a: State, chart: Chart, name: Name, proposal: Number) 
   claim every key: EditionKey {
     every holder: Name {
       if key.0 == proposal and a.attendance.may_act(chart, name, holder) {
-        offered_author(a, key, name, holder) is none
+        offered_author(a, chart, key, name, holder) is none
       }
     }
   }

@@ -44,7 +44,8 @@ pub proof fn inboxes_agree(a: State, b: State, chart: Chart, user: Name, after: 
 
   if a.attendance.mandates(chart, user) returns mandates {
     prove every mandate in mandates {
-      if inbox_lines(a, mandate, after) returns x and inbox_lines(b, mandate, after) returns y {
+      if inbox_lines(a, chart, mandate, after) returns x
+          and inbox_lines(b, chart, mandate, after) returns y {
         x == y
       }
     } by {
@@ -56,21 +57,22 @@ pub proof fn inboxes_agree(a: State, b: State, chart: Chart, user: Name, after: 
 proof fn inbox_lines_agree(a: State, b: State, chart: Chart, mandate: Mandate, after: Int) {
   require look_alike(a, b, chart, mandate.actor),
     a.attendance.may_act(chart, mandate.actor, mandate.holder)
-  claim if inbox_lines(a, mandate, after) returns one
-      and inbox_lines(b, mandate, after) returns other {
+  claim if inbox_lines(a, chart, mandate, after) returns one
+      and inbox_lines(b, chart, mandate, after) returns other {
     one == other
   }
 
   (actor, holder) = (mandate.actor, mandate.holder)
   prove every key: EditionKey {
-    is_waiting_for(a, key, actor, holder) == is_waiting_for(b, key, actor, holder)
+    is_waiting_for(a, chart, key, actor, holder) == is_waiting_for(b, chart, key, actor, holder)
   }
 
-  if waiting_for(a, mandate, after) returns left and waiting_for(b, mandate, after) returns right {
+  if waiting_for(a, chart, mandate, after) returns left
+      and waiting_for(b, chart, mandate, after) returns right {
     pages.page_is_unique(
       keys_of(left),
       keys_of(right),
-      key => key.0 > after and is_waiting_for(a, key, actor, holder),
+      key => key.0 > after and is_waiting_for(a, chart, key, actor, holder),
     )
     prove left.size == right.size
     prove every i in 0..left.size {
@@ -82,7 +84,8 @@ proof fn inbox_lines_agree(a: State, b: State, chart: Chart, mandate: Mandate, a
     } by {
       key = left[i].0
       prove keys_of(left)[i] == key and keys_of(right)[i] == key
-      prove is_waiting_for(a, key, actor, holder) and is_waiting_for(b, key, actor, holder)
+      prove is_waiting_for(a, chart, key, actor, holder)
+        and is_waiting_for(b, chart, key, actor, holder)
       state.current_is_shown(a, actor, key)
       state.current_is_shown(b, actor, key)
     }
