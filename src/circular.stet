@@ -449,7 +449,9 @@ pub fn Circular.seal(edit self, chart: Chart, mandate: Mandate, opinion: Opinion
 
 // ## What the author may do
 
-pub fn Circular.needs_author(self) -> Bool { @status() is :returned }
+pub fn Circular.needs_author(self) -> Bool {
+  @status() is :returned or @has_condition(:outstanding)
+}
 
 fn Circular.check_undecided(self, user: Name) {
   if user != @author { fail Refusal.not_author }

@@ -765,6 +765,7 @@ fn chart_without_hara() -> Text {
 test "one condition is cleared and the other waived, and then the proposal is settled" {
   with_server(() => {
     approve_laptops()
+    expect ask("tanaka", "INBOX") == "OK 1\n1.1 from=tanaka todo=report cost=500000 title=Laptops"
     expect ask("tanaka", "REPORT 1.1 ueda Disks encrypted") == unsettled
     expect ask("ueda", "INBOX") == "OK 1\n1.1 from=tanaka todo=answer cost=500000 title=Laptops"
     expect refusal("ueda", "CLEAR 1.1 ueda") == "unopened"
@@ -917,6 +918,33 @@ test "a condition has at most ten reports, and can still be waived" {
     expect ask("tanaka", "REPORT 1.1 hara Signed") == unsettled
     expect ask("ueda", "WAIVE 1.1 ueda Enough") == unsettled
     expect ask("tanaka", "INBOX") == "OK 0"
+  })
+}
+
+test "only the approved revision's conditions count, and an author can't answer as a deputy" {
+  with_server(() => {
+    expect ask("tanaka", "SUBMIT 80000 it Chairs\nFour.\n.") == "OK 1.1 circulating"
+    expect stamp("ueda", "AGREE 1.1 IF Steel ones") == "OK 1.1 circulating"
+    expect refusal("tanaka", "REPORT 1.1 ueda Done") == "no_condition"
+    expect stamp("suzuki", "RETURN 1.1 Too many") == "OK 1.1 returned"
+    expect ask("tanaka", "INBOX") == "OK 1\n1.1 from=tanaka todo=revise cost=80000 title=Chairs"
+    expect ask("tanaka", "REVISE 1.1 80000 it Chairs\nTwo.\n.") == "OK 1.2 circulating"
+    expect ask("tanaka", "INBOX") == "OK 0"
+
+    expect stamp("ueda", "AGREE 1.2") == "OK 1.2 circulating"
+    expect ask("suzuki", "AWAY") == "OK"
+    expect ask("ito", "OPEN 1 FOR suzuki").starts_with("OK")
+    expect ask("ito", "APPROVE 1.2 IF Get two quotes") == "OK 1.2 approved_with_conditions"
+    expect refusal("tanaka", "REPORT 1.1 ueda Done") == "stale"
+    for name in ["ueda", "ito"] {
+      expect refusal("tanaka", "REPORT 1.2 {name} Done") == "no_condition"
+    }
+
+    expect ask("tanaka", "REPORT 1.2 suzuki Got them") == "OK 1.2 approved_with_conditions"
+    expect ask("tanaka", "INBOX") == "OK 0"
+    for request in ["OPEN 1 FOR suzuki", "CLEAR 1.2 suzuki"] {
+      expect refusal("tanaka", request) == "own"
+    }
   })
 }
 

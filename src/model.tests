@@ -381,6 +381,12 @@ fn Model.inbox_lines(self, user: Text, paper: Paper) -> List<Text> {
     return ["{paper.label()} from={user} todo=revise{ending}"]
   }
 
+  if user == paper.author
+      and paper.is_approved()
+      and paper.conditions.any((_, it) => it.state == "outstanding") {
+    return ["{paper.label()} from={user} todo=report{ending}"]
+  }
+
   todo = if paper.is_approved() { " todo=answer" } else { "" }
   @holders(paper, user).map(holder => {
     whose = if holder == user { "" } else { " for={holder}" }

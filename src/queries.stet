@@ -155,8 +155,13 @@ fn waiting_for(
 fn inbox_line(state: State, sheet: Circular, mandate: Mandate) -> Text {
   var line = "{sheet.edition.label()} from={sheet.author}"
   if mandate.actor != mandate.holder { line.add(" for={mandate.holder}") }
-  if sheet.status() is :returned { line.add(" todo=revise") }
-  if sheet.status() is :approved_with_conditions { line.add(" todo=answer") }
+  match sheet.status() {
+    :returned => line.add(" todo=revise")
+    :approved_with_conditions if mandate.actor == sheet.author => line.add(" todo=report")
+    :approved_with_conditions => line.add(" todo=answer")
+    else => {}
+  }
+
   if sheet.is_visible_to(mandate.actor) { line.add(" {summary(state, sheet)}") }
   line
 }
