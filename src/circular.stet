@@ -212,8 +212,7 @@ pub fn Circular.status(self) -> Status {
   if @has_verdict(:rejected) { return :rejected }
   if @has_verdict(:approved) {
     if @seals.all(seal => seal.opinion.remark is none) { return :approved }
-    has_unsettled = @seals.any(seal => @is_unsettled(seal.holder))
-    return if has_unsettled { :approved_with_conditions } else { :approved_conditions_settled }
+    return if @has_unsettled() { :approved_with_conditions } else { :approved_conditions_settled }
   }
 
   if @has_verdict(:returned) { :returned } else { :circulating }

@@ -41,6 +41,7 @@ fn request_line(user: Text, move: Move) -> Text {
     :show(number, revision) => "SHOW {reference(number, revision)}"
     :inbox(after) => if after == 0 { "INBOX" } else { "INBOX {after}" }
     :mine(after) => if after == 0 { "MINE" } else { "MINE {after}" }
+    :conditions(after) => if after == 0 { "CONDITIONS" } else { "CONDITIONS {after}" }
     :away(name) => if name == user { "AWAY" } else { "AWAY {name}" }
     :back(name) => if name == user { "BACK" } else { "BACK {name}" }
     :absent => "ABSENT"
@@ -97,8 +98,10 @@ fn Game.compare(edit self, user: Text, move: Move) {
 
 fn Game.compare_views(edit self, paper: Paper) {
   @compare(paper.author, :mine(0))
+  @compare(paper.author, :conditions(paper.number))
   for viewer in people {
     @compare(viewer, :inbox(0))
+    @compare(viewer, :conditions(0))
     @compare(viewer, :show(paper.number, none))
   }
 }

@@ -209,7 +209,7 @@ test "to the waiting approver and to outsiders, a proposal doesn't exist" {
 
 // Returns the replies to every kind of request that could tell this person about proposal 1.
 fn pry(name: Str) -> Text {
-  var requests: List<Text> = ["INBOX", "MINE", "ABSENT", "SHOW 1", "OPEN 1"]
+  var requests: List<Text> = ["INBOX", "MINE", "CONDITIONS", "ABSENT", "SHOW 1", "OPEN 1"]
   for edition in ["1.1", "1.2", "1.3"] {
     for verb in ["SHOW", "OPEN", "AGREE", "APPROVE", "WITHDRAW"] {
       requests.push("{verb} {edition}")
@@ -766,6 +766,12 @@ test "one condition is cleared and the other waived, and then the proposal is se
   with_server(() => {
     approve_laptops()
     expect ask("tanaka", "INBOX") == "OK 1\n1.1 from=tanaka todo=report cost=500000 title=Laptops"
+    nda = "1.1 hara outstanding from=tanaka condition=Sign the NDA"
+    encryption = "1.1 ueda outstanding from=tanaka condition=Encrypt them"
+    expect ask("tanaka", "CONDITIONS") == "OK 2\n{nda}\n{encryption}"
+    expect ask("ueda", "CONDITIONS") == "OK 1\n{encryption}"
+    expect ask("sato", "CONDITIONS") == "OK 0" and ask("tanaka", "CONDITIONS 1") == "OK 0"
+
     expect ask("tanaka", "REPORT 1.1 ueda Disks encrypted") == unsettled
     expect ask("ueda", "INBOX") == "OK 1\n1.1 from=tanaka todo=answer cost=500000 title=Laptops"
     expect refusal("ueda", "CLEAR 1.1 ueda") == "unopened"
@@ -773,7 +779,7 @@ test "one condition is cleared and the other waived, and then the proposal is se
     expect ask("ueda", "CLEAR 1.1 ueda") == unsettled
     expect ask("hara", "WAIVE 1.1 hara We have one") == "OK 1.1 approved_conditions_settled"
 
-    expect ask("tanaka", "INBOX") == "OK 0"
+    expect ask("tanaka", "INBOX") == "OK 0" and ask("tanaka", "CONDITIONS") == "OK 0"
     expect ask("tanaka", "MINE")
       == "OK 1\n1.1 approved_conditions_settled cost=500000 title=Laptops"
     expect show("tanaka", "1").ends_with("""
@@ -856,6 +862,8 @@ test "the approver keeps a leaver's condition, whatever their limit" {
       chart_without_hara().replace(`1000000, "deputies": ["ito"`, `1, "deputies": ["ito"`),
     )
     start([])
+    expect ask("sato", "CONDITIONS")
+      == "OK 1\n1.1 hara outstanding from=tanaka condition=Sign the NDA"
     expect ask("tanaka", "REPORT 1.1 hara Signed") == unsettled
     expect ask("sato", "AWAY") == "OK"
     expect ask("suzuki", "INBOX") == "OK 0"
@@ -935,6 +943,8 @@ test "only the approved revision's conditions count, and an author can't answer 
     expect ask("suzuki", "AWAY") == "OK"
     expect ask("ito", "OPEN 1 FOR suzuki").starts_with("OK")
     expect ask("ito", "APPROVE 1.2 IF Get two quotes") == "OK 1.2 approved_with_conditions"
+    expect ask("tanaka", "CONDITIONS")
+      == "OK 1\n1.2 suzuki outstanding from=tanaka condition=Get two quotes"
     expect refusal("tanaka", "REPORT 1.1 ueda Done") == "stale"
     for name in ["ueda", "ito"] {
       expect refusal("tanaka", "REPORT 1.2 {name} Done") == "no_condition"
@@ -1016,6 +1026,35 @@ test "the pages of an inbox that mixes one's own stops with a deputy's miss noth
       expect first_words(ask("suzuki", request))
         == ["OK"] + List.filled_by(count, i => "{after + i + 1}.1")
     }
+  })
+}
+
+// Opens and seals the first revision of each of these proposals, on one connection.
+fn stamp_all(name: Str, first: Int, last: Int, request: Str) {
+  var requests = ""
+  for number in first..=last {
+    requests.add("OPEN {number}\n{request.replace("#", "{number}.1")}\n")
+  }
+
+  replies = ask(name, "{requests}QUIT")
+  expect replies.ends_with("\nOK") and not replies.contains("ERR")
+}
+
+test "a page of conditions has 100 whole proposals, not counting those where others keep them" {
+  with_server(() => {
+    expect ask("tanaka", "SUBMIT 5 it Pens\nRed.\n.\n".repeat(103) + "QUIT").contains("OK 103.1 ")
+    stamp_all("ueda", 1, 103, "AGREE # IF Refillable")
+    stamp_all("suzuki", 1, 2, "APPROVE #")
+    stamp_all("suzuki", 3, 103, "APPROVE # IF Cheap")
+
+    expect first_words(ask("tanaka", "CONDITIONS"))
+      == ["OK", "1.1", "2.1"] + List.filled_by(196, i => "{i / 2 + 3}.1")
+    expect first_words(ask("tanaka", "CONDITIONS 102")) == ["OK", "103.1", "103.1"]
+    expect first_words(ask("suzuki", "CONDITIONS"))
+      == ["OK"] + List.filled_by(100, i => "{i + 3}.1")
+    expect first_words(ask("suzuki", "CONDITIONS 102")) == ["OK", "103.1"]
+    expect first_words(ask("tanaka", "INBOX")) == ["OK"] + List.filled_by(100, i => "{i + 1}.1")
+    expect first_words(ask("tanaka", "INBOX 100")) == ["OK", "101.1", "102.1", "103.1"]
   })
 }
 

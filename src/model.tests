@@ -17,6 +17,7 @@ pub type Move =
   | show(number: Int, revision: Int?)
   | inbox(after: Int)
   | mine(after: Int)
+  | conditions(after: Int)
   | away(Text)
   | back(Text)
   | absent
@@ -394,6 +395,15 @@ fn Model.inbox_lines(self, user: Text, paper: Paper) -> List<Text> {
   })
 }
 
+fn Model.condition_lines(self, user: Text, paper: Paper) -> List<Text> {
+  if not paper.is_approved() { return [] }
+  paper.conditions
+    .filter(
+      (name, it) => not it.is_settled() and (user == paper.author or @keeper(paper, name) == user)
+    )
+    .map((name, it) => "{paper.label()} {name} {it.state} from={paper.author} condition={it.text}")
+}
+
 pub fn Model.answer(edit self, user: Text, move: Move, now: Moment) -> Text fails Refused {
   match move {
     :route(draft) => listing(@new_paper(0, 0, user, draft).stops().map(it => it.1))
@@ -426,6 +436,7 @@ pub fn Model.answer(edit self, user: Text, move: Move, now: Moment) -> Text fail
       own = @current(after).filter(paper => paper.author == user)
       listing(own.map(paper => "{paper.label()} {paper.status} {paper.summary()}"))
     }
+    :conditions(after) => listing(@current(after).flat_map(paper => @condition_lines(user, paper)))
     :away(name) | :back(name) => {
       is_over = @superiors(name).has(user) and not @is_deputy(user, name)
       need(user == name or is_over, "not_superior")

@@ -12,6 +12,7 @@ pub type Query =
   | show(Reference)
   | inbox(after: Int)
   | mine(after: Int)
+  | conditions(after: Int)
   | absent
 
 // A request that changes what's saved.
@@ -51,6 +52,7 @@ pub fn parse(line: [u8], body: [u8]) -> Request fails Refusal {
     "SHOW" => :query(:show(parse_reference(arguments)))
     "INBOX" => :query(:inbox(parse_page_start(arguments)))
     "MINE" => :query(:mine(parse_page_start(arguments)))
+    "CONDITIONS" => :query(:conditions(parse_page_start(arguments)))
     "ABSENT" => if arguments.is_empty() { :query(:absent) } else { fail Refusal.malformed }
     "OPEN" => :command(parse_open(arguments))
     "AGREE" => :command(parse_seal(:agreed, arguments))

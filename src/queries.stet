@@ -19,6 +19,7 @@ pub fn run(state: State, chart: Chart, user: Name, query: Query) -> List<Text> {
     :show(wanted) => describe(state, state.visible_circular(user, wanted))
     :inbox(after) => inbox(state, chart, user, after)
     :mine(after) => mine(state, user, after)
+    :conditions(after) => conditions(state, chart, user, after)
     :absent => state.attendance.absentees(chart)
       .map(((name, absence)) => { "{name} by={absence.declared_by} since={absence.since}" })
   }
@@ -82,74 +83,8 @@ fn first_page(lists: [List<(Number, Text)>]) -> List<Text> {
 
 // Returns each line with its proposal's number.
 fn inbox_lines(state: State, chart: Chart, mandate: Mandate, after: Int) -> List<(Number, Text)> {
-  waiting_for(state, chart, mandate, after)
-    .map(((key, sheet)) => (key.0, inbox_line(state, sheet, mandate)))
-}
-
-spec fn is_waiting_for(
-  state: State,
-  chart: Chart,
-  key: EditionKey,
-  actor: Name,
-  holder: Name,
-) -> Bool {
-  sheet = state.circulars.row(key) else return false
-  sheet.offers(chart, actor, holder) or is_authors_turn(sheet, actor, holder)
-}
-
-// No deputy does an author's work.
-fn is_authors_turn(sheet: Circular, actor: Name, holder: Name) -> Bool {
-  actor == sheet.author and holder == sheet.author and sheet.needs_author()
-}
-
-spec fn keys_of(rows: [(EditionKey, Circular)]) -> [EditionKey] { rows.map(row => row.0) }
-
-fn waiting_for(
-  state: State,
-  chart: Chart,
-  mandate: Mandate,
-  after: Int,
-) -> List<(EditionKey, Circular)> {
-  claim every (key, sheet) in result { state.circulars.row(key) == sheet }
-  claim is_page(
-    keys_of(result),
-    key => key.0 > after and is_waiting_for(state, chart, key, mandate.actor, mandate.holder),
-  )
-
-  var found = List<(EditionKey, Circular)>()
-  for row in state.circulars.all_with_key(it => it.turn_of, mandate.holder).after(after) {
-    invariant found.size < page_size and are_rising(keys_of(found))
-    invariant every (key, sheet) in found {
-      key.0 > after
-        and state.circulars.row(key) == sheet
-        and is_waiting_for(state, chart, key, mandate.actor, mandate.holder)
-    }
-
-    invariant every key: EditionKey {
-      if _rest.rows_left().get(key) is not none {
-        every done in keys_of(found) { done < key }
-      }
-    }
-
-    invariant every key: EditionKey {
-      if key.0 > after and is_waiting_for(state, chart, key, mandate.actor, mandate.holder) {
-        keys_of(found).has(key) or _rest.rows_left().get(key) is not none
-      }
-    }
-
-    sheet = row.value()
-    if not (sheet.may_open(chart, mandate)
-        or is_authors_turn(sheet, mandate.actor, mandate.holder)) {
-      continue
-    }
-
-    spec earlier = keys_of(found)
-    found.push((row.key(), sheet))
-    prove keys_of(found) == earlier + [row.key()]
-    if found.size == page_size { break }
-  }
-
-  found
+  page_of(state, chart, :inbox(mandate), after)
+    .map(key => (key.0, inbox_line(state, state.circular_at(key), mandate)))
 }
 
 fn inbox_line(state: State, sheet: Circular, mandate: Mandate) -> Text {
@@ -168,4 +103,81 @@ fn inbox_line(state: State, sheet: Circular, mandate: Mandate) -> Text {
 
 fn summary(state: State, sheet: Circular) -> Text {
   "cost={sheet.cost} title={state.wording_of(sheet).title}"
+}
+
+// The unsettled conditions on the user's own proposals, and those whose keeper they are.
+fn conditions(state: State, chart: Chart, user: Name, after: Int) -> List<Text> {
+  page_of(state, chart, :conditions(user), after)
+    .flat_map(key => condition_lines(state.circular_at(key), chart, user))
+}
+
+fn condition_lines(sheet: Circular, chart: Chart, user: Name) -> List<Text> {
+  sheet.seals.filter(seal => sheet.concerns(chart, user, seal.holder)).map(seal => {
+    standing = sheet.standing_of(seal.holder) else panic("only a condition concerns anyone")
+    text = seal.opinion.remark else panic("a stop has one seal, which set its condition")
+    "{sheet.edition.label()} {seal.holder} {standing.name} from={sheet.author} condition={text}"
+  })
+}
+
+// ## Listings that depend on the chart
+// An index has the circulars that could be listed under any chart, so each has to be tested.
+
+type Listing = inbox(Mandate) | conditions(Name)
+
+spec fn Listing.has(self, chart: Chart, sheet: Circular) -> Bool {
+  match self {
+    :inbox(mandate) =>
+      sheet.offers(chart, mandate.actor, mandate.holder) or is_authors_turn(sheet, mandate)
+    :conditions(user) => any seal in sheet.seals { sheet.concerns(chart, user, seal.holder) }
+  }
+}
+
+fn Listing.includes(self, chart: Chart, sheet: Circular) -> Bool {
+  claim result == @has(chart, sheet)
+
+  match self {
+    :inbox(mandate) => sheet.may_open(chart, mandate) or is_authors_turn(sheet, mandate)
+    :conditions(user) => sheet.seals.any(seal => sheet.concerns(chart, user, seal.holder))
+  }
+}
+
+// No deputy does an author's work.
+fn is_authors_turn(sheet: Circular, mandate: Mandate) -> Bool {
+  mandate.actor == sheet.author and mandate.holder == sheet.author and sheet.needs_author()
+}
+
+spec fn is_listed(state: State, chart: Chart, listing: Listing, key: EditionKey) -> Bool {
+  state.circulars.row(key) is some(sheet) and listing.has(chart, sheet)
+}
+
+fn page_of(state: State, chart: Chart, listing: Listing, after: Int) -> List<EditionKey> {
+  claim is_page(result, key => key.0 > after and is_listed(state, chart, listing, key))
+
+  candidates = match listing {
+    :inbox(mandate) => state.circulars.all_with_key(it => it.turn_of, mandate.holder).after(after)
+    :conditions(user) => state.circulars.all_with_key(it => it.unsettled_for, user).after(after)
+  }
+
+  var found = List<EditionKey>()
+  for row in candidates {
+    invariant found.size < page_size and are_rising(found)
+    invariant every key in found { key.0 > after and is_listed(state, chart, listing, key) }
+    invariant every key: EditionKey {
+      if _rest.rows_left().get(key) is not none {
+        every done in found { done < key }
+      }
+    }
+
+    invariant every key: EditionKey {
+      if key.0 > after and is_listed(state, chart, listing, key) {
+        found.has(key) or _rest.rows_left().get(key) is not none
+      }
+    }
+
+    if not row.read(sheet => listing.includes(chart, sheet)) { continue }
+    found.push(row.key())
+    if found.size == page_size { break }
+  }
+
+  found
 }

@@ -14,8 +14,9 @@ import ./wording { Wording }
 pub type EditionKey = (Number, Number)
 
 pub data CircularIndexes {
-  turn_of: store.Index<Name>,     // the holders or the author whom it may be waiting for
-  current_by: store.Index<Name>,  // its author, until it's superseded
+  turn_of: store.Index<Name>,        // the holders or the author whom it may be waiting for
+  current_by: store.Index<Name>,     // its author, until it's superseded
+  unsettled_for: store.Index<Name>,  // those whom its unsettled conditions may concern
 }
 
 pub CircularIndexes is store.Indexes<EditionKey, Circular> {
@@ -32,6 +33,10 @@ pub CircularIndexes is store.Indexes<EditionKey, Circular> {
           or (name == sheet.author and sheet.needs_author()))
     }
 
+    claim every name: Name {
+      @unsettled_for.has(name) == ((old @unsettled_for).has(name) or sheet.may_concern(name))
+    }
+
     if not sheet.is_superseded { @current_by.add(sheet.author) }
     stops = sheet.route.stops()
     for at, stop in stops {
@@ -41,10 +46,18 @@ pub CircularIndexes is store.Indexes<EditionKey, Circular> {
             or (sheet.may_wait_for(name) and stops[..at].any(it => it.holder == name)))
       }
 
+      invariant every name: Name {
+        @unsettled_for.has(name)
+          == ((old @unsettled_for).has(name)
+            or (sheet.may_concern(name) and stops[..at].any(it => it.holder == name)))
+      }
+
       if sheet.may_wait_for(stop.holder) { @turn_of.add(stop.holder) }
+      if sheet.may_concern(stop.holder) { @unsettled_for.add(stop.holder) }
     }
 
     if sheet.needs_author() { @turn_of.add(sheet.author) }
+    if sheet.may_concern(sheet.author) { @unsettled_for.add(sheet.author) }
   }
 }
 

@@ -62,32 +62,49 @@ proof fn inbox_lines_agree(a: State, b: State, chart: Chart, mandate: Mandate, a
     one == other
   }
 
-  (actor, holder) = (mandate.actor, mandate.holder)
+  listing: Listing = :inbox(mandate)
   prove every key: EditionKey {
-    is_waiting_for(a, chart, key, actor, holder) == is_waiting_for(b, chart, key, actor, holder)
+    is_listed(a, chart, listing, key) == is_listed(b, chart, listing, key)
+  } by {
+    state.current_is_shown(a, mandate.actor, key)
+    state.current_is_shown(b, mandate.actor, key)
   }
 
-  if waiting_for(a, chart, mandate, after) returns left
-      and waiting_for(b, chart, mandate, after) returns right {
-    pages.page_is_unique(
-      keys_of(left),
-      keys_of(right),
-      key => key.0 > after and is_waiting_for(a, chart, key, actor, holder),
-    )
-    prove left.size == right.size
-    prove every i in 0..left.size {
-      left[i].0 == right[i].0
-        and if inbox_line(a, left[i].1, mandate) returns x
-            and inbox_line(b, right[i].1, mandate) returns y {
-              x == y
-            }
+  if page_of(a, chart, listing, after) returns left
+      and page_of(b, chart, listing, after) returns right {
+    pages.page_is_unique(left, right, key => key.0 > after and is_listed(a, chart, listing, key))
+    prove every key in left {
+      if inbox_line(a, a.circular_at(key), mandate) returns x
+          and inbox_line(b, b.circular_at(key), mandate) returns y {
+        x == y
+      }
     } by {
-      key = left[i].0
-      prove keys_of(left)[i] == key and keys_of(right)[i] == key
-      prove is_waiting_for(a, chart, key, actor, holder)
-        and is_waiting_for(b, chart, key, actor, holder)
-      state.current_is_shown(a, actor, key)
-      state.current_is_shown(b, actor, key)
+      prove is_listed(a, chart, listing, key) and is_listed(b, chart, listing, key)
+      state.current_is_shown(a, mandate.actor, key)
+      state.current_is_shown(b, mandate.actor, key)
     }
+  }
+}
+
+pub proof fn conditions_agree(a: State, b: State, chart: Chart, user: Name, after: Int) {
+  require show_the_same(a, b, user)
+  claim if conditions(a, chart, user, after) returns one
+      and conditions(b, chart, user, after) returns other {
+    one == other
+  }
+
+  listing: Listing = :conditions(user)
+  prove every key: EditionKey {
+    if is_listed(a, chart, listing, key) or is_listed(b, chart, listing, key) {
+      a.circulars.row(key) == b.circulars.row(key)
+    }
+  } by {
+    state.current_is_shown(a, user, key)
+    state.current_is_shown(b, user, key)
+  }
+
+  if page_of(a, chart, listing, after) returns left
+      and page_of(b, chart, listing, after) returns right {
+    pages.page_is_unique(left, right, key => key.0 > after and is_listed(a, chart, listing, key))
   }
 }
