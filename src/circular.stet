@@ -55,7 +55,8 @@ pub type Circular {
   pub readonly seals: List<Seal> = [],
   pub readonly is_withdrawn: Bool = false,
   pub readonly is_superseded: Bool = false,
-  pub readonly followups: List<Followup> = [],
+  pub readonly followup_count: Size = 0,
+  pub readonly progress: List<Progress> = [],
   pub readonly bookmarks: List<Bookmark> = [],
 }
   // **Own proposal.** The author has no seal on it, in any name, and none is given in theirs.

@@ -107,7 +107,8 @@ pub fn run(edit state: State, chart: Chart, user: Name, command: Command, now: M
     }
     :follow_up(edition, update) => {
       var sheet = state.visible_circular(user, edition.reference())
-      sheet.follow_up(chart, state.attendance, user, update, now)
+      followup = sheet.follow_up(chart, state.attendance, user, update, now)
+      state.followups.insert((edition.proposal, edition.revision, sheet.followup_count), followup)
       save(edit state, sheet)
     }
     :away(person) => {

@@ -30,6 +30,14 @@ pub data Followup {
   away_by: Name? = none,  // For a deputy, who declared the keeper's absence.
 }
 
+// What a condition's follow-ups have come to. A circular's follow-ups are numbered from 1.
+pub data Progress {
+  condition: Name,
+  standing: Standing = :outstanding,
+  report_count: Size = 0,
+  last_followup: Size = 0,
+}
+
 // How many follow-ups the circular had when this person last opened it for a report.
 pub data Bookmark { reader: Name, followup_count: Size }
 
@@ -39,12 +47,17 @@ fn Circular.is_approved(self) -> Bool {
   @seals.last() is some(seal) and seal.opinion.verdict is :approved
 }
 
+pub fn Circular.progress_of(self, condition: Name) -> Progress {
+  position = @progress.find_where(it => it.condition == condition)
+    else return Progress { condition }
+  @progress[position]
+}
+
 // Returns none if this revision isn't approved, or has no condition of that name.
 pub fn Circular.standing_of(self, condition: Name) -> Standing? {
   if not @is_approved() { return none }
   if not @seals.any(it => it.holder == condition and it.opinion.remark is not none) { return none }
-  latest = @followups.last_where(it => it.update.condition == condition) else return :outstanding
-  latest.update.action.outcome
+  @progress_of(condition).standing
 }
 
 fn Circular.is_unsettled(self, condition: Name) -> Bool {
@@ -91,7 +104,7 @@ pub fn Circular.may_concern(self, name: Name) -> Bool {
 // ## Who has read a report
 
 fn Circular.move_bookmark(edit self, reader: Name) {
-  bookmark = Bookmark { reader, followup_count: @followups.size }
+  bookmark = Bookmark { reader, followup_count: @followup_count }
   if @bookmarks.has(bookmark) { return }
   @bookmarks.retain(it => it.reader != reader)
   @bookmarks.push(bookmark)
@@ -99,9 +112,9 @@ fn Circular.move_bookmark(edit self, reader: Name) {
 
 // Whether the actor has opened it, for that holder, since this condition's last follow-up.
 fn Circular.is_read_by(self, mandate: Mandate, condition: Name) -> Bool {
-  latest = @followups.find_last_where(it => it.update.condition == condition) else return false
+  latest = @progress_of(condition).last_followup
   @openings.has(Opening { reader: mandate.actor, holder: mandate.holder })
-    and @bookmarks.any(it => it.reader == mandate.actor and it.followup_count > latest)
+    and @bookmarks.any(it => it.reader == mandate.actor and it.followup_count >= latest)
 }
 
 // ## Following one up
@@ -125,10 +138,15 @@ fn Circular.mandate_to_send(
   attendance.mandate(chart, user, keeper) else fail Refusal.not_keeper
 }
 
-fn Circular.report_count(self, condition: Name) -> Int {
-  @followups.count(it => it.update.condition == condition and it.update.action is :reported)
+fn Circular.set_progress(edit self, progress: Progress) {
+  if @progress.find_where(it => it.condition == progress.condition) is some(position) {
+    @progress[position] = progress
+  } else {
+    @progress.push(progress)
+  }
 }
 
+// Returns the follow-up, for the caller to save.
 pub fn Circular.follow_up(
   edit self,
   chart: Chart,
@@ -136,15 +154,17 @@ pub fn Circular.follow_up(
   user: Name,
   update: Update,
   now: Moment,
-) {
+) -> Followup {
   if @is_superseded { fail Refusal.stale }
   standing = @standing_of(update.condition) else fail Refusal.no_condition
   mandate = @mandate_to_send(chart, attendance, user, update)
   if standing.is_settled { fail Refusal.settled }
+  var progress = @progress_of(update.condition)
   match update.action {
     :reported => {
       if standing is :reported { fail Refusal.reported }
-      if @report_count(update.condition) >= max_reports { fail Refusal.too_many_reports }
+      if progress.report_count >= max_reports { fail Refusal.too_many_reports }
+      progress.report_count += 1
     }
     :cleared | :refused => {
       if standing is not :reported { fail Refusal.unreported }
@@ -153,11 +173,9 @@ pub fn Circular.follow_up(
     :waived => {}
   }
 
-  @followups.push(Followup {
-    giver: user,
-    holder: mandate.holder,
-    update,
-    at: now,
-    away_by: mandate.away_by,
-  })
+  @followup_count += 1
+  progress.standing = update.action.outcome
+  progress.last_followup = @followup_count
+  @set_progress(progress)
+  Followup { giver: user, holder: mandate.holder, update, at: now, away_by: mandate.away_by }
 }

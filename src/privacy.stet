@@ -11,7 +11,7 @@ import ./state { EditionKey, State }
 import ./terms { Name, Number, Reference }
 
 // Two stores that differ only in what's hidden from this viewer. A hidden revision may have any
-// other title, text, cost, departments, route or seals, or may not be there at all.
+// other title, text, cost, departments, route, seals or follow-ups, or may not be there at all.
 pub spec fn look_alike(a: State, b: State, chart: Chart, viewer: Name) -> Bool {
   show_the_same(a, b, viewer)
     and offer_the_same(a, b, chart, viewer)
@@ -28,8 +28,15 @@ pub spec fn show_the_same(a: State, b: State, viewer: Name) -> Bool {
         and if a.shows(viewer, proposal, revision) {
           a.circulars.row(key) == b.circulars.row(key)
             and a.wordings.row(key) == b.wordings.row(key)
+            and have_same_followups(a, b, key)
         }
     }
+  }
+}
+
+spec fn have_same_followups(a: State, b: State, key: EditionKey) -> Bool {
+  every number: Size {
+    a.followups.row((key.0, key.1, number)) == b.followups.row((key.0, key.1, number))
   }
 }
 
@@ -226,7 +233,8 @@ pub proof fn kept_out_see_nothing(a: State, b: State, chart: Chart, name: Name, 
   require every key: EditionKey {
     key.0 == hidden
       or (a.circulars.row(key) == b.circulars.row(key)
-        and a.wordings.row(key) == b.wordings.row(key))
+        and a.wordings.row(key) == b.wordings.row(key)
+        and have_same_followups(a, b, key))
   }
 
   require identical(a.attendance, b.attendance), a.proposal_count == b.proposal_count

@@ -29,7 +29,7 @@ pub fn run(state: State, chart: Chart, user: Name, query: Query) -> List<Text> {
 pub fn describe(state: State, sheet: Circular) -> List<Text> {
   history = state.history(sheet.edition.proposal)
   earlier = history.first_items(sheet.edition.revision - 1)
-  replies.circular_lines(sheet, state.wording_of(sheet), earlier)
+  replies.circular_lines(sheet, state.wording_of(sheet), earlier, state.followups_of(sheet))
 }
 
 // A reader is shown the wording that was saved with that circular.

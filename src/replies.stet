@@ -16,7 +16,12 @@ pub fn stop_line(stop: Stop) -> Text {
 }
 
 // `earlier` has the revisions that came before this one.
-pub fn circular_lines(sheet: Circular, wording: Wording, earlier: [Circular]) -> List<Text> {
+pub fn circular_lines(
+  sheet: Circular,
+  wording: Wording,
+  earlier: [Circular],
+  followups: [Followup],
+) -> List<Text> {
   // It begins with the very lines that the fingerprint is made from.
   claim wording.lines(sheet.edition, sheet.author).is_prefix_of(result)
 
@@ -25,7 +30,7 @@ pub fn circular_lines(sheet: Circular, wording: Wording, earlier: [Circular]) ->
     + earlier.flat_map(it => seal_lines(it))
     + seal_lines(sheet)
     + standing_lines(sheet)
-    + sheet.followups.map(it => followup_line(sheet.edition, it))
+    + followups.map(it => followup_line(sheet.edition, it))
 }
 
 fn progress_lines(sheet: Circular) -> List<Text> {

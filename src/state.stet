@@ -5,13 +5,16 @@ import server/saved_state
 import server/store
 import ./attendance { Attendance, Mandate }
 import ./chart { Chart }
-import ./circular { Circular }
+import ./circular { Circular, Followup }
 import ./refusal { Refusal }
 import ./terms { Edition, Name, Number, Reference }
 import ./wording { Wording }
 
 // A proposal's number, and a revision's.
 pub type EditionKey = (Number, Number)
+
+// The same, and then a follow-up's.
+pub type FollowupKey = (Number, Number, Size)
 
 pub data CircularIndexes {
   turn_of: store.Index<Name>,        // the holders or the author whom it may be waiting for
@@ -62,8 +65,9 @@ pub CircularIndexes is store.Indexes<EditionKey, Circular> {
 }
 
 pub type State {
-  // Wordings are long, so they're kept apart from the circulars, which each seal rewrites.
+  // Wordings and follow-ups are long, so they're kept apart from the circulars, which change often.
   pub wordings: store.Table<EditionKey, Wording> = store.Table(),
+  pub followups: store.Table<FollowupKey, Followup> = store.Table(),
   pub circulars: store.Table<EditionKey, Circular, store.InMemory, CircularIndexes> = store.Table(),
   pub proposal_count: Size = 0,
   pub bytes_by_author: store.Table<Name, Int> = store.Table(),
@@ -80,11 +84,17 @@ pub State is saved_state.Stored {
     wordings_are_fixed = after.wordings.all_old_rows(before.wordings, _ => false)
     tx.guard_rule("a wording is never changed or removed", wordings_are_fixed)
 
+    followups_are_fixed = after.followups.all_old_rows(before.followups, _ => false)
+    tx.guard_rule("a follow-up is never changed or removed", followups_are_fixed)
+
     only_grows = after.circulars.all_changes(before.circulars, (_, earlier, later) => {
       earlier is none or (earlier is some(was) and later is some(now) and continues(was, now))
     })
 
-    tx.guard_rule("no seal or follow-up is changed or removed, and a decision is final", only_grows)
+    tx.guard_rule(
+      "a seal is never changed or removed, and a decision or a settlement is final",
+      only_grows,
+    )
 
     fits_wording = after.circulars.all_changes(before.circulars, (key, earlier, later) => {
       earlier is not none or (later is some(sheet) and after.has_wording_for(key, sheet))
@@ -103,6 +113,7 @@ pub State is saved_state.Stored {
     if not tx.skips_proof {
       proved require if before.is_valid() { after.is_valid() }
       proved require wordings_are_fixed
+      proved require followups_are_fixed
       proved require if before.is_valid() { only_grows }
       proved require if before.is_valid() { fits_wording }
       proved require if before.is_valid() { one_is_current }
@@ -144,7 +155,8 @@ fn continues(was: Circular, now: Circular) -> Bool {
     == (was.edition, was.author, was.cost, was.fingerprint, was.route)
   keeps_marks = now.seals.first_items(was.seals.size) == was.seals
     and now.openings.first_items(was.openings.size) == was.openings
-    and now.followups.first_items(was.followups.size) == was.followups
+    and now.followup_count >= was.followup_count
+    and was.progress.all(it => not it.standing.is_settled or now.progress.has(it))
   match was.status() {
     :circulating => is_same_sheet and keeps_marks
     :returned | :approved_with_conditions =>
@@ -174,6 +186,15 @@ pub fn State.circular_at(self, key: EditionKey) -> Circular {
 
 pub fn State.wording_of(self, sheet: Circular) -> Wording {
   @wordings.get(key_of(sheet.edition)) else panic("every circular has its wording")
+}
+
+// Returns them in the order made.
+pub fn State.followups_of(self, sheet: Circular) -> List<Followup> {
+  (proposal, revision) = key_of(sheet.edition)
+  List.filled_by(sheet.followup_count, i => {
+    @followups.get((proposal, revision, i + 1))
+      else panic("every follow-up is saved as it's counted")
+  })
 }
 
 // Returns a proposal's circulars, from its first revision to its current one.

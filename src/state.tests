@@ -42,12 +42,27 @@ test "a seal can't be removed or replaced" {
   expect not is_allowed(before, state => state.circulars.remove(first))
 }
 
-test "a follow-up can't be removed or replaced" {
+test "a follow-up can't be removed, edited or left off its circular" {
   approved = state_after(["APPROVE 1.1 IF Red"])
-  var before = copy approved, other = copy approved
+  var before = copy approved
   before.run("tanaka", "REPORT 1.1 suzuki They're red")
   if each(true, false) { before.run("suzuki", "WAIVE 1.1 suzuki No need") }
-  if each(true, false) { other.run("tanaka", "REPORT 1.1 suzuki They're pink") }
+  expect not is_allowed(before, state => state.circulars.put(first, approved.first_circular()))
+  expect not is_allowed(before, state => state.followups.remove((1, 1, 1)))
+  expect not is_allowed(before, state => {
+    _ = state.followups.update((1, 1, 1), followup => { followup.giver = "ito" })
+  })
+}
+
+test "a settled condition can't be reopened, even while another is outstanding" {
+  var before = State {}
+  before.run("tanaka", "SUBMIT 5 it Pens")
+  for request in ["OPEN 1", "AGREE 1.1 IF Red"] { before.run("ueda", request) }
+  for request in ["OPEN 1", "APPROVE 1.1 IF Cheap"] { before.run("suzuki", request) }
+
+  var other = copy before
+  before.run("ueda", "WAIVE 1.1 ueda No need")
+  other.run("tanaka", "REPORT 1.1 ueda They're red")
   expect not is_allowed(before, state => state.circulars.put(first, other.first_circular()))
 }
 

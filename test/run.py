@@ -103,6 +103,37 @@ def check_seals(opened, shown):
     assert len(voids) == 100 and not any(fingerprint in line for line in voids)
 
 
+def follow_up_the_largest_proposal():
+    """Each of its 100 conditions gets ten of the longest reports. All are refused, except that half
+    of the last ones are cleared. The other conditions are waived."""
+    author = Client("田中")
+    keepers = {name: Client(name) for name in HEADS}
+    unsettled = "OK 1.100 approved_with_conditions"
+
+    def answer(name, is_cleared):
+        keeper = keepers[name]
+        assert " todo=answer " in keeper.listing("INBOX")[0]
+        keeper.listing("OPEN 1")
+        request = f"CLEAR 1.100 {name}" if is_cleared else f"REFUSE 1.100 {name} {LONGEST_PHRASE}"
+        keeper.expect(request, unsettled)
+
+    with ThreadPoolExecutor(len(HEADS)) as pool:
+        for attempt in range(1, 11):
+            for name in HEADS:
+                author.expect(f"REPORT 1.100 {name} {LONGEST_PHRASE}", unsettled)
+            assert len(author.listing("CONDITIONS")) == 100
+            list(pool.map(lambda name: answer(name, attempt == 10 and name in HEADS[:50]), HEADS))
+
+    for name in HEADS[50:]:
+        assert author.ask(f"REPORT 1.100 {name} Again").startswith("ERR too_many_reports")
+        reply = "OK 1.100 approved_conditions_settled" if name == HEADS[-1] else unsettled
+        keepers[name].expect(f"WAIVE 1.100 {name} {LONGEST_PHRASE}", reply)
+
+    shown = author.listing("SHOW 1")
+    assert sum(line.startswith("followup ") for line in shown) == 2_050
+    return shown
+
+
 def use_up_a_quota():
     hoarder = Client("hoarder")
     request = f"SUBMIT 1 - Big\n{LARGEST_TEXT}\n."
@@ -140,8 +171,12 @@ assert launch({"people": [{"name": "a", "boss": "a"}]}).wait(20) == 2
 with Server():
     opened = circulate_the_largest_proposal()
 
-with Server() as server:
+with Server():
     check_seals(opened, Client("田中").listing("SHOW 1"))
+    settled = follow_up_the_largest_proposal()
+
+with Server() as server:
+    assert Client("田中").listing("SHOW 1") == settled
     use_up_a_quota()
     send_the_most_lines()
     keep_the_most_objectors()
