@@ -1091,6 +1091,33 @@ test "saved routes and seals stay as they are, and their objections count at the
   })
 }
 
+// A build that didn't yet follow conditions up wrote this folder. ono set a condition on 1.1 for
+// ueda, who is still away. suzuki approved it with another, returned 2.1, and approved 3.1 plainly.
+const old_approvals: [(Str, [u8])] = embed "../test/old_approvals/"
+
+test "conditions that an older build approved are outstanding, and can be settled" {
+  with_server(old_approvals, () => {
+    expect ask("tanaka", "INBOX") == """
+      OK 2
+      1.1 from=tanaka todo=report cost=80000 title=Laptops
+      2.1 from=tanaka todo=revise cost=5 title=Pens
+      """
+    expect ask("tanaka", "CONDITIONS") == """
+      OK 2
+      1.1 ueda outstanding from=tanaka condition=Encrypt them
+      1.1 suzuki outstanding from=tanaka condition=Get two quotes
+      """
+    expect ask("tanaka", "MINE 2") == "OK 1\n3.1 approved cost=5 title=Ink"
+
+    // ono's opening for the seal came before the report.
+    expect ask("tanaka", "REPORT 1.1 ueda Done") == unsettled
+    expect refusal("ono", "CLEAR 1.1 ueda") == "unopened"
+    expect stamp("ono", "CLEAR 1.1 ueda") == unsettled
+    start([])
+    expect ask("suzuki", "WAIVE 1.1 suzuki One will do") == "OK 1.1 approved_conditions_settled"
+  })
+}
+
 // ## Failures
 
 test "whatever fails, a confirmed approval is kept" {

@@ -1,0 +1,1 @@
+χΩ.Ϊ'YΏ―dΘζ.†{―ƒΪg·&U!£h±HέρήeΨ¶.Ξ
