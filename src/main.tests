@@ -958,6 +958,35 @@ test "only the approved revision's conditions count, and an author can't answer 
   })
 }
 
+test "when a keeper and a deputy answer a report at once, only one answer is given" {
+  with_server(() => {
+    approve_laptops()
+    expect ask("ueda", "AWAY") == "OK"
+    expect ask("tanaka", "REPORT 1.1 ueda Done") == unsettled
+    for name in ["ueda", "ono"] { expect ask(name, "OPEN 1 FOR ueda").starts_with("OK") }
+    replies = simulate(
+      only: [],
+      () => tasks.all(
+        () => refusal("ueda", "REFUSE 1.1 ueda No"),
+        () => refusal("ono", "CLEAR 1.1 ueda"),
+      ),
+    )
+    expect (replies.0 == unsettled and replies.1 == "unreported")
+      or (replies.0 == "settled" and replies.1 == unsettled)
+  })
+}
+
+test "keepers who settle their conditions at the same time both count" {
+  with_server(() => {
+    approve_laptops()
+    replies = simulate(only: [], () => {
+      tasks.map(["ueda", "hara"], name => ask(name, "WAIVE 1.1 {name} No need"))
+    })
+
+    expect replies.sorted() == ["OK 1.1 approved_conditions_settled", unsettled]
+  })
+}
+
 // ## Lists
 
 test "an inbox has what's waiting for that person now" {
@@ -1145,6 +1174,26 @@ test "whatever fails, a revision happens whole or not at all" {
     was_saved = inbox == "OK 1\n1.2 from=tanaka cost=200000 title=Pens"
     was_dropped = inbox == "OK 1\n1.1 from=tanaka cost=5 title=Pens"
     expect was_saved or (was_dropped and not reply.starts_with("OK"))
+  })
+}
+
+test "whatever fails, a confirmed follow-up is kept, and its condition agrees with it" {
+  with_server(() => {
+    expect ask("tanaka", "SUBMIT 5 - Pens\nRed.\n.") == "OK 1.1 circulating"
+    expect stamp("suzuki", "APPROVE 1.1 IF Cheap") == unsettled
+    expect ask("tanaka", "REPORT 1.1 suzuki Done") == unsettled
+    expect ask("suzuki", "OPEN 1").starts_with("OK")
+    reply = simulate(() => ask("suzuki", "CLEAR 1.1 suzuki"))
+
+    shown = show("tanaka", "1")
+    report = "followup 1.1 suzuki reported by=tanaka evidence=Done"
+    if shown.contains("status approved_conditions_settled") {
+      expect shown.ends_with(" cleared\n{report}\nfollowup 1.1 suzuki cleared by=suzuki")
+      expect not reply.starts_with("ERR down")
+    } else {
+      expect shown.ends_with(" reported\n{report}") and not reply.starts_with("OK")
+      expect ask("suzuki", "CLEAR 1.1 suzuki") == "OK 1.1 approved_conditions_settled"
+    }
   })
 }
 
