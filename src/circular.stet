@@ -89,6 +89,12 @@ pub type Circular {
       and @openings.all(other => other.reader != opening.reader or other.holder == opening.holder)
   }
 
+  // allow(slow-guard): a route is as long as the operator's chart makes it
+  claim every seal in @seals { @route.has(seal.holder) }
+
+  // Nobody counts as having read a follow-up that hasn't been made yet.
+  claim every bookmark in @bookmarks { bookmark.followup_count <= @followup_count }
+
   // Only the approver's stop decides it.
   claim every seal in @seals {
     if seal.opinion.verdict is :approved | :rejected { seal.holder == @route.approver.holder }

@@ -1,13 +1,13 @@
 // The requests that write. Each edits a draft of the State, which is discarded if it's refused.
 import ./attendance { Mandate }
 import ./chart { Chart }
-import ./circular { Circular, Opening, Seal, Verdict }
+import ./circular { Circular, Opening, Seal, Update, Verdict }
 import ./protocol { Command }
 import ./queries
 import ./refusal { Refusal }
 import ./replies
 import ./route
-import ./state { EditionKey, key_of, State }
+import ./state { continues, EditionKey, key_of, State }
 import ./terms { Edition, Name }
 import ./wording { Wording }
 
@@ -105,12 +105,7 @@ pub fn run(edit state: State, chart: Chart, user: Name, command: Command, now: M
       sheet.seal(chart, mandate, opinion, now)
       save(edit state, sheet)
     }
-    :follow_up(edition, update) => {
-      var sheet = state.visible_circular(user, edition.reference())
-      followup = sheet.follow_up(chart, state.attendance, user, update, now)
-      state.followups.insert((edition.proposal, edition.revision, sheet.followup_count), followup)
-      save(edit state, sheet)
-    }
+    :follow_up(edition, update) => follow_up(edit state, chart, user, edition, update, now)
     :away(person) => {
       state.attendance.mark_away(chart, user, person else user, now)
       "OK"
@@ -131,6 +126,29 @@ fn open(edit state: State, chart: Chart, take sheet: Circular, mandate: Mandate)
   reply = replies.listing(queries.describe(state, sheet))
   _ = save(edit state, sheet)
   reply
+}
+
+fn follow_up(
+  edit state: State,
+  chart: Chart,
+  user: Name,
+  edition: Edition,
+  update: Update,
+  now: Moment,
+) -> Text {
+  claim if succeeds and (old state).is_valid() { state.is_valid() }
+  claim if succeeds and (old state).is_valid() {
+    every key: EditionKey {
+      if (old state).circulars.row(key) is some(was) {
+        state.circulars.row(key) is some(sheet) and continues(was, sheet)
+      }
+    }
+  }
+
+  var sheet = state.visible_circular(user, edition.reference())
+  followup = sheet.follow_up(chart, state.attendance, user, update, now)
+  state.followups.insert((edition.proposal, edition.revision, sheet.followup_count), followup)
+  save(edit state, sheet)
 }
 
 fn circulate(edit state: State, sheet: Circular, wording: Wording) -> Text {

@@ -44,6 +44,8 @@ pub data Bookmark { reader: Name, followup_count: Size }
 // ## How a condition stands
 
 fn Circular.is_approved(self) -> Bool {
+  claim result == @approver_has(:approved)
+
   @seals.last() is some(seal) and seal.opinion.verdict is :approved
 }
 
@@ -77,6 +79,12 @@ pub fn Circular.keeper_of(self, chart: Chart, condition: Name) -> Name? {
 }
 
 pub fn Circular.has_report_for(self, chart: Chart, keeper: Name) -> Bool {
+  claim if result {
+    @approver_has(:approved) and @all_have_agreed() and @route.has(keeper)
+  }
+
+  claim if result { @status() is :approved_with_conditions }
+
   if not @is_approved() { return false }
   @seals.any(
     seal => @keeper_of(chart, seal.holder) == keeper
@@ -155,6 +163,13 @@ pub fn Circular.follow_up(
   update: Update,
   now: Moment,
 ) -> Followup {
+  // A settled condition stays settled.
+  claim every earlier in old @progress {
+    if earlier.standing.is_settled { @progress.has(earlier) }
+  }
+
+  claim if succeeds { (old self).status() is :approved_with_conditions }
+
   if @is_superseded { fail Refusal.stale }
   standing = @standing_of(update.condition) else fail Refusal.no_condition
   mandate = @mandate_to_send(chart, attendance, user, update)

@@ -40,16 +40,22 @@ spec fn have_same_followups(a: State, b: State, key: EditionKey) -> Bool {
   }
 }
 
-// A deputy is told the number and the author of whatever they could open now.
+// A deputy is told the number and the author of whatever they could open now, and whether it's for
+// a seal or for a report.
 pub spec fn offer_the_same(a: State, b: State, chart: Chart, viewer: Name) -> Bool {
   every key: EditionKey {
     every holder: Name {
       if a.attendance.may_act(chart, viewer, holder) {
         offered_author(a, chart, key, viewer, holder)
-          == offered_author(b, chart, key, viewer, holder)
+            == offered_author(b, chart, key, viewer, holder)
+          and awaits_seal(a, key, viewer, holder) == awaits_seal(b, key, viewer, holder)
       }
     }
   }
+}
+
+spec fn awaits_seal(state: State, key: EditionKey, actor: Name, holder: Name) -> Bool {
+  state.circulars.row(key) is some(sheet) and sheet.awaits(actor, holder)
 }
 
 spec fn offered_author(
@@ -161,6 +167,7 @@ pub proof fn commands_keep_secrets(
     prove if command is :back(_) { one == other }
     prove if command is :withdraw(_) { one == other }
     prove if command is :seal(_, _) { one == other }
+    prove if command is :follow_up(_, _) { one == other }
     prove if command is :open(_) { one == other }
     prove if command is :open_for(_, _) { one == other }
     prove if command is :submit(_) { one == other }

@@ -83,11 +83,11 @@ fn first_page(lists: [List<(Number, Text)>]) -> List<Text> {
 
 // Returns each line with its proposal's number.
 fn inbox_lines(state: State, chart: Chart, mandate: Mandate, after: Int) -> List<(Number, Text)> {
-  page_of(state, chart, :inbox(mandate), after)
-    .map(key => (key.0, inbox_line(state, state.circular_at(key), mandate)))
+  page_of(state, chart, :inbox(mandate), after).map(key => (key.0, inbox_line(state, key, mandate)))
 }
 
-fn inbox_line(state: State, sheet: Circular, mandate: Mandate) -> Text {
+fn inbox_line(state: State, key: EditionKey, mandate: Mandate) -> Text {
+  sheet = state.circular_at(key)
   var line = "{sheet.edition.label()} from={sheet.author}"
   if mandate.actor != mandate.holder { line.add(" for={mandate.holder}") }
   match sheet.status() {
@@ -108,7 +108,8 @@ fn summary(state: State, sheet: Circular) -> Text {
 // The unsettled conditions on the user's own proposals, and those whose keeper they are.
 fn conditions(state: State, chart: Chart, user: Name, after: Int) -> List<Text> {
   page_of(state, chart, :conditions(user), after)
-    .flat_map(key => condition_lines(state.circular_at(key), chart, user))
+    .map(key => state.circular_at(key))
+    .flat_map(sheet => condition_lines(sheet, chart, user))
 }
 
 fn condition_lines(sheet: Circular, chart: Chart, user: Name) -> List<Text> {

@@ -150,7 +150,7 @@ spec fn State.matches_wording(self, key: EditionKey, sheet: Circular) -> Bool {
     }
 }
 
-fn continues(was: Circular, now: Circular) -> Bool {
+pub fn continues(was: Circular, now: Circular) -> Bool {
   is_same_sheet = (now.edition, now.author, now.cost, now.fingerprint, now.route)
     == (was.edition, was.author, was.cost, was.fingerprint, was.route)
   keeps_marks = now.seals.first_items(was.seals.size) == was.seals

@@ -74,14 +74,17 @@ proof fn inbox_lines_agree(a: State, b: State, chart: Chart, mandate: Mandate, a
       and page_of(b, chart, listing, after) returns right {
     pages.page_is_unique(left, right, key => key.0 > after and is_listed(a, chart, listing, key))
     prove every key in left {
-      if inbox_line(a, a.circular_at(key), mandate) returns x
-          and inbox_line(b, b.circular_at(key), mandate) returns y {
-        x == y
-      }
+      if inbox_line(a, key, mandate) returns x and inbox_line(b, key, mandate) returns y { x == y }
     } by {
       prove is_listed(a, chart, listing, key) and is_listed(b, chart, listing, key)
       state.current_is_shown(a, mandate.actor, key)
       state.current_is_shown(b, mandate.actor, key)
+      if a.circulars.row(key) is some(one) and b.circulars.row(key) is some(other) {
+        prove not one.is_superseded and not other.is_superseded
+        prove one.admits(mandate.actor) == other.admits(mandate.actor)
+        prove one.edition == other.edition and one.author == other.author
+        prove one.status() == other.status()
+      }
     }
   }
 }
@@ -106,5 +109,6 @@ pub proof fn conditions_agree(a: State, b: State, chart: Chart, user: Name, afte
   if page_of(a, chart, listing, after) returns left
       and page_of(b, chart, listing, after) returns right {
     pages.page_is_unique(left, right, key => key.0 > after and is_listed(a, chart, listing, key))
+    prove every key in left { identical(a.circulars.row(key), b.circulars.row(key)) }
   }
 }
