@@ -210,6 +210,16 @@ pub fn Circular.status(self) -> Status {
     (result is :approved) == every seal in @seals { seal.opinion.remark is none }
   }
 
+  // It's settled exactly if it has conditions, and each has been cleared or waived.
+  claim (result is :approved_conditions_settled)
+    == (@approver_has(:approved)
+      and (any seal in @seals { seal.opinion.remark is not none })
+      and every seal in @seals {
+        if seal.opinion.remark is not none {
+          @progress_of(seal.holder).standing is :cleared | :waived
+        }
+      })
+
   claim (result is :circulating) == @is_circulating()
   claim (result is :superseded) == @is_superseded
   claim (result is :withdrawn) == (@is_withdrawn and not @is_superseded)
@@ -373,6 +383,9 @@ pub fn Circular.may_open(self, chart: Chart, mandate: Mandate) -> Bool {
 
 pub fn Circular.open(edit self, chart: Chart, mandate: Mandate) {
   claim succeeds == (old self).offers(chart, mandate.actor, mandate.holder)
+  claim every bookmark in @bookmarks {
+    bookmark.reader == mandate.actor or (old @bookmarks).has(bookmark)
+  }
 
   @check_may_open(chart, mandate)
   opening = Opening { reader: mandate.actor, holder: mandate.holder }

@@ -1,14 +1,16 @@
 // The requests that write. Each edits a draft of the State, which is discarded if it's refused.
+part proofs/commands
+
 import ./attendance { Mandate }
 import ./chart { Chart }
-import ./circular { Circular, Opening, Seal, Update, Verdict }
+import ./circular { Bookmark, Circular, Followup, Opening, Seal, Update, Verdict }
 import ./protocol { Command }
 import ./queries
 import ./refusal { Refusal }
 import ./replies
 import ./route
-import ./state { continues, EditionKey, key_of, State }
-import ./terms { Edition, Name }
+import ./state { continues, current_is_shown, EditionKey, FollowupKey, key_of, State }
+import ./terms { Edition, Name, Number }
 import ./wording { Wording }
 
 // Nothing is ever removed, so each author has a share of the room. A revision counts as the size of
@@ -50,6 +52,38 @@ pub fn run(edit state: State, chart: Chart, user: Name, command: Command, now: M
     }
   }
 
+  // A follow-up is accepted exactly if it's the user's to make, and is then saved as they sent it.
+  claim if (old state).is_valid() and command is :follow_up(edition, update) {
+    succeeds == may_follow_up(old state, chart, user, edition, update)
+  }
+
+  claim if succeeds and (old state).is_valid() {
+    every key: FollowupKey {
+      is_fair_followup(old state, state, key, chart, user, command, now)
+    }
+  }
+
+  claim if succeeds and (old state).is_valid() {
+    every key: EditionKey { has_fair_progress(old state, state, key, command) }
+  }
+
+  claim if succeeds and (old state).is_valid() {
+    every key: EditionKey { has_fair_settlements(old state, state, key, chart, user) }
+  }
+
+  // Someone counts as having read a circular's follow-ups only if it's in the reply to them.
+  claim if succeeds and (old state).is_valid() {
+    every key: EditionKey {
+      every bookmark in bookmarks_at(state, key) {
+        if not bookmarks_at(old state, key).has(bookmark) {
+          bookmark.reader == user
+            and state.circulars.row(key) is some(sheet)
+            and result == replies.listing(queries.describe(old state, sheet))
+        }
+      }
+    }
+  }
+
   // Nobody is told that a revision has been replaced unless it has.
   claim if (old state).is_valid() and fails Refusal.stale { names_replaced(old state, command) }
 
@@ -78,11 +112,26 @@ pub fn run(edit state: State, chart: Chart, user: Name, command: Command, now: M
         every name: Name { not (old state).has_objected(name, edition.proposal) }
       }
 
-      circulate(edit state, Circular(chart, edition, user, wording, objectors: Set()), wording)
+      objectors = Set<Name>()
+      sheet = Circular(chart, edition, user, wording, objectors)
+      prove if (old state).is_valid() {
+        is_routed_for(old state, chart, edition.proposal, sheet, wording)
+      } by {
+        routed_by_objectors(old state, chart, edition.proposal, sheet, wording, objectors)
+      }
+
+      circulate(edit state, sheet, wording)
     }
     :revise(edition, wording) => {
       var sheet = state.visible_circular(user, edition.reference())
-      next = sheet.revise(chart, user, wording, state.objectors(edition.proposal))
+      objectors = state.objectors(edition.proposal)
+      next = sheet.revise(chart, user, wording, objectors)
+      prove if (old state).is_valid() {
+        is_routed_for(old state, chart, edition.proposal, next, wording)
+      } by {
+        routed_by_objectors(old state, chart, edition.proposal, next, wording, objectors)
+      }
+
       _ = save(edit state, sheet)
       circulate(edit state, next, wording)
     }
@@ -136,6 +185,7 @@ fn follow_up(
   update: Update,
   now: Moment,
 ) -> Text {
+  // These are what `run` and the store's rules need to know.
   claim if succeeds and (old state).is_valid() { state.is_valid() }
   claim if succeeds and (old state).is_valid() {
     every key: EditionKey {
@@ -143,6 +193,40 @@ fn follow_up(
         state.circulars.row(key) is some(sheet) and continues(was, sheet)
       }
     }
+  }
+
+  claim if (old state).is_valid() {
+    succeeds == may_follow_up(old state, chart, user, edition, update)
+  }
+
+  claim if succeeds and (old state).is_valid() {
+    every key: FollowupKey {
+      is_fair_followup(old state, state, key, chart, user, :follow_up(edition, update), now)
+    }
+  }
+
+  claim if succeeds and (old state).is_valid() {
+    every key: EditionKey {
+      has_fair_progress(old state, state, key, :follow_up(edition, update))
+    }
+  }
+
+  claim if succeeds and (old state).is_valid() {
+    every key: EditionKey { has_fair_settlements(old state, state, key, chart, user) }
+  }
+
+  claim if succeeds and (old state).is_valid() {
+    every key: EditionKey { differs_only_in_progress(old state, state, key) }
+  }
+
+  claim if (old state).is_valid() and fails Refusal.stale {
+    names_replaced(old state, :follow_up(edition, update))
+  }
+
+  prove if state.is_valid() and may_follow_up(state, chart, user, edition, update) {
+    state.finds(user, edition.reference(), edition.revision)
+  } by {
+    current_is_shown(state, user, key_of(edition))
   }
 
   var sheet = state.visible_circular(user, edition.reference())
@@ -260,12 +344,120 @@ spec fn is_authors_doing(
   command is :submit(wording) | :revise(_, wording)
     and sheet.author == user
     and after.wordings.row(key) == wording
-    and route.is_adequate(
-      sheet.route,
-      chart,
-      user,
-      wording.cost,
-      wording.departments,
-      name => before.has_objected(name, key.0),
-    )
+    and is_routed_for(before, chart, key.0, sheet, wording)
+}
+
+spec fn is_routed_for(
+  before: State,
+  chart: Chart,
+  proposal: Number,
+  sheet: Circular,
+  wording: Wording,
+) -> Bool {
+  opaque
+  route.is_adequate(
+    sheet.route,
+    chart,
+    sheet.author,
+    wording.cost,
+    wording.departments,
+    name => before.has_objected(name, proposal),
+  )
+}
+
+// ## What a request may do to a condition
+
+spec fn bookmarks_at(state: State, key: EditionKey) -> [Bookmark] {
+  state.circulars.row(key)?.bookmarks else []
+}
+
+spec fn may_follow_up(
+  state: State,
+  chart: Chart,
+  user: Name,
+  edition: Edition,
+  update: Update,
+) -> Bool {
+  sheet = state.circulars.row(key_of(edition)) else return false
+  sheet.accepts_update(chart, state.attendance, user, update)
+}
+
+spec fn differs_only_in_progress(before: State, after: State, key: EditionKey) -> Bool {
+  was = before.circulars.row(key) else return after.circulars.row(key) is none
+  after.circulars.row(key) is some(sheet)
+    and sheet.seals == was.seals
+    and sheet.openings == was.openings
+    and sheet.bookmarks == was.bookmarks
+    and sheet.is_withdrawn == was.is_withdrawn
+    and sheet.is_superseded == was.is_superseded
+}
+
+// A follow-up request saves the user's own, after that revision's others. Nothing else changes one.
+spec fn is_fair_followup(
+  before: State,
+  after: State,
+  key: FollowupKey,
+  chart: Chart,
+  user: Name,
+  command: Command,
+  now: Moment,
+) -> Bool {
+  if command is :follow_up(edition, update)
+      and before.circulars.row(key_of(edition)) is some(sheet)
+      and (key.0, key.1) == key_of(edition)
+      and key.2 == sheet.followup_count + 1 {
+    keeper = sheet.keeper_of(chart, update.condition)
+    holder = (if update.action is :reported { some(user) } else { keeper }) else return false
+    away_by = if user == holder { none } else { before.attendance.declarer(holder) }
+    return after.followups.row(key) == Followup { giver: user, holder, update, at: now, away_by }
+  }
+
+  after.followups.row(key) == before.followups.row(key)
+}
+
+// A condition begins outstanding, and changes only as a follow-up that names it says.
+spec fn has_fair_progress(before: State, after: State, key: EditionKey, command: Command) -> Bool {
+  sheet = after.circulars.row(key) else return true
+  was = before.circulars.row(key)
+    else return sheet.progress.is_empty() and sheet.followup_count == 0
+  if command is :follow_up(edition, update) and key == key_of(edition) {
+    progress = sheet.progress_of(update.condition)
+    new_reports = if update.action is :reported { 1 } else { 0 }
+    return sheet.followup_count == was.followup_count + 1
+      and progress.last_followup == sheet.followup_count
+      and progress.report_count == was.progress_of(update.condition).report_count + new_reports
+      and (update.action, progress.standing) is (:reported, :reported)
+        | (:cleared, :cleared)
+        | (:refused, :outstanding)
+        | (:waived, :waived)
+      and every other: Name {
+        other == update.condition or sheet.progress_of(other) == was.progress_of(other)
+      }
+  }
+
+  sheet.progress == was.progress and sheet.followup_count == was.followup_count
+}
+
+// Whatever the request, a settled condition stays as it is. Any other is settled only by its
+// keeper, or their deputy while they're away, and never by the author.
+spec fn has_fair_settlements(
+  before: State,
+  after: State,
+  key: EditionKey,
+  chart: Chart,
+  user: Name,
+) -> Bool {
+  was = before.circulars.row(key) else return true
+  sheet = after.circulars.row(key) else return false
+  every condition: Name {
+    if was.progress_of(condition).standing is :cleared | :waived {
+      sheet.progress_of(condition) == was.progress_of(condition)
+    } else if sheet.progress_of(condition).standing is :cleared | :waived {
+      user != was.author
+        and was.keeper_of(chart, condition) is some(keeper)
+        and before.attendance.may_act(chart, user, keeper)
+    } else {
+      true
+    }
+  }
 }

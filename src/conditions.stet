@@ -57,6 +57,10 @@ pub fn Circular.progress_of(self, condition: Name) -> Progress {
 
 // Returns none if this revision isn't approved, or has no condition of that name.
 pub fn Circular.standing_of(self, condition: Name) -> Standing? {
+  claim (result is not none)
+    == (@approver_has(:approved)
+      and any seal in @seals { seal.holder == condition and seal.opinion.remark is not none })
+
   if not @is_approved() { return none }
   if not @seals.any(it => it.holder == condition and it.opinion.remark is not none) { return none }
   @progress_of(condition).standing
@@ -72,8 +76,15 @@ fn Circular.has_condition(self, standing: Standing) -> Bool {
   @seals.any(seal => @standing_of(seal.holder) == standing)
 }
 
-// Returns none while both its holder and the approver are out of the chart.
+// A condition's keeper is its stop's holder, or the approver's while that one isn't in the chart.
+pub spec fn Circular.is_keeper(self, chart: Chart, name: Name, condition: Name) -> Bool {
+  chart.has(name)
+    and (name == condition or (name == @route.approver.holder and not chart.has(condition)))
+}
+
 pub fn Circular.keeper_of(self, chart: Chart, condition: Name) -> Name? {
+  claim every name: Name { (result == name) == @is_keeper(chart, name, condition) }
+
   if chart.has(condition) { return condition }
   if chart.has(@route.approver.holder) { @route.approver.holder } else { none }
 }
@@ -147,10 +158,38 @@ fn Circular.mandate_to_send(
 }
 
 fn Circular.set_progress(edit self, progress: Progress) {
+  claim every name: Name {
+    @progress_of(name)
+      == if name == progress.condition { progress } else { (old self).progress_of(name) }
+  }
+
   if @progress.find_where(it => it.condition == progress.condition) is some(position) {
     @progress[position] = progress
   } else {
     @progress.push(progress)
+  }
+}
+
+pub spec fn Circular.accepts_update(
+  self,
+  chart: Chart,
+  attendance: Attendance,
+  user: Name,
+  update: Update,
+) -> Bool {
+  standing = @standing_of(update.condition) else return false
+  progress = @progress_of(update.condition)
+  match update.action {
+    :reported => user == @author and standing is :outstanding and progress.report_count < 10
+    :waived => @is_keeper(chart, user, update.condition) and standing is :outstanding | :reported
+    :cleared | :refused => standing is :reported
+      and user != @author
+      and @keeper_of(chart, update.condition) is some(keeper)
+      and attendance.may_act(chart, user, keeper)
+      and @openings.has(Opening { reader: user, holder: keeper })
+      and any bookmark in @bookmarks {
+        bookmark.reader == user and bookmark.followup_count >= progress.last_followup
+      }
   }
 }
 
@@ -163,6 +202,19 @@ pub fn Circular.follow_up(
   update: Update,
   now: Moment,
 ) -> Followup {
+  claim succeeds == (old self).accepts_update(chart, attendance, user, update)
+
+  // Nobody can answer a new report on the strength of an earlier opening.
+  claim if succeeds {
+    every bookmark in @bookmarks {
+      bookmark.followup_count < @progress_of(update.condition).last_followup
+    }
+  }
+
+  claim every other: Name {
+    other == update.condition or @progress_of(other) == (old self).progress_of(other)
+  }
+
   // A settled condition stays settled.
   claim every earlier in old @progress {
     if earlier.standing.is_settled { @progress.has(earlier) }

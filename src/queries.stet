@@ -40,6 +40,16 @@ pub proof fn shows_saved_wording(state: State, sheet: Circular) {
   }
 }
 
+// The circular ends with a line for each of its saved follow-ups, in the order made.
+pub proof fn shows_saved_followups(state: State, sheet: Circular, i: Int) {
+  require 0 <= i < sheet.followup_count
+  claim if describe(state, sheet) returns lines {
+    state.followups.row((sheet.edition.proposal, sheet.edition.revision, i + 1)) is some(followup)
+      and lines.get(lines.size - sheet.followup_count + i)
+        == replies.followup_line(sheet.edition, followup)
+  }
+}
+
 fn mine(state: State, user: Name, after: Int) -> List<Text> {
   written_by(state, user, after).map(key => own_line(state, key))
 }

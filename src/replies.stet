@@ -24,6 +24,9 @@ pub fn circular_lines(
 ) -> List<Text> {
   // It begins with the very lines that the fingerprint is made from.
   claim wording.lines(sheet.edition, sheet.author).is_prefix_of(result)
+  claim every i in 0..followups.size {
+    result.get(result.size - followups.size + i) == followup_line(sheet.edition, followups[i])
+  }
 
   wording.lines(sheet.edition, sheet.author)
     + progress_lines(sheet)
@@ -67,7 +70,7 @@ fn standing_lines(sheet: Circular) -> List<Text> {
   })
 }
 
-fn followup_line(edition: Edition, followup: Followup) -> Text {
+pub fn followup_line(edition: Edition, followup: Followup) -> Text {
   update = followup.update
   var line = "followup {edition.label()} {update.condition} {update.action.name}"
   add_givers(edit line, followup.giver, followup.holder, followup.away_by)

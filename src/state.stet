@@ -190,6 +190,11 @@ pub fn State.wording_of(self, sheet: Circular) -> Wording {
 
 // Returns them in the order made.
 pub fn State.followups_of(self, sheet: Circular) -> List<Followup> {
+  claim result.size == sheet.followup_count
+  claim every i in 0..result.size {
+    @followups.row((sheet.edition.proposal, sheet.edition.revision, i + 1)) == result[i]
+  }
+
   (proposal, revision) = key_of(sheet.edition)
   List.filled_by(sheet.followup_count, i => {
     @followups.get((proposal, revision, i + 1))
