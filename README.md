@@ -1,5 +1,5 @@
 # Approval Circular Desk
-A TCP server that routes a company's written proposals (稟議書, *ringisho*) through consultation and approval. An author submits a text, a cost and the affected departments, and the server derives a route from the organization chart. Each reader opens the proposal and agrees, adds a condition or sends it back. The finished circular shows every seal, who acted for whom, and the exact wording that each one read.
+A TCP server that routes a company's written proposals (稟議書, *ringisho*) through consultation and approval. An author submits a text, a cost and the affected departments, and the server derives a route from the organization chart. Each reader opens the proposal and agrees, adds a condition or sends it back. The finished circular shows every seal, who acted for whom, and the exact wording that each one read. Once it's approved, each condition is followed up until it's settled.
 
 ## Running it
 Build it with `stet build`, and start it with a token for each person:
@@ -41,10 +41,14 @@ A request is a line of UTF-8. `7` is a proposal, and `7.2` is its second revisio
 | `REVISE 7.1 cost DEPARTMENTS title` | Replaces your undecided proposal, in the same way. It's routed afresh, with no seals, and keeps the departments that have objected |
 | `WITHDRAW 7.1` | Ends your undecided proposal |
 | `INBOX`, `MINE` | List what's waiting for you, and your own proposals, 100 at a time. `MINE 250` goes on after proposal 250 |
-| `OPEN 7`, `OPEN 7 FOR name` | Shows it and records that you read it, for yourself or as a deputy. A seal needs this first |
+| `OPEN 7`, `OPEN 7 FOR name` | Shows it and records that you read it, for yourself or as a deputy. A seal needs this first, and so does the answer to a report |
 | `AGREE 7.1`, `AGREE 7.1 IF condition` | A reader's consent |
 | `APPROVE 7.1`, `APPROVE 7.1 IF condition`, `REJECT 7.1 reason` | The approver's decision, which their limit has to cover |
 | `RETURN 7.1 reason` | A reader or the approver sends it back to the author |
+| `REPORT 7.1 name evidence` | The author says that an `outstanding` condition is met, which makes it `reported` |
+| `CLEAR 7.1 name`, `REFUSE 7.1 name reason` | Its keeper or their deputy answers the report, which makes it `cleared`, or `outstanding` again |
+| `WAIVE 7.1 name reason` | Its keeper, in person, makes an unsettled condition `waived` |
+| `CONDITIONS` | Lists the unsettled conditions on your proposals, and those that you keep. It pages as INBOX does, by 100 whole proposals |
 | `SHOW 7`, `SHOW 7.1` | Shows the circular, or an earlier revision's |
 | `AWAY`, `BACK`, `AWAY name`, `BACK name` | Begin and end your absence, or a subordinate's |
 | `ABSENT` | Lists who is away |
@@ -69,7 +73,21 @@ A change to a proposal is answered with its status, as in `OK 7.1 circulating`, 
 
 The fingerprint is the SHA-256 of the lines above it, each with its newline, so anyone can check a seal against their copy. A `void` line is a seal on a revision that has been replaced. On a deputy's seal, `away_by` is whoever declared the absence that was in force when it was given. Seals saved before that was recorded don't have it. A stop is `waiting`, `due`, `opened`, `sealed`, or `unsealed` if the circular ended without it.
 
-A refusal is `ERR word explanation` ([src/refusal.stet](src/refusal.stet) lists them), and changes nothing. `ERR down` also saved nothing, and `ERR busy` means try again later. After `ERR unsure` or a lost reply, the change may have been saved. Anything but SUBMIT is safe to send again, and MINE shows whether that arrived. The server closes the connection after `unknown`, `too_long`, `unauthorized` and `busy`.
+A refusal is `ERR word explanation` ([src/refusal.stet](src/refusal.stet) lists them), and changes nothing. `ERR down` also saved nothing, and `ERR busy` means try again later. After `ERR unsure` or a lost reply, the change may have been saved. Anything but SUBMIT is safe to send again, and MINE shows whether that arrived. A REPORT that has been refused in the meantime would count as a new one. The server closes the connection after `unknown`, `too_long`, `unauthorized` and `busy`.
+
+## Conditions
+Once a revision is approved, each condition on its seals is `outstanding`, even if an older build approved it. A condition is named by its stop's holder, who is its *keeper*. While they aren't in the chart, the holder of the approver's stop is, and with both gone it waits. Cleared and waived conditions are settled. When all are, the status is `approved_conditions_settled`.
+
+While a report awaits a keeper, they or their deputy can OPEN it as if their stop were due. CLEAR and REFUSE need such an opening, made since that report. After its seals, the circular lists each condition and then every follow-up:
+
+    condition ueda cleared
+    followup 7.2 ueda reported by=tanaka at=2027-03-08T01:00:00Z evidence=Disks encrypted
+    followup 7.2 ueda cleared by=ono for=ueda away_by=kato at=2027-03-08T04:00:00Z
+
+An INBOX line for anything but a seal says what to do. It's `todo=report` for an author with an outstanding condition, `todo=answer` for whoever could open a report, and `todo=revise` for the author of a returned proposal. Here is one, and a line of CONDITIONS:
+
+    7.2 from=tanaka todo=report cost=500000 title=Laptops
+    7.2 ueda outstanding from=tanaka condition=Encrypt them
 
 ## What's proved
 **Requests** ([src/talk.stet](src/talk.stet), [src/commands.stet](src/commands.stet))
@@ -88,6 +106,12 @@ A refusal is `ERR word explanation` ([src/refusal.stet](src/refusal.stet) lists 
 - Nobody opens a revision as the approver, or for them, until every other stop has agreed. Nobody opens one revision for two stops. Either way, they may have read an earlier revision for another stop.
 - It's approved or rejected exactly if the approver's stop has a seal that says so. An approval is plain exactly if no seal on that revision has a condition.
 
+**Conditions** ([src/conditions.stet](src/conditions.stet), [src/commands.stet](src/commands.stet))
+- A revision has a condition of some name exactly if it's approved and that holder's seal on it set one. It's settled exactly if it has conditions and each is cleared or waived.
+- Only its keeper, or their deputy while they're away, settles a condition, and never the author. A settled condition never changes again.
+- A follow-up is accepted exactly when the table of requests allows it from that person in that state, a report is at most the tenth, and the sender of an answer has opened it for that keeper since the report. The reply to that opening had a line for every follow-up so far.
+- A condition begins outstanding, and changes only by a follow-up that names it. That's saved with its sender, whom they acted for, who declared the absence, and its evidence or reason.
+
 **Routes and the chart** ([src/route.stet](src/route.stet), [src/chart.stet](src/chart.stet))
 - Limits, deputies and bosses are those that the chart's file lists.
 - A route goes from the author by way of each one's boss, skipping nobody, to the first whose limit covers the cost. Each affected department's head is on it or is the author. Nobody else is on it, nobody is on it twice, and it's in the order given above.
@@ -95,13 +119,13 @@ A refusal is `ERR word explanation` ([src/refusal.stet](src/refusal.stet) lists 
 - There is a route whenever the named departments exist and a superior's limit covers the cost.
 
 **Saved data** ([src/state.stet](src/state.stet))
-- No request alters or removes a wording, an opening, a seal or a route, and a decision is final.
+- No request alters or removes a wording, an opening, a seal, a follow-up or a route, and a decision is final.
 - Each circular has its saved wording's cost and fingerprint, and only a proposal's last revision is current.
 - These are also checked on every change, which isn't saved otherwise.
 
 **Privacy** ([src/privacy.stet](src/privacy.stet))
-- No reply or refusal depends on a revision that its reader may not see ([NOTES.md](NOTES.md) says who may), whether on its wording, cost, route or seals, or on its being there. There are three exceptions:
-  - A deputy learns the number and author of what they could open now, and may open it. That the reply to this request gives away nothing else is only tested.
+- No reply or refusal depends on a revision that its reader may not see ([NOTES.md](NOTES.md) says who may), whether on its wording, cost, route, seals or follow-ups, or on its being there. There are three exceptions:
+  - A deputy learns the number and author of what they could open now, and whether it's for a seal or a report, and may open it. That the reply to this request gives away nothing else is only tested.
   - Whoever saw an earlier revision can tell that it has been replaced. If they lose sight of it, they can also tell that they're the new approver, and when it comes back into view, that this has ended or the proposal is withdrawn.
   - Proposals are numbered in one sequence.
 - In particular, a proposal makes no other difference to its approver while a consent is missing, unless it's withdrawn. Nor does it, even then, to someone whom no revision has reached, who has opened none, and who can stand in for nobody on its route but that approver.
@@ -112,7 +136,7 @@ A refusal is `ERR word explanation` ([src/refusal.stet](src/refusal.stet) lists 
 - They take the word of Stet's libraries for the store and for whose token is whose. They hold of data that this server wrote, and not of a folder that was edited by hand.
 - Privacy is proved of one request at a time.
 
-**Only tested:** parsing, the layout of replies (including how a seal is printed), that the lines which are shown and hashed hold the whole wording, that an inbox leaves nothing out, that any request but a seal is accepted when it should be, that a repeat changes nothing, who is listed as away and who may mark them, refusing a bad chart, the fingerprint's hash, the limits on sizes and time, and surviving races, crashes and a full disk. [src/games.tests](src/games.tests) plays random games, with several proposals and changing charts, and compares each reply with a plain model's. [test/run.py](test/run.py) runs the largest sizes through the built server.
+**Only tested:** parsing, the layout of replies (including how a seal or a follow-up is printed), which refusal a follow-up gets, that the lines which are shown and hashed hold the whole wording, that INBOX and CONDITIONS leave nothing out, that any request but a seal or a follow-up is accepted when it should be, that a repeat changes nothing, who is listed as away and who may mark them, refusing a bad chart, the fingerprint's hash, the limits on sizes and time, and surviving races, crashes and a full disk. [src/games.tests](src/games.tests) plays random games, with several proposals and changing charts, and compares each reply with a plain model's. [test/run.py](test/run.py) runs the largest sizes through the built server.
 
 ## The code
-`talk` handles a connection, `protocol` parses its requests, and `commands`, `queries` and `replies` answer them. `chart`, `route`, `wording`, `circular` and `attendance` have the rules, and `state` has the saved tables. `pages` says what a page of a listing is, `privacy` states what a reply may depend on, and src/proofs has lemmas. [NOTES.md](NOTES.md) lists the rules that must always hold, and the smaller ones.
+`talk` handles a connection, `protocol` parses its requests, and `commands`, `queries` and `replies` answer them. `chart`, `route`, `wording`, `circular` (with its part `conditions`) and `attendance` have the rules, and `state` has the saved tables. `pages` says what a page of a listing is, `privacy` states what a reply may depend on, and src/proofs has lemmas. [NOTES.md](NOTES.md) lists the rules that must always hold, and the smaller ones.
