@@ -104,6 +104,12 @@ pub fn run(edit state: State, chart: Chart, user: Name, command: Command, now: M
     }
   }
 
+  // The proofs of the store's rules start from these.
+  claim if succeeds and (old state).is_valid() { state.is_valid() }
+  claim if succeeds and (old state).is_valid() {
+    every key: EditionKey { is_continued(old state, state, key) }
+  }
+
   match command {
     :submit(wording) => {
       state.proposal_count += 1
@@ -185,14 +191,10 @@ fn follow_up(
   update: Update,
   now: Moment,
 ) -> Text {
-  // These are what `run` and the store's rules need to know.
+  // These are what `run` needs to know.
   claim if succeeds and (old state).is_valid() { state.is_valid() }
   claim if succeeds and (old state).is_valid() {
-    every key: EditionKey {
-      if (old state).circulars.row(key) is some(was) {
-        state.circulars.row(key) is some(sheet) and continues(was, sheet)
-      }
-    }
+    every key: EditionKey { is_continued(old state, state, key) }
   }
 
   claim if (old state).is_valid() {
@@ -258,6 +260,11 @@ spec fn seals_at(state: State, key: EditionKey) -> [Seal] {
 
 spec fn openings_at(state: State, key: EditionKey) -> [Opening] {
   state.circulars.row(key)?.openings else []
+}
+
+spec fn is_continued(before: State, after: State, key: EditionKey) -> Bool {
+  was = before.circulars.row(key) else return true
+  after.circulars.row(key) is some(sheet) and continues(was, sheet)
 }
 
 // A seal request adds the user's own seal to the revision that it names. Nothing else changes one.
