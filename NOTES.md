@@ -20,7 +20,7 @@ None.
 - A proposal that none of the author's superiors may approve is refused, so the person at the top of the chart can't submit one.
 - One return stops the whole circular, including those who are reading in parallel. Only the approver can reject.
 - A condition counts as consent, and needn't be met before approval. The approver reads it, and the approval is recorded as conditional. From then on it's followed up until it's settled. An approval with no condition stays `approved`.
-- A condition's keeper is worked out from today's chart, so a holder who comes back takes it over again. A report that's waiting goes to the new keeper, and any opening for them since that report counts.
+- A condition's keeper is worked out from today's chart, so a holder who comes back takes it over again. A report that's waiting goes to the new keeper, and someone who has opened it for them since that report needn't open it again.
 - Opening for a report binds a deputy to that keeper's stop, for the whole revision. A deputy who has another stop on it can't open it, so their CLEAR or REFUSE of a report is `unopened`, and not `not_keeper`.
 - A condition has at most 10 reports. Once the tenth is refused, or while the author isn't in the chart, an outstanding one can only be waived. It stays in the author's inbox until then.
 - Every revision is routed afresh and voids all seals, even one that lowers the cost or mends a typo.

@@ -828,6 +828,7 @@ test "a deputy sees it once they open it for a report, and may clear a condition
     expect ask("ono", "INBOX") == "OK 1\n1.1 from=tanaka for=ueda todo=answer"
     expect refusal("ono", "SHOW 1") == "not_found"
     expect ask("ono", "OPEN 1 FOR ueda").starts_with("OK")
+    expect ask("ono", "CONDITIONS") == "OK 0"
     expect refusal("ono", "WAIVE 1.1 ueda No need") == "not_keeper"
     expect ask("ono", "CLEAR 1.1 ueda") == unsettled
 
