@@ -1,7 +1,7 @@
 # Notes
 
 ## Open questions about the spec
-None.
+- Should a waiting approver's SEALED list their seals on that proposal's earlier revisions? The ticket asks for every seal, but rule 1 keeps the whole proposal from them while its current revision lacks a consent, as when sato returns 1.1 and tanaka revises it. The ticket doesn't name that rule, so it stands, and those lines are left out for as long as SHOW refuses them.
 
 ## Rules that must always hold
 1. The final approver, or whoever acts for them, sees a proposal only after everyone who has to be consulted has consented. This holds for each revision, and gives way once the proposal is withdrawn.
@@ -15,6 +15,8 @@ None.
 9. Only its keeper, or their deputy while they're away, settles a condition, and never the author. A proposal is settled exactly when all its conditions are.
 10. A report is cleared or refused only by someone who opened the circular with that report on it.
 11. No confirmed follow-up is lost or altered, and a settled condition stays settled.
+12. Each line of SEALED stands for one saved seal, given by the person who asks or in their name, and no seal is listed twice.
+13. SEALED changes nothing, and doesn't count as opening anything.
 
 ## Other rules
 - A proposal that none of the author's superiors may approve is refused, so the person at the top of the chart can't submit one.
@@ -32,6 +34,7 @@ None.
 - A revision is seen by its author, by those whose turn has come, and by a deputy who has opened it, for a seal or for a report. They also see the earlier revisions. To anyone else it doesn't exist.
 - Proposals are numbered in one sequence, so an author can tell how many others have been submitted.
 - The current approver sees no revision, not even one that they once read, while the current one lacks a consent. Once it's withdrawn, they see a revision if it or a later one had reached them, as any other reader does.
+- SEALED hides just what SHOW does. So a deputy still lists the seal that they gave on an earlier revision for an approver who is now waiting, though that approver doesn't.
 - A deputy's inbox shows a proposal's number and author, but not its cost or title until they open it. One that they can neither see nor open doesn't exist for them, even if the absent person sees it.
 - Nobody has two stops, such as their own and a deputy's. If all of an absent person's deputies are on the route already, the proposal waits for that person.
 - Having one stop is a rule for each revision. Someone who read an earlier revision may decide a later one, in person or as a deputy, even if the text is the same.
