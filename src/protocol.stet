@@ -13,6 +13,7 @@ pub type Query =
   | inbox(after: Int)
   | mine(after: Int)
   | conditions(after: Int)
+  | sealed(after: Int)
   | absent
 
 // A request that changes what's saved.
@@ -53,6 +54,7 @@ pub fn parse(line: [u8], body: [u8]) -> Request fails Refusal {
     "INBOX" => :query(:inbox(parse_page_start(arguments)))
     "MINE" => :query(:mine(parse_page_start(arguments)))
     "CONDITIONS" => :query(:conditions(parse_page_start(arguments)))
+    "SEALED" => :query(:sealed(parse_page_start(arguments)))
     "ABSENT" => if arguments.is_empty() { :query(:absent) } else { fail Refusal.malformed }
     "OPEN" => :command(parse_open(arguments))
     "AGREE" => :command(parse_seal(:agreed, arguments))

@@ -8,7 +8,7 @@ import ./pages { are_rising, is_page, page_size }
 import ./protocol { Query }
 import ./replies
 import ./route
-import ./state { EditionKey, key_of, State }
+import ./state { EditionKey, key_of, SealKey, State }
 import ./terms { Name, Number }
 
 pub fn run(state: State, chart: Chart, user: Name, query: Query) -> List<Text> {
@@ -20,6 +20,7 @@ pub fn run(state: State, chart: Chart, user: Name, query: Query) -> List<Text> {
     :inbox(after) => inbox(state, chart, user, after)
     :mine(after) => mine(state, user, after)
     :conditions(after) => conditions(state, chart, user, after)
+    :sealed(after) => sealed(state, user, after)
     :absent => state.attendance.absentees(chart)
       .map(((name, absence)) => { "{name} by={absence.declared_by} since={absence.since}" })
   }
@@ -128,6 +129,55 @@ fn condition_lines(sheet: Circular, chart: Chart, user: Name) -> List<Text> {
     text = seal.opinion.remark else panic("a stop has one seal, which set its condition")
     "{sheet.edition.label()} {seal.holder} {standing.name} from={sheet.author} condition={text}"
   })
+}
+
+// ## The seals that someone gave, or that were given in their name
+
+fn sealed(state: State, user: Name, after: Int) -> List<Text> {
+  sealed_proposals(state, user, after)
+    .flat_map(proposal => own_seals_on(state, user, proposal))
+    .map(key => sealed_line(state, key))
+}
+
+// A hidden proposal takes no place on the page, since a short page would give it away.
+fn sealed_proposals(state: State, user: Name, after: Int) -> List<Number> {
+  var found = List<Number>(), previous = after
+  for row in state.circulars.all_with_key(it => it.sealed_by, user).after(after) {
+    (proposal, _) = row.key()
+    if proposal == previous { continue }
+    previous = proposal
+    if own_seals_on(state, user, proposal).is_empty() { continue }
+    found.push(proposal)
+    if found.size == page_size { break }
+  }
+
+  found
+}
+
+// An approver who is waiting for the current revision sees no earlier one, even if they sealed it.
+fn own_seals_on(state: State, user: Name, proposal: Number) -> List<SealKey> {
+  history = state.history(proposal)
+  var found = List<SealKey>()
+  for at, sheet in history {
+    for position, seal in sheet.seals {
+      if (seal.giver == user or seal.holder == user) and circular.may_see(user, history[at..]) {
+        found.push((proposal, at + 1, position))
+      }
+    }
+  }
+
+  found
+}
+
+fn sealed_line(state: State, key: SealKey) -> Text {
+  (proposal, revision, position) = key
+  sheet = state.circular_at((proposal, revision))
+  seal = sheet.seals[position]
+  var line = "{sheet.edition.label()} {sheet.status().name} from={sheet.author}"
+  line.add(" seal={seal.opinion.verdict.name}")
+  replies.add_givers(edit line, seal.giver, seal.holder, seal.away_by)
+  line.add(" at={seal.at} {summary(state, sheet)}")
+  line
 }
 
 // ## Listings that depend on the chart

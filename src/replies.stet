@@ -82,7 +82,7 @@ pub fn followup_line(edition: Edition, followup: Followup) -> Text {
   line
 }
 
-fn add_givers(edit line: Text, giver: Name, holder: Name, away_by: Name?) {
+pub fn add_givers(edit line: Text, giver: Name, holder: Name, away_by: Name?) {
   line.add(" by={giver}")
   if giver != holder { line.add(" for={holder}") }
   if away_by is some(name) { line.add(" away_by={name}") }

@@ -16,10 +16,14 @@ pub type EditionKey = (Number, Number)
 // The same, and then a follow-up's.
 pub type FollowupKey = (Number, Number, Size)
 
+// A revision's key, and then a position among its seals.
+pub type SealKey = (Number, Number, Size)
+
 pub data CircularIndexes {
   turn_of: store.Index<Name>,        // the holders or the author whom it may be waiting for
   current_by: store.Index<Name>,     // its author, until it's superseded
   unsettled_for: store.Index<Name>,  // those whom its unsettled conditions may concern
+  sealed_by: store.Index<Name>,      // the giver and the holder of each of its seals
 }
 
 pub CircularIndexes is store.Indexes<EditionKey, Circular> {
@@ -61,6 +65,10 @@ pub CircularIndexes is store.Indexes<EditionKey, Circular> {
 
     if sheet.needs_author() { @turn_of.add(sheet.author) }
     if sheet.may_concern(sheet.author) { @unsettled_for.add(sheet.author) }
+    for seal in sheet.seals {
+      @sealed_by.add(seal.giver)
+      if seal.holder != seal.giver { @sealed_by.add(seal.holder) }
+    }
   }
 }
 
