@@ -42,6 +42,7 @@ fn request_line(user: Text, move: Move) -> Text {
     :inbox(after) => if after == 0 { "INBOX" } else { "INBOX {after}" }
     :mine(after) => if after == 0 { "MINE" } else { "MINE {after}" }
     :conditions(after) => if after == 0 { "CONDITIONS" } else { "CONDITIONS {after}" }
+    :sealed(after) => if after == 0 { "SEALED" } else { "SEALED {after}" }
     :away(name) => if name == user { "AWAY" } else { "AWAY {name}" }
     :back(name) => if name == user { "BACK" } else { "BACK {name}" }
     :absent => "ABSENT"
@@ -102,13 +103,18 @@ fn Game.compare_views(edit self, paper: Paper) {
   for viewer in people {
     @compare(viewer, :inbox(0))
     @compare(viewer, :conditions(0))
+    @compare(viewer, :sealed(0))
     @compare(viewer, :show(paper.number, none))
   }
 }
 
 fn Game.compare_every_circular(edit self) {
   for paper in @model.proposals.flat_map(papers => papers) {
-    for name in people { @compare(name, :show(paper.number, paper.revision)) }
+    for name in people {
+      @compare(name, :show(paper.number, paper.revision))
+      @compare(name, :sealed(paper.number))
+    }
+
     @events.add(paper.status)
     if paper.revision > 1 and paper.status.starts_with("approved") {
       @events.add("an approved revision")
@@ -127,6 +133,10 @@ fn Game.compare_every_circular(edit self) {
         and paper.verdicts.has(current.approver())
         and not current.is_seen_by(current.approver()) {
       @events.add("an approver's seal before a withdrawal")
+    }
+
+    if paper.verdicts.has(current.approver()) and current.is_kept_from(current.approver()) {
+      @events.add("a waiting approver's seal")
     }
 
     if paper.seal_lines.any(line => line.contains(" for=")) { @events.add("a deputy's seal") }
@@ -327,6 +337,7 @@ test "the server agrees with a plain model, in games that reach every ending and
     "an objector that's kept",
     "an objector that's gone",
     "an approver's seal before a withdrawal",
+    "a waiting approver's seal",
   ]
   for word in refusals.words() { wanted.push("ERR {word}") }
   for word in statuses.words() { wanted.push(word) }

@@ -18,6 +18,7 @@ pub type Move =
   | inbox(after: Int)
   | mine(after: Int)
   | conditions(after: Int)
+  | sealed(after: Int)
   | away(Text)
   | back(Text)
   | absent
@@ -73,6 +74,7 @@ pub data Paper {
   conditions: Map<Text, Condition> = Map(),  // By their stops' holders, in the order sealed.
   objectors: List<Text> = [],  // The departments that have objected to it or an earlier revision.
   seal_lines: List<Text> = [],
+  listed_seals: List<(List<Text>, Text)> = [],  // Whose SEALED has each seal, and its words there.
   followup_lines: List<Text> = [],
 }
 
@@ -98,6 +100,10 @@ fn Paper.reached(self) -> List<Text> {
 
 pub fn Paper.is_seen_by(self, name: Text) -> Bool {
   name == @author or @reached().has(name) or @opened_for.has(name)
+}
+
+pub fn Paper.is_kept_from(self, name: Text) -> Bool {
+  name == @approver() and @status != "withdrawn" and not @reached().has(name)
 }
 
 // Returns why the actor can't take the holder's stop now, supposing that they may act for them.
@@ -231,10 +237,7 @@ fn Model.find(self, viewer: Text, number: Int, revision: Int?) -> Paper {
   current = papers[papers.size - 1]
   wanted = revision else papers.size
   need(papers.any(it => it.revision >= wanted and it.is_seen_by(viewer)), "not_found")
-  if viewer == current.approver() and current.status != "withdrawn" {
-    need(current.reached().has(viewer), "not_found")
-  }
-
+  need(not current.is_kept_from(viewer), "not_found")
   papers[wanted - 1]
 }
 
@@ -304,6 +307,7 @@ fn Model.seal(
   paper.seal_lines.push(
     "{verdict.name} {givers} at={now} fingerprint={paper.fingerprint()}{ending}"
   )
+  paper.listed_seals.push(([user, holder], "seal={verdict.name} {givers} at={now}"))
   paper.verdicts[holder] = verdict
   if verdict is :agreed | :approved and remark is some(text) {
     paper.conditions[holder] = Condition { text }
@@ -404,6 +408,14 @@ fn Model.condition_lines(self, user: Text, paper: Paper) -> List<Text> {
     .map((name, it) => "{paper.label()} {name} {it.state} from={paper.author} condition={it.text}")
 }
 
+fn sealed_lines(user: Text, papers: [Paper]) -> List<Text> {
+  if papers[papers.size - 1].is_kept_from(user) { return [] }
+  papers.flat_map(paper => {
+    own = paper.listed_seals.filter(it => it.0.has(user))
+    own.map(it => "{paper.label()} {paper.status} from={paper.author} {it.1} {paper.summary()}")
+  })
+}
+
 pub fn Model.answer(edit self, user: Text, move: Move, now: Moment) -> Text fails Refused {
   match move {
     :route(draft) => listing(@new_paper(0, 0, user, draft).stops().map(it => it.1))
@@ -437,6 +449,10 @@ pub fn Model.answer(edit self, user: Text, move: Move, now: Moment) -> Text fail
       listing(own.map(paper => "{paper.label()} {paper.status} {paper.summary()}"))
     }
     :conditions(after) => listing(@current(after).flat_map(paper => @condition_lines(user, paper)))
+    :sealed(after) => {
+      later = @proposals.filter(papers => papers[0].number > after)
+      listing(later.flat_map(papers => sealed_lines(user, papers)))
+    }
     :away(name) | :back(name) => {
       is_over = @superiors(name).has(user) and not @is_deputy(user, name)
       need(user == name or is_over, "not_superior")
