@@ -1,42 +1,59 @@
-// What it means for a listing to hold one page of the circulars.
-import ./state { EditionKey }
+// What it means for a listing to hold one page of the circulars, or of the proposals.
 
 pub const page_size = 100
 
 // Whether these are the first `page_size` keys that belong in a listing, or else all of them.
-pub spec fn is_page(keys: [EditionKey], belongs: fn(EditionKey) -> Bool) -> Bool {
-  keys.size <= page_size
+pub spec fn is_page<K: Copy + Ordered>(keys: [K], belongs: fn(K) -> Bool) -> Bool {
+  are_first(page_size, keys, belongs)
+}
+
+// Whether these are all the keys that belong, in order.
+pub spec fn are_all<K: Copy + Ordered>(keys: [K], belongs: fn(K) -> Bool) -> Bool {
+  are_rising(keys) and every key: K { keys.has(key) == belongs(key) }
+}
+
+spec fn are_first<K: Copy + Ordered>(limit: Int, keys: [K], belongs: fn(K) -> Bool) -> Bool {
+  keys.size <= limit
     and are_rising(keys)
     and (every key in keys { belongs(key) })
-    and every key: EditionKey {
+    and every key: K {
       if belongs(key) {
-        keys.has(key) or (keys.size == page_size and keys[page_size - 1] < key)
+        keys.has(key) or (keys.size == limit and keys.last() is some(last) and last < key)
       }
     }
 }
 
-pub spec fn are_rising(keys: [EditionKey]) -> Bool {
+pub spec fn are_rising<K: Copy + Ordered>(keys: [K]) -> Bool {
   every i in 0..keys.size {
     every j in 0..i { keys[j] < keys[i] }
   }
 }
 
-pub proof fn page_is_unique(a: [EditionKey], b: [EditionKey], belongs: fn(EditionKey) -> Bool) {
+pub proof fn page_is_unique<K: Copy + Ordered>(a: [K], b: [K], belongs: fn(K) -> Bool) {
   require is_page(a, belongs), is_page(b, belongs)
   claim a == b
 
-  starts_agree(a, b, belongs, min(a.size, b.size))
+  starts_agree(page_size, a, b, belongs, min(a.size, b.size))
 }
 
-proof fn starts_agree(
-  a: [EditionKey],
-  b: [EditionKey],
-  belongs: fn(EditionKey) -> Bool,
+pub proof fn whole_is_unique<K: Copy + Ordered>(a: [K], b: [K], belongs: fn(K) -> Bool) {
+  require are_all(a, belongs), are_all(b, belongs)
+  claim a == b
+
+  starts_agree(max(a.size, b.size), a, b, belongs, min(a.size, b.size))
+}
+
+proof fn starts_agree<K: Copy + Ordered>(
+  limit: Int,
+  a: [K],
+  b: [K],
+  belongs: fn(K) -> Bool,
   count: Int,
 ) {
-  require is_page(a, belongs), is_page(b, belongs), 0 <= count <= min(a.size, b.size)
+  require are_first(limit, a, belongs), are_first(limit, b, belongs)
+  require 0 <= count <= min(a.size, b.size)
   decreases count
   claim every i in 0..count { a[i] == b[i] }
 
-  if count > 0 { starts_agree(a, b, belongs, count - 1) }
+  if count > 0 { starts_agree(limit, a, b, belongs, count - 1) }
 }

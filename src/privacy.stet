@@ -95,7 +95,8 @@ pub proof fn queries_keep_secrets(a: State, b: State, chart: Chart, user: Name, 
     :inbox(after) => queries.inboxes_agree(a, b, chart, user, after)
     :mine(after) => queries.own_lists_agree(a, b, user, after)
     :conditions(after) => queries.conditions_agree(a, b, chart, user, after)
-    :route(_, _) | :sealed(_) | :absent => {}
+    :sealed(after) => queries.sealed_lists_agree(a, b, user, after)
+    :route(_, _) | :absent => {}
   }
 }
 

@@ -44,6 +44,12 @@ pub CircularIndexes is store.Indexes<EditionKey, Circular> {
       @unsettled_for.has(name) == ((old @unsettled_for).has(name) or sheet.may_concern(name))
     }
 
+    claim every name: Name {
+      @sealed_by.has(name)
+        == ((old @sealed_by).has(name)
+          or any seal in sheet.seals { seal.giver == name or seal.holder == name })
+    }
+
     if not sheet.is_superseded { @current_by.add(sheet.author) }
     stops = sheet.route.stops()
     for at, stop in stops {
@@ -65,7 +71,13 @@ pub CircularIndexes is store.Indexes<EditionKey, Circular> {
 
     if sheet.needs_author() { @turn_of.add(sheet.author) }
     if sheet.may_concern(sheet.author) { @unsettled_for.add(sheet.author) }
-    for seal in sheet.seals {
+    for at, seal in sheet.seals {
+      invariant every name: Name {
+        @sealed_by.has(name)
+          == ((old @sealed_by).has(name)
+            or sheet.seals[..at].any(it => it.giver == name or it.holder == name))
+      }
+
       @sealed_by.add(seal.giver)
       if seal.holder != seal.giver { @sealed_by.add(seal.holder) }
     }

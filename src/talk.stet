@@ -6,6 +6,7 @@ import server/auth_throttle
 import server/config
 import server/listener
 import server/rules
+import server/saved_state
 import ./chart { Chart }
 import ./commands
 import ./protocol
@@ -100,6 +101,9 @@ fn read_body(edit connection: listener.Connection) -> List<u8> {
 fn respond(chart: Chart, user: Name, line: [u8], body: [u8]) -> Text {
   claim before queries.run(_, _, name, _) { name == user }
   claim before commands.run(_, _, name, _, _) { name == user }
+
+  // A request that only reads saves nothing, not even an opening.
+  claim if queries.run called { saved_state.Database.change never called }
 
   match protocol.parse(line, body) {
     :query(query) => replies.listing(queries.run(database.state(), chart, user, query))

@@ -112,3 +112,26 @@ pub proof fn conditions_agree(a: State, b: State, chart: Chart, user: Name, afte
     prove every key in left { identical(a.circulars.row(key), b.circulars.row(key)) }
   }
 }
+
+pub proof fn sealed_lists_agree(a: State, b: State, user: Name, after: Int) {
+  require show_the_same(a, b, user)
+  claim if sealed(a, user, after) returns one and sealed(b, user, after) returns other {
+    one == other
+  }
+
+  prove every key: SealKey { sees_own_seal(a, user, key) == sees_own_seal(b, user, key) }
+  prove every proposal: Number {
+    sees_own_seal_on(a, user, proposal) == sees_own_seal_on(b, user, proposal)
+  }
+
+  if sealed_proposals(a, user, after) returns page
+      and sealed_proposals(b, user, after) returns same {
+    pages.page_is_unique(page, same, it => it > after and sees_own_seal_on(a, user, it))
+    if own_seals(a, user, after) returns left and own_seals(b, user, after) returns right {
+      pages.whole_is_unique(left, right, key => page.has(key.0) and sees_own_seal(a, user, key))
+      prove every key in left {
+        if sealed_line(a, key) returns x and sealed_line(b, key) returns y { x == y }
+      }
+    }
+  }
+}
