@@ -120,9 +120,6 @@ pub proof fn sealed_lists_agree(a: State, b: State, user: Name, after: Int) {
   }
 
   prove every key: SealKey { sees_own_seal(a, user, key) == sees_own_seal(b, user, key) }
-  prove every proposal: Number {
-    sees_own_seal_on(a, user, proposal) == sees_own_seal_on(b, user, proposal)
-  }
 
   if sealed_proposals(a, user, after) returns page
       and sealed_proposals(b, user, after) returns same {
