@@ -166,6 +166,31 @@ def keep_the_most_objectors():
     assert stops == [f"stop 1 consultant head{i} departments=d{i} due" for i in range(100)]
 
 
+def list_the_most_seals():
+    """All 100 revisions of 101 proposals are returned, by many connections at the same time."""
+
+    def return_every_revision(name):
+        author, approver = Client(name), Client("社長")
+        wording = f"{2**63 - 1} - {LONGEST_PHRASE}\nRed.\n."
+        number = int(author.ask(f"SUBMIT {wording}").split()[1].removesuffix(".1"))
+        for revision in range(1, 101):
+            edition = f"{number}.{revision}"
+            approver.listing(f"OPEN {edition}")
+            approver.expect(f"RETURN {edition} No", f"OK {edition} returned")
+            if revision < 100:
+                assert author.ask(f"REVISE {edition} {wording}").startswith("OK")
+        return number
+
+    with ThreadPoolExecutor(51) as pool:
+        numbers = sorted(pool.map(return_every_revision, HEADS + ["田中"]))
+
+    for after, page in [(numbers[0] - 1, numbers[:100]), (numbers[99], numbers[100:])]:
+        lines = Client("社長").listing(f"SEALED {after}")
+        editions = [f"{number}.{revision}" for number in page for revision in range(1, 101)]
+        assert [line.split()[0] for line in lines] == editions
+        assert all(line.endswith(f" cost={2**63 - 1} title={LONGEST_PHRASE}") for line in lines)
+
+
 assert launch({"people": [{"name": "a", "boss": "a"}]}).wait(20) == 2
 
 with Server():
@@ -180,5 +205,6 @@ with Server() as server:
     use_up_a_quota()
     send_the_most_lines()
     keep_the_most_objectors()
+    list_the_most_seals()
     server.terminate()
     assert server.wait(20) == 0
