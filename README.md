@@ -49,6 +49,7 @@ A request is a line of UTF-8. `7` is a proposal, and `7.2` is its second revisio
 | `CLEAR 7.1 name`, `REFUSE 7.1 name reason` | Its keeper or their deputy answers the report, which makes it `cleared`, or `outstanding` again |
 | `WAIVE 7.1 name reason` | Its keeper, in person, makes an unsettled condition `waived` |
 | `CONDITIONS` | Lists the unsettled conditions on your proposals, and those that you keep. It pages as INBOX does, by 100 whole proposals |
+| `SEALED` | Lists the seals that you gave, and those that a deputy gave for you. It pages as CONDITIONS does |
 | `SHOW 7`, `SHOW 7.1` | Shows the circular, or an earlier revision's |
 | `AWAY`, `BACK`, `AWAY name`, `BACK name` | Begin and end your absence, or a subordinate's |
 | `ABSENT` | Lists who is away |
@@ -89,6 +90,14 @@ An INBOX line for anything but a seal says what to do. It's `todo=report` for an
     7.2 from=tanaka todo=report cost=500000 title=Laptops
     7.2 ueda outstanding from=tanaka condition=Encrypt them
 
+## What you've sealed
+SEALED has a line for each seal that you gave, in person or as a deputy, and for each that a deputy gave for you. Every verdict counts, and so do void seals. Lines go by proposal and then by revision, and give that revision's status today, its author, its cost and its title:
+
+    7.1 superseded from=tanaka seal=returned by=ueda at=2027-03-01T09:00:00Z cost=750000 title=Three laptops
+    7.2 approved from=tanaka seal=agreed by=ono for=ueda away_by=kato at=2027-03-02T02:00:00Z cost=500000 title=Laptops
+
+While you're a proposal's approver and its current revision lacks a consent, the whole proposal is hidden from you, here as in SHOW. Your seals on its earlier revisions come back once everyone has consented, it's withdrawn, or a revision gives it another approver.
+
 ## What's proved
 **Requests** ([src/talk.stet](src/talk.stet), [src/commands.stet](src/commands.stet))
 - Each request runs as the person whose token was accepted on its connection, and who is in the chart.
@@ -100,6 +109,7 @@ An INBOX line for anything but a seal says what to do. It's `todo=report` for an
 - A department in the chart is affected exactly if the author names it, the cost makes it compulsory, or a stop that lists it has a return or a condition on any earlier revision of that proposal.
 - Nobody gains the right to act for another by a request of their own.
 - A request is refused as `stale` only if the revision that it names has been replaced.
+- SHOW, SEALED and the other listings save nothing, so they don't count as opening anything.
 
 **Circulars** ([src/circular.stet](src/circular.stet))
 - The author has no stop and no seal on their own proposal, even as a deputy.
@@ -111,6 +121,11 @@ An INBOX line for anything but a seal says what to do. It's `todo=report` for an
 - Only its keeper, or their deputy while they're away, settles a condition, and never the author. A settled condition never changes again.
 - A follow-up is accepted exactly when the table of requests allows it from that person in that state, a report is at most the tenth, and the sender of an answer has opened it for that keeper since the report. The reply to that opening had a line for every follow-up so far.
 - A condition begins outstanding, and changes only by a follow-up that names it. That's saved with its sender, whom they acted for, who declared the absence, and its evidence or reason.
+
+**SEALED** ([src/queries.stet](src/queries.stet))
+- Each line stands for one saved seal, given by the person who asks or in their name. They go by proposal and then by revision, and no seal is listed twice.
+- A page has every such seal that's on a revision they may see, for the next 100 proposals that have one.
+- A seal is hidden from its giver exactly while they're that proposal's waiting approver. That the same goes for the person whom a deputy acted for is only tested.
 
 **Routes and the chart** ([src/route.stet](src/route.stet), [src/chart.stet](src/chart.stet))
 - Limits, deputies and bosses are those that the chart's file lists.
@@ -136,7 +151,7 @@ An INBOX line for anything but a seal says what to do. It's `todo=report` for an
 - They take the word of Stet's libraries for the store and for whose token is whose. They hold of data that this server wrote, and not of a folder that was edited by hand.
 - Privacy is proved of one request at a time.
 
-**Only tested:** parsing, the layout of replies (including how a seal or a follow-up is printed), which refusal a follow-up gets, that the lines which are shown and hashed hold the whole wording, that INBOX and CONDITIONS leave nothing out, that any request but a seal or a follow-up is accepted when it should be, that a repeat changes nothing, who is listed as away and who may mark them, refusing a bad chart, the fingerprint's hash, the limits on sizes and time, and surviving races, crashes and a full disk. [src/games.tests](src/games.tests) plays random games, with several proposals and changing charts, and compares each reply with a plain model's. [test/run.py](test/run.py) runs the largest sizes through the built server.
+**Only tested:** parsing, the layout of replies (including how a seal, a follow-up or a line of SEALED is printed), which refusal a follow-up gets, that the lines which are shown and hashed hold the whole wording, that INBOX and CONDITIONS leave nothing out, that any request but a seal or a follow-up is accepted when it should be, that a repeat changes nothing, who is listed as away and who may mark them, refusing a bad chart, the fingerprint's hash, the limits on sizes and time, and surviving races, crashes and a full disk. [src/games.tests](src/games.tests) plays random games, with several proposals and changing charts, and compares each reply with a plain model's. [test/run.py](test/run.py) runs the largest sizes through the built server.
 
 ## The code
 `talk` handles a connection, `protocol` parses its requests, and `commands`, `queries` and `replies` answer them. `chart`, `route`, `wording`, `circular` (with its part `conditions`) and `attendance` have the rules, and `state` has the saved tables. `pages` says what a page of a listing is, `privacy` states what a reply may depend on, and src/proofs has lemmas. [NOTES.md](NOTES.md) lists the rules that must always hold, and the smaller ones.
