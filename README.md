@@ -103,7 +103,7 @@ While you're a proposal's approver and its current revision lacks a consent, the
 - Each request runs as the person whose token was accepted on its connection, and who is in the chart.
 - A seal comes only from a request to seal that revision, and bears that person's name, whom they acted for, their verdict and remark, and the circular's fingerprint.
 - A deputy's seal also records who sent the `AWAY` that began the absence then in force. One given in person records nobody.
-- A seal is accepted exactly when the proposal is circulating, every earlier step has agreed, the stop has no seal yet, the giver has opened it for that stop, and the verdict suits the stop. The giver is the stop's holder, or their deputy while they're away. An approval or a rejection also has to be within the holder's limit in today's chart.
+- A seal is accepted exactly when the proposal is circulating, every earlier step has agreed, the stop has no seal yet, the giver has opened it for that stop, and the verdict suits the stop. The giver is the stop's holder, or their deputy while they're away. An approval or a rejection also has to be within the holder's limit in today's chart. Finding the stop that a deputy opened it for is only tested.
 - An opening is recorded only for the person who asked, and the reply then shows that circular's saved wording.
 - Only its author begins, replaces or withdraws a circular. A new or revised one has the wording that they sent, no seals, and a route as described below.
 - A department in the chart is affected exactly if the author names it, the cost makes it compulsory, or a stop that lists it has a return or a condition on any earlier revision of that proposal.
@@ -119,13 +119,14 @@ While you're a proposal's approver and its current revision lacks a consent, the
 **Conditions** ([src/conditions.stet](src/conditions.stet), [src/commands.stet](src/commands.stet))
 - A revision has a condition of some name exactly if it's approved and that holder's seal on it set one. It's settled exactly if it has conditions and each is cleared or waived.
 - Only its keeper, or their deputy while they're away, settles a condition, and never the author. A settled condition never changes again.
-- A follow-up is accepted exactly when the table of requests allows it from that person in that state, a report is at most the tenth, and the sender of an answer has opened it for that keeper since the report. The reply to that opening had a line for every follow-up so far.
+- A follow-up (REPORT, CLEAR, REFUSE or WAIVE) is accepted exactly when the table of requests above allows it, with two more demands. A condition has at most 10 reports. CLEAR and REFUSE need the sender's own opening for that keeper, recorded since the report.
+- The reply to that opening had a line for every follow-up so far.
 - A condition begins outstanding, and changes only by a follow-up that names it. That's saved with its sender, whom they acted for, who declared the absence, and its evidence or reason.
 
 **SEALED** ([src/queries.stet](src/queries.stet))
-- Each line stands for one saved seal, given by the person who asks or in their name. They go by proposal and then by revision, and no seal is listed twice.
+- Each line stands for one saved seal, given by the person who asks or in their name. Lines go by proposal and then by revision, and no seal is listed twice. That a line has that seal's own details, such as its verdict, time and title, is only tested.
 - A page has every such seal that's on a revision they may see, for the next 100 proposals that have one.
-- A seal is hidden from its giver exactly while they're that proposal's waiting approver. That the same goes for the person whom a deputy acted for is only tested.
+- A seal is hidden from its giver exactly while they're the proposal's *waiting approver*: they're to decide its current revision, which lacks a consent and isn't withdrawn. That the same goes for the person whom a deputy acted for is only tested.
 
 **Routes and the chart** ([src/route.stet](src/route.stet), [src/chart.stet](src/chart.stet))
 - Limits, deputies and bosses are those that the chart's file lists.
@@ -141,17 +142,28 @@ While you're a proposal's approver and its current revision lacks a consent, the
 **Privacy** ([src/privacy.stet](src/privacy.stet))
 - No reply or refusal depends on a revision that its reader may not see ([NOTES.md](NOTES.md) says who may), whether on its wording, cost, route, seals or follow-ups, or on its being there. There are three exceptions:
   - A deputy learns the number and author of what they could open now, and whether it's for a seal or a report, and may open it. That the reply to this request gives away nothing else is only tested.
-  - Whoever saw an earlier revision can tell that it has been replaced. If they lose sight of it, they can also tell that they're the new approver, and when it comes back into view, that this has ended or the proposal is withdrawn.
+  - Whoever saw an earlier revision can tell that it has been replaced. It's hidden from them while they're the waiting approver, so they can also tell when that wait begins and ends.
   - Proposals are numbered in one sequence.
-- In particular, a proposal makes no other difference to its approver while a consent is missing, unless it's withdrawn. Nor does it, even then, to someone whom no revision has reached, who has opened none, and who can stand in for nobody on its route but that approver.
+- Apart from those, a proposal makes no difference to any reply that its waiting approver gets.
+- Nor does it to an outsider, even once it's withdrawn. That's anyone but the author whom no revision has reached, who has opened none, and who can stand in for nobody on its route except an approver whom it hasn't reached.
 
 **Where the proofs stop**
 - They begin at a parsed request and a decoded chart, and end at the reply's text or lines. They say nothing of timing, or of a request that panics.
 - They know a person only by name, so someone whose name changes in the chart is another person.
 - They take the word of Stet's libraries for the store and for whose token is whose. They hold of data that this server wrote, and not of a folder that was edited by hand.
+- They go by the openings, withdrawals and absences that are on record. That an accepted OPEN, WITHDRAW, AWAY or BACK changes that record is only tested. So it isn't proved, for example, that BACK ends a deputy's right to seal.
 - Privacy is proved of one request at a time.
 
-**Only tested:** parsing, the layout of replies (including how a seal, a follow-up or a line of SEALED is printed), which refusal a follow-up gets, that the lines which are shown and hashed hold the whole wording, that INBOX and CONDITIONS leave nothing out, that any request but a seal or a follow-up is accepted when it should be, that a repeat changes nothing, who is listed as away and who may mark them, refusing a bad chart, the fingerprint's hash, the limits on sizes and time, and surviving races, crashes and a full disk. [src/games.tests](src/games.tests) plays random games, with several proposals and changing charts, and compares each reply with a plain model's. [test/run.py](test/run.py) runs the largest sizes through the built server.
+**Also only tested**
+- Parsing, refusing a bad chart, and the limits on sizes and time.
+- How replies are printed, including seals and follow-ups, and which refusal a follow-up gets.
+- The fingerprint's hash, and that the lines which are shown and hashed hold the whole wording.
+- That INBOX and CONDITIONS leave nothing out.
+- That any request but a seal or a follow-up is accepted when it should be, and that a repeat changes nothing.
+- Who is listed as away, and who may mark them.
+- Surviving races, crashes and a full disk.
+
+[src/games.tests](src/games.tests) plays random games, with several proposals and changing charts, and compares each reply with a plain model's. [test/run.py](test/run.py) runs the largest sizes through the built server.
 
 ## The code
 `talk` handles a connection, `protocol` parses its requests, and `commands`, `queries` and `replies` answer them. `chart`, `route`, `wording`, `circular` (with its part `conditions`) and `attendance` have the rules, and `state` has the saved tables. `pages` says what a page of a listing is, `privacy` states what a reply may depend on, and src/proofs has lemmas. [NOTES.md](NOTES.md) lists the rules that must always hold, and the smaller ones.
