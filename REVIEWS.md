@@ -26,3 +26,26 @@ These were also seen, and an earlier ticket has accepted them:
 - An author marks an objecting subordinate away, and a deputy agrees instead. That seal now shows in the subordinate's SEALED.
 - A deputy reads 1.1 for a manager, and approves the same text as 1.2 for the approver.
 - Finance never reads its own head's proposal, and a former head still seals for a department.
+
+## 2027-01-08, a second look (9d20d4c)
+**No bug was found.** The four questions above are still open.
+
+### What was tried
+It's what the review above didn't try, and all of it went through the built server.
+- **Upgrades:** one folder went through four older builds and then this one, with 2,500 random moves on each, once with clean stops and once with kills. No circular changed, except to gain its `condition` lines. SEALED matched SHOW on 2,830 lines, apart from question 1. The three builds from before conditions refuse today's folder and leave its circulars intact, and the one from before SEALED shares it safely.
+- **A failing disk:** syncs and writes that fail once, repeatedly or for good, and a sync that takes 35 s. Every `OK` survived a kill, and no `ERR down` was saved. When three callers retried the same approvals through failing syncs, neither `ERR sealed` nor MINE ever told of one that was then lost.
+- **Stopping under load:** 12 kills aimed at the journal's rewrite, five handovers by `STET_TAKE_OVER`, and six other signals. None lost a confirmed change.
+- **Connections:** 300 requests sent at once were all answered, whether a half-close, QUIT, junk or an overlong line came next. So was a request sent a byte at a time. A silent connection is closed after 60 s, or 30 minutes once it's signed in, and a SUBMIT begun in the 29th minute still finishes. With 5,000 silent strangers connected, a new sign-in took 5 s.
+- **Settings:** empty, repeated and badly separated tokens are refused at startup, and near misses at LOGIN. A chart is refused if it's in Shift JIS, is there twice, or has a limit such as `1e5` or `"100000"`. A byte order mark, names such as 𠮷田, and a limit above 2^53 work.
+- **Sizes:** one proposal with 100 seals on each of 100 revisions, all with the longest remark. Its SHOW is 11.6 MB and took 0.06 s. With 99 readers opening it at once, memory peaked at 1.3 GB, against 23 MB after a restart. A page of SEALED over 100 proposals, with 10 revisions of 100 seals each, took 0.12 s. A chart of 50,000 people and a route through 800 departments caused no delay.
+
+Not tried: that page with 100 revisions each, a clock that goes back, and a machine that's short of memory.
+
+### For the owner to decide
+Each was seen and could hurt a user. None counts as a bug: 5 to 7 follow rules in NOTES.md, 8 needs damage from outside, and 9 is the system's limit.
+
+5. **Should renaming a department release its objections?** tanaka submits `80000 legal Chairs`, and hara returns it. The server restarts with `legal` renamed `compliance`, still under hara. tanaka revises it with `80000 - Chairs`, and suzuki alone makes it `approved`. hara's `SHOW 1` is `not_found`, though suzuki does see the void return. README.md warns against renaming a person, but not a department.
+6. **Should a keeper be told when a deputy clears their condition?** mori submits `80000 sales Chairs`, sato says `AGREE 1.1 IF Get quotes`, and kato approves. mori, the author, says `AWAY sato` and `REPORT 1.1 sato Done`. ito opens it for sato and clears it, and mori says `BACK sato`. sato's INBOX, CONDITIONS and ABSENT are now empty, and in SEALED only the status has changed. Only SHOW has `by=ito for=sato away_by=mori`. A ticket accepted this for seals, but those now show in SEALED, and follow-ups don't.
+7. **Should an author be told that a reader has left?** tanaka submits `500000 it`, and suzuki agrees. The server restarts without ueda, and with ono as the head of `it`. Only a revision can move it on, but it's in neither tanaka's inbox nor ono's. MINE says `circulating`, and SHOW has ueda's stop as `due`.
+8. **Should README.md warn about a journal that's cut short after a crash?** After 50 approvals and a kill, `state.1` was cut in half, as an interrupted copy would leave it. The server started with 23 approvals, and gave the number 24 to a new proposal. Its log said only that a few bytes "weren't complete lines". The same cut after a clean stop is refused.
+9. **Is about 3,000 people enough?** Every token has to be in the one variable TOKENS, which Linux limits to 128 KiB. With 8-letter names and README.md's 32-digit tokens, the server starts with 3,000 people. With 3,200 it can't be launched ("Argument list too long"). README.md doesn't give this limit.
