@@ -12,6 +12,7 @@
 //   └ hara, head of legal
 import json
 import ./chart { Chart, ChartFile }
+import ./terms { Name }
 
 pub const chart_json: Str = embed "../example/chart.json"
 
@@ -25,4 +26,20 @@ pub fn example_file() -> ChartFile {
 
 pub fn example_chart() -> Chart {
   Chart(example_file()) catch _ { panic("the example chart is valid") }
+}
+
+// The leaver's boss takes over their people, and their departments too if there's no new head.
+pub fn without(take file: ChartFile, leaver: Str, new_head: Name? = none) -> ChartFile {
+  heir = file.people.first_where(it => it.name == leaver)?.boss else return file
+  file.people.retain(it => it.name != leaver)
+  for edit person in file.people {
+    if person.boss is some(boss) and boss == leaver { person.boss = heir }
+    person.deputies.retain(name => name != leaver)
+  }
+
+  for edit department in file.departments {
+    if department.head == leaver { department.head = new_head else heir }
+  }
+
+  file
 }

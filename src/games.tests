@@ -4,7 +4,7 @@ import random { Rng }
 import server/saved_state
 import ./chart { Chart, ChartFile }
 import ./commands
-import ./company { example_file, people }
+import ./company { example_file, people, without }
 import ./model { Deed, Draft, Model, Move, Paper, Verdict }
 import ./protocol { Command }
 import ./queries
@@ -165,22 +165,6 @@ fn reshuffled(edit rng: Rng, take file: ChartFile, share: F64) -> ChartFile {
       department.head = pick(edit rng, names)
       department.consulted_from = amounts.get(rng.below(amounts.size * 3))
     }
-  }
-
-  file
-}
-
-// The leaver's boss takes over their people and their departments.
-fn without(take file: ChartFile, leaver: Text) -> ChartFile {
-  heir = file.people.first_where(it => it.name == leaver)?.boss else return file
-  file.people.retain(it => it.name != leaver)
-  for edit person in file.people {
-    if person.boss is some(boss) and boss == leaver { person.boss = heir }
-    person.deputies.retain(name => name != leaver)
-  }
-
-  for edit department in file.departments {
-    if department.head == leaver { department.head = heir }
   }
 
   file

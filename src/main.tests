@@ -1,4 +1,5 @@
 // These tests run the real main on a simulated network, disk and clock.
+import json
 import tasks
 import server/scenarios { close, power_loss, set_disk_fault, start, wait, write_bytes, write_file }
 import ./company
@@ -1239,6 +1240,60 @@ test "proposals that are hidden from a reader who became their approver take no 
   })
 }
 
+// ## When people leave
+
+fn chart_without(leavers: [Str]) -> ChartFile {
+  var file = company.example_file()
+  for leaver in leavers { file = company.without(file, leaver, new_head: "ono") }
+
+  file
+}
+
+fn restart_with(file: ChartFile) {
+  write_file("chart.json", json.encode(file))
+  start([])
+}
+
+// Anyone else who had left is back.
+fn restart_without(leavers: [Str]) { restart_with(chart_without(leavers)) }
+
+test "a proposal that needs a leaver's seal is in its author's inbox, and others can still seal" {
+  with_server(() => {
+    submit_laptops()
+    expect stamp("suzuki", "AGREE 1.1") == "OK 1.1 circulating"
+    shown = ask("tanaka", "SHOW 1")
+    restart_without(["ueda"])
+    expect ask("tanaka", "INBOX")
+      == "OK 1\n1.1 from=tanaka todo=revise left=ueda cost=500000 title=Laptops"
+    expect ask("tanaka", "SHOW 1") == shown
+    expect ask("hara", "INBOX") == "OK 1\n1.1 from=tanaka cost=500000 title=Laptops"
+    expect stamp("hara", "AGREE 1.1") == "OK 1.1 circulating"
+
+    expect stops_after_revising(1, "500000 it,legal").contains("2 consultant ono departments=it")
+    expect ask("tanaka", "INBOX") == "OK 0"
+  })
+}
+
+test "the inbox names just the leavers who haven't sealed, due or not, while it circulates" {
+  with_server(() => {
+    submit_laptops()
+    expect stamp("suzuki", "AGREE 1.1") == "OK 1.1 circulating"
+    restart_without(["suzuki"])
+    expect ask("tanaka", "INBOX") == "OK 0"
+    restart_without(["suzuki", "sato", "ueda"])
+    expect ask("tanaka", "INBOX")
+      == "OK 1\n1.1 from=tanaka todo=revise left=ueda,sato cost=500000 title=Laptops"
+    restart_without([])
+    expect ask("tanaka", "INBOX") == "OK 0"
+
+    restart_without(["ueda"])
+    expect stamp("hara", "RETURN 1.1 No contract") == "OK 1.1 returned"
+    expect ask("tanaka", "INBOX") == "OK 1\n1.1 from=tanaka todo=revise cost=500000 title=Laptops"
+    expect ask("tanaka", "WITHDRAW 1.1") == "OK 1.1 withdrawn"
+    expect ask("tanaka", "INBOX") == "OK 0"
+  })
+}
+
 // ## Older data
 
 // A build that didn't yet keep objections or record `away_by` wrote this folder. On 1.1, ono set a
@@ -1276,6 +1331,14 @@ test "seals that an older build saved are listed" {
     for name in ["ono", "abe"] {
       expect ask(name, "SEALED") == "OK 1\n1.1 superseded from=tanaka {given} cost=80000 title=Pens"
     }
+  })
+}
+
+test "a proposal that an older build saved goes to its author's inbox when its reader leaves" {
+  with_server(old_data, () => {
+    restart_without(["suzuki"])
+    expect ask("tanaka", "INBOX")
+      == "OK 1\n1.2 from=tanaka todo=revise left=suzuki cost=80000 title=Pens"
   })
 }
 
