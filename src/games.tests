@@ -90,7 +90,7 @@ fn Game.check_repeat(self, user: Name, command: Command) {
 fn Game.compare(edit self, user: Text, move: Move) {
   if not @model.employs(user) { return }  // They can't sign in.
   @now += 1s
-  reply = @ask_server(user, move) catch refusal { "ERR {refusal.name}" }
+  reply = @reply_to(user, move)
   expected = @model.answer(user, move, @now) catch refused { "ERR {refused.word}" }
   request = "{user}> {request_line(user, move)}"  // so that a failure shows it
   expect "{request}: {reply}" == "{request}: {expected}"
@@ -105,6 +105,21 @@ fn Game.compare_views(edit self, paper: Paper) {
     @compare(viewer, :conditions(0))
     @compare(viewer, :sealed(0))
     @compare(viewer, :show(paper.number, none))
+  }
+}
+
+// Returns what the server answers, or the name of its refusal.
+fn Game.reply_to(edit self, user: Name, move: Move) -> Text {
+  @ask_server(user, move) catch refusal { "ERR {refusal.name}" }
+}
+
+// Whatever the model says, an undecided proposal is in someone's inbox while its author works here.
+fn Game.check_nothing_stalls(edit self) {
+  inboxes = @model.chart.people.map(it => it.name).map(name => @reply_to(name, :inbox(0)))
+  for paper in @model.current() {
+    if paper.status is "circulating" | "returned" and @model.employs(paper.author) {
+      expect inboxes.any(inbox => inbox.contains("\n{paper.label()} "))
+    }
   }
 }
 
@@ -284,6 +299,7 @@ fn Game.take_turn(edit self) {
 
   @compare(name, :absent)
   @compare_views(paper)
+  @check_nothing_stalls()
 }
 
 // Half of the games begin with the example chart.

@@ -78,7 +78,7 @@ pub data Paper {
   followup_lines: List<Text> = [],
 }
 
-fn Paper.label(self) -> Text { "{@number}.{@revision}" }
+pub fn Paper.label(self) -> Text { "{@number}.{@revision}" }
 
 fn Paper.receipt(self) -> Text { "OK {@label()} {@status}" }
 

@@ -1,7 +1,7 @@
 // The requests that only read. Each returns the lines of a listing.
 part proofs/queries
 
-import ./attendance { Mandate }
+import ./attendance { in_person, Mandate }
 import ./chart { Chart }
 import ./circular { Circular }
 import ./pages { are_all, are_rising, is_page, page_size }
@@ -349,4 +349,11 @@ fn page_of(state: State, chart: Chart, listing: Listing, after: Int) -> List<Edi
   }
 
   found
+}
+
+// A circulating proposal that needs the seal of someone who has left is listed for its author.
+pub proof fn authors_hear_of_leavers(chart: Chart, sheet: Circular, leaver: Name) {
+  require sheet.status() is :circulating, sheet.route.has(leaver), not chart.has(leaver)
+  require every seal in sheet.seals { seal.holder != leaver }
+  claim Listing.inbox(in_person(sheet.author)).has(chart, sheet)
 }
