@@ -17,6 +17,7 @@
 11. No confirmed follow-up is lost or altered, and a settled condition stays settled.
 12. Each line of SEALED stands for one saved seal, given by the person who asks or in their name, and no seal is listed twice.
 13. SEALED changes nothing, and doesn't count as opening anything.
+14. A circulating proposal that needs a seal from someone who has left is always in its author's inbox.
 
 ## Other rules
 - A proposal that none of the author's superiors may approve is refused, so the person at the top of the chart can't submit one.

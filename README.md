@@ -90,6 +90,11 @@ An INBOX line for anything but a seal says what to do. It's `todo=report` for an
     7.2 from=tanaka todo=report cost=500000 title=Laptops
     7.2 ueda outstanding from=tanaka condition=Encrypt them
 
+## When someone leaves
+A route doesn't change with the chart, so a proposal that needs a leaver's seal has to be revised. It's in its author's INBOX while it circulates and any unsealed stop's holder isn't in the chart, even if that stop isn't due yet. Other readers can still seal it. `left` names those holders, in the circular's order:
+
+    7.2 from=tanaka todo=revise left=ueda,sato cost=500000 title=Laptops
+
 ## What you've sealed
 SEALED has a line for each seal that you gave, in person or as a deputy, and for each that a deputy gave for you. Every verdict counts, and so do void seals. Lines go by proposal and then by revision, and give that revision's status today, its author, its cost and its title:
 

@@ -468,8 +468,28 @@ pub fn Circular.seal(edit self, chart: Chart, mandate: Mandate, opinion: Opinion
 
 // ## What the author may do
 
-pub fn Circular.needs_author(self) -> Bool {
-  @status() is :returned or @has_condition(:outstanding)
+// Returns those whose seals it still needs but who aren't in the chart, in the route's order.
+pub fn Circular.leavers(self, chart: Chart) -> List<Name> {
+  claim every name: Name {
+    result.has(name)
+      == (@is_circulating()
+        and @route.has(name)
+        and not chart.has(name)
+        and not @is_sealed_for(name))
+  }
+
+  if @status() is not :circulating { return [] }
+  holders = @route.consulted.map(stop => stop.holder) + [@route.approver.holder]
+  holders.filter(name => not chart.has(name) and not @is_sealed_for(name))
+}
+
+pub fn Circular.needs_author(self, chart: Chart) -> Bool {
+  @status() is :returned or @has_condition(:outstanding) or not @leavers(chart).is_empty()
+}
+
+// Whether it would need its author under some chart.
+pub fn Circular.may_need_author(self) -> Bool {
+  @status() is :circulating | :returned or @has_condition(:outstanding)
 }
 
 fn Circular.check_undecided(self, user: Name) {

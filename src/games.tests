@@ -95,6 +95,7 @@ fn Game.compare(edit self, user: Text, move: Move) {
   request = "{user}> {request_line(user, move)}"  // so that a failure shows it
   expect "{request}: {reply}" == "{request}: {expected}"
   if reply.starts_with("ERR") { @events.add(reply) }
+  if reply.contains(" left=") { @events.add("a leaver's stop") }
 }
 
 fn Game.compare_views(edit self, paper: Paper) {
@@ -338,6 +339,7 @@ test "the server agrees with a plain model, in games that reach every ending and
     "an objector that's gone",
     "an approver's seal before a withdrawal",
     "a waiting approver's seal",
+    "a leaver's stop",
   ]
   for word in refusals.words() { wanted.push("ERR {word}") }
   for word in statuses.words() { wanted.push(word) }

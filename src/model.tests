@@ -386,6 +386,11 @@ fn Model.inbox_lines(self, user: Text, paper: Paper) -> List<Text> {
     return ["{paper.label()} from={user} todo=revise{ending}"]
   }
 
+  left = paper.stops().map(it => it.0).filter(it => not paper.verdicts.has(it) and not @employs(it))
+  if user == paper.author and paper.status == "circulating" and not left.is_empty() {
+    return ["{paper.label()} from={user} todo=revise left={commas(left)}{ending}"]
+  }
+
   if user == paper.author
       and paper.is_approved()
       and paper.conditions.any((_, it) => it.state == "outstanding") {

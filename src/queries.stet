@@ -94,14 +94,17 @@ fn first_page(lists: [List<(Number, Text)>]) -> List<Text> {
 
 // Returns each line with its proposal's number.
 fn inbox_lines(state: State, chart: Chart, mandate: Mandate, after: Int) -> List<(Number, Text)> {
-  page_of(state, chart, :inbox(mandate), after).map(key => (key.0, inbox_line(state, key, mandate)))
+  page_of(state, chart, :inbox(mandate), after)
+    .map(key => (key.0, inbox_line(state, chart, key, mandate)))
 }
 
-fn inbox_line(state: State, key: EditionKey, mandate: Mandate) -> Text {
+fn inbox_line(state: State, chart: Chart, key: EditionKey, mandate: Mandate) -> Text {
   sheet = state.circular_at(key)
   var line = "{sheet.edition.label()} from={sheet.author}"
   if mandate.actor != mandate.holder { line.add(" for={mandate.holder}") }
   match sheet.status() {
+    :circulating if mandate.actor == sheet.author =>
+      line.add(" todo=revise left={terms.list_word(sheet.leavers(chart))}")
     :returned => line.add(" todo=revise")
     :approved_with_conditions if mandate.actor == sheet.author => line.add(" todo=report")
     :approved_with_conditions => line.add(" todo=answer")
@@ -296,7 +299,7 @@ type Listing = inbox(Mandate) | conditions(Name)
 spec fn Listing.has(self, chart: Chart, sheet: Circular) -> Bool {
   match self {
     :inbox(mandate) =>
-      sheet.offers(chart, mandate.actor, mandate.holder) or is_authors_turn(sheet, mandate)
+      sheet.offers(chart, mandate.actor, mandate.holder) or is_authors_turn(chart, sheet, mandate)
     :conditions(user) => any seal in sheet.seals { sheet.concerns(chart, user, seal.holder) }
   }
 }
@@ -305,14 +308,14 @@ fn Listing.includes(self, chart: Chart, sheet: Circular) -> Bool {
   claim result == @has(chart, sheet)
 
   match self {
-    :inbox(mandate) => sheet.may_open(chart, mandate) or is_authors_turn(sheet, mandate)
+    :inbox(mandate) => sheet.may_open(chart, mandate) or is_authors_turn(chart, sheet, mandate)
     :conditions(user) => sheet.seals.any(seal => sheet.concerns(chart, user, seal.holder))
   }
 }
 
 // No deputy does an author's work.
-fn is_authors_turn(sheet: Circular, mandate: Mandate) -> Bool {
-  mandate.actor == sheet.author and mandate.holder == sheet.author and sheet.needs_author()
+fn is_authors_turn(chart: Chart, sheet: Circular, mandate: Mandate) -> Bool {
+  mandate.actor == sheet.author and mandate.holder == sheet.author and sheet.needs_author(chart)
 }
 
 spec fn is_listed(state: State, chart: Chart, listing: Listing, key: EditionKey) -> Bool {

@@ -37,7 +37,7 @@ pub CircularIndexes is store.Indexes<EditionKey, Circular> {
       @turn_of.has(name)
         == ((old @turn_of).has(name)
           or sheet.may_wait_for(name)
-          or (name == sheet.author and sheet.needs_author()))
+          or (name == sheet.author and sheet.may_need_author()))
     }
 
     claim every name: Name {
@@ -69,7 +69,7 @@ pub CircularIndexes is store.Indexes<EditionKey, Circular> {
       if sheet.may_concern(stop.holder) { @unsettled_for.add(stop.holder) }
     }
 
-    if sheet.needs_author() { @turn_of.add(sheet.author) }
+    if sheet.may_need_author() { @turn_of.add(sheet.author) }
     if sheet.may_concern(sheet.author) { @unsettled_for.add(sheet.author) }
     for at, seal in sheet.seals {
       invariant every name: Name {

@@ -74,7 +74,10 @@ proof fn inbox_lines_agree(a: State, b: State, chart: Chart, mandate: Mandate, a
       and page_of(b, chart, listing, after) returns right {
     pages.page_is_unique(left, right, key => key.0 > after and is_listed(a, chart, listing, key))
     prove every key in left {
-      if inbox_line(a, key, mandate) returns x and inbox_line(b, key, mandate) returns y { x == y }
+      if inbox_line(a, chart, key, mandate) returns x
+          and inbox_line(b, chart, key, mandate) returns y {
+        x == y
+      }
     } by {
       prove is_listed(a, chart, listing, key) and is_listed(b, chart, listing, key)
       state.current_is_shown(a, mandate.actor, key)
