@@ -1294,6 +1294,166 @@ test "the inbox names just the leavers who haven't sealed, due or not, while it 
   })
 }
 
+const settled: Str = "OK 1.1 approved_conditions_settled"
+
+// suzuki sets a condition and leaves, which makes sato the successor.
+fn strand_chairs() {
+  expect ask("tanaka", "SUBMIT 80000 - Chairs\nFour.\n.") == "OK 1.1 circulating"
+  expect stamp("suzuki", "APPROVE 1.1 IF Quotes") == unsettled
+  restart_without(["suzuki"])
+}
+
+// Makes this person tanaka's boss.
+fn promoted(take file: ChartFile, name: Text, limit: Int) -> ChartFile {
+  for edit person in file.people {
+    if person.name == "tanaka" { person.boss = name }
+    if person.name == name { person.limit = limit }
+  }
+
+  file
+}
+
+test "a successor answers a report, and sees the proposal only once they've opened it" {
+  with_server(() => {
+    strand_chairs()
+    expect ask("tanaka", "REPORT 1.1 suzuki Done") == unsettled
+    expect ask("sato", "INBOX") == "OK 1\n1.1 from=tanaka todo=answer"
+    expect ask("sato", "CONDITIONS") == "OK 0"
+    for request in ["SHOW 1", "CLEAR 1.1 suzuki", "REFUSE 1.1 suzuki No", "REPORT 1.1 suzuki Hm"] {
+      expect refusal("sato", request) == "not_found"
+    }
+
+    expect ask("mori", "INBOX") == "OK 0" and refusal("mori", "OPEN 1") == "not_found"
+    expect ask("sato", each("OPEN 1", "OPEN 1.1", "OPEN 1 FOR sato")).ends_with(" evidence=Done")
+    expect ask("sato", "INBOX") == "OK 1\n1.1 from=tanaka todo=answer cost=80000 title=Chairs"
+    expect ask("sato", "CONDITIONS") == "OK 1\n1.1 suzuki reported from=tanaka condition=Quotes"
+    expect refusal("sato", "APPROVE 1.1") == "ended"
+    expect ask("sato", "CLEAR 1.1 suzuki") == settled
+
+    start([])
+    shown = show("sato", "1")
+    expect shown.lines().filter(it => it.starts_with("stop "))
+      == ["stop 1 approver suzuki departments=- sealed"]
+    expect shown.ends_with("\nfollowup 1.1 suzuki cleared by=sato")
+    expect refusal("sato", "OPEN 1") == "ended"
+  })
+}
+
+test "a successor opens it with no report to waive a condition, unless its holder is back" {
+  with_server(() => {
+    strand_chairs()
+    waiver = "WAIVE 1.1 suzuki Not needed"
+    expect ask("sato", "INBOX") == "OK 0" and refusal("sato", waiver) == "not_found"
+    expect ask("sato", "OPEN 1").ends_with("\ncondition suzuki outstanding")
+    restart_without([])
+    expect refusal("sato", waiver) == "not_keeper"
+    restart_without(["suzuki"])
+    expect ask("sato", waiver) == settled
+  })
+}
+
+test "a successor's deputy opens it only for a report, and answers in the successor's name" {
+  with_server(() => {
+    strand_chairs()
+    expect ask("sato", "AWAY") == "OK"
+    expect refusal("ito", "OPEN 1 FOR sato") == "not_found"
+    expect ask("tanaka", "REPORT 1.1 suzuki Done") == unsettled
+    expect ask("ito", "INBOX") == "OK 1\n1.1 from=tanaka for=sato todo=answer"
+    expect ask("ito", "OPEN 1 FOR sato").starts_with("OK")
+    expect refusal("ito", "WAIVE 1.1 suzuki No need") == "not_keeper"
+    expect ask("ito", "CLEAR 1.1 suzuki") == settled
+    expect show("ito", "1").ends_with("\nfollowup 1.1 suzuki cleared by=ito for=sato away_by=sato")
+    expect refusal("sato", "SHOW 1") == "not_found"
+  })
+}
+
+test "the successor's limit has to cover the cost, and having been a deputy doesn't bar them" {
+  with_server(() => {
+    expect ask("tanaka", "SUBMIT 80000 - Chairs\nFour.\n.") == "OK 1.1 circulating"
+    expect ask("suzuki", "AWAY") == "OK"
+    expect ask("ito", "OPEN 1 FOR suzuki").starts_with("OK")
+    expect ask("ito", "APPROVE 1.1 IF Quotes") == unsettled
+
+    restart_with(promoted(chart_without(["suzuki"]), "ito", 79_999))
+    expect ask("tanaka", "REPORT 1.1 suzuki Done") == unsettled
+    expect ask("sato", "INBOX") == "OK 1\n1.1 from=tanaka todo=answer"
+    expect ask("ito", "INBOX") == "OK 0"
+
+    restart_with(promoted(chart_without(["suzuki"]), "ito", 80_000))
+    expect ask("sato", "INBOX") == "OK 0"
+    expect ask("ito", "INBOX") == "OK 1\n1.1 from=tanaka todo=answer cost=80000 title=Chairs"
+    expect refusal("ito", "CLEAR 1.1 suzuki") == "unopened"
+    expect stamp("ito", "CLEAR 1.1 suzuki") == settled
+    expect show("ito", "1").ends_with("\nfollowup 1.1 suzuki cleared by=ito")
+  })
+}
+
+test "a successor can also be another keeper's deputy, and opens it for each job" {
+  with_server(() => {
+    approve_laptops()
+    restart_with(promoted(chart_without(["hara", "sato"]), "ono", 500_000))
+    expect ask("ono", "OPEN 1").starts_with("OK") and ask("ueda", "AWAY") == "OK"
+    for name in ["hara", "ueda"] { expect ask("tanaka", "REPORT 1.1 {name} Done") == unsettled }
+
+    expect ask("ono", "OPEN 1 FOR ueda").starts_with("OK")
+    expect refusal("ono", "CLEAR 1.1 hara") == "unopened"
+    expect ask("ono", "REFUSE 1.1 ueda Do both") == unsettled
+    expect ask("tanaka", "REPORT 1.1 ueda Both are done") == unsettled
+
+    expect ask("ono", "OPEN 1").starts_with("OK")
+    expect refusal("ono", "CLEAR 1.1 ueda") == "unopened"
+    expect ask("ono", "OPEN 1 FOR ueda").starts_with("OK")
+    expect ask("ono", "CLEAR 1.1 hara") == unsettled and ask("ono", "CLEAR 1.1 ueda") == settled
+  })
+}
+
+test "a successor's pages mix several leavers' conditions with their own, and miss nothing" {
+  with_server(() => {
+    for (author, approver, first, last) in [
+      ("tanaka", "suzuki", 1, 102),
+      ("ito", "sato", 103, 150),
+      ("ueda", "mori", 151, 202),
+      ("tanaka", "suzuki", 203, 204),
+    ] {
+      _ = ask(author, "SUBMIT 5 - Pens\nRed.\n.\n".repeat(last - first + 1) + "QUIT")
+      stamp_all(approver, first, last, "APPROVE # IF Cheap")
+      reports = List.filled_by(last - first + 1, i => "REPORT {first + i}.1 {approver} Done")
+      expect not ask(author, reports.join("\n")).contains("ERR")
+    }
+
+    restart_without(["suzuki", "sato"])
+    for (request, after, count) in [
+      ("INBOX", 0, 100),
+      ("INBOX 100", 100, 100),
+      ("INBOX 200", 200, 4),
+    ] {
+      expect first_words(ask("mori", request))
+        == ["OK"] + List.filled_by(count, i => "{after + i + 1}.1")
+    }
+
+    // Those that mori hasn't opened take no place on a page of conditions.
+    for number in [2, 103, 204] { expect ask("mori", "OPEN {number}").starts_with("OK") }
+    expect first_words(ask("mori", "CONDITIONS"))
+      == ["OK", "2.1", "103.1"] + List.filled_by(52, i => "{i + 151}.1") + ["204.1"]
+  })
+}
+
+test "when a successor waives a condition as their deputy clears it, only one of them settles it" {
+  with_server(() => {
+    strand_chairs()
+    expect ask("tanaka", "REPORT 1.1 suzuki Done") == unsettled and ask("sato", "AWAY") == "OK"
+    for name in ["sato", "ito"] { expect ask(name, "OPEN 1 FOR sato").starts_with("OK") }
+    replies = simulate(
+      only: [],
+      () => tasks.all(
+        () => refusal("sato", "WAIVE 1.1 suzuki No need"),
+        () => refusal("ito", "CLEAR 1.1 suzuki"),
+      ),
+    )
+    expect [replies.0, replies.1].sorted() == [settled, "settled"]
+  })
+}
+
 // ## Older data
 
 // A build that didn't yet keep objections or record `away_by` wrote this folder. On 1.1, ono set a
@@ -1366,6 +1526,16 @@ test "conditions that an older build approved are outstanding, and can be settle
     expect stamp("ono", "CLEAR 1.1 ueda") == unsettled
     start([])
     expect ask("suzuki", "WAIVE 1.1 suzuki One will do") == "OK 1.1 approved_conditions_settled"
+  })
+}
+
+test "a condition that an older build approved goes to a successor" {
+  with_server(old_approvals, () => {
+    restart_without(["suzuki"])
+    expect ask("sato", "OPEN 1").starts_with("OK")
+    expect ask("sato", "CONDITIONS")
+      == "OK 1\n1.1 suzuki outstanding from=tanaka condition=Get two quotes"
+    expect ask("sato", "WAIVE 1.1 suzuki One will do") == unsettled
   })
 }
 
