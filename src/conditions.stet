@@ -85,6 +85,11 @@ pub spec fn Circular.is_keeper(self, chart: Chart, name: Name, condition: Name) 
 pub fn Circular.keeper_of(self, chart: Chart, condition: Name) -> Name? {
   claim every name: Name { (result == name) == @is_keeper(chart, name, condition) }
 
+  // Nobody's leaving strands it, so long as the author has a superior whose limit covers the cost.
+  claim if any name in chart.superiors(@author) { chart.may_approve(name, @cost) } {
+    result is some(keeper) and chart.has(keeper)
+  }
+
   if chart.has(condition) { return condition }
   if chart.has(@route.approver.holder) { @route.approver.holder } else { none }
 }

@@ -53,7 +53,7 @@ fn request_line(user: Text, move: Move) -> Text {
 
 type Game {
   rng: Rng,
-  staff: ChartFile,  // All who have worked here. The chart may leave one of them out.
+  staff: ChartFile,  // All who have worked here. The chart may leave some of them out.
   chart: Chart,
   model: Model,
   state: State = State {},
@@ -392,13 +392,44 @@ fn Game.follow_up(edit self, paper: Paper) {
   @compare(user, :follow_up(paper.number, revision, name, deed, "Remark {@rng.below(999)}"))
 }
 
+// The approver leaves, and so may the holder of each condition.
+fn Game.lose_keepers(edit self, paper: Paper) {
+  @change_chart()
+  leavers = paper.conditions.keys().filter(_ => @rng.chance(0.7)) + [paper.approver()]
+  for name in leavers { @model.chart = without(@model.chart, name) }
+
+  @chart = Chart(@model.chart)
+}
+
+// Whether they could waive it now, after trying to open it.
+fn Game.could_settle(self, user: Name, paper: Paper, condition: Text) -> Bool {
+  var trial = copy self
+  _ = trial.reply_to(user, :open(paper.number, none, none))
+  trial.reply_to(user, :follow_up(paper.number, paper.revision, condition, :waived, "No need"))
+    .starts_with("OK")
+}
+
+// Whoever the model names, just one person can settle each condition, so long as someone could
+// approve the proposal today.
+fn Game.check_conditions_can_be_settled(edit self, paper: Paper) {
+  if not paper.is_approved() { return }
+  route = @reply_to(paper.author, :route(Draft { ..paper.draft, departments: [] }))
+  for name, condition in paper.conditions {
+    if condition.is_settled() { continue }
+    count = @model.chart.people.count(person => @could_settle(person.name, paper, name))
+    expect count == 1 or (count == 0 and route == "ERR no_approver")
+  }
+}
+
 fn Game.take_followup_turn(edit self, paper: Paper) {
+  if @rng.chance(0.3) { @check_conditions_can_be_settled(paper) }
   name = pick(edit @rng, people)
-  match @rng.below(20) {
+  match @rng.below(21) {
     0 | 1 => @change_chart()
     2 | 3 => if @model.absences.has(name) { @compare(name, :back(name)) } else { @send_away(name) }
     4 | 5 => @compare(@rng.choice(paper.opened_for.keys()) else name, any_move(edit @rng, paper))
     6 => @compare(paper.author, any_move(edit @rng, paper))
+    7 => @lose_keepers(paper)
     else => @follow_up(paper)
   }
 

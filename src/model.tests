@@ -59,7 +59,7 @@ pub data Condition {
   readers: List<(Text, Text)> = [],  // Who has opened it since the last report, and for whom.
 }
 
-fn Condition.is_settled(self) -> Bool { @state is "cleared" | "waived" }
+pub fn Condition.is_settled(self) -> Bool { @state is "cleared" | "waived" }
 
 pub data Paper {
   number: Int,
