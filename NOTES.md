@@ -18,13 +18,17 @@
 12. Each line of SEALED stands for one saved seal, given by the person who asks or in their name, and no seal is listed twice.
 13. SEALED changes nothing, and doesn't count as opening anything.
 14. A circulating proposal that needs a seal from someone who has left is always in its author's inbox.
+15. Every unsettled condition has one keeper who can settle it, so long as its author has a superior whose limit covers the cost.
+16. Being a successor shows nobody a proposal's wording, cost or conditions until their opening is on record.
 
 ## Other rules
 - A proposal that none of the author's superiors may approve is refused, so the person at the top of the chart can't submit one.
 - One return stops the whole circular, including those who are reading in parallel. Only the approver can reject.
 - A condition counts as consent, and needn't be met before approval. The approver reads it, and the approval is recorded as conditional. From then on it's followed up until it's settled. An approval with no condition stays `approved`.
 - A condition's keeper is worked out from today's chart, so a holder who comes back takes it over again. A report that's waiting goes to the new keeper, and someone who has opened it for them since that report needn't open it again.
-- Opening for a report binds a deputy to that keeper's stop, for the whole revision. A deputy who has another stop on it can't open it, so their CLEAR or REFUSE of a report is `unopened`, and not `not_keeper`.
+- Opening for a report binds a deputy to that keeper, even a successor, for the whole revision. A deputy who has another stop on it can't open it, so their CLEAR or REFUSE of a report is `unopened`, and not `not_keeper`.
+- While someone is a successor, their plain OPEN is in their own name, and binds them to nothing. If they're also a keeper's deputy, that keeper's report needs `OPEN … FOR`. Neither opening counts for the other.
+- A former successor still sees what they opened. If they have no other part in it, their OPEN is `ended`.
 - A condition has at most 10 reports. Once the tenth is refused, or while the author isn't in the chart, an outstanding one can only be waived. It stays in the author's inbox until then.
 - Every revision is routed afresh and voids all seals, even one that lowers the cost or mends a typo.
 - An approved cost is final, so an overrun needs a new proposal.
@@ -32,7 +36,7 @@
 - The head of a department that has objected is whoever the chart names when the revision is made. While the department isn't in the chart, it's skipped.
 - An author may drop a department in a revision, unless it has objected or the cost makes it compulsory. Its earlier seal stays in view as `void`.
 - An approver who heads an affected department isn't consulted, and their decision speaks for it. Nor is an author who heads one, even if it objected under another head. So nobody in finance reads a proposal by its head, whatever the cost.
-- A revision is seen by its author, by those whose turn has come, and by a deputy who has opened it, for a seal or for a report. They also see the earlier revisions. To anyone else it doesn't exist.
+- A revision is seen by its author, by those whose turn has come, and by a deputy or a successor who has opened it. They also see the earlier revisions. To anyone else it doesn't exist.
 - Proposals are numbered in one sequence, so an author can tell how many others have been submitted.
 - The current approver sees no revision, not even one that they once read, while the current one lacks a consent. Once it's withdrawn, they see a revision if it or a later one had reached them, as any other reader does.
 - SEALED hides just what SHOW does. So a deputy still lists the seal that they gave on an earlier revision for an approver who is now waiting, though that approver doesn't.

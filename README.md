@@ -77,7 +77,7 @@ The fingerprint is the SHA-256 of the lines above it, each with its newline, so 
 A refusal is `ERR word explanation` ([src/refusal.stet](src/refusal.stet) lists them), and changes nothing. `ERR down` also saved nothing, and `ERR busy` means try again later. After `ERR unsure` or a lost reply, the change may have been saved. Anything but SUBMIT is safe to send again, and MINE shows whether that arrived. A REPORT that has been refused in the meantime would count as a new one. The server closes the connection after `unknown`, `too_long`, `unauthorized` and `busy`.
 
 ## Conditions
-Once a revision is approved, each condition on its seals is `outstanding`, even if an older build approved it. A condition is named by its stop's holder, who is its *keeper*. While they aren't in the chart, the holder of the approver's stop is, and with both gone it waits. Cleared and waived conditions are settled. When all are, the status is `approved_conditions_settled`.
+Once a revision is approved, each condition on its seals is `outstanding`, even if an older build approved it. A condition is named by its stop's holder, who is its *keeper*. While they aren't in the chart, the holder of the approver's stop is, and with both gone it's the [successor](#when-someone-leaves). Cleared and waived conditions are settled. When all are, the status is `approved_conditions_settled`.
 
 While a report awaits a keeper, they or their deputy can OPEN it as if their stop were due. CLEAR and REFUSE need such an opening, made since that report. After its seals, the circular lists each condition and then every follow-up:
 
@@ -94,6 +94,10 @@ An INBOX line for anything but a seal says what to do. It's `todo=report` for an
 A route doesn't change with the chart, so a proposal that needs a leaver's seal has to be revised. It's in its author's INBOX while it circulates and any unsealed stop's holder isn't in the chart, even if that stop isn't due yet. Other readers can still seal it. `left` names those holders, in the circular's order:
 
     7.2 from=tanaka todo=revise left=ueda,sato cost=500000 title=Laptops
+
+While a condition's holder and the approver are both out of the chart, its keeper is the *successor*: the author's nearest superior in today's chart whose limit covers the cost. With no such person, as when the author has left too, the condition waits until the chart gives it a keeper.
+
+A successor may OPEN the proposal whenever they keep an unsettled condition on it, reported or not. No earlier part in the circular bars them, and they gain no stop. If they couldn't see it before, they see it only once they've opened it. Until then, INBOX shows a waiting report without its cost or title, CONDITIONS leaves it out, and SHOW and follow-ups are `not_found`. Otherwise they're a keeper like any other. They act in their own name, and their deputy can answer a report while they're away.
 
 ## What you've sealed
 SEALED has a line for each seal that you gave, in person or as a deputy, and for each that a deputy gave for you. Every verdict counts, and so do void seals. Lines go by proposal and then by revision, and give that revision's status today, its author, its cost and its title:

@@ -141,6 +141,12 @@ pub fn Chart.superiors(self, name: Name) -> List<Name> {
   superiors
 }
 
+// Returns the author's nearest superior whose limit covers the cost.
+pub fn Chart.approver_for(self, author: Name, cost: Yen) -> Name? {
+  line = @superiors(author)
+  line.first_where(name => @may_approve(name, cost))
+}
+
 // If two places in a line had the same person, so would the next two, and the line would never end.
 proof fn line_never_repeats(chart: Chart, line: [Name], low: Int, high: Int) {
   require chart.is_line(line), 0 <= low < high < line.size

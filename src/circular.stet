@@ -22,7 +22,8 @@ pub table Verdict | is_consent: Bool {
 // The remark is the condition of a consent, or else the reason for withholding it.
 pub data Opinion { verdict: Verdict, remark: Phrase? = none }
 
-// The reader or the giver is the stop's holder, or else their deputy.
+// The reader or the giver is the stop's holder, or else their deputy. An opening's holder may also
+// be a successor, who needn't have a stop.
 pub data Opening { reader: Name, holder: Name }
 
 pub data Seal {
@@ -82,11 +83,17 @@ pub type Circular {
     }
   }
 
-  // So that an approver's deputy can't have read it earlier for another stop, nobody has two.
+  // So that an approver's deputy can't have read it earlier for another stop, nobody has two. A
+  // deputy has no stop of their own, so an opening in their own name, as a successor, is for none.
   // allow(slow-guard): a route is as long as the operator's chart makes it
   claim every opening in @openings {
-    (opening.reader == opening.holder or not @route.has(opening.reader))
-      and @openings.all(other => other.reader != opening.reader or other.holder == opening.holder)
+    if opening.reader != opening.holder {
+      not @route.has(opening.reader) and every other in @openings {
+        if other.reader == opening.reader {
+          other.holder == opening.holder or other.holder == other.reader
+        }
+      }
+    }
   }
 
   // allow(slow-guard): a route is as long as the operator's chart makes it
@@ -142,9 +149,12 @@ pub spec fn Circular.has_come_to(self, holder: Name) -> Bool {
 
 // The actor is neither the author nor bound to another stop.
 spec fn Circular.is_free_for(self, actor: Name, holder: Name) -> Bool {
-  actor != @author and (actor == holder or not @route.has(actor)) and every opening in @openings {
-    if opening.reader == actor { opening.holder == holder }
-  }
+  actor != @author
+    and if actor != holder {
+      not @route.has(actor) and every opening in @openings {
+        if opening.reader == actor { opening.holder == holder or opening.holder == actor }
+      }
+    }
 }
 
 // It's the holder's turn to seal, and the actor could take it.
@@ -158,6 +168,11 @@ pub spec fn Circular.awaits(self, actor: Name, holder: Name) -> Bool {
 // The actor could open it for the holder, to seal it or to answer a report.
 pub spec fn Circular.offers(self, chart: Chart, actor: Name, holder: Name) -> Bool {
   @awaits(actor, holder) or (@has_report_for(chart, holder) and @is_free_for(actor, holder))
+}
+
+// A successor needs no report, since they couldn't otherwise see a condition to waive it.
+pub spec fn Circular.opens_to(self, chart: Chart, actor: Name, holder: Name) -> Bool {
+  @offers(chart, actor, holder) or (actor == holder and @has_successor(chart, actor))
 }
 
 pub Circular is store.Row
@@ -319,7 +334,7 @@ pub spec fn Circular.keeps_waiting(self, name: Name) -> Bool {
     and not @all_have_agreed()
 }
 
-// A deputy sees it only by opening it, which leaves a record and binds them to that stop.
+// A deputy or a successor sees it only by opening it, which leaves a record.
 pub fn Circular.is_visible_to(self, name: Name) -> Bool {
   claim result == @admits(name)
 
@@ -349,48 +364,61 @@ pub fn may_see(viewer: Name, from_there_on: [Circular]) -> Bool {
 
 // ## Opening and sealing
 
-// Returns whose stop this person has opened it for, or else their own name.
+// Returns for whom this person has opened it as a deputy, or else their own name.
 pub fn Circular.holder_served_by(self, actor: Name) -> Name {
-  @openings.first_where(it => it.reader == actor)?.holder else actor
+  @openings.first_where(it => it.reader == actor and it.holder != actor)?.holder else actor
 }
 
 fn Circular.check_turn(self, actor: Name, holder: Name) {
   if @is_superseded { fail Refusal.stale }
   if actor == @author or holder == @author { fail Refusal.own }
-  if not @has_reached(holder) { fail Refusal.not_found }
+  if not (@has_reached(holder) or @openings.any(it => it.holder == holder)) {
+    fail Refusal.not_found
+  }
+
   if @is_sealed_for(holder) { fail Refusal.sealed }
   if @status() is not :circulating { fail Refusal.ended }
 }
 
 // Nobody opens it for two stops. Otherwise one person could give seals that are meant to be
 // independent, or read it early as a consultant and then decide it.
-fn Circular.check_may_open(self, chart: Chart, mandate: Mandate) {
+fn Circular.check_offered(self, chart: Chart, mandate: Mandate) {
   actor = mandate.actor
   holder = mandate.holder
   if not @has_report_for(chart, holder) { @check_turn(actor, holder) }
   if actor == @author { fail Refusal.own }
-  has_other_stop = (actor != holder and @route.has(actor))
-    or @openings.any(it => it.reader == actor and it.holder != holder)
-  if has_other_stop { fail Refusal.second_stop }
+  has_other_stop = @route.has(actor)
+    or @openings.any(it => it.reader == actor and it.holder != holder and it.holder != actor)
+  if actor != holder and has_other_stop { fail Refusal.second_stop }
 }
 
-pub fn Circular.may_open(self, chart: Chart, mandate: Mandate) -> Bool {
+pub fn Circular.is_offered(self, chart: Chart, mandate: Mandate) -> Bool {
   claim result == @offers(chart, mandate.actor, mandate.holder)
 
-  @check_may_open(chart, mandate) catch _ { return false }
+  @check_offered(chart, mandate) catch _ { return false }
   true
 }
 
+fn Circular.is_successor_in_person(self, chart: Chart, mandate: Mandate) -> Bool {
+  mandate.actor == mandate.holder and @has_successor(chart, mandate.actor)
+}
+
+pub fn Circular.may_open(self, chart: Chart, mandate: Mandate) -> Bool {
+  claim result == @opens_to(chart, mandate.actor, mandate.holder)
+
+  @is_offered(chart, mandate) or @is_successor_in_person(chart, mandate)
+}
+
 pub fn Circular.open(edit self, chart: Chart, mandate: Mandate) {
-  claim succeeds == (old self).offers(chart, mandate.actor, mandate.holder)
+  claim succeeds == (old self).opens_to(chart, mandate.actor, mandate.holder)
   claim every bookmark in @bookmarks {
     bookmark.reader == mandate.actor or (old @bookmarks).has(bookmark)
   }
 
-  @check_may_open(chart, mandate)
+  if not @is_successor_in_person(chart, mandate) { @check_offered(chart, mandate) }
   opening = Opening { reader: mandate.actor, holder: mandate.holder }
   if not @openings.has(opening) { @openings.push(opening) }
-  if @is_approved() { @move_bookmark(mandate.actor) }
+  if @is_approved() { @move_bookmark(mandate) }
 }
 
 pub spec fn Circular.accepts(
@@ -479,8 +507,7 @@ pub fn Circular.leavers(self, chart: Chart) -> List<Name> {
   }
 
   if @status() is not :circulating { return [] }
-  holders = @route.consulted.map(stop => stop.holder) + [@route.approver.holder]
-  holders.filter(name => not chart.has(name) and not @is_sealed_for(name))
+  @route.holders().filter(name => not chart.has(name) and not @is_sealed_for(name))
 }
 
 pub fn Circular.needs_author(self, chart: Chart) -> Bool {

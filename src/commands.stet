@@ -1,7 +1,7 @@
 // The requests that write. Each edits a draft of the State, which is discarded if it's refused.
 part proofs/commands
 
-import ./attendance { Mandate }
+import ./attendance { in_person, Mandate }
 import ./chart { Chart }
 import ./circular { Bookmark, Circular, Followup, Opening, Seal, Update, Verdict }
 import ./protocol { Command }
@@ -145,6 +145,10 @@ pub fn run(edit state: State, chart: Chart, user: Name, command: Command, now: M
       var sheet = state.visible_circular(user, edition.reference())
       sheet.withdraw(user)
       save(edit state, sheet)
+    }
+    :open(wanted) if state.current(wanted.proposal)?.has_successor(chart, user) == true => {
+      mandate = in_person(user)
+      open(edit state, chart, state.circular_to_open(chart, mandate, wanted), mandate)
     }
     :open(wanted) => {
       sheet = state.visible_circular(user, wanted)
@@ -313,7 +317,7 @@ spec fn names_replaced(state: State, command: Command) -> Bool {
 }
 
 // A new opening is the user's own, by OPEN, for someone whom they may act for, and whose stop is
-// due or whom a report awaits.
+// due or whom a report awaits. Or else it's a successor's, in person.
 spec fn has_fair_openings(
   before: State,
   after: State,
@@ -328,7 +332,7 @@ spec fn has_fair_openings(
         and opening.reader == user
         and before.attendance.may_act(chart, user, opening.holder)
         and before.circulars.row(key) is some(sheet)
-        and sheet.offers(chart, user, opening.holder))
+        and sheet.opens_to(chart, user, opening.holder))
   }
 }
 

@@ -38,8 +38,13 @@ pub data Progress {
   last_followup: Size = 0,
 }
 
-// How many follow-ups the circular had when this person last opened it for a report.
-pub data Bookmark { reader: Name, followup_count: Size }
+// How many follow-ups the approved circular had when this person last opened it.
+pub data Bookmark {
+  reader: Name,
+  followup_count: Size,
+  // They opened it in their own name, with no stop. A successor may have another, as a deputy.
+  is_off_route: Bool = false,
+}
 
 // ## How a condition stands
 
@@ -70,16 +75,19 @@ fn Circular.is_unsettled(self, condition: Name) -> Bool {
   @standing_of(condition) is some(standing) and not standing.is_settled
 }
 
-fn Circular.has_unsettled(self) -> Bool { @seals.any(seal => @is_unsettled(seal.holder)) }
+pub fn Circular.has_unsettled(self) -> Bool { @seals.any(seal => @is_unsettled(seal.holder)) }
 
 fn Circular.has_condition(self, standing: Standing) -> Bool {
   @seals.any(seal => @standing_of(seal.holder) == standing)
 }
 
 // A condition's keeper is its stop's holder, or the approver's while that one isn't in the chart.
+// While neither is, it's the *successor*, who would approve that cost for the author today.
 pub spec fn Circular.is_keeper(self, chart: Chart, name: Name, condition: Name) -> Bool {
+  approver = @route.approver.holder
+  is_successor = not chart.has(approver) and chart.approver_for(@author, @cost) == name
   chart.has(name)
-    and (name == condition or (name == @route.approver.holder and not chart.has(condition)))
+    and (name == condition or (not chart.has(condition) and (name == approver or is_successor)))
 }
 
 pub fn Circular.keeper_of(self, chart: Chart, condition: Name) -> Name? {
@@ -91,12 +99,26 @@ pub fn Circular.keeper_of(self, chart: Chart, condition: Name) -> Name? {
   }
 
   if chart.has(condition) { return condition }
-  if chart.has(@route.approver.holder) { @route.approver.holder } else { none }
+  if chart.has(@route.approver.holder) { return @route.approver.holder }
+  chart.approver_for(@author, @cost)
+}
+
+// Whether this person keeps one of its unsettled conditions as the successor.
+pub fn Circular.has_successor(self, chart: Chart, name: Name) -> Bool {
+  claim if result {
+    @status() is :approved_with_conditions and @all_have_agreed() and name != @author
+  }
+
+  not chart.has(@route.approver.holder)
+    and chart.approver_for(@author, @cost) == name
+    and @seals.any(seal => not chart.has(seal.holder) and @is_unsettled(seal.holder))
 }
 
 pub fn Circular.has_report_for(self, chart: Chart, keeper: Name) -> Bool {
   claim if result {
-    @approver_has(:approved) and @all_have_agreed() and @route.has(keeper)
+    @approver_has(:approved)
+      and @all_have_agreed()
+      and (@route.has(keeper) or @has_successor(chart, keeper))
   }
 
   claim if result { @status() is :approved_with_conditions }
@@ -108,7 +130,8 @@ pub fn Circular.has_report_for(self, chart: Chart, keeper: Name) -> Bool {
   )
 }
 
-// Whether some chart would give this person a report to answer. An index can't depend on the chart.
+// Whether some chart would give this stop a report to answer. An index can't depend on the chart,
+// so a successor looks under the approver's name.
 pub fn Circular.may_have_report_for(self, name: Name) -> Bool {
   if name == @route.approver.holder { return @has_condition(:reported) }
   @standing_of(name) is some(:reported)
@@ -119,7 +142,7 @@ pub fn Circular.concerns(self, chart: Chart, name: Name, condition: Name) -> Boo
   (name == @author or @keeper_of(chart, condition) == name) and @is_unsettled(condition)
 }
 
-// Whether some chart would give this person a condition that concerns them.
+// Whether some chart would give this stop, or the author, a condition that concerns them.
 pub fn Circular.may_concern(self, name: Name) -> Bool {
   if name == @author or name == @route.approver.holder { return @has_unsettled() }
   @is_unsettled(name)
@@ -127,18 +150,29 @@ pub fn Circular.may_concern(self, name: Name) -> Bool {
 
 // ## Who has read a report
 
-fn Circular.move_bookmark(edit self, reader: Name) {
-  bookmark = Bookmark { reader, followup_count: @followup_count }
+fn Circular.is_off_route(self, actor: Name, holder: Name) -> Bool {
+  actor == holder and not @route.has(actor)
+}
+
+fn Circular.move_bookmark(edit self, mandate: Mandate) {
+  reader = mandate.actor
+  is_off_route = @is_off_route(reader, mandate.holder)
+  bookmark = Bookmark { reader, followup_count: @followup_count, is_off_route }
   if @bookmarks.has(bookmark) { return }
-  @bookmarks.retain(it => it.reader != reader)
+  @bookmarks.retain(it => it.reader != reader or it.is_off_route != is_off_route)
   @bookmarks.push(bookmark)
 }
 
 // Whether the actor has opened it, for that holder, since this condition's last follow-up.
 fn Circular.is_read_by(self, mandate: Mandate, condition: Name) -> Bool {
   latest = @progress_of(condition).last_followup
+  is_off_route = @is_off_route(mandate.actor, mandate.holder)
   @openings.has(Opening { reader: mandate.actor, holder: mandate.holder })
-    and @bookmarks.any(it => it.reader == mandate.actor and it.followup_count >= latest)
+    and @bookmarks.any(
+      it => it.reader == mandate.actor
+        and it.is_off_route == is_off_route
+        and it.followup_count >= latest
+    )
 }
 
 // ## Following one up
@@ -193,7 +227,9 @@ pub spec fn Circular.accepts_update(
       and attendance.may_act(chart, user, keeper)
       and @openings.has(Opening { reader: user, holder: keeper })
       and any bookmark in @bookmarks {
-        bookmark.reader == user and bookmark.followup_count >= progress.last_followup
+        bookmark.reader == user
+          and bookmark.is_off_route == (user == keeper and not @route.has(user))
+          and bookmark.followup_count >= progress.last_followup
       }
   }
 }

@@ -389,14 +389,28 @@ fn Game.follow_up(edit self, paper: Paper) {
   }
 
   if keeper != name and actors.has(user) { @events.add("a report for a leaver") }
+  if @model.is_successor(paper, keeper) and actors.has(user) {
+    @events.add(if user == keeper { "a report for a successor" } else { "a successor's deputy" })
+    if paper.opened_for.has(keeper) { @events.add("a successor with an earlier part") }
+  }
+
   @compare(user, :follow_up(paper.number, revision, name, deed, "Remark {@rng.below(999)}"))
 }
 
-// The approver leaves, and so may the holder of each condition.
+// The approver leaves, and so may the holder of each condition. Someone who has opened it may
+// become the author's boss.
 fn Game.lose_keepers(edit self, paper: Paper) {
   @change_chart()
   leavers = paper.conditions.keys().filter(_ => @rng.chance(0.7)) + [paper.approver()]
   for name in leavers { @model.chart = without(@model.chart, name) }
+
+  edit staff = @model.chart.people
+  if staff.find_where(it => it.name == paper.author) is some(author)
+      and staff[..author].find_last_where(it => paper.opened_for.has(it.name)) is some(reader)
+      and @rng.chance(0.7) {
+    staff[author].boss = staff[reader].name
+    staff[reader].limit = paper.draft.cost
+  }
 
   @chart = Chart(@model.chart)
 }
@@ -472,6 +486,9 @@ test "the server agrees with a plain model, in games that reach every follow-up 
     "approved_conditions_settled",
     "a deputy's answer",
     "a report for a leaver",
+    "a report for a successor",
+    "a successor's deputy",
+    "a successor with an earlier part",
   ]
   for word in refusals.words() { wanted.push("ERR {word}") }
   expect wanted.filter(event => games.count(it => it.has(event)) < 10) == []

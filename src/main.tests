@@ -877,12 +877,15 @@ test "the approver keeps a leaver's condition, whatever their limit" {
   })
 }
 
-test "with its holder and the approver gone, a condition waits until one of them is back" {
+test "with its holder and the approver gone, and no successor, a condition waits for one of them" {
   with_server(() => {
     approve_laptops()
-    write_file("chart.json", chart_without_hara().replace(`"sato"`, `"noda"`))
-    start([])
+    var file = chart_without(["hara", "sato"])
+    for edit person in file.people { person.limit = 499_999 }
+
+    restart_with(file)
     expect ask("tanaka", "REPORT 1.1 hara Signed") == unsettled
+    expect ask("kato", "INBOX") == "OK 0" and refusal("kato", "OPEN 1") == "not_found"
     for name in ["suzuki", "ueda"] {
       expect ask(name, "INBOX") == "OK 0"
       expect refusal(name, "WAIVE 1.1 hara No need") == "not_keeper"
@@ -1385,6 +1388,19 @@ test "the successor's limit has to cover the cost, and having been a deputy does
     expect refusal("ito", "CLEAR 1.1 suzuki") == "unopened"
     expect stamp("ito", "CLEAR 1.1 suzuki") == settled
     expect show("ito", "1").ends_with("\nfollowup 1.1 suzuki cleared by=ito")
+  })
+}
+
+test "a successor who had a stop needn't open it to waive, and keeps only the leavers' conditions" {
+  with_server(() => {
+    approve_laptops()
+    restart_with(promoted(chart_without(["hara", "sato"]), "suzuki", 500_000))
+    expect ask("suzuki", "CONDITIONS")
+      == "OK 1\n1.1 hara outstanding from=tanaka condition=Sign the NDA"
+    if each(true, false) { expect ask("suzuki", "OPEN 1").starts_with("OK") }
+    expect refusal("suzuki", "WAIVE 1.1 ueda No need") == "not_keeper"
+    expect ask("suzuki", "WAIVE 1.1 hara No need") == unsettled
+    expect refusal("suzuki", "OPEN 1") == "sealed"
   })
 }
 

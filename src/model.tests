@@ -70,6 +70,7 @@ pub data Paper {
   heads: List<(Text, Text)>,  // Each affected department, and its head.
   status: Text = "circulating",
   opened_for: Map<Text, Text> = Map(),
+  successors: List<Text> = [],  // Those who have opened it as one.
   verdicts: Map<Text, Verdict> = Map(),
   conditions: Map<Text, Condition> = Map(),  // By their stops' holders, in the order sealed.
   objectors: List<Text> = [],  // The departments that have objected to it or an earlier revision.
@@ -99,7 +100,7 @@ fn Paper.reached(self) -> List<Text> {
 }
 
 pub fn Paper.is_seen_by(self, name: Text) -> Bool {
-  name == @author or @reached().has(name) or @opened_for.has(name)
+  name == @author or @reached().has(name) or @opened_for.has(name) or @successors.has(name)
 }
 
 pub fn Paper.is_kept_from(self, name: Text) -> Bool {
@@ -110,11 +111,16 @@ pub fn Paper.is_kept_from(self, name: Text) -> Bool {
 fn Paper.obstacle(self, actor: Text, holder: Text, has_report: Bool = false) -> Str? {
   if @status == "superseded" { return "stale" }
   if @author == actor or @author == holder { return "own" }
-  if not @reached().has(holder) { return "not_found" }
+  has_part = (@reached() + @successors + @opened_for.values()).has(holder)
+  if not has_part and not has_report { return "not_found" }
   if @verdicts.has(holder) and not has_report { return "sealed" }
   if @status != "circulating" and not has_report { return "ended" }
   if actor != holder and @stages.any(stage => stage.names.has(actor)) { return "second_stop" }
-  if (@opened_for.get(actor) else holder) != holder { "second_stop" } else { none }
+  if actor != holder and (@opened_for.get(actor) else holder) != holder {
+    "second_stop"
+  } else {
+    none
+  }
 }
 
 fn Paper.wording(self) -> Text {
@@ -172,8 +178,17 @@ fn Model.may_act(self, actor: Text, holder: Text) -> Bool {
 }
 
 pub fn Model.keeper(self, paper: Paper, name: Text) -> Text? {
-  names: List<Text> = [name, paper.approver()]
+  var names: List<Text> = [name, paper.approver()]
+  names += @superiors(paper.author).filter(it => paper.draft.cost <= @limit(it))
   names.first_where(it => @employs(it))
+}
+
+pub fn Model.is_successor(self, paper: Paper, user: Text) -> Bool {
+  paper.is_approved()
+    and user != paper.approver()
+    and paper.conditions.any(
+      (name, it) => not it.is_settled() and user != name and @keeper(paper, name) == user
+    )
 }
 
 fn Model.obstacle_to_opening(self, paper: Paper, actor: Text, holder: Text) -> Str? {
@@ -266,15 +281,22 @@ fn Model.show(self, paper: Paper) -> Text {
 
 fn Model.open(edit self, user: Text, number: Int, revision: Int?, named: Text?) -> Text {
   need(@may_act(user, named else user), "not_deputy")
-  var paper = @find(named else user, number, if named is none { revision } else { none })
-  holder: Text = named else paper.opened_for.get(user) else user
+  inherited = @current().filter(it => it.number == number and @is_successor(it, named else user))
+  var paper: Paper = if inherited is [kept] {
+    copy kept
+  } else {
+    @find(named else user, number, if named is none { revision } else { none })
+  }
+
+  is_successor = not inherited.is_empty() and (named else user) == user
+  holder: Text = if is_successor { user } else { named else paper.opened_for.get(user) else user }
   need(@may_act(user, holder), "not_deputy")
-  obstacle = @obstacle_to_opening(paper, user, holder)
+  obstacle = if is_successor { none } else { @obstacle_to_opening(paper, user, holder) }
   need(named is none or obstacle is none or paper.is_seen_by(user), "not_found")
   need((revision else 1) <= paper.revision, "not_found")
   need(revision is none or revision == paper.revision, "stale")
   if obstacle is some(word) { fail Refused { word } }
-  paper.opened_for[user] = holder
+  if is_successor { paper.successors.push(user) } else { paper.opened_for[user] = holder }
   for _, edit condition in paper.conditions { condition.readers.push((user, holder)) }
   _ = @save(paper)
   @show(paper)
@@ -405,7 +427,7 @@ fn Model.inbox_lines(self, user: Text, paper: Paper) -> List<Text> {
 }
 
 fn Model.condition_lines(self, user: Text, paper: Paper) -> List<Text> {
-  if not paper.is_approved() { return [] }
+  if not paper.is_approved() or not paper.is_seen_by(user) { return [] }
   paper.conditions
     .filter(
       (name, it) => not it.is_settled() and (user == paper.author or @keeper(paper, name) == user)

@@ -1,4 +1,5 @@
-// What it means for a listing to hold one page of the circulars, or of the proposals.
+// What it means for a listing to hold one page of the circulars, or of the proposals, and how
+// to build one.
 
 pub const page_size = 100
 
@@ -27,6 +28,27 @@ pub spec fn are_rising<K: Copy + Ordered>(keys: [K]) -> Bool {
   every i in 0..keys.size {
     every j in 0..i { keys[j] < keys[i] }
   }
+}
+
+// The page has this key, or is full and ends before it.
+pub spec fn accounts_for<K: Copy + Ordered>(page: [K], key: K) -> Bool {
+  page.has(key) or (page.size == page_size and page.last() is some(last) and last < key)
+}
+
+// Puts a key in its place, which may push the last one off the page.
+pub fn add<K: Copy + Ordered + Owned>(edit page: List<K>, key: K) {
+  from key
+
+  proved require page.size <= page_size and are_rising(page)
+  claim page.size <= page_size and are_rising(page)
+  claim every kept in page { kept == key or (old page).has(kept) }
+  claim every other: K {
+    if other == key or accounts_for(old page, other) { accounts_for(page, other) }
+  }
+
+  if page.has(key) { return }
+  page.insert(page.find_where(it => key < it) else page.size, key)
+  page.truncate(page_size)
 }
 
 pub proof fn page_is_unique<K: Copy + Ordered>(a: [K], b: [K], belongs: fn(K) -> Bool) {

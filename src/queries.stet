@@ -4,7 +4,7 @@ part proofs/queries
 import ./attendance { in_person, Mandate }
 import ./chart { Chart }
 import ./circular { Circular }
-import ./pages { are_all, are_rising, is_page, page_size }
+import ./pages { accounts_for, are_all, are_rising, is_page, page_size }
 import ./protocol { Query }
 import ./replies
 import ./route
@@ -296,11 +296,19 @@ fn sealed_line(state: State, key: SealKey) -> Text {
 
 type Listing = inbox(Mandate) | conditions(Name)
 
+fn Listing.owner(self) -> Name {
+  match self {
+    :inbox(mandate) => mandate.holder
+    :conditions(user) => user
+  }
+}
+
 spec fn Listing.has(self, chart: Chart, sheet: Circular) -> Bool {
   match self {
     :inbox(mandate) =>
       sheet.offers(chart, mandate.actor, mandate.holder) or is_authors_turn(chart, sheet, mandate)
-    :conditions(user) => any seal in sheet.seals { sheet.concerns(chart, user, seal.holder) }
+    :conditions(user) => sheet.admits(user)
+      and any seal in sheet.seals { sheet.concerns(chart, user, seal.holder) }
   }
 }
 
@@ -308,8 +316,9 @@ fn Listing.includes(self, chart: Chart, sheet: Circular) -> Bool {
   claim result == @has(chart, sheet)
 
   match self {
-    :inbox(mandate) => sheet.may_open(chart, mandate) or is_authors_turn(chart, sheet, mandate)
+    :inbox(mandate) => sheet.is_offered(chart, mandate) or is_authors_turn(chart, sheet, mandate)
     :conditions(user) => sheet.seals.any(seal => sheet.concerns(chart, user, seal.holder))
+      and sheet.is_visible_to(user)
   }
 }
 
@@ -325,33 +334,88 @@ spec fn is_listed(state: State, chart: Chart, listing: Listing, key: EditionKey)
 fn page_of(state: State, chart: Chart, listing: Listing, after: Int) -> List<EditionKey> {
   claim is_page(result, key => key.0 > after and is_listed(state, chart, listing, key))
 
+  owner = listing.owner()
+  var names: List<Name> = [owner]
+
+  // A successor's circulars are under the approver's name. Only someone with a limit can be one.
+  if chart.may_approve(owner, 0) { names += state.departed_approvers(chart) }
+
+  var page = List<EditionKey>()
+  for at, name in names {
+    invariant page.size <= page_size and are_rising(page)
+    invariant every key in page { key.0 > after and is_listed(state, chart, listing, key) }
+    invariant every key: EditionKey {
+      if key.0 > after
+          and is_listed(state, chart, listing, key)
+          and any done in names[..at] { is_indexed(state, listing, done, key) } {
+        accounts_for(page, key)
+      }
+    }
+
+    fill_page(edit page, state, chart, listing, name, after)
+  }
+
+  page
+}
+
+spec fn is_indexed(state: State, listing: Listing, name: Name, key: EditionKey) -> Bool {
+  sheet = state.circulars.row(key) else return false
+  match listing {
+    :inbox(_) => sheet.may_wait_for(name) or (name == sheet.author and sheet.may_need_author())
+    :conditions(_) => sheet.may_concern(name)
+  }
+}
+
+// Adds the listing's circulars that its index has under this name.
+fn fill_page(
+  edit page: List<EditionKey>,
+  state: State,
+  chart: Chart,
+  listing: Listing,
+  name: Name,
+  after: Int,
+) {
+  proved require page.size <= page_size and are_rising(page)
+  claim page.size <= page_size and are_rising(page)
+  claim every key in page {
+    (old page).has(key) or (key.0 > after and is_listed(state, chart, listing, key))
+  }
+
+  claim every key: EditionKey {
+    if accounts_for(old page, key)
+        or (key.0 > after
+          and is_listed(state, chart, listing, key)
+          and is_indexed(state, listing, name, key)) {
+      accounts_for(page, key)
+    }
+  }
+
   candidates = match listing {
-    :inbox(mandate) => state.circulars.all_with_key(it => it.turn_of, mandate.holder).after(after)
-    :conditions(user) => state.circulars.all_with_key(it => it.unsettled_for, user).after(after)
+    :inbox(_) => state.circulars.all_with_key(it => it.turn_of, name).after(after)
+    :conditions(_) => state.circulars.all_with_key(it => it.unsettled_for, name).after(after)
   }
 
-  var found = List<EditionKey>()
   for row in candidates {
-    invariant found.size < page_size and are_rising(found)
-    invariant every key in found { key.0 > after and is_listed(state, chart, listing, key) }
-    invariant every key: EditionKey {
-      if _rest.rows_left().get(key) is not none {
-        every done in found { done < key }
-      }
+    invariant page.size <= page_size and are_rising(page)
+    invariant every key in page {
+      (old page).has(key) or (key.0 > after and is_listed(state, chart, listing, key))
     }
 
     invariant every key: EditionKey {
-      if key.0 > after and is_listed(state, chart, listing, key) {
-        found.has(key) or _rest.rows_left().get(key) is not none
+      if accounts_for(old page, key) { accounts_for(page, key) }
+    }
+
+    invariant every key: EditionKey {
+      if key.0 > after
+          and is_listed(state, chart, listing, key)
+          and is_indexed(state, listing, name, key) {
+        accounts_for(page, key) or _rest.rows_left().get(key) is not none
       }
     }
 
-    if not row.read(sheet => listing.includes(chart, sheet)) { continue }
-    found.push(row.key())
-    if found.size == page_size { break }
+    if page.size == page_size and page[page_size - 1] < row.key() { break }
+    if row.read(sheet => listing.includes(chart, sheet)) { pages.add(edit page, row.key()) }
   }
-
-  found
 }
 
 // A circulating proposal that needs the seal of someone who has left is listed for its author.

@@ -20,10 +20,11 @@ pub type FollowupKey = (Number, Number, Size)
 pub type SealKey = (Number, Number, Size)
 
 pub data CircularIndexes {
-  turn_of: store.Index<Name>,        // the holders or the author whom it may be waiting for
-  current_by: store.Index<Name>,     // its author, until it's superseded
-  unsettled_for: store.Index<Name>,  // those whom its unsettled conditions may concern
-  sealed_by: store.Index<Name>,      // the giver and the holder of each of its seals
+  turn_of: store.Index<Name>,          // the holders or the author whom it may be waiting for
+  current_by: store.Index<Name>,       // its author, until it's superseded
+  unsettled_for: store.Index<Name>,    // those whom its unsettled conditions may concern
+  sealed_by: store.Index<Name>,        // the giver and the holder of each of its seals
+  unsettled_under: store.Index<Name>,  // its approver, while it has an unsettled condition
 }
 
 pub CircularIndexes is store.Indexes<EditionKey, Circular> {
@@ -50,37 +51,39 @@ pub CircularIndexes is store.Indexes<EditionKey, Circular> {
           or any seal in sheet.seals { seal.giver == name or seal.holder == name })
     }
 
-    if not sheet.is_superseded { @current_by.add(sheet.author) }
-    stops = sheet.route.stops()
-    for at, stop in stops {
-      invariant every name: Name {
-        @turn_of.has(name)
-          == ((old @turn_of).has(name)
-            or (sheet.may_wait_for(name) and stops[..at].any(it => it.holder == name)))
-      }
-
-      invariant every name: Name {
-        @unsettled_for.has(name)
-          == ((old @unsettled_for).has(name)
-            or (sheet.may_concern(name) and stops[..at].any(it => it.holder == name)))
-      }
-
-      if sheet.may_wait_for(stop.holder) { @turn_of.add(stop.holder) }
-      if sheet.may_concern(stop.holder) { @unsettled_for.add(stop.holder) }
+    claim every name: Name {
+      @unsettled_under.has(name)
+        == ((old @unsettled_under).has(name)
+          or (name == sheet.route.approver.holder and sheet.has_unsettled()))
     }
 
+    if not sheet.is_superseded { @current_by.add(sheet.author) }
+    if sheet.has_unsettled() { @unsettled_under.add(sheet.route.approver.holder) }
+    holders = sheet.route.holders()
+    add_names(edit @turn_of, holders.filter(name => sheet.may_wait_for(name)))
+    add_names(edit @unsettled_for, holders.filter(name => sheet.may_concern(name)))
     if sheet.may_need_author() { @turn_of.add(sheet.author) }
     if sheet.may_concern(sheet.author) { @unsettled_for.add(sheet.author) }
-    for at, seal in sheet.seals {
-      invariant every name: Name {
-        @sealed_by.has(name)
-          == ((old @sealed_by).has(name)
-            or sheet.seals[..at].any(it => it.giver == name or it.holder == name))
-      }
+    add_names(edit @sealed_by, sheet.seals.map(seal => seal.holder))
+    add_names(
+      edit @sealed_by,
+      sheet.seals.filter(seal => seal.giver != seal.holder).map(seal => seal.giver),
+    )
+  }
+}
 
-      @sealed_by.add(seal.giver)
-      if seal.holder != seal.giver { @sealed_by.add(seal.holder) }
+// A proof knows what `all_by` finds only if `add_keys` has no loop of its own.
+fn add_names(edit index: store.Index<Name>, names: [Name]) {
+  claim every name: Name {
+    index.has(name) == ((old index).has(name) or names.has(name))
+  }
+
+  for at, added in names {
+    invariant every name: Name {
+      index.has(name) == ((old index).has(name) or names[..at].has(name))
     }
+
+    index.add(added)
   }
 }
 
@@ -244,6 +247,64 @@ pub fn State.history(self, proposal: Number) -> List<Circular> {
   sheets
 }
 
+pub fn State.current(self, proposal: Number) -> Circular? {
+  claim if @is_valid() {
+    every revision: Number {
+      if @circulars.row((proposal, revision)) is some(sheet) and not sheet.is_superseded {
+        result == sheet
+      }
+    }
+  }
+
+  claim if @is_valid() and result is some(sheet) {
+    @circulars.row((proposal, sheet.edition.revision)) == sheet and not sheet.is_superseded
+  }
+
+  var last: Number = 1
+  while @circulars.has((proposal, last + 1)) { last += 1 }
+
+  @circulars.get((proposal, last))
+}
+
+// Returns the approvers who have left unsettled conditions behind. It reads one circular for each
+// approver in the index, and skips the rest.
+pub fn State.departed_approvers(self, chart: Chart) -> List<Name> {
+  claim every key: EditionKey {
+    if @circulars.row(key) is some(sheet) and sheet.has_unsettled() {
+      chart.has(sheet.route.approver.holder) or result.has(sheet.route.approver.holder)
+    }
+  }
+
+  var departed = List<Name>(), previous: Name? = none
+  while @next_approver(previous) is some(name) {
+    invariant every key: EditionKey {
+      if @circulars.row(key) is some(sheet)
+          and sheet.has_unsettled()
+          and previous is some(done)
+          and sheet.route.approver.holder <= done {
+        chart.has(sheet.route.approver.holder) or departed.has(sheet.route.approver.holder)
+      }
+    }
+
+    if not chart.has(name) { departed.push(name) }
+    previous = name
+  }
+
+  departed
+}
+
+fn State.next_approver(self, previous: Name?) -> Name? {
+  claim every key: EditionKey {
+    if @circulars.row(key) is some(sheet) and sheet.has_unsettled() {
+      (previous is some(done) and sheet.route.approver.holder <= done)
+        or (result is some(next) and next <= sheet.route.approver.holder)
+    }
+  }
+
+  sheets = @circulars.all_by(it => it.unsettled_under).after(previous).limit(1).values()
+  sheets.first()?.route.approver.holder
+}
+
 pub spec fn State.has_objected(self, department: Name, proposal: Number) -> Bool {
   any revision: Number {
     @circulars.row((proposal, revision)) is some(sheet) and sheet.has_objection_from(department)
@@ -302,10 +363,13 @@ pub fn State.visible_circular(self, viewer: Name, wanted: Reference) -> Circular
   history[position]
 }
 
-// Returns what the holder of a mandate would see, for their deputy to open.
+// Returns what the holder of a mandate sees or keeps as a successor, for its actor to open.
 pub fn State.circular_to_open(self, chart: Chart, mandate: Mandate, wanted: Reference) -> Circular
     fails Refusal {
-  current = @visible_circular(mandate.holder, Reference { proposal: wanted.proposal })
+  current = @current(wanted.proposal) else fail Refusal.not_found
+  if not (current.is_visible_to(mandate.holder) or current.has_successor(chart, mandate.holder)) {
+    fail Refusal.not_found
+  }
 
   // Any other refusal would tell a deputy about a proposal that they can neither see nor open.
   if not (current.is_visible_to(mandate.actor) or current.may_open(chart, mandate)) {
