@@ -23,20 +23,26 @@ def token(name):
     return hashlib.sha256(name.encode()).hexdigest()
 
 
-def launch(chart):
+def launch(chart, has_token_file=False):
     with open("chart.json", "w") as file:
         json.dump(chart, file)
-    tokens = ",".join(f"{person['name']}:{token(person['name'])}" for person in CHART["people"])
-    return subprocess.Popen(
-        [os.environ["PROGRAM"], "--listen", f"127.0.0.1:{PORT}", "--chart", "chart.json"],
-        env={**os.environ, "TOKENS": tokens},
-        stdout=subprocess.PIPE,
-    )
+    names = [person["name"] for person in chart["people"]]
+    command = [os.environ["PROGRAM"], "--listen", f"127.0.0.1:{PORT}", "--chart", "chart.json"]
+    env = {name: value for name, value in os.environ.items() if name != "TOKENS"}
+    if has_token_file:
+        with open("tokens", "w", encoding="utf-8") as file:
+            file.writelines(f"{name} 0 {token(name)}\n" for name in names)
+        command += ["--tokens", "tokens"]
+    else:
+        env["TOKENS"] = ",".join(f"{name}:{token(name)}" for name in names)
+    return subprocess.Popen(command, env=env, stdout=subprocess.PIPE)
 
 
 class Server:
+    def __init__(self, chart=CHART, has_token_file=False):
+        self.process = launch(chart, has_token_file)
+
     def __enter__(self):
-        self.process = launch(CHART)
         assert self.process.stdout.readline().startswith(b"listening")
         return self.process
 
@@ -208,3 +214,9 @@ with Server() as server:
     list_the_most_seals()
     server.terminate()
     assert server.wait(20) == 0
+
+CROWD = [f"p{i:07}" for i in range(19_999)]
+CROWD.insert(10_000, "𠮷田")
+with Server({"people": [{"name": name} for name in CROWD]}, has_token_file=True):
+    for name in [CROWD[0], "𠮷田", CROWD[-1]]:
+        assert Client(name).listing("INBOX") == []
