@@ -18,6 +18,13 @@ say "LOGIN $suzuki" INBOX "OPEN 1" "APPROVE 1.1 IF Get two quotes"
 say "LOGIN $tanaka" "SHOW 1"
 ```
 
+Linux limits TOKENS to 128 KiB, which is about 3,100 people with 8-letter names and such tokens. Beyond that, launching fails with "Argument list too long". So a large company passes `--tokens FILE`, which is read at startup in place of TOKENS. Let only the server's user read it. It has one person to a line, as their name, a `0` and their token, with spaces between:
+
+    tanaka 0 3f9c1e0b7a5d48c2960e1b4f7d2a8c65
+    𠮷田 0 b81d64e2c07f4a93852c9e1a6f30d7b4
+
+The `0` is a role, which this server doesn't use. Blank lines are skipped, and so are those that begin with `#`, so no name or token in the file can begin with that. A missing or malformed file, or a repeated token, stops the server with exit code 2, and no token is printed.
+
 It saves to the folder `data`, or to the one that `--data` names, and holds all of that in memory too. Stop the server before you move or replace that folder. Copy it before an upgrade, since an older build may refuse what a newer one has saved. Connections aren't encrypted, so reach it from other machines through a TLS or SSH tunnel.
 
 ## The chart

@@ -3,7 +3,7 @@ stet 55 sha384:26ddffcae810c9e652173bd82c143449b901fbec22662ef3d37be99e9c436ea6b
 // All that this program may access.
 limits src/main.stet
   may listen on $--listen
-  may read $--chart, $BACKUP_SENT
+  may read $--chart, $--tokens, $BACKUP_SENT
   may edit $--data, data
 
   // A change that skipped its proof could break a rule that README.md calls proved.

@@ -1,7 +1,7 @@
-// desk --listen HOST:PORT --chart FILE [--data DIR]
+// desk --listen HOST:PORT --chart FILE [--tokens FILE] [--data DIR]
 //
-// Routes written proposals through consultation and approval. The variable TOKENS has each person's
-// sign-in token, as in "sato:TOKEN,ito:TOKEN". README.md describes the protocol.
+// Routes written proposals through consultation and approval. Without --tokens, the variable TOKENS
+// has each person's sign-in token, as in "sato:TOKEN,ito:TOKEN". README.md describes the protocol.
 import cli
 import net
 import settings
@@ -30,6 +30,7 @@ claim never uses Circular.follow_up except [commands.run]
 data Options is cli.Cli {
   listen: net.Address,  // where clients connect
   chart: cli.File,      // the organization chart, in JSON
+  tokens: cli.File?,    // a line of "NAME 0 TOKEN" for each person, in place of TOKENS
   data: cli.File?,      // the folder that holds the circulars (data by default)
 }
 
@@ -37,6 +38,10 @@ fn read_chart(file: Path) -> Chart {
   Chart(settings.json_file<ChartFile>(file)) catch chart.BadChart(problem) {
     fail settings.invalid("--chart", "{problem.why}")
   }
+}
+
+fn read_tokens(file: Path?) -> config.Tokens {
+  config.tokens_from_file(file else return config.tokens_from_env("TOKENS"))
 }
 
 fn run_listener(address: net.Address, company: Chart, tokens: config.Tokens) {
@@ -57,7 +62,7 @@ fn main() {
   system.private_file_modes()  // so that this machine's other users can't read what it saves
   options = cli.read<Options>("desk")
   company = read_chart(options.chart.path())
-  tokens = config.tokens_from_env("TOKENS")
+  tokens = read_tokens(options.tokens?.path())
   data: Path = options.data?.path() else "data"
   with saved_state.Store = database.open_in(data) {
     database.upkeep().run(() => run_listener(options.listen, company, tokens))

@@ -76,6 +76,43 @@ test "someone who has left the chart can't sign in" {
   with_server(() => { expect refusal("retired", "QUIT") == "unauthorized" })
 }
 
+const token_file_options: Str = "--listen 127.0.0.1:8090 --chart chart.json --tokens tokens"
+
+test "a file of tokens takes the place of TOKENS" {
+  with_server(() => {
+    write_file("tokens", "# Sales\nsato 0 {token("sato")}\n\nito 0 {token("ito")}\r\n")
+    start(token_file_options.words().map(word => "{word}"))
+    for name in ["sato", "ito"] { expect ask(name, "INBOX") == "OK 0" }
+    expect refusal("tanaka", "INBOX") == "unauthorized"
+  })
+}
+
+test "a missing or malformed file of tokens stops the server, which prints no token" {
+  scenarios.run(
+    main,
+    autostart: false,
+    settings: ["TOKENS=sato:{token("sato")}"],
+    files: [("chart.json", company.chart_json.bytes)],
+    () => {
+      secret = token("sato")
+      contents: Text? = each(
+        none,
+        "",
+        "{secret}\n",
+        "sato:{secret}\n",
+        "sato {secret} 0\n",
+        "sato 0 {secret} ito 0 {token("ito")}\n",
+        "sato 0 {secret}\nito 0 {secret}\n",
+        "sato 0 {secret}\nsato 0 {secret}\n",
+      )
+      if contents is some(text) { write_file("tokens", text) }
+      ended = scenarios.run_command(token_file_options)
+      expect ended.exit_code == 2 and ended.stdout.is_empty()
+      expect ended.stderr.contains("tokens_from_file") and not ended.stderr.contains(token(""))
+    },
+  )
+}
+
 test "a connection keeps its own user, whoever else signs in" {
   with_server(() => {
     for name in ["tanaka", "suzuki"] {
