@@ -30,6 +30,8 @@ It saves to the folder `data`, or to the one that `--data` names, and holds all 
 ## The chart
 [example/chart.json](example/chart.json) is a small company. A person has a `name` (one word, in any script), and may have a `boss`, an approval `limit` in yen, and `deputies`. A department has a `name` and a `head`. With `consulted_from`, it reads every proposal that costs that much or more. The chart and the tokens are read at startup. A name is all that identifies a person, so keep it when theirs changes, and never give it to someone else.
 
+**Keep a department's name too, even if the company renames it.** The server can't tell renaming from closing one department and opening another, so a new name releases its objections. If `legal` returns a proposal and then becomes `compliance`, the next revision can be approved without it.
+
 The approver is the author's nearest superior whose limit covers the cost. Before them come:
 1. the managers up to the head of the author's department, one at a time
 2. the heads of the affected departments, in parallel
