@@ -27,6 +27,16 @@ The `0` is a role, which this server doesn't use. Blank lines are skipped, and s
 
 It saves to the folder `data`, or to the one that `--data` names, and holds all of that in memory too. Stop the server before you move or replace that folder. Copy it before an upgrade, since an older build may refuse what a newer one has saved. Connections aren't encrypted, so reach it from other machines through a TLS or SSH tunnel.
 
+### Copying the data
+**The server can't always tell that its data was cut short,** as by an interrupted copy. A clean stop records how much there is, in `state.end`, and it then refuses a shorter journal. After a crash or a kill, or if that file wasn't copied, it starts with whatever is left. Confirmed proposals and seals are then missing, and their numbers are used again. To copy the folder safely:
+1. Stop the server with SIGTERM, and wait for it to exit with 0. If it had crashed or been killed, first start it on the original folder.
+2. Copy the whole folder under a temporary name, compare the two, and only then give the copy its name:
+
+   ```sh
+   cp -a data copy.part && diff -r data copy.part && sync && mv -T copy.part copy
+   ```
+3. If that fails or is interrupted, delete `copy.part` and begin again. Never start a server on it.
+
 ## The chart
 [example/chart.json](example/chart.json) is a small company. A person has a `name` (one word, in any script), and may have a `boss`, an approval `limit` in yen, and `deputies`. A department has a `name` and a `head`. With `consulted_from`, it reads every proposal that costs that much or more. The chart and the tokens are read at startup. A name is all that identifies a person, so keep it when theirs changes, and never give it to someone else.
 
