@@ -1,8 +1,5 @@
 # Notes
 
-## Open questions about the spec
-- Should a waiting approver's SEALED list their seals on that proposal's earlier revisions? The ticket asks for every seal, but rule 1 keeps the whole proposal from them while its current revision lacks a consent, as when sato returns 1.1 and tanaka revises it. The ticket doesn't name that rule, so it stands, and those lines are left out for as long as SHOW refuses them.
-
 ## Rules that must always hold
 1. The final approver, or whoever acts for them, sees a proposal only after everyone who has to be consulted has consented. This holds for each revision, and gives way once the proposal is withdrawn.
 2. Nobody seals their own proposal, even as a deputy.
@@ -41,7 +38,7 @@
 - The current approver sees no revision, not even one that they once read, while the current one lacks a consent. Once it's withdrawn, they see a revision if it or a later one had reached them, as any other reader does.
 - SEALED hides just what SHOW does. So a deputy still lists the seal that they gave on an earlier revision for an approver who is now waiting, though that approver doesn't.
 - A deputy's inbox shows a proposal's number and author, but not its cost or title until they open it. One that they can neither see nor open doesn't exist for them, even if the absent person sees it.
-- Nobody has two stops, such as their own and a deputy's. If all of an absent person's deputies are on the route already, the proposal waits for that person.
+- Nobody has two stops, such as their own and a deputy's. Opening for one binds a deputy, even without a seal. If all of an absent person's deputies are on the route already, the proposal waits for that person.
 - Having one stop is a rule for each revision. Someone who read an earlier revision may decide a later one, in person or as a deputy, even if the text is the same.
 - A deputy acts with the absent person's limit, and can't pass the job on to a deputy of their own. Someone who is away may still seal in person, and the first seal counts.
 - Any superior may mark a person away or back, except one who is that person's deputy. An author may so mark one of their own readers. Marking someone who is away already changes nothing.

@@ -1,4 +1,5 @@
 # Reviews
+The owner has since settled questions 1 to 9. README.md and NOTES.md have the rules that hold today.
 
 ## 2027-01-08, after SEALED (2806f4f)
 **No bug was found.**
