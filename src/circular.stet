@@ -6,7 +6,7 @@ import server/store
 import ./attendance { Attendance, in_person, Mandate }
 import ./chart { Chart }
 import ./refusal { Refusal }
-import ./route { Route }
+import ./route { Route, Stop }
 import ./terms { Edition, Name, Phrase, Yen }
 import ./wording { Fingerprint, Wording }
 
@@ -372,7 +372,9 @@ pub fn Circular.holder_served_by(self, actor: Name) -> Name {
 fn Circular.check_turn(self, actor: Name, holder: Name) {
   if @is_superseded { fail Refusal.stale }
   if actor == @author or holder == @author { fail Refusal.own }
-  if not (@has_reached(holder) or @openings.any(it => it.holder == holder)) {
+  if not @has_reached(holder) {
+    // A successor has no stop to reach, and comes to it only once it's approved.
+    if @openings.any(it => it.holder == holder) { fail Refusal.ended }
     fail Refusal.not_found
   }
 
@@ -496,22 +498,23 @@ pub fn Circular.seal(edit self, chart: Chart, mandate: Mandate, opinion: Opinion
 
 // ## What the author may do
 
-// Returns those whose seals it still needs but who aren't in the chart, in the route's order.
-pub fn Circular.leavers(self, chart: Chart) -> List<Name> {
-  claim every name: Name {
-    result.has(name)
-      == (@is_circulating()
-        and @route.has(name)
-        and not chart.has(name)
-        and not @is_sealed_for(name))
-  }
+// This stop has no seal, and its holder isn't in the chart.
+fn Circular.is_vacant(self, chart: Chart, stop: Stop) -> Bool {
+  not chart.has(stop.holder) and not @is_sealed_for(stop.holder)
+}
 
-  if @status() is not :circulating { return [] }
-  @route.holders().filter(name => not chart.has(name) and not @is_sealed_for(name))
+// Returns the vacant stops' holders, in the route's order.
+pub fn Circular.leavers(self, chart: Chart) -> List<Name> {
+  @route.stops().filter(stop => @is_vacant(chart, stop)).map(stop => stop.holder)
 }
 
 pub fn Circular.needs_author(self, chart: Chart) -> Bool {
-  @status() is :returned or @has_condition(:outstanding) or not @leavers(chart).is_empty()
+  match @status() {
+    :circulating =>
+      @is_vacant(chart, @route.approver) or @route.consulted.any(stop => @is_vacant(chart, stop))
+    :returned => true
+    else => @has_condition(:outstanding)
+  }
 }
 
 // Whether it would need its author under some chart.

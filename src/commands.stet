@@ -390,7 +390,8 @@ spec fn may_follow_up(
   update: Update,
 ) -> Bool {
   sheet = state.circulars.row(key_of(edition)) else return false
-  sheet.accepts_update(chart, state.attendance, user, update)
+  is_unopened_successor = sheet.has_successor(chart, user) and not sheet.admits(user)
+  sheet.accepts_update(chart, state.attendance, user, update) and not is_unopened_successor
 }
 
 spec fn differs_only_in_progress(before: State, after: State, key: EditionKey) -> Bool {

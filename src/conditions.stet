@@ -75,7 +75,7 @@ fn Circular.is_unsettled(self, condition: Name) -> Bool {
   @standing_of(condition) is some(standing) and not standing.is_settled
 }
 
-pub fn Circular.has_unsettled(self) -> Bool { @seals.any(seal => @is_unsettled(seal.holder)) }
+fn Circular.has_unsettled(self) -> Bool { @seals.any(seal => @is_unsettled(seal.holder)) }
 
 fn Circular.has_condition(self, standing: Standing) -> Bool {
   @seals.any(seal => @standing_of(seal.holder) == standing)

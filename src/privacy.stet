@@ -40,8 +40,8 @@ spec fn have_same_followups(a: State, b: State, key: EditionKey) -> Bool {
   }
 }
 
-// A deputy is told the number and the author of whatever they could open now, and whether it's for
-// a seal or for a report.
+// A deputy or a successor is told the number and the author of whatever awaits their seal or their
+// answer to a report, and which of the two it is.
 pub spec fn offer_the_same(a: State, b: State, chart: Chart, viewer: Name) -> Bool {
   every key: EditionKey {
     every holder: Name {
@@ -115,6 +115,21 @@ pub fn command_reply(
   })
 }
 
+// Whether this is a successor's request to open a proposal that they don't see yet.
+spec fn is_successors_opening(state: State, chart: Chart, user: Name, command: Command) -> Bool {
+  wanted = match command {
+    :open(reference) => reference
+    :open_for(reference, holder) if holder == user => reference
+    else => return false
+  }
+
+  any revision: Number {
+    state.circulars.row((wanted.proposal, revision)) is some(sheet)
+      and sheet.has_successor(chart, user)
+      and not sheet.admits(user)
+  }
+}
+
 // Whether this is a deputy's request to open what's due for someone who is away.
 spec fn is_due_opening(state: State, chart: Chart, user: Name, command: Command) -> Bool {
   command is :open_for(wanted, holder)
@@ -125,7 +140,7 @@ spec fn is_due_opening(state: State, chart: Chart, user: Name, command: Command)
     }
 }
 
-// That one request is left out, since it shows them the proposal, and records that it did.
+// Those two requests are left out, since each shows them the proposal, and records that it did.
 pub proof fn commands_keep_secrets(
   a: State,
   b: State,
@@ -135,6 +150,8 @@ pub proof fn commands_keep_secrets(
   now: Moment,
 ) {
   require look_alike(a, b, chart, user), not is_due_opening(a, chart, user, command)
+  require not is_successors_opening(a, chart, user, command)
+  require not is_successors_opening(b, chart, user, command)
   claim if command_reply(a, chart, user, command, now) returns one
       and command_reply(b, chart, user, command, now) returns other {
     one == other
@@ -148,13 +165,19 @@ pub proof fn commands_keep_secrets(
     :withdraw(edition) | :seal(edition, _) | :follow_up(edition, _) =>
       lookups_agree(a, b, user, edition.reference())
     :open(wanted) => {
+      currents_agree(a, b, user, wanted.proposal)
+      openings_agree(a, b, chart, in_person(user), wanted)
+      if look_up_for(a, chart, in_person(user), wanted) returns :replied(sheet) {
+        queries.descriptions_agree(a, b, user, sheet)
+      }
+
       lookups_agree(a, b, user, wanted)
       if look_up(a, user, wanted) returns some(sheet) {
         queries.descriptions_agree(a, b, user, sheet)
       }
     }
     :open_for(wanted, holder) => if a.attendance.mandate(chart, user, holder) is some(mandate) {
-      deputy_lookups_agree(a, b, chart, mandate, wanted)
+      openings_agree(a, b, chart, mandate, wanted)
       if look_up_for(a, chart, mandate, wanted) returns :replied(sheet) {
         queries.descriptions_agree(a, b, user, sheet)
       }
@@ -203,12 +226,13 @@ spec fn is_waiting_reader(sheet: Circular, name: Name) -> Bool {
 }
 
 // They have no part in it, and can stand in for nobody on it, except an approver who is waiting.
+// Nor are they a successor, or standing in for one.
 spec fn is_bystander(state: State, chart: Chart, sheet: Circular, name: Name) -> Bool {
   name != sheet.author
     and not sheet.route.has(name)
     and (every opening in sheet.openings { opening.reader != name })
     and every holder: Name {
-      if sheet.route.has(holder)
+      if (sheet.route.has(holder) or sheet.has_successor(chart, holder))
           and not sheet.is_superseded
           and state.attendance.may_act(chart, name, holder) {
         is_waiting_approver(sheet, holder)

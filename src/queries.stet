@@ -340,6 +340,14 @@ fn page_of(state: State, chart: Chart, listing: Listing, after: Int) -> List<Edi
   // A successor's circulars are under the approver's name. Only someone with a limit can be one.
   if chart.may_approve(owner, 0) { names += state.departed_approvers(chart) }
 
+  prove every key: EditionKey {
+    if is_listed(state, chart, listing, key) {
+      any name in names { is_indexed(state, listing, name, key) }
+    }
+  } by {
+    listed_is_indexed(state, chart, listing, key)
+  }
+
   var page = List<EditionKey>()
   for at, name in names {
     invariant page.size <= page_size and are_rising(page)
@@ -359,6 +367,7 @@ fn page_of(state: State, chart: Chart, listing: Listing, after: Int) -> List<Edi
 }
 
 spec fn is_indexed(state: State, listing: Listing, name: Name, key: EditionKey) -> Bool {
+  opaque
   sheet = state.circulars.row(key) else return false
   match listing {
     :inbox(_) => sheet.may_wait_for(name) or (name == sheet.author and sheet.may_need_author())
@@ -390,9 +399,19 @@ fn fill_page(
     }
   }
 
-  candidates = match listing {
-    :inbox(_) => state.circulars.all_with_key(it => it.turn_of, name).after(after)
-    :conditions(_) => state.circulars.all_with_key(it => it.unsettled_for, name).after(after)
+  indexed = match listing {
+    :inbox(_) => state.circulars.all_with_key(it => it.turn_of, name)
+    :conditions(_) => state.circulars.all_with_key(it => it.unsettled_for, name)
+  }
+
+  prove every key: EditionKey {
+    (indexed.rows_left().get(key) is not none) == is_indexed(state, listing, name, key)
+  }
+
+  candidates = indexed.after(after)
+  prove every key: EditionKey {
+    (candidates.rows_left().get(key) is not none)
+      == (key.0 > after and is_indexed(state, listing, name, key))
   }
 
   for row in candidates {
@@ -414,7 +433,10 @@ fn fill_page(
     }
 
     if page.size == page_size and page[page_size - 1] < row.key() { break }
-    if row.read(sheet => listing.includes(chart, sheet)) { pages.add(edit page, row.key()) }
+    is_included = row.read(sheet => listing.includes(chart, sheet))
+    prove is_included == is_listed(state, chart, listing, row.key())
+
+    if is_included { pages.add(edit page, row.key()) }
   }
 }
 

@@ -19,12 +19,6 @@ pub data Route { consulted: List<Stop>, approver: Stop }
 
 pub fn Route.stops(self) -> List<Stop> { @consulted + [@approver] }
 
-pub fn Route.holders(self) -> List<Name> {
-  claim every name: Name { result.has(name) == @has(name) }
-
-  @consulted.map(stop => stop.holder) + [@approver.holder]
-}
-
 pub fn Route.has(self, name: Name) -> Bool {
   name == @approver.holder or @consulted.any(stop => stop.holder == name)
 }

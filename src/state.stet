@@ -20,70 +20,74 @@ pub type FollowupKey = (Number, Number, Size)
 pub type SealKey = (Number, Number, Size)
 
 pub data CircularIndexes {
-  turn_of: store.Index<Name>,          // the holders or the author whom it may be waiting for
-  current_by: store.Index<Name>,       // its author, until it's superseded
-  unsettled_for: store.Index<Name>,    // those whom its unsettled conditions may concern
-  sealed_by: store.Index<Name>,        // the giver and the holder of each of its seals
-  unsettled_under: store.Index<Name>,  // its approver, while it has an unsettled condition
+  turn_of: store.Index<Name>,        // the holders or the author whom it may be waiting for
+  current_by: store.Index<Name>,     // its author, until it's superseded
+  unsettled_for: store.Index<Name>,  // those whom its unsettled conditions may concern
+  sealed_by: store.Index<Name>,      // the giver and the holder of each of its seals
+  approver: store.Index<Text>,       // the holder of its last stop
 }
 
 pub CircularIndexes is store.Indexes<EditionKey, Circular> {
   fn add_keys(edit self, _key: EditionKey, sheet: Circular) {
-    claim every name: Name {
-      @current_by.has(name)
-        == ((old @current_by).has(name) or (name == sheet.author and not sheet.is_superseded))
-    }
-
-    claim every name: Name {
-      @turn_of.has(name)
-        == ((old @turn_of).has(name)
-          or sheet.may_wait_for(name)
-          or (name == sheet.author and sheet.may_need_author()))
-    }
-
-    claim every name: Name {
-      @unsettled_for.has(name) == ((old @unsettled_for).has(name) or sheet.may_concern(name))
-    }
-
-    claim every name: Name {
-      @sealed_by.has(name)
-        == ((old @sealed_by).has(name)
-          or any seal in sheet.seals { seal.giver == name or seal.holder == name })
-    }
-
-    claim every name: Name {
-      @unsettled_under.has(name)
-        == ((old @unsettled_under).has(name)
-          or (name == sheet.route.approver.holder and sheet.has_unsettled()))
-    }
-
-    if not sheet.is_superseded { @current_by.add(sheet.author) }
-    if sheet.has_unsettled() { @unsettled_under.add(sheet.route.approver.holder) }
-    holders = sheet.route.holders()
-    add_names(edit @turn_of, holders.filter(name => sheet.may_wait_for(name)))
-    add_names(edit @unsettled_for, holders.filter(name => sheet.may_concern(name)))
-    if sheet.may_need_author() { @turn_of.add(sheet.author) }
-    if sheet.may_concern(sheet.author) { @unsettled_for.add(sheet.author) }
-    add_names(edit @sealed_by, sheet.seals.map(seal => seal.holder))
-    add_names(
-      edit @sealed_by,
-      sheet.seals.filter(seal => seal.giver != seal.holder).map(seal => seal.giver),
-    )
+    @approver.add(sheet.route.approver.holder)
+    @add_other_keys(sheet)
   }
 }
 
-// A proof knows what `all_by` finds only if `add_keys` has no loop of its own.
-fn add_names(edit index: store.Index<Name>, names: [Name]) {
+// These are apart, since a proof knows what `all_by` finds only if `add_keys` has no loop.
+fn CircularIndexes.add_other_keys(edit self, sheet: Circular) {
   claim every name: Name {
-    index.has(name) == ((old index).has(name) or names.has(name))
+    @current_by.has(name)
+      == ((old @current_by).has(name) or (name == sheet.author and not sheet.is_superseded))
   }
 
-  for at, added in names {
+  claim every name: Name {
+    @turn_of.has(name)
+      == ((old @turn_of).has(name)
+        or sheet.may_wait_for(name)
+        or (name == sheet.author and sheet.may_need_author()))
+  }
+
+  claim every name: Name {
+    @unsettled_for.has(name) == ((old @unsettled_for).has(name) or sheet.may_concern(name))
+  }
+
+  claim every name: Name {
+    @sealed_by.has(name)
+      == ((old @sealed_by).has(name)
+        or any seal in sheet.seals { seal.giver == name or seal.holder == name })
+  }
+
+  if not sheet.is_superseded { @current_by.add(sheet.author) }
+  stops = sheet.route.stops()
+  for at, stop in stops {
     invariant every name: Name {
-      index.has(name) == ((old index).has(name) or names[..at].has(name))
+      @turn_of.has(name)
+        == ((old @turn_of).has(name)
+          or (sheet.may_wait_for(name) and stops[..at].any(it => it.holder == name)))
     }
 
-    index.add(added)
+    invariant every name: Name {
+      @unsettled_for.has(name)
+        == ((old @unsettled_for).has(name)
+          or (sheet.may_concern(name) and stops[..at].any(it => it.holder == name)))
+    }
+
+    if sheet.may_wait_for(stop.holder) { @turn_of.add(stop.holder) }
+    if sheet.may_concern(stop.holder) { @unsettled_for.add(stop.holder) }
+  }
+
+  if sheet.may_need_author() { @turn_of.add(sheet.author) }
+  if sheet.may_concern(sheet.author) { @unsettled_for.add(sheet.author) }
+  for at, seal in sheet.seals {
+    invariant every name: Name {
+      @sealed_by.has(name)
+        == ((old @sealed_by).has(name)
+          or sheet.seals[..at].any(it => it.giver == name or it.holder == name))
+    }
+
+    @sealed_by.add(seal.giver)
+    if seal.holder != seal.giver { @sealed_by.add(seal.holder) }
   }
 }
 
@@ -257,35 +261,43 @@ pub fn State.current(self, proposal: Number) -> Circular? {
   }
 
   claim if @is_valid() and result is some(sheet) {
-    @circulars.row((proposal, sheet.edition.revision)) == sheet and not sheet.is_superseded
+    @circulars.row((proposal, sheet.edition.revision)) == sheet
+      and not sheet.is_superseded
+      and every earlier in 1..sheet.edition.revision {
+        @circulars.row((proposal, earlier))?.is_superseded == true
+      }
   }
 
   var last: Number = 1
   while @circulars.has((proposal, last + 1)) { last += 1 }
 
+  prove every revision: Number {
+    if @is_valid() and revision > last { @circulars.row((proposal, revision)) is none }
+  } by {
+    revisions_have_no_gap(self, proposal, last + 1, revision)
+  }
+
   @circulars.get((proposal, last))
 }
 
-// Returns the approvers who have left unsettled conditions behind. It reads one circular for each
-// approver in the index, and skips the rest.
+// Returns the approvers who aren't in the chart. It reads just one circular of each approver's.
 pub fn State.departed_approvers(self, chart: Chart) -> List<Name> {
   claim every key: EditionKey {
-    if @circulars.row(key) is some(sheet) and sheet.has_unsettled() {
+    if @circulars.row(key) is some(sheet) {
       chart.has(sheet.route.approver.holder) or result.has(sheet.route.approver.holder)
     }
   }
 
-  var departed = List<Name>(), previous: Name? = none
-  while @next_approver(previous) is some(name) {
+  var departed = List<Name>(), previous = ""
+  while @first_after_approver(previous) is some(first) {
     invariant every key: EditionKey {
-      if @circulars.row(key) is some(sheet)
-          and sheet.has_unsettled()
-          and previous is some(done)
-          and sheet.route.approver.holder <= done {
+      if @circulars.row(key) is some(sheet) and sheet.route.approver.holder <= previous {
         chart.has(sheet.route.approver.holder) or departed.has(sheet.route.approver.holder)
       }
     }
 
+    name = @circulars.read(first, sheet => sheet.route.approver.holder)
+      else panic("the key came from one of this table's indexes")
     if not chart.has(name) { departed.push(name) }
     previous = name
   }
@@ -293,16 +305,26 @@ pub fn State.departed_approvers(self, chart: Chart) -> List<Name> {
   departed
 }
 
-fn State.next_approver(self, previous: Name?) -> Name? {
+// Returns a circular of the approver whose name comes next in order.
+fn State.first_after_approver(self, previous: Text) -> EditionKey? {
   claim every key: EditionKey {
-    if @circulars.row(key) is some(sheet) and sheet.has_unsettled() {
-      (previous is some(done) and sheet.route.approver.holder <= done)
-        or (result is some(next) and next <= sheet.route.approver.holder)
+    if @circulars.row(key) is some(sheet) and sheet.route.approver.holder > previous {
+      result is some(first)
+        and @circulars.row(first) is some(least)
+        and least.route.approver.holder <= sheet.route.approver.holder
     }
   }
 
-  sheets = @circulars.all_by(it => it.unsettled_under).after(previous).limit(1).values()
-  sheets.first()?.route.approver.holder
+  keys = @circulars.all_by(it => it.approver).after(previous).limit(1).keys()
+  prove every key: EditionKey {
+    if @circulars.row(key) is some(sheet) and sheet.route.approver.holder > previous {
+      keys.size > 0
+        and @circulars.row(keys[0]) is some(least)
+        and least.route.approver.holder <= sheet.route.approver.holder
+    }
+  }
+
+  keys.first()
 }
 
 pub spec fn State.has_objected(self, department: Name, proposal: Number) -> Bool {

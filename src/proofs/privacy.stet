@@ -1,7 +1,7 @@
 // Lemmas about which circulars a request can find.
 part of privacy
 
-import /src/attendance { Mandate }
+import /src/attendance { in_person, Mandate }
 
 fn look_up(state: State, viewer: Name, wanted: Reference) -> Circular? {
   state.visible_circular(viewer, wanted) catch _ { return none }
@@ -39,16 +39,12 @@ fn look_up_for(
   })
 }
 
-proof fn deputy_lookups_agree(
-  a: State,
-  b: State,
-  chart: Chart,
-  mandate: Mandate,
-  wanted: Reference,
-) {
+proof fn openings_agree(a: State, b: State, chart: Chart, mandate: Mandate, wanted: Reference) {
   require look_alike(a, b, chart, mandate.actor),
     a.attendance.may_act(chart, mandate.actor, mandate.holder)
   require not is_due_opening(a, chart, mandate.actor, :open_for(wanted, mandate.holder))
+  require not is_successors_opening(a, chart, mandate.actor, :open_for(wanted, mandate.holder))
+  require not is_successors_opening(b, chart, mandate.actor, :open_for(wanted, mandate.holder))
   claim if look_up_for(a, chart, mandate, wanted) returns one
       and look_up_for(b, chart, mandate, wanted) returns other {
     one == other
@@ -65,29 +61,30 @@ proof fn deputy_lookups_agree(
       == offered_author(b, chart, (proposal, revision), actor, holder)
   }
 
-  current = Reference { proposal }
-  if look_up(a, holder, current) returns some(sheet) { current_agrees(a, b, actor, holder, sheet) }
-  if look_up(b, holder, current) returns some(sheet) { current_agrees(b, a, actor, holder, sheet) }
+  currents_agree(a, b, actor, proposal)
 }
 
-// If the actor sees the current revision that the holder finds, the holder finds it in both stores.
-proof fn current_agrees(a: State, b: State, actor: Name, holder: Name, sheet: Circular) {
-  require show_the_same(a, b, actor), a.circulars.row(state.key_of(sheet.edition)) == sheet
-  require a.finds(holder, Reference { proposal: sheet.edition.proposal }, sheet.edition.revision)
-  claim if sheet.admits(actor) {
-    a.shows(actor, sheet.edition.proposal, sheet.edition.revision)
+// If the viewer sees the current revision in either store, it's the same in both.
+proof fn currents_agree(a: State, b: State, viewer: Name, proposal: Number) {
+  require show_the_same(a, b, viewer)
+  claim if a.current(proposal) returns some(sheet) and sheet.admits(viewer) {
+    a.shows(viewer, proposal, sheet.edition.revision)
   }
 
-  claim if sheet.admits(actor)
-      and look_up(b, holder, Reference { proposal: sheet.edition.proposal }) returns other {
-    other == sheet
+  claim if a.current(proposal) returns one and b.current(proposal) returns other {
+    if (one is some(left) and left.admits(viewer))
+        or (other is some(right) and right.admits(viewer)) {
+      one == other
+    }
   }
 
-  key = state.key_of(sheet.edition)
-  state.current_is_shown(a, actor, key)
-  state.current_is_shown(a, holder, key)
-  state.current_is_shown(b, holder, key)
-  if sheet.admits(actor) { prove b.finds(holder, Reference { proposal: key.0 }, key.1) }
+  if a.current(proposal) returns some(sheet) {
+    state.current_is_shown(a, viewer, (proposal, sheet.edition.revision))
+  }
+
+  if b.current(proposal) returns some(sheet) {
+    state.current_is_shown(b, viewer, (proposal, sheet.edition.revision))
+  }
 }
 
 proof fn nothing_is_shown(a: State, chart: Chart, name: Name, proposal: Number) {

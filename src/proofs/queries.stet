@@ -1,4 +1,5 @@
-// Lemmas for privacy.stet, which say that each listing is the same in two stores that look alike.
+// Lemmas about listings. Most are for privacy.stet, and say that one is the same in two stores that
+// look alike.
 part of queries
 
 import /src/privacy { look_alike, show_the_same }
@@ -87,6 +88,7 @@ proof fn inbox_lines_agree(a: State, b: State, chart: Chart, mandate: Mandate, a
         prove one.admits(mandate.actor) == other.admits(mandate.actor)
         prove one.edition == other.edition and one.author == other.author
         prove one.status() == other.status()
+        prove if one.admits(mandate.actor) { identical(one, other) }
       }
     }
   }
@@ -134,4 +136,14 @@ pub proof fn sealed_lists_agree(a: State, b: State, user: Name, after: Int) {
       }
     }
   }
+}
+
+// Whatever is listed is in the index under its owner's name, or under an approver who has left.
+proof fn listed_is_indexed(state: State, chart: Chart, listing: Listing, key: EditionKey) {
+  require is_listed(state, chart, listing, key)
+  claim is_indexed(state, listing, listing.owner(), key)
+    or (chart.may_approve(listing.owner(), 0)
+      and state.circulars.row(key) is some(sheet)
+      and not chart.has(sheet.route.approver.holder)
+      and is_indexed(state, listing, sheet.route.approver.holder, key))
 }
