@@ -143,6 +143,16 @@ pub fn Chart.superiors(self, name: Name) -> List<Name> {
 
 // Returns the author's nearest superior whose limit covers the cost.
 pub fn Chart.approver_for(self, author: Name, cost: Yen) -> Name? {
+  claim if @superiors(author) returns above {
+    every name: Name {
+      (result == name) == any i in 0..above.size {
+        above[i] == name
+          and @may_approve(name, cost)
+          and every j in 0..i { not @may_approve(above[j], cost) }
+      }
+    }
+  }
+
   line = @superiors(author)
   line.first_where(name => @may_approve(name, cost))
 }

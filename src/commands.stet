@@ -52,6 +52,23 @@ pub fn run(edit state: State, chart: Chart, user: Name, command: Command, now: M
     }
   }
 
+  // An OPEN that's accepted shows a circular that now has the user's opening on it.
+  claim if succeeds and (old state).is_valid() and command is :open(wanted) | :open_for(wanted, _) {
+    (old state).current(wanted.proposal) is some(was)
+      and state.circulars.row(key_of(was.edition)) is some(sheet)
+      and (any opening in sheet.openings { opening.reader == user })
+      and result == replies.listing(queries.describe(old state, sheet))
+  }
+
+  // Nothing bars a successor from opening it.
+  claim if (old state).is_valid()
+      and command is :open(wanted)
+      and wanted.revision is none
+      and (old state).current(wanted.proposal) is some(sheet)
+      and sheet.has_successor(chart, user) {
+    succeeds
+  }
+
   // A follow-up is accepted exactly if it's the user's to make, and is then saved as they sent it.
   claim if (old state).is_valid() and command is :follow_up(edition, update) {
     succeeds == may_follow_up(old state, chart, user, edition, update)
@@ -392,6 +409,18 @@ spec fn may_follow_up(
   sheet = state.circulars.row(key_of(edition)) else return false
   is_unopened_successor = sheet.has_successor(chart, user) and not sheet.admits(user)
   sheet.accepts_update(chart, state.attendance, user, update) and not is_unopened_successor
+}
+
+// An unsettled condition's keeper can waive it, or else is a successor who has yet to open it.
+pub proof fn keepers_can_settle(state: State, chart: Chart, edition: Edition, waiver: Update) {
+  require waiver.action is :waived
+  claim if state.circulars.row(key_of(edition)) is some(sheet)
+      and sheet.standing_of(waiver.condition) is some(:outstanding | :reported)
+      and sheet.keeper_of(chart, waiver.condition) is some(keeper) {
+    may_follow_up(state, chart, keeper, edition, waiver)
+      or (sheet.has_successor(chart, keeper)
+        and every opening in sheet.openings { opening.reader != keeper })
+  }
 }
 
 spec fn differs_only_in_progress(before: State, after: State, key: EditionKey) -> Bool {

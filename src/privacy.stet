@@ -257,24 +257,59 @@ pub spec fn is_kept_out(state: State, chart: Chart, name: Name, proposal: Number
   }
 }
 
+// The stores are the same, apart from one proposal and the room that other authors have used.
+spec fn differ_only_in(a: State, b: State, name: Name, hidden: Number) -> Bool {
+  identical(a.attendance, b.attendance)
+    and a.proposal_count == b.proposal_count
+    and a.bytes_by_author.row(name) == b.bytes_by_author.row(name)
+    and every key: EditionKey {
+      key.0 == hidden
+        or (a.circulars.row(key) == b.circulars.row(key)
+          and a.wordings.row(key) == b.wordings.row(key)
+          and have_same_followups(a, b, key))
+    }
+}
+
 // To the waiting approver, their deputy, an outsider or anyone else whom no revision has reached,
 // nothing about a proposal makes a difference.
 pub proof fn kept_out_see_nothing(a: State, b: State, chart: Chart, name: Name, hidden: Number) {
   require a.is_valid(), b.is_valid()
   require is_kept_out(a, chart, name, hidden), is_kept_out(b, chart, name, hidden)
-  require every key: EditionKey {
-    key.0 == hidden
-      or (a.circulars.row(key) == b.circulars.row(key)
-        and a.wordings.row(key) == b.wordings.row(key)
-        and have_same_followups(a, b, key))
-  }
-
-  require identical(a.attendance, b.attendance), a.proposal_count == b.proposal_count
-  require a.bytes_by_author.row(name) == b.bytes_by_author.row(name)
+  require differ_only_in(a, b, name, hidden)
   claim look_alike(a, b, chart, name)
 
   nothing_is_shown(a, chart, name, hidden)
   nothing_is_shown(b, chart, name, hidden)
+  prove every proposal: Number {
+    every revision: Number {
+      a.shows(name, proposal, revision) == b.shows(name, proposal, revision)
+    }
+  }
+}
+
+// They didn't write it, and have no stop or opening on any revision.
+spec fn has_no_part(state: State, name: Name, proposal: Number) -> Bool {
+  every revision: Number {
+    if state.circulars.row((proposal, revision)) is some(sheet) {
+      name != sheet.author
+        and not sheet.route.has(name)
+        and every opening in sheet.openings { opening.reader != name }
+    }
+  }
+}
+
+// Whatever the chart makes of someone, such as a successor, they learn no more than an inbox
+// offers until their opening is on record.
+pub proof fn newcomers_must_open(a: State, b: State, chart: Chart, name: Name, hidden: Number) {
+  require a.is_valid(), b.is_valid()
+  require has_no_part(a, name, hidden), has_no_part(b, name, hidden)
+  require differ_only_in(a, b, name, hidden), offer_the_same(a, b, chart, name)
+  claim look_alike(a, b, chart, name)
+
+  prove every revision: Number {
+    not a.shows(name, hidden, revision) and not b.shows(name, hidden, revision)
+  }
+
   prove every proposal: Number {
     every revision: Number {
       a.shows(name, proposal, revision) == b.shows(name, proposal, revision)
