@@ -197,6 +197,35 @@ def list_the_most_seals():
         assert all(line.endswith(f" cost={2**63 - 1} title={LONGEST_PHRASE}") for line in lines)
 
 
+def leave_the_most_work():
+    """One proposal waits for all 100 departments, and another has a condition from each."""
+    author, approver = Client("田中"), Client("社長")
+    departments = ",".join(department["name"] for department in CHART["departments"])
+    request = f"SUBMIT 1 {departments} Pens\n{LARGEST_TEXT}\n."
+    waiting, approved = (author.ask(request).split()[1] for _ in range(2))
+    with ThreadPoolExecutor(len(HEADS)) as pool:
+        list(pool.map(lambda name: agree(name, approved), HEADS))
+
+    approver.listing(f"OPEN {approved}")
+    approver.expect(f"APPROVE {approved}", f"OK {approved} approved_with_conditions")
+    return waiting, approved
+
+
+def take_over(waiting, approved):
+    """Everyone on their routes has left."""
+    author, successor = Client("田中"), Client("後任")
+    for name in HEADS:
+        assert author.ask(f"REPORT {approved} {name} {LONGEST_PHRASE}").startswith("OK")
+
+    line = f"{waiting} from=田中 todo=revise left={','.join(HEADS)},社長 cost=1 title=Pens"
+    assert author.listing("INBOX")[-1] == line
+    assert successor.listing("INBOX") == [f"{approved} from=田中 todo=answer"]
+    successor.listing(f"OPEN {approved}")
+    assert len(successor.listing("CONDITIONS")) == 100
+    replies = [successor.ask(f"CLEAR {approved} {name}") for name in HEADS]
+    assert replies[-1] == f"OK {approved} approved_conditions_settled"
+
+
 assert launch({"people": [{"name": "a", "boss": "a"}]}).wait(20) == 2
 
 with Server():
@@ -212,8 +241,12 @@ with Server() as server:
     send_the_most_lines()
     keep_the_most_objectors()
     list_the_most_seals()
+    stranded = leave_the_most_work()
     server.terminate()
     assert server.wait(20) == 0
+
+with Server({"people": [{"name": "後任", "limit": 1}, {"name": "田中", "boss": "後任"}]}):
+    take_over(*stranded)
 
 CROWD = [f"p{i:07}" for i in range(19_999)]
 CROWD.insert(10_000, "𠮷田")
