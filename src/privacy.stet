@@ -305,14 +305,4 @@ pub proof fn newcomers_must_open(a: State, b: State, chart: Chart, name: Name, h
   require has_no_part(a, name, hidden), has_no_part(b, name, hidden)
   require differ_only_in(a, b, name, hidden), offer_the_same(a, b, chart, name)
   claim look_alike(a, b, chart, name)
-
-  prove every revision: Number {
-    not a.shows(name, hidden, revision) and not b.shows(name, hidden, revision)
-  }
-
-  prove every proposal: Number {
-    every revision: Number {
-      a.shows(name, proposal, revision) == b.shows(name, proposal, revision)
-    }
-  }
 }

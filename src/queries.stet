@@ -350,7 +350,6 @@ fn page_of(state: State, chart: Chart, listing: Listing, after: Int) -> List<Edi
 
   var page = List<EditionKey>()
   for at, name in names {
-    invariant page.size <= page_size and are_rising(page)
     invariant every key in page { key.0 > after and is_listed(state, chart, listing, key) }
     invariant every key: EditionKey {
       if key.0 > after

@@ -77,14 +77,6 @@ proof fn currents_agree(a: State, b: State, viewer: Name, proposal: Number) {
       one == other
     }
   }
-
-  if a.current(proposal) returns some(sheet) {
-    state.current_is_shown(a, viewer, (proposal, sheet.edition.revision))
-  }
-
-  if b.current(proposal) returns some(sheet) {
-    state.current_is_shown(b, viewer, (proposal, sheet.edition.revision))
-  }
 }
 
 proof fn nothing_is_shown(a: State, chart: Chart, name: Name, proposal: Number) {
