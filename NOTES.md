@@ -25,6 +25,7 @@
 - A condition's keeper is worked out from today's chart, so a holder who comes back takes it over again. A report that's waiting goes to the new keeper, and someone who has opened it for them since that report needn't open it again.
 - Opening for a report binds a deputy to that keeper, even a successor, for the whole revision. A deputy who has another stop on it can't open it, so their CLEAR or REFUSE of a report is `unopened`, and not `not_keeper`.
 - While someone is a successor, their plain OPEN is in their own name, and binds them to nothing. If they're also a keeper's deputy, that keeper's report needs `OPEN … FOR`. Neither opening counts for the other.
+- A successor's OPEN of a replaced revision is `stale`, as a deputy's is, so they can tell how many there are without opening it.
 - A former successor still sees what they opened. If they have no other part in it, their OPEN is `ended`.
 - A condition has at most 10 reports. Once the tenth is refused, or while the author isn't in the chart, an outstanding one can only be waived. It stays in the author's inbox until then.
 - Every revision is routed afresh and voids all seals, even one that lowers the cost or mends a typo.

@@ -104,7 +104,7 @@ While a report awaits a keeper, they or their deputy can OPEN it as if their sto
     followup 7.2 ueda reported by=tanaka at=2027-03-08T01:00:00Z evidence=Disks encrypted
     followup 7.2 ueda cleared by=ono for=ueda away_by=kato at=2027-03-08T04:00:00Z
 
-An INBOX line for anything but a seal says what to do. It's `todo=report` for an author with an outstanding condition, `todo=answer` for whoever could open a report, and `todo=revise` for the author of a returned proposal. Here is one, and a line of CONDITIONS:
+An INBOX line for anything but a seal says what to do. It's `todo=report` for an author with an outstanding condition, `todo=answer` for whoever could open a report, and `todo=revise` for the author of a proposal that's returned or needs a leaver's seal. Here is one, and a line of CONDITIONS:
 
     7.2 from=tanaka todo=report cost=500000 title=Laptops
     7.2 ueda outstanding from=tanaka condition=Encrypt them
@@ -132,7 +132,7 @@ While you're a proposal's approver and its current revision lacks a consent, the
 - A seal comes only from a request to seal that revision, and bears that person's name, whom they acted for, their verdict and remark, and the circular's fingerprint.
 - A deputy's seal also records who sent the `AWAY` that began the absence then in force. One given in person records nobody.
 - A seal is accepted exactly when the proposal is circulating, every earlier step has agreed, the stop has no seal yet, the giver has opened it for that stop, and the verdict suits the stop. The giver is the stop's holder, or their deputy while they're away. An approval or a rejection also has to be within the holder's limit in today's chart. Finding the stop that a deputy opened it for is only tested.
-- An opening is recorded only for the person who asked, and the reply then shows that circular's saved wording.
+- An opening is recorded only for the person who asked, and the reply then shows that circular's saved wording. An OPEN that's accepted leaves their opening on the circular that it shows.
 - Only its author begins, replaces or withdraws a circular. A new or revised one has the wording that they sent, no seals, and a route as described below.
 - A department in the chart is affected exactly if the author names it, the cost makes it compulsory, or a stop that lists it has a return or a condition on any earlier revision of that proposal.
 - Nobody gains the right to act for another by a request of their own.
@@ -147,9 +147,14 @@ While you're a proposal's approver and its current revision lacks a consent, the
 **Conditions** ([src/conditions.stet](src/conditions.stet), [src/commands.stet](src/commands.stet))
 - A revision has a condition of some name exactly if it's approved and that holder's seal on it set one. It's settled exactly if it has conditions and each is cleared or waived.
 - Only its keeper, or their deputy while they're away, settles a condition, and never the author. A settled condition never changes again.
-- A follow-up (REPORT, CLEAR, REFUSE or WAIVE) is accepted exactly when the table of requests above allows it, with two more demands. A condition has at most 10 reports. CLEAR and REFUSE need the sender's own opening for that keeper, recorded since the report.
+- A condition has at most one keeper, who is its holder, the approver or the successor, as described above. It has one whenever the author has a superior whose limit covers the cost.
+- An unsettled condition's keeper can waive it, unless they're a successor who has yet to open it. A successor's plain `OPEN 7` is always accepted.
+- A follow-up (REPORT, CLEAR, REFUSE or WAIVE) is accepted exactly when the table of requests above allows it, with three more demands. A condition has at most 10 reports. A successor has to see the circular. CLEAR and REFUSE need the sender's own opening for that keeper, recorded since the report.
 - The reply to that opening had a line for every follow-up so far.
 - A condition begins outstanding, and changes only by a follow-up that names it. That's saved with its sender, whom they acted for, who declared the absence, and its evidence or reason.
+
+**INBOX** ([src/queries.stet](src/queries.stet))
+- A circulating proposal that needs a leaver's seal is among those that are found for its author's inbox. Turning those into the reply's lines, with their `left`, is only tested.
 
 **SEALED** ([src/queries.stet](src/queries.stet))
 - Each line stands for one saved seal, given by the person who asks or in their name. Lines go by proposal and then by revision, and no seal is listed twice. That a line has that seal's own details, such as its verdict, time and title, is only tested.
@@ -168,18 +173,19 @@ While you're a proposal's approver and its current revision lacks a consent, the
 - These are also checked on every change, which isn't saved otherwise.
 
 **Privacy** ([src/privacy.stet](src/privacy.stet))
-- No reply or refusal depends on a revision that its reader may not see ([NOTES.md](NOTES.md) says who may), whether on its wording, cost, route, seals or follow-ups, or on its being there. There are three exceptions:
+- No reply or refusal depends on a revision that its reader may not see ([NOTES.md](NOTES.md) says who may), whether on its wording, cost, route, seals or follow-ups, or on its being there. There are four exceptions:
   - A deputy learns the number and author of what they could open now, and whether it's for a seal or a report, and may open it. That the reply to this request gives away nothing else is only tested.
+  - A successor learns the number and author of a proposal whose report awaits them, and may open any on which they keep an unsettled condition. One who had no part in it learns nothing more until their opening is on record. That the reply to their OPEN gives away nothing else is only tested.
   - Whoever saw an earlier revision can tell that it has been replaced. It's hidden from them while they're the waiting approver, so they can also tell when that wait begins and ends.
   - Proposals are numbered in one sequence.
 - Apart from those, a proposal makes no difference to any reply that its waiting approver gets.
-- Nor does it to an outsider, even once it's withdrawn. That's anyone but the author whom no revision has reached, who has opened none, and who can stand in for nobody on its route except an approver whom it hasn't reached.
+- Nor does it to an outsider, even once it's withdrawn. That's anyone but the author whom no revision has reached, who has opened none, who neither is its successor nor can stand in for one, and who can stand in for nobody on its route except an approver whom it hasn't reached.
 
 **Where the proofs stop**
 - They begin at a parsed request and a decoded chart, and end at the reply's text or lines. They say nothing of timing, or of a request that panics.
 - They know a person only by name, so someone whose name changes in the chart is another person.
 - They take the word of Stet's libraries for the store and for whose token is whose. They hold of data that this server wrote, and not of a folder that was edited by hand.
-- They go by the openings, withdrawals and absences that are on record. That an accepted OPEN, WITHDRAW, AWAY or BACK changes that record is only tested. So it isn't proved, for example, that BACK ends a deputy's right to seal.
+- They go by the openings, withdrawals and absences that are on record. That an accepted WITHDRAW, AWAY or BACK changes that record is only tested, and so is that an OPEN counts for the right stop or report. So it isn't proved, for example, that BACK ends a deputy's right to seal.
 - Privacy is proved of one request at a time.
 
 **Also only tested**
@@ -194,4 +200,4 @@ While you're a proposal's approver and its current revision lacks a consent, the
 [src/games.tests](src/games.tests) plays random games, with several proposals and changing charts, and compares each reply with a plain model's. [test/run.py](test/run.py) runs the largest sizes through the built server.
 
 ## The code
-`talk` handles a connection, `protocol` parses its requests, and `commands`, `queries` and `replies` answer them. `chart`, `route`, `wording`, `circular` (with its part `conditions`) and `attendance` have the rules, and `state` has the saved tables. `pages` says what a page of a listing is, `privacy` states what a reply may depend on, and src/proofs has lemmas. [NOTES.md](NOTES.md) lists the rules that must always hold, and the smaller ones.
+`talk` handles a connection, `protocol` parses its requests, and `commands`, `queries` and `replies` answer them. `chart`, `route`, `wording`, `circular` (with its part `conditions`) and `attendance` have the rules, and `state` has the saved tables. `pages` defines and builds a page of a listing, `privacy` states what a reply may depend on, and src/proofs has lemmas. [NOTES.md](NOTES.md) lists the rules that must always hold, and the smaller ones.
