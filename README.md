@@ -28,8 +28,8 @@ The `0` is a role, which this server doesn't use. Blank lines are skipped, and s
 It saves to the folder `data`, or to the one that `--data` names, and holds all of that in memory too. Stop the server before you move or replace that folder. Copy it before an upgrade, since an older build may refuse what a newer one has saved. Connections aren't encrypted, so reach it from other machines through a TLS or SSH tunnel.
 
 ### Copying the data
-**The server can't always tell that its data was cut short,** as by an interrupted copy. A clean stop records how much there is, in `state.end`, and it then refuses a shorter journal. After a crash or a kill, or if that file wasn't copied, it starts with whatever is left. Confirmed proposals and seals are then missing, and their numbers are used again. To copy the folder safely:
-1. Stop the server with SIGTERM, and wait for it to exit with 0. If it had crashed or been killed, first start it on the original folder.
+**The server can't always tell that its data was cut short,** as by an interrupted copy. A run that saves a change and stops cleanly records how much there is, in `state.end`, and a shorter journal is then refused. A crash or a kill leaves no such file, and just starting and stopping again doesn't write one. Without it, the server starts with whatever is left. Confirmed proposals and seals are then missing, and their numbers are used again. To copy the folder safely:
+1. Stop the server with SIGTERM, and wait for it to exit. Keep it stopped until the copy is done.
 2. Copy the whole folder under a temporary name, compare the two, and only then give the copy its name:
 
    ```sh
