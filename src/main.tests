@@ -87,6 +87,21 @@ test "a file of tokens takes the place of TOKENS" {
   })
 }
 
+test "one person may have two tokens, and a token for a name that isn't in the chart is refused" {
+  with_server(() => {
+    write_file(
+      "tokens",
+      "sato 0 {token("sato")}\nsato 0 {token("spare")}\nretired 0 {token("retired")}\n",
+    )
+    start(token_file_options.words().map(word => "{word}"))
+    for name in ["sato", "spare"] {
+      expect write_bytes(name, "LOGIN {token(name)}\n", 1s).bytes() == "OK sato\n"
+    }
+
+    expect refusal("retired", "INBOX") == "unauthorized"
+  })
+}
+
 test "a missing or malformed file of tokens stops the server, which prints no token" {
   scenarios.run(
     main,
@@ -1334,6 +1349,37 @@ test "the inbox names just the leavers who haven't sealed, due or not, while it 
   })
 }
 
+test "a leaver's stop is in the inbox of its author alone, even while they're away" {
+  with_server(() => {
+    expect ask("suzuki", "SUBMIT 500000 it Laptops\nTwo.\n.") == "OK 1.1 circulating"
+    expect ask("suzuki", "AWAY") == "OK"
+    restart_without(["ueda"])
+    expect ask("suzuki", "INBOX")
+      == "OK 1\n1.1 from=suzuki todo=revise left=ueda cost=500000 title=Laptops"
+    for name in ["ito", "tanaka", "ono"] { expect ask(name, "INBOX") == "OK 0" }
+  })
+}
+
+test "a former head who is still in the chart keeps their stop" {
+  with_server(() => {
+    expect ask("tanaka", "SUBMIT 80000 legal Chairs\nFour.\n.") == "OK 1.1 circulating"
+    restart_with_chart(`"head": "hara"`, `"head": "ono"`)
+    expect refusal("ono", "OPEN 1") == "not_found" and ask("tanaka", "INBOX") == "OK 0"
+    expect stamp("hara", "AGREE 1.1") == "OK 1.1 circulating"
+    expect stamp("suzuki", "APPROVE 1.1") == "OK 1.1 approved"
+  })
+}
+
+test "a leaver's absence is listed again once they're back in the chart" {
+  with_server(() => {
+    expect ask("kato", "AWAY ueda") == "OK"
+    restart_without(["ueda"])
+    expect ask("tanaka", "ABSENT") == "OK 0"
+    restart_without([])
+    expect ask("tanaka", "ABSENT").starts_with("OK 1\nueda by=kato since=")
+  })
+}
+
 const settled: Str = "OK 1.1 approved_conditions_settled"
 
 // suzuki sets a condition and leaves, which makes sato the successor.
@@ -1457,6 +1503,52 @@ test "a successor can also be another keeper's deputy, and opens it for each job
     expect refusal("ono", "CLEAR 1.1 ueda") == "unopened"
     expect ask("ono", "OPEN 1 FOR ueda").starts_with("OK")
     expect ask("ono", "CLEAR 1.1 hara") == unsettled and ask("ono", "CLEAR 1.1 ueda") == settled
+  })
+}
+
+test "a successor opens only the current revision, and then sees the earlier ones" {
+  with_server(() => {
+    expect ask("tanaka", "SUBMIT 80000 - Chairs\nFour.\n.") == "OK 1.1 circulating"
+    expect ask("tanaka", "REVISE 1.1 80000 - Stools\nFour.\n.") == "OK 1.2 circulating"
+    expect stamp("suzuki", "APPROVE 1.2 IF Quotes") == "OK 1.2 approved_with_conditions"
+    restart_without(["suzuki"])
+    expect refusal("sato", "OPEN 1.1") == "stale"
+    for request in ["OPEN 1.3", "SHOW 1.1"] { expect refusal("sato", request) == "not_found" }
+
+    expect ask("sato", "OPEN 1.2").starts_with("OK")
+    shown = ask("sato", "SHOW 1.1")
+    expect shown.contains("\ntitle Chairs\n") and shown.contains("\nstatus superseded\n")
+  })
+}
+
+test "a deputy who sealed for the leaver can't answer for the successor" {
+  with_server(() => {
+    expect ask("tanaka", "SUBMIT 80000 - Chairs\nFour.\n.") == "OK 1.1 circulating"
+    expect ask("suzuki", "AWAY") == "OK"
+    expect ask("ito", "OPEN 1 FOR suzuki").starts_with("OK")
+    expect ask("ito", "APPROVE 1.1 IF Quotes") == unsettled
+    restart_without(["suzuki"])
+    expect ask("sato", "AWAY") == "OK" and ask("tanaka", "REPORT 1.1 suzuki Done") == unsettled
+
+    expect ask("ito", "INBOX") == "OK 0"
+    expect refusal("ito", "OPEN 1 FOR sato") == "second_stop"
+    expect refusal("ito", "CLEAR 1.1 suzuki") == "unopened"
+    expect stamp("sato", "CLEAR 1.1 suzuki") == settled
+  })
+}
+
+test "with its author gone a condition has no successor, and its holder can come back to waive it" {
+  with_server(() => {
+    expect ask("tanaka", "SUBMIT 80000 - Chairs\nFour.\n.") == "OK 1.1 circulating"
+    expect stamp("suzuki", "APPROVE 1.1 IF Quotes") == unsettled
+    restart_without(["suzuki", "tanaka"])
+    expect refusal("sato", "OPEN 1") == "not_found"
+
+    restart_without(["tanaka"])
+    expect ask("suzuki", "CONDITIONS")
+      == "OK 1\n1.1 suzuki outstanding from=tanaka condition=Quotes"
+    expect refusal("suzuki", "CLEAR 1.1 suzuki") == "unreported"
+    expect ask("suzuki", "WAIVE 1.1 suzuki Gone") == settled
   })
 }
 
