@@ -172,7 +172,7 @@ pub spec fn Circular.offers(self, chart: Chart, actor: Name, holder: Name) -> Bo
 
 // A successor needs no report, since they couldn't otherwise see a condition to waive it.
 pub spec fn Circular.opens_to(self, chart: Chart, actor: Name, holder: Name) -> Bool {
-  @offers(chart, actor, holder) or (actor == holder and @has_successor(chart, actor))
+  @offers(chart, actor, holder) or (actor == holder and @is_successor(chart, actor))
 }
 
 pub Circular is store.Row
@@ -402,7 +402,7 @@ pub fn Circular.is_offered(self, chart: Chart, mandate: Mandate) -> Bool {
 }
 
 fn Circular.is_successor_in_person(self, chart: Chart, mandate: Mandate) -> Bool {
-  mandate.actor == mandate.holder and @has_successor(chart, mandate.actor)
+  mandate.actor == mandate.holder and @is_successor(chart, mandate.actor)
 }
 
 pub fn Circular.may_open(self, chart: Chart, mandate: Mandate) -> Bool {
@@ -503,15 +503,17 @@ fn Circular.is_vacant(self, chart: Chart, stop: Stop) -> Bool {
   not chart.has(stop.holder) and not @is_sealed_for(stop.holder)
 }
 
-// Returns the vacant stops' holders, in the route's order.
+// Returns the vacant stops' holders, in the route's order. INBOX asks this of every proposal that
+// its author has circulating, so it doesn't copy the route, as `stops` would.
 pub fn Circular.leavers(self, chart: Chart) -> List<Name> {
-  @route.stops().filter(stop => @is_vacant(chart, stop)).map(stop => stop.holder)
+  var names = @route.consulted.filter(stop => @is_vacant(chart, stop)).map(stop => stop.holder)
+  if @is_vacant(chart, @route.approver) { names.push(@route.approver.holder) }
+  names
 }
 
 pub fn Circular.needs_author(self, chart: Chart) -> Bool {
   match @status() {
-    :circulating =>
-      @is_vacant(chart, @route.approver) or @route.consulted.any(stop => @is_vacant(chart, stop))
+    :circulating => not @leavers(chart).is_empty()
     :returned => true
     else => @has_condition(:outstanding)
   }

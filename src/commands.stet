@@ -65,7 +65,7 @@ pub fn run(edit state: State, chart: Chart, user: Name, command: Command, now: M
       and command is :open(wanted)
       and wanted.revision is none
       and (old state).current(wanted.proposal) is some(sheet)
-      and sheet.has_successor(chart, user) {
+      and sheet.is_successor(chart, user) {
     succeeds
   }
 
@@ -163,7 +163,7 @@ pub fn run(edit state: State, chart: Chart, user: Name, command: Command, now: M
       sheet.withdraw(user)
       save(edit state, sheet)
     }
-    :open(wanted) if state.current(wanted.proposal)?.has_successor(chart, user) == true => {
+    :open(wanted) if state.current(wanted.proposal)?.is_successor(chart, user) == true => {
       mandate = in_person(user)
       open(edit state, chart, state.circular_to_open(chart, mandate, wanted), mandate)
     }
@@ -407,7 +407,7 @@ spec fn may_follow_up(
   update: Update,
 ) -> Bool {
   sheet = state.circulars.row(key_of(edition)) else return false
-  is_unopened_successor = sheet.has_successor(chart, user) and not sheet.admits(user)
+  is_unopened_successor = sheet.is_successor(chart, user) and not sheet.admits(user)
   sheet.accepts_update(chart, state.attendance, user, update) and not is_unopened_successor
 }
 
@@ -418,7 +418,7 @@ pub proof fn keepers_can_settle(state: State, chart: Chart, edition: Edition, wa
       and sheet.standing_of(waiver.condition) is some(:outstanding | :reported)
       and sheet.keeper_of(chart, waiver.condition) is some(keeper) {
     may_follow_up(state, chart, keeper, edition, waiver)
-      or (sheet.has_successor(chart, keeper)
+      or (sheet.is_successor(chart, keeper)
         and every opening in sheet.openings { opening.reader != keeper })
   }
 }

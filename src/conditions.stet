@@ -81,13 +81,15 @@ fn Circular.has_condition(self, standing: Standing) -> Bool {
   @seals.any(seal => @standing_of(seal.holder) == standing)
 }
 
+// ## Who keeps a condition
+
 // A condition's keeper is its stop's holder, or the approver's while that one isn't in the chart.
 // While neither is, it's the *successor*, who would approve that cost for the author today.
 pub spec fn Circular.is_keeper(self, chart: Chart, name: Name, condition: Name) -> Bool {
   approver = @route.approver.holder
-  is_successor = not chart.has(approver) and chart.approver_for(@author, @cost) == name
+  takes_over = not chart.has(approver) and chart.approver_for(@author, @cost) == name
   chart.has(name)
-    and (name == condition or (not chart.has(condition) and (name == approver or is_successor)))
+    and (name == condition or (not chart.has(condition) and (name == approver or takes_over)))
 }
 
 pub fn Circular.keeper_of(self, chart: Chart, condition: Name) -> Name? {
@@ -98,19 +100,23 @@ pub fn Circular.keeper_of(self, chart: Chart, condition: Name) -> Name? {
     result is some(keeper) and chart.has(keeper)
   }
 
-  if chart.has(condition) { return condition }
+  if chart.has(condition) { condition } else { @keeper_for_leavers(chart) }
+}
+
+// Returns who keeps the conditions whose holders have left: the approver, or else the successor.
+fn Circular.keeper_for_leavers(self, chart: Chart) -> Name? {
   if chart.has(@route.approver.holder) { return @route.approver.holder }
   chart.approver_for(@author, @cost)
 }
 
-// Whether this person keeps one of its unsettled conditions as the successor.
-pub fn Circular.has_successor(self, chart: Chart, name: Name) -> Bool {
+// Whether this person is the successor, and has an unsettled condition on it to keep.
+pub fn Circular.is_successor(self, chart: Chart, name: Name) -> Bool {
   claim if result {
     @status() is :approved_with_conditions and @all_have_agreed() and name != @author
   }
 
-  not chart.has(@route.approver.holder)
-    and chart.approver_for(@author, @cost) == name
+  name != @route.approver.holder
+    and @keeper_for_leavers(chart) == name
     and @seals.any(seal => not chart.has(seal.holder) and @is_unsettled(seal.holder))
 }
 
@@ -118,7 +124,7 @@ pub fn Circular.has_report_for(self, chart: Chart, keeper: Name) -> Bool {
   claim if result {
     @approver_has(:approved)
       and @all_have_agreed()
-      and (@route.has(keeper) or @has_successor(chart, keeper))
+      and (@route.has(keeper) or @is_successor(chart, keeper))
   }
 
   claim if result { @status() is :approved_with_conditions }

@@ -125,7 +125,7 @@ spec fn is_successors_opening(state: State, chart: Chart, user: Name, command: C
 
   any revision: Number {
     state.circulars.row((wanted.proposal, revision)) is some(sheet)
-      and sheet.has_successor(chart, user)
+      and sheet.is_successor(chart, user)
       and not sheet.admits(user)
   }
 }
@@ -232,7 +232,7 @@ spec fn is_bystander(state: State, chart: Chart, sheet: Circular, name: Name) ->
     and not sheet.route.has(name)
     and (every opening in sheet.openings { opening.reader != name })
     and every holder: Name {
-      if (sheet.route.has(holder) or sheet.has_successor(chart, holder))
+      if (sheet.route.has(holder) or sheet.is_successor(chart, holder))
           and not sheet.is_superseded
           and state.attendance.may_act(chart, name, holder) {
         is_waiting_approver(sheet, holder)

@@ -389,7 +389,7 @@ pub fn State.visible_circular(self, viewer: Name, wanted: Reference) -> Circular
 pub fn State.circular_to_open(self, chart: Chart, mandate: Mandate, wanted: Reference) -> Circular
     fails Refusal {
   current = @current(wanted.proposal) else fail Refusal.not_found
-  if not (current.is_visible_to(mandate.holder) or current.has_successor(chart, mandate.holder)) {
+  if not (current.is_visible_to(mandate.holder) or current.is_successor(chart, mandate.holder)) {
     fail Refusal.not_found
   }
 
