@@ -21,6 +21,8 @@ pub check Mandate {
 
 pub fn in_person(name: Name) -> Mandate { Mandate { actor: name, holder: name, away_by: none } }
 
+pub fn Mandate.is_in_person(self) -> Bool { @actor == @holder }
+
 pub spec fn Attendance.is_away(self, name: Name) -> Bool { @absences.row(name) is not none }
 
 pub spec fn Attendance.may_act(self, chart: Chart, actor: Name, holder: Name) -> Bool {

@@ -1,6 +1,6 @@
-// The sheet that goes round with one wording, and the rules for opening and sealing it. Other
+// The sheet that goes round with one wording, and the rules for seeing and sealing it. Other
 // modules can't write its fields, and each method makes its own checks.
-part conditions
+part opening, conditions
 
 import server/store
 import ./attendance { Attendance, in_person, Mandate }
@@ -165,16 +165,6 @@ pub spec fn Circular.awaits(self, actor: Name, holder: Name) -> Bool {
     and @is_free_for(actor, holder)
 }
 
-// The actor could open it for the holder, to seal it or to answer a report.
-pub spec fn Circular.offers(self, chart: Chart, actor: Name, holder: Name) -> Bool {
-  @awaits(actor, holder) or (@has_report_for(chart, holder) and @is_free_for(actor, holder))
-}
-
-// A successor needs no report, since they couldn't otherwise see a condition to waive it.
-pub spec fn Circular.opens_to(self, chart: Chart, actor: Name, holder: Name) -> Bool {
-  @offers(chart, actor, holder) or (actor == holder and @is_successor(chart, actor))
-}
-
 pub Circular is store.Row
 
 pub fn Circular.new(
@@ -256,6 +246,10 @@ fn Circular.has_verdict(self, verdict: Verdict) -> Bool {
 
 pub fn Circular.is_sealed_for(self, holder: Name) -> Bool {
   @seals.any(seal => seal.holder == holder)
+}
+
+pub fn Circular.is_opened_for(self, holder: Name) -> Bool {
+  @openings.any(opening => opening.holder == holder)
 }
 
 fn Circular.has_consent_of(self, holder: Name) -> Bool {
@@ -362,65 +356,20 @@ pub fn may_see(viewer: Name, from_there_on: [Circular]) -> Bool {
   not current.is_withheld_from(viewer) and from_there_on.any(sheet => sheet.is_visible_to(viewer))
 }
 
-// ## Opening and sealing
+// ## Sealing
 
 // Returns for whom this person has opened it as a deputy, or else their own name.
 pub fn Circular.holder_served_by(self, actor: Name) -> Name {
   @openings.first_where(it => it.reader == actor and it.holder != actor)?.holder else actor
 }
 
-fn Circular.check_turn(self, actor: Name, holder: Name) {
-  if @is_superseded { fail Refusal.stale }
-  if actor == @author or holder == @author { fail Refusal.own }
-  if not @has_reached(holder) {
-    // A successor has no stop to reach, and comes to it only once it's approved.
-    if @openings.any(it => it.holder == holder) { fail Refusal.ended }
-    fail Refusal.not_found
-  }
-
-  if @is_sealed_for(holder) { fail Refusal.sealed }
-  if @status() is not :circulating { fail Refusal.ended }
-}
-
-// Nobody opens it for two stops. Otherwise one person could give seals that are meant to be
-// independent, or read it early as a consultant and then decide it.
-fn Circular.check_offered(self, chart: Chart, mandate: Mandate) {
-  actor = mandate.actor
+// Returns the refusal for someone who asks to take a turn that isn't there to take.
+fn Circular.why_no_turn(self, mandate: Mandate) -> Refusal {
   holder = mandate.holder
-  if not @has_report_for(chart, holder) { @check_turn(actor, holder) }
-  if actor == @author { fail Refusal.own }
-  has_other_stop = @route.has(actor)
-    or @openings.any(it => it.reader == actor and it.holder != holder and it.holder != actor)
-  if actor != holder and has_other_stop { fail Refusal.second_stop }
-}
-
-pub fn Circular.is_offered(self, chart: Chart, mandate: Mandate) -> Bool {
-  claim result == @offers(chart, mandate.actor, mandate.holder)
-
-  @check_offered(chart, mandate) catch _ { return false }
-  true
-}
-
-fn Circular.is_successor_in_person(self, chart: Chart, mandate: Mandate) -> Bool {
-  mandate.actor == mandate.holder and @is_successor(chart, mandate.actor)
-}
-
-pub fn Circular.may_open(self, chart: Chart, mandate: Mandate) -> Bool {
-  claim result == @opens_to(chart, mandate.actor, mandate.holder)
-
-  @is_offered(chart, mandate) or @is_successor_in_person(chart, mandate)
-}
-
-pub fn Circular.open(edit self, chart: Chart, mandate: Mandate) {
-  claim succeeds == (old self).opens_to(chart, mandate.actor, mandate.holder)
-  claim every bookmark in @bookmarks {
-    bookmark.reader == mandate.actor or (old @bookmarks).has(bookmark)
-  }
-
-  if not @is_successor_in_person(chart, mandate) { @check_offered(chart, mandate) }
-  opening = Opening { reader: mandate.actor, holder: mandate.holder }
-  if not @openings.has(opening) { @openings.push(opening) }
-  if @is_approved() { @move_bookmark(mandate) }
+  if @is_superseded { return :stale }
+  if mandate.actor == @author or holder == @author { return :own }
+  if @is_sealed_for(holder) { return :sealed }
+  if @has_reached(holder) or @is_opened_for(holder) { :ended } else { :not_found }
 }
 
 pub spec fn Circular.accepts(
@@ -472,7 +421,7 @@ pub fn Circular.seal(edit self, chart: Chart, mandate: Mandate, opinion: Opinion
 
   giver = mandate.actor
   holder = mandate.holder
-  @check_turn(giver, holder)
+  if giver == @author or not @is_turn_of(holder) { fail @why_no_turn(mandate) }
   if not @openings.has(Opening { reader: giver, holder }) { fail Refusal.unopened }
   is_approver = holder == @route.approver.holder
   match opinion.verdict {

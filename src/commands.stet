@@ -349,7 +349,7 @@ spec fn has_fair_openings(
         and opening.reader == user
         and before.attendance.may_act(chart, user, opening.holder)
         and before.circulars.row(key) is some(sheet)
-        and sheet.opens_to(chart, user, opening.holder))
+        and sheet.permits_opening(chart, user, opening.holder))
   }
 }
 

@@ -316,7 +316,7 @@ fn Listing.includes(self, chart: Chart, sheet: Circular) -> Bool {
   claim result == @has(chart, sheet)
 
   match self {
-    :inbox(mandate) => sheet.is_offered(chart, mandate) or is_authors_turn(chart, sheet, mandate)
+    :inbox(mandate) => sheet.offers_work(chart, mandate) or is_authors_turn(chart, sheet, mandate)
     :conditions(user) => sheet.seals.any(seal => sheet.concerns(chart, user, seal.holder))
       and sheet.is_visible_to(user)
   }

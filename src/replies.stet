@@ -45,7 +45,7 @@ fn stop_state(sheet: Circular, holder: Name) -> Str {
   if sheet.is_sealed_for(holder) { return "sealed" }
   if sheet.status() is not :circulating { return "unsealed" }
   if not sheet.is_turn_of(holder) { return "waiting" }
-  if sheet.openings.any(it => it.holder == holder) { "opened" } else { "due" }
+  if sheet.is_opened_for(holder) { "opened" } else { "due" }
 }
 
 fn seal_lines(sheet: Circular) -> List<Text> {
