@@ -1,7 +1,7 @@
 // The requests that write. Each edits a draft of the State, which is discarded if it's refused.
 part proofs/commands
 
-import ./attendance { in_person, Mandate }
+import ./attendance { Mandate }
 import ./chart { Chart }
 import ./circular { Bookmark, Circular, Followup, Opening, Seal, Update, Verdict }
 import ./protocol { Command }
@@ -10,7 +10,7 @@ import ./refusal { Refusal }
 import ./replies
 import ./route
 import ./state { continues, current_is_shown, EditionKey, FollowupKey, key_of, State }
-import ./terms { Edition, Name, Number }
+import ./terms { Edition, Name, Number, Reference }
 import ./wording { Wording }
 
 // Nothing is ever removed, so each author has a share of the room. A revision counts as the size of
@@ -53,7 +53,7 @@ pub fn run(edit state: State, chart: Chart, user: Name, command: Command, now: M
   }
 
   // An OPEN that's accepted shows a circular that now has the user's opening on it.
-  claim if succeeds and (old state).is_valid() and command is :open(wanted) | :open_for(wanted, _) {
+  claim if succeeds and (old state).is_valid() and command is :open(wanted, _) {
     (old state).current(wanted.proposal) is some(was)
       and state.circulars.row(key_of(was.edition)) is some(sheet)
       and (any opening in sheet.openings { opening.reader == user })
@@ -62,7 +62,7 @@ pub fn run(edit state: State, chart: Chart, user: Name, command: Command, now: M
 
   // Nothing bars a successor from opening it.
   claim if (old state).is_valid()
-      and command is :open(wanted)
+      and command is :open(wanted, none)
       and wanted.revision is none
       and (old state).current(wanted.proposal) is some(sheet)
       and sheet.is_successor(chart, user) {
@@ -163,18 +163,7 @@ pub fn run(edit state: State, chart: Chart, user: Name, command: Command, now: M
       sheet.withdraw(user)
       save(edit state, sheet)
     }
-    :open(wanted) if state.current(wanted.proposal)?.is_successor(chart, user) == true => {
-      mandate = in_person(user)
-      open(edit state, chart, state.circular_to_open(chart, mandate, wanted), mandate)
-    }
-    :open(wanted) => {
-      sheet = state.visible_circular(user, wanted)
-      open(edit state, chart, sheet, mandate_for(state, chart, user, sheet.holder_served_by(user)))
-    }
-    :open_for(wanted, holder) => {
-      mandate = mandate_for(state, chart, user, holder)
-      open(edit state, chart, state.circular_to_open(chart, mandate, wanted), mandate)
-    }
+    :open(wanted, named) => open(edit state, chart, user, wanted, named)
     :seal(edition, opinion) => {
       var sheet = state.visible_circular(user, edition.reference())
       mandate = mandate_for(state, chart, user, sheet.holder_served_by(user))
@@ -197,7 +186,21 @@ fn mandate_for(state: State, chart: Chart, user: Name, holder: Name) -> Mandate 
   state.attendance.mandate(chart, user, holder) else fail Refusal.not_deputy
 }
 
-fn open(edit state: State, chart: Chart, take sheet: Circular, mandate: Mandate) -> Text {
+// opening.stet says who may open a circular. This finds it, and settles for whom it's being opened.
+fn open(edit state: State, chart: Chart, user: Name, wanted: Reference, named: Name?) -> Text {
+  // Without FOR, someone who already sees it opens it for the stop that they serve.
+  if named is none and state.current(wanted.proposal)?.is_successor(chart, user) != true {
+    sheet = state.visible_circular(user, wanted)
+    mandate = mandate_for(state, chart, user, sheet.holder_served_by(user))
+    return open_and_show(edit state, chart, sheet, mandate)
+  }
+
+  // A deputy or a successor may not see it until they've opened it.
+  mandate = mandate_for(state, chart, user, named else user)
+  open_and_show(edit state, chart, state.circular_to_open(chart, mandate, wanted), mandate)
+}
+
+fn open_and_show(edit state: State, chart: Chart, take sheet: Circular, mandate: Mandate) -> Text {
   sheet.open(chart, mandate)
   reply = replies.listing(queries.describe(state, sheet))
   _ = save(edit state, sheet)
@@ -324,7 +327,7 @@ spec fn names_replaced(state: State, command: Command) -> Bool {
   wanted = match command {
     :revise(edition, _) | :withdraw(edition) | :seal(edition, _) | :follow_up(edition, _) =>
       edition.reference()
-    :open(reference) | :open_for(reference, _) => reference
+    :open(reference, _) => reference
     :submit(_) | :away(_) | :back(_) => return false
   }
 
@@ -345,7 +348,7 @@ spec fn has_fair_openings(
 ) -> Bool {
   every opening in openings_at(after, key) {
     openings_at(before, key).has(opening)
-      or (command is :open(_) | :open_for(_, _)
+      or (command is :open(_, _)
         and opening.reader == user
         and before.attendance.may_act(chart, user, opening.holder)
         and before.circulars.row(key) is some(sheet)

@@ -117,12 +117,8 @@ pub fn command_reply(
 
 // Whether this is a successor's request to open a proposal that they don't see yet.
 spec fn is_successors_opening(state: State, chart: Chart, user: Name, command: Command) -> Bool {
-  wanted = match command {
-    :open(reference) => reference
-    :open_for(reference, holder) if holder == user => reference
-    else => return false
-  }
-
+  :open(wanted, named) = command else return false
+  if named is some(holder) and holder != user { return false }
   any revision: Number {
     state.circulars.row((wanted.proposal, revision)) is some(sheet)
       and sheet.is_successor(chart, user)
@@ -132,7 +128,7 @@ spec fn is_successors_opening(state: State, chart: Chart, user: Name, command: C
 
 // Whether this is a deputy's request to open what's due for someone who is away.
 spec fn is_due_opening(state: State, chart: Chart, user: Name, command: Command) -> Bool {
-  command is :open_for(wanted, holder)
+  command is :open(wanted, some(holder))
     and holder != user
     and state.attendance.may_act(chart, user, holder)
     and any revision: Number {
@@ -164,7 +160,7 @@ pub proof fn commands_keep_secrets(
     }
     :withdraw(edition) | :seal(edition, _) | :follow_up(edition, _) =>
       lookups_agree(a, b, user, edition.reference())
-    :open(wanted) => {
+    :open(wanted, none) => {
       currents_agree(a, b, user, wanted.proposal)
       openings_agree(a, b, chart, in_person(user), wanted)
       if look_up_for(a, chart, in_person(user), wanted) returns :replied(sheet) {
@@ -176,7 +172,7 @@ pub proof fn commands_keep_secrets(
         queries.descriptions_agree(a, b, user, sheet)
       }
     }
-    :open_for(wanted, holder) => if a.attendance.mandate(chart, user, holder) is some(mandate) {
+    :open(wanted, some(holder)) => if a.attendance.mandate(chart, user, holder) is some(mandate) {
       openings_agree(a, b, chart, mandate, wanted)
       if look_up_for(a, chart, mandate, wanted) returns :replied(sheet) {
         queries.descriptions_agree(a, b, user, sheet)
@@ -192,8 +188,8 @@ pub proof fn commands_keep_secrets(
     prove if command is :withdraw(_) { one == other }
     prove if command is :seal(_, _) { one == other }
     prove if command is :follow_up(_, _) { one == other }
-    prove if command is :open(_) { one == other }
-    prove if command is :open_for(_, _) { one == other }
+    prove if command is :open(_, none) { one == other }
+    prove if command is :open(_, some(_)) { one == other }
     prove if command is :submit(_) { one == other }
     if command is :revise(edition, _) {
       is_current = a.finds(user, Reference { proposal: edition.proposal }, edition.revision)

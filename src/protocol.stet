@@ -21,8 +21,7 @@ pub type Command =
   | submit(Wording)
   | revise(Edition, Wording)
   | withdraw(Edition)
-  | open(Reference)
-  | open_for(Reference, Name)
+  | open(Reference, Name?)  // The name is the one after FOR.
   | seal(Edition, Opinion)
   | follow_up(Edition, Update)
   | away(Name?)
@@ -89,8 +88,8 @@ fn parse_wording(arguments: Str, body: [u8]) -> Wording {
 
 fn parse_open(arguments: Str) -> Command {
   match arguments.words().list() {
-    [wanted] => :open(parse_reference(wanted))
-    [wanted, "FOR", holder] => :open_for(parse_reference(wanted), parse_name(holder))
+    [wanted] => :open(parse_reference(wanted), none)
+    [wanted, "FOR", holder] => :open(parse_reference(wanted), parse_name(holder))
     else => fail Refusal.malformed
   }
 }

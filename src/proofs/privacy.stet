@@ -42,9 +42,9 @@ fn look_up_for(
 proof fn openings_agree(a: State, b: State, chart: Chart, mandate: Mandate, wanted: Reference) {
   require look_alike(a, b, chart, mandate.actor),
     a.attendance.may_act(chart, mandate.actor, mandate.holder)
-  require not is_due_opening(a, chart, mandate.actor, :open_for(wanted, mandate.holder))
-  require not is_successors_opening(a, chart, mandate.actor, :open_for(wanted, mandate.holder))
-  require not is_successors_opening(b, chart, mandate.actor, :open_for(wanted, mandate.holder))
+  require not is_due_opening(a, chart, mandate.actor, :open(wanted, mandate.holder))
+  require not is_successors_opening(a, chart, mandate.actor, :open(wanted, mandate.holder))
+  require not is_successors_opening(b, chart, mandate.actor, :open(wanted, mandate.holder))
   claim if look_up_for(a, chart, mandate, wanted) returns one
       and look_up_for(b, chart, mandate, wanted) returns other {
     one == other
