@@ -38,13 +38,12 @@ pub data Progress {
   last_followup: Size = 0,
 }
 
-// How many follow-ups the approved circular had when this person last opened it.
-pub data Bookmark {
-  reader: Name,
-  followup_count: Size,
-  // They opened it in their own name, with no stop. A successor may have another, as a deputy.
-  is_off_route: Bool = false,
-}
+// How many follow-ups the approved circular had when this person last opened it. They have one
+// bookmark for the stop that they serve, as its holder or a deputy. A successor with no stop of
+// their own has another, so that what they read in one capacity doesn't count in the other.
+pub data Bookmark { reader: Name, followup_count: Size, as_successor: Bool = false }
+
+pub Bookmark is store.Row { as_successor as "is_off_route" }
 
 // ## How a condition stands
 
@@ -156,29 +155,29 @@ pub fn Circular.may_concern(self, name: Name) -> Bool {
 
 // ## Who has read a report
 
-fn Circular.is_off_route(self, actor: Name, holder: Name) -> Bool {
-  actor == holder and not @route.has(actor)
+// Returns the bookmark that opening it now would leave.
+fn Circular.bookmark_for(self, mandate: Mandate) -> Bookmark {
+  as_successor = mandate.is_in_person() and not @route.has(mandate.actor)
+  Bookmark { reader: mandate.actor, followup_count: @followup_count, as_successor }
+}
+
+fn Bookmark.has_same_owner(self, other: Bookmark) -> Bool {
+  @reader == other.reader and @as_successor == other.as_successor
 }
 
 fn Circular.move_bookmark(edit self, mandate: Mandate) {
-  reader = mandate.actor
-  is_off_route = @is_off_route(reader, mandate.holder)
-  bookmark = Bookmark { reader, followup_count: @followup_count, is_off_route }
+  bookmark = @bookmark_for(mandate)
   if @bookmarks.has(bookmark) { return }
-  @bookmarks.retain(it => it.reader != reader or it.is_off_route != is_off_route)
+  @bookmarks.retain(it => not it.has_same_owner(bookmark))
   @bookmarks.push(bookmark)
 }
 
 // Whether the actor has opened it, for that holder, since this condition's last follow-up.
 fn Circular.is_read_by(self, mandate: Mandate, condition: Name) -> Bool {
   latest = @progress_of(condition).last_followup
-  is_off_route = @is_off_route(mandate.actor, mandate.holder)
+  bookmark = @bookmark_for(mandate)
   @openings.has(Opening { reader: mandate.actor, holder: mandate.holder })
-    and @bookmarks.any(
-      it => it.reader == mandate.actor
-        and it.is_off_route == is_off_route
-        and it.followup_count >= latest
-    )
+    and @bookmarks.any(it => it.has_same_owner(bookmark) and it.followup_count >= latest)
 }
 
 // ## Following one up
@@ -234,7 +233,7 @@ pub spec fn Circular.accepts_update(
       and @openings.has(Opening { reader: user, holder: keeper })
       and any bookmark in @bookmarks {
         bookmark.reader == user
-          and bookmark.is_off_route == (user == keeper and not @route.has(user))
+          and bookmark.as_successor == (user == keeper and not @route.has(user))
           and bookmark.followup_count >= progress.last_followup
       }
   }
