@@ -98,6 +98,12 @@ pub fn Chart.may_approve(self, name: Name, cost: Yen) -> Bool {
   @people.get(name) is some(person) and person.limit is some(limit) and cost <= limit
 }
 
+pub fn Chart.has_limit(self, name: Name) -> Bool {
+  claim result == any person in @listed { person.name == name and person.limit is not none }
+
+  @people.get(name) is some(person) and person.limit is not none
+}
+
 pub spec fn Chart.boss_of(self, name: Name) -> Name? {
   claim every person in @listed {
     if person.name == name { result == person.boss }

@@ -275,10 +275,6 @@ pub fn Circular.is_turn_of(self, holder: Name) -> Bool {
   not @is_sealed_for(holder) and @status() is :circulating and @has_reached(holder)
 }
 
-pub fn Circular.may_wait_for(self, holder: Name) -> Bool {
-  @is_turn_of(holder) or @may_have_report_for(holder)
-}
-
 // ## Objections
 
 // A stop that lists this department has been sealed with a return or a condition.
@@ -466,11 +462,6 @@ pub fn Circular.needs_author(self, chart: Chart) -> Bool {
     :returned => true
     else => @has_condition(:outstanding)
   }
-}
-
-// Whether it would need its author under some chart.
-pub fn Circular.may_need_author(self) -> Bool {
-  @status() is :circulating | :returned or @has_condition(:outstanding)
 }
 
 fn Circular.check_undecided(self, user: Name) {

@@ -70,13 +70,13 @@ pub fn Circular.standing_of(self, condition: Name) -> Standing? {
   @progress_of(condition).standing
 }
 
-fn Circular.is_unsettled(self, condition: Name) -> Bool {
+pub fn Circular.is_unsettled(self, condition: Name) -> Bool {
   @standing_of(condition) is some(standing) and not standing.is_settled
 }
 
-fn Circular.has_unsettled(self) -> Bool { @seals.any(seal => @is_unsettled(seal.holder)) }
+pub fn Circular.has_unsettled(self) -> Bool { @seals.any(seal => @is_unsettled(seal.holder)) }
 
-fn Circular.has_condition(self, standing: Standing) -> Bool {
+pub fn Circular.has_condition(self, standing: Standing) -> Bool {
   @seals.any(seal => @standing_of(seal.holder) == standing)
 }
 
@@ -135,22 +135,9 @@ pub fn Circular.has_report_for(self, chart: Chart, keeper: Name) -> Bool {
   )
 }
 
-// Whether some chart would give this stop a report to answer. An index can't depend on the chart,
-// so a successor looks under the approver's name.
-pub fn Circular.may_have_report_for(self, name: Name) -> Bool {
-  if name == @route.approver.holder { return @has_condition(:reported) }
-  @standing_of(name) is some(:reported)
-}
-
 // Whether this condition is unsettled, and this person is its keeper or the author.
 pub fn Circular.concerns(self, chart: Chart, name: Name, condition: Name) -> Bool {
   (name == @author or @keeper_of(chart, condition) == name) and @is_unsettled(condition)
-}
-
-// Whether some chart would give this stop, or the author, a condition that concerns them.
-pub fn Circular.may_concern(self, name: Name) -> Bool {
-  if name == @author or name == @route.approver.holder { return @has_unsettled() }
-  @is_unsettled(name)
 }
 
 // ## Who has read a report

@@ -4,6 +4,7 @@ part proofs/queries
 import ./attendance { in_person, Mandate }
 import ./chart { Chart }
 import ./circular { Circular }
+import ./indexes
 import ./pages { accounts_for, are_all, are_rising, is_page, page_size }
 import ./protocol { Query }
 import ./replies
@@ -338,7 +339,7 @@ fn page_of(state: State, chart: Chart, listing: Listing, after: Int) -> List<Edi
   var names: List<Name> = [owner]
 
   // A successor's circulars are under the approver's name. Only someone with a limit can be one.
-  if chart.may_approve(owner, 0) { names += state.departed_approvers(chart) }
+  if chart.has_limit(owner) { names += state.departed_approvers(chart) }
 
   prove every key: EditionKey {
     if is_listed(state, chart, listing, key) {
@@ -369,8 +370,8 @@ spec fn is_indexed(state: State, listing: Listing, name: Name, key: EditionKey) 
   opaque
   sheet = state.circulars.row(key) else return false
   match listing {
-    :inbox(_) => sheet.may_wait_for(name) or (name == sheet.author and sheet.may_need_author())
-    :conditions(_) => sheet.may_concern(name)
+    :inbox(_) => indexes.could_have_work_for(sheet, name)
+    :conditions(_) => indexes.could_concern(sheet, name)
   }
 }
 
@@ -399,7 +400,7 @@ fn fill_page(
   }
 
   indexed = match listing {
-    :inbox(_) => state.circulars.all_with_key(it => it.turn_of, name)
+    :inbox(_) => state.circulars.all_with_key(it => it.work_for, name)
     :conditions(_) => state.circulars.all_with_key(it => it.unsettled_for, name)
   }
 

@@ -6,6 +6,7 @@ import server/store
 import ./attendance { Attendance, Mandate }
 import ./chart { Chart }
 import ./circular { Circular, Followup }
+import ./indexes { CircularIndexes }
 import ./refusal { Refusal }
 import ./terms { Edition, Name, Number, Reference }
 import ./wording { Wording }
@@ -18,78 +19,6 @@ pub type FollowupKey = (Number, Number, Size)
 
 // A revision's key, and then a position among its seals.
 pub type SealKey = (Number, Number, Size)
-
-pub data CircularIndexes {
-  turn_of: store.Index<Name>,        // the holders or the author whom it may be waiting for
-  current_by: store.Index<Name>,     // its author, until it's superseded
-  unsettled_for: store.Index<Name>,  // those whom its unsettled conditions may concern
-  sealed_by: store.Index<Name>,      // the giver and the holder of each of its seals
-  approver: store.Index<Text>,       // the holder of its last stop
-}
-
-pub CircularIndexes is store.Indexes<EditionKey, Circular> {
-  fn add_keys(edit self, _key: EditionKey, sheet: Circular) {
-    @approver.add(sheet.route.approver.holder)
-    @add_other_keys(sheet)
-  }
-}
-
-// These are apart, since a proof knows what `all_by` finds only if `add_keys` has no loop.
-fn CircularIndexes.add_other_keys(edit self, sheet: Circular) {
-  claim every name: Name {
-    @current_by.has(name)
-      == ((old @current_by).has(name) or (name == sheet.author and not sheet.is_superseded))
-  }
-
-  claim every name: Name {
-    @turn_of.has(name)
-      == ((old @turn_of).has(name)
-        or sheet.may_wait_for(name)
-        or (name == sheet.author and sheet.may_need_author()))
-  }
-
-  claim every name: Name {
-    @unsettled_for.has(name) == ((old @unsettled_for).has(name) or sheet.may_concern(name))
-  }
-
-  claim every name: Name {
-    @sealed_by.has(name)
-      == ((old @sealed_by).has(name)
-        or any seal in sheet.seals { seal.giver == name or seal.holder == name })
-  }
-
-  if not sheet.is_superseded { @current_by.add(sheet.author) }
-  stops = sheet.route.stops()
-  for at, stop in stops {
-    invariant every name: Name {
-      @turn_of.has(name)
-        == ((old @turn_of).has(name)
-          or (sheet.may_wait_for(name) and stops[..at].any(it => it.holder == name)))
-    }
-
-    invariant every name: Name {
-      @unsettled_for.has(name)
-        == ((old @unsettled_for).has(name)
-          or (sheet.may_concern(name) and stops[..at].any(it => it.holder == name)))
-    }
-
-    if sheet.may_wait_for(stop.holder) { @turn_of.add(stop.holder) }
-    if sheet.may_concern(stop.holder) { @unsettled_for.add(stop.holder) }
-  }
-
-  if sheet.may_need_author() { @turn_of.add(sheet.author) }
-  if sheet.may_concern(sheet.author) { @unsettled_for.add(sheet.author) }
-  for at, seal in sheet.seals {
-    invariant every name: Name {
-      @sealed_by.has(name)
-        == ((old @sealed_by).has(name)
-          or sheet.seals[..at].any(it => it.giver == name or it.holder == name))
-    }
-
-    @sealed_by.add(seal.giver)
-    if seal.holder != seal.giver { @sealed_by.add(seal.holder) }
-  }
-}
 
 pub type State {
   // Wordings and follow-ups are long, so they're kept apart from the circulars, which change often.

@@ -142,7 +142,7 @@ pub proof fn sealed_lists_agree(a: State, b: State, user: Name, after: Int) {
 proof fn listed_is_indexed(state: State, chart: Chart, listing: Listing, key: EditionKey) {
   require is_listed(state, chart, listing, key)
   claim is_indexed(state, listing, listing.owner(), key)
-    or (chart.may_approve(listing.owner(), 0)
+    or (chart.has_limit(listing.owner())
       and state.circulars.row(key) is some(sheet)
       and not chart.has(sheet.route.approver.holder)
       and is_indexed(state, listing, sheet.route.approver.holder, key))
