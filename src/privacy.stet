@@ -154,30 +154,10 @@ pub proof fn commands_keep_secrets(
   }
 
   match command {
-    :revise(edition, _) => {
-      lookups_agree(a, b, user, edition.reference())
-      histories_agree(a, b, user, edition.proposal, edition.revision)
-    }
-    :withdraw(edition) | :seal(edition, _) | :follow_up(edition, _) =>
-      lookups_agree(a, b, user, edition.reference())
-    :open(wanted, none) => {
-      currents_agree(a, b, user, wanted.proposal)
-      openings_agree(a, b, chart, in_person(user), wanted)
-      if look_up_for(a, chart, in_person(user), wanted) returns :replied(sheet) {
-        queries.descriptions_agree(a, b, user, sheet)
-      }
-
-      lookups_agree(a, b, user, wanted)
-      if look_up(a, user, wanted) returns some(sheet) {
-        queries.descriptions_agree(a, b, user, sheet)
-      }
-    }
-    :open(wanted, some(holder)) => if a.attendance.mandate(chart, user, holder) is some(mandate) {
-      openings_agree(a, b, chart, mandate, wanted)
-      if look_up_for(a, chart, mandate, wanted) returns :replied(sheet) {
-        queries.descriptions_agree(a, b, user, sheet)
-      }
-    }
+    :revise(_, _) => revisions_agree(a, b, chart, user, command, now)
+    :withdraw(edition) | :seal(edition, _) => lookups_agree(a, b, user, edition.reference())
+    :follow_up(_, _) => follow_ups_agree(a, b, chart, user, command, now)
+    :open(_, _) => opens_agree(a, b, chart, user, command, now)
     :submit(_) | :away(_) | :back(_) => {}
   }
 
@@ -187,15 +167,7 @@ pub proof fn commands_keep_secrets(
     prove if command is :back(_) { one == other }
     prove if command is :withdraw(_) { one == other }
     prove if command is :seal(_, _) { one == other }
-    prove if command is :follow_up(_, _) { one == other }
-    prove if command is :open(_, none) { one == other }
-    prove if command is :open(_, some(_)) { one == other }
     prove if command is :submit(_) { one == other }
-    if command is :revise(edition, _) {
-      is_current = a.finds(user, Reference { proposal: edition.proposal }, edition.revision)
-      prove if not is_current { one == other }
-      prove if is_current { one == other }
-    }
   }
 }
 

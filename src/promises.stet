@@ -139,6 +139,21 @@ spec fn may_follow_up(
   sheet.accepts_update(chart, state.attendance, user, update) and not is_unopened_successor
 }
 
+spec fn has_fair_conditions(
+  before: State,
+  after: State,
+  chart: Chart,
+  user: Name,
+  command: Command,
+  now: Moment,
+) -> Bool {
+  (every key: FollowupKey {
+    is_fair_followup(before, after, key, chart, user, command, now)
+  })
+    and (every key: EditionKey { has_fair_progress(before, after, key, command) })
+    and every key: EditionKey { has_fair_settlements(before, after, key, chart, user) }
+}
+
 // A follow-up request saves the user's own, after that revision's others. Nothing else changes one.
 spec fn is_fair_followup(
   before: State,
@@ -220,6 +235,10 @@ spec fn differs_only_in_progress(before: State, after: State, key: EditionKey) -
 }
 
 // ## The store
+
+spec fn is_sound_change(before: State, after: State) -> Bool {
+  after.is_valid() and every key: EditionKey { is_continued(before, after, key) }
+}
 
 spec fn is_continued(before: State, after: State, key: EditionKey) -> Bool {
   was = before.circulars.row(key) else return true

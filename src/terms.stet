@@ -8,7 +8,7 @@ const max_phrase_size = 1_024
 // separate the fields of a request or a reply.
 pub type Name = Text where is_name(it), "must be one word of at most 64 bytes, without , : or ="
 
-// A title, a condition or a reason.
+// A title, a condition, a reason or the evidence in a report.
 pub type Phrase = Text where it.size <= max_phrase_size and not it.is_blank() and is_printable(it)
 
 pub type Yen = Int where it >= 0

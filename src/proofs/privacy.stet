@@ -1,7 +1,7 @@
 // Lemmas about which circulars a request can find.
 part of privacy
 
-import /src/attendance { in_person, Mandate }
+import /src/attendance { Mandate }
 
 fn look_up(state: State, viewer: Name, wanted: Reference) -> Circular? {
   state.visible_circular(viewer, wanted) catch _ { return none }
@@ -25,6 +25,114 @@ proof fn histories_agree(a: State, b: State, viewer: Name, proposal: Number, rev
       and a.history(proposal) returns one
       and b.history(proposal) returns other {
     identical(one, other)
+  }
+}
+
+// These three commands have lemmas of their own, since each is much quicker to prove alone.
+proof fn follow_ups_agree(
+  a: State,
+  b: State,
+  chart: Chart,
+  user: Name,
+  command: Command,
+  now: Moment,
+) {
+  require show_the_same(a, b, user), identical(a.attendance, b.attendance)
+  require command is :follow_up(_, _)
+  claim if command_reply(a, chart, user, command, now) returns one
+      and command_reply(b, chart, user, command, now) returns other {
+    one == other
+  }
+
+  if command is :follow_up(edition, _) { lookups_agree(a, b, user, edition.reference()) }
+}
+
+proof fn opens_agree(a: State, b: State, chart: Chart, user: Name, command: Command, now: Moment) {
+  require look_alike(a, b, chart, user), not is_due_opening(a, chart, user, command)
+  require not is_successors_opening(a, chart, user, command)
+  require not is_successors_opening(b, chart, user, command)
+  require command is :open(_, _)
+  claim if command_reply(a, chart, user, command, now) returns one
+      and command_reply(b, chart, user, command, now) returns other {
+    one == other
+  }
+
+  :open(wanted, named) = command else return
+  targets_agree(a, b, chart, user, wanted, named)
+  if target_of(a, chart, user, wanted, named) returns :replied((sheet, _)) {
+    queries.descriptions_agree(a, b, user, sheet)
+  }
+}
+
+proof fn revisions_agree(
+  a: State,
+  b: State,
+  chart: Chart,
+  user: Name,
+  command: Command,
+  now: Moment,
+) {
+  require show_the_same(a, b, user), a.bytes_by_author.row(user) == b.bytes_by_author.row(user)
+  require command is :revise(_, _)
+  claim if command_reply(a, chart, user, command, now) returns one
+      and command_reply(b, chart, user, command, now) returns other {
+    one == other
+  }
+
+  :revise(edition, _) = command else return
+  lookups_agree(a, b, user, edition.reference())
+  histories_agree(a, b, user, edition.proposal, edition.revision)
+  if command_reply(a, chart, user, command, now) returns one
+      and command_reply(b, chart, user, command, now) returns other {
+    is_current = a.finds(user, Reference { proposal: edition.proposal }, edition.revision)
+    prove if not is_current { one == other }
+    if is_current
+        and a.objectors(edition.proposal) returns left
+        and b.objectors(edition.proposal) returns right {
+      prove identical(left, right)
+    }
+
+    prove if is_current { one == other }
+  }
+}
+
+fn target_of(
+  state: State,
+  chart: Chart,
+  user: Name,
+  wanted: Reference,
+  named: Name?,
+) -> Outcome<(Circular, Mandate)> {
+  :replied(commands.find_to_open(state, chart, user, wanted, named) catch refusal {
+    return :refused(refusal)
+  })
+}
+
+proof fn targets_agree(
+  a: State,
+  b: State,
+  chart: Chart,
+  user: Name,
+  wanted: Reference,
+  named: Name?,
+) {
+  require look_alike(a, b, chart, user), not is_due_opening(a, chart, user, :open(wanted, named))
+  require not is_successors_opening(a, chart, user, :open(wanted, named))
+  require not is_successors_opening(b, chart, user, :open(wanted, named))
+  claim if target_of(a, chart, user, wanted, named) returns one
+      and target_of(b, chart, user, wanted, named) returns other {
+    identical(one, other)
+  }
+
+  claim if target_of(a, chart, user, wanted, named) returns :replied((sheet, _)) {
+    a.circulars.row(state.key_of(sheet.edition)) == sheet
+      and a.shows(user, sheet.edition.proposal, sheet.edition.revision)
+  }
+
+  currents_agree(a, b, user, wanted.proposal)
+  lookups_agree(a, b, user, wanted)
+  if a.attendance.mandate(chart, user, named else user) is some(mandate) {
+    openings_agree(a, b, chart, mandate, wanted)
   }
 }
 
