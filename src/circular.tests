@@ -1,5 +1,4 @@
-import json
-import ./company { chart_json, example_chart }
+import ./company { example_chart, example_with }
 
 // Its route is suzuki, then ueda and hara together, and then sato, who decides.
 fn new_circular() -> Circular {
@@ -80,7 +79,7 @@ test "a seal needs an opening, the right kind of verdict, and an empty place" {
 }
 
 test "an approver whose limit has been lowered can send it back, but not decide it" {
-  lowered = Chart(json.decode<chart.ChartFile>(chart_json.replace("1000000,", "499999,")))
+  lowered = Chart(example_with([:limit("sato", 499_999)]))
   var sheet = agreed_by(["suzuki", "hara", "ueda"])
   sheet.open(example_chart(), in_person("sato"))
   expect sheet.seal(

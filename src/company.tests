@@ -12,7 +12,7 @@
 //   └ hara, head of legal
 import json
 import ./chart { Chart, ChartFile }
-import ./terms { Name }
+import ./terms { Name, Yen }
 
 pub const chart_json: Str = embed "../example/chart.json"
 
@@ -42,4 +42,37 @@ pub fn without(take file: ChartFile, leaver: Str, new_head: Name? = none) -> Cha
   }
 
   file
+}
+
+// One way in which a test's chart differs from the example.
+pub type Change =
+  | leaves(Name)  // Their people go to their boss, and their departments to ono.
+  | boss(person: Name, boss: Name)
+  | limit(person: Name, limit: Yen)
+  | deputy(person: Name, deputy: Name)
+  | head(department: Name, head: Name)
+  | closes(department: Name)
+
+pub fn example_with(changes: [Change]) -> ChartFile {
+  var file = example_file()
+  for change in changes {
+    match change {
+      :leaves(name) => file = without(file, name, new_head: "ono")
+      :boss(name, boss) => file.people[person_at(file, name)].boss = boss
+      :limit(name, limit) => file.people[person_at(file, name)].limit = limit
+      :deputy(name, deputy) => file.people[person_at(file, name)].deputies.push(deputy)
+      :head(name, head) => file.departments[department_at(file, name)].head = head
+      :closes(name) => _ = file.departments.remove(department_at(file, name))
+    }
+  }
+
+  file
+}
+
+fn person_at(file: ChartFile, name: Name) -> Int {
+  file.people.find_where(it => it.name == name) else panic("the chart has no such person")
+}
+
+fn department_at(file: ChartFile, name: Name) -> Int {
+  file.departments.find_where(it => it.name == name) else panic("the chart has no such department")
 }

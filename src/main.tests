@@ -2,7 +2,7 @@
 import json
 import tasks
 import server/scenarios { close, power_loss, set_disk_fault, start, wait, write_bytes, write_file }
-import ./company
+import ./company { Change }
 
 with scenarios
 
@@ -49,9 +49,9 @@ fn without_time(line: Str) -> Text {
   line.split(' ').filter(word => not word.starts_with("at=2027-03-01T09:")).join(" ")
 }
 
-fn restart_with_chart(old_text: Str, new_text: Str) {
-  expect company.chart_json.count(old_text) == 1
-  write_file("chart.json", company.chart_json.replace(old_text, new_text))
+// Restarts the server with these changes to the example chart. Any earlier ones are undone.
+fn restart_with(changes: [Change]) {
+  write_file("chart.json", json.encode(company.example_with(changes)))
   start([])
 }
 
@@ -322,7 +322,7 @@ test "departments that seal at the same time both count" {
 test "rejecting takes the same limit as approving, for a deputy too, and returning takes none" {
   with_server(() => {
     expect ask("tanaka", "SUBMIT 80000 - Pens\nRed.\n.") == "OK 1.1 circulating"
-    restart_with_chart(`"limit": 100000,`, `"limit": 79999,`)
+    restart_with([:limit("suzuki", 79_999)])
     decision = each("APPROVE 1.1", "REJECT 1.1 No")
     expect refusal("suzuki", decision) == "unopened"
     expect stamp("suzuki", decision).starts_with("ERR over_limit ")
@@ -336,7 +336,7 @@ test "rejecting takes the same limit as approving, for a deputy too, and returni
 test "a limit that equals the cost is enough to reject it" {
   with_server(() => {
     expect ask("tanaka", "SUBMIT 80000 - Pens\nRed.\n.") == "OK 1.1 circulating"
-    restart_with_chart(`"limit": 100000,`, `"limit": 80000,`)
+    restart_with([:limit("suzuki", 80_000)])
     expect ask("suzuki", "AWAY") == "OK"
     name = each("suzuki", "ito")
     expect ask(name, "OPEN 1 FOR suzuki").starts_with("OK")
@@ -564,18 +564,18 @@ test "an objection follows its department to a new head, and out of the chart an
   with_server(() => {
     expect ask("tanaka", "SUBMIT 80000 legal Laptops\nOne.\n.") == "OK 1.1 circulating"
     expect stamp("hara", "RETURN 1.1 No contract") == "OK 1.1 returned"
-    restart_with_chart(`"head": "hara"`, `"head": "ito"`)
+    restart_with([:head("legal", "ito")])
     expect stops_after_revising(1, "80000 -")
       == "1 consultant ito departments=legal\n2 approver suzuki departments=-"
 
-    restart_with_chart(",\n    " + `{ "name": "legal", "head": "hara" }`, "")
+    restart_with([:closes("legal")])
     expect stops_after_revising(2, "80000 -") == "1 approver suzuki departments=-"
 
     // The author seals nothing of their own, even for a department that has objected.
-    restart_with_chart(`"head": "hara"`, `"head": "tanaka"`)
+    restart_with([:head("legal", "tanaka")])
     expect stops_after_revising(3, "80000 -") == "1 approver suzuki departments=-"
 
-    restart_with_chart(`"head": "hara"`, `"head": "sato"`)
+    restart_with([:head("legal", "sato")])
     expect stops_after_revising(4, "500000 -")
       == "1 manager suzuki departments=-\n2 approver sato departments=legal"
   })
@@ -773,8 +773,7 @@ test "a second AWAY doesn't change when an absence began, or who declared it" {
 test "someone who leaves the company while they're away is no longer listed" {
   with_server(() => {
     for name in ["ono", "ueda"] { expect ask(name, "AWAY") == "OK" }
-    write_file("chart.json", company.chart_json.replace("\"ono\"", "\"noda\""))
-    start([])
+    restart_with([:leaves("ono")])
     expect first_words(ask("kato", "ABSENT")) == ["OK", "ueda"]
   })
 }
@@ -806,13 +805,6 @@ fn approve_laptops() {
   expect stamp("hara", "AGREE 1.1 IF Sign the NDA") == "OK 1.1 circulating"
   expect stamp("ueda", "AGREE 1.1 IF Encrypt them") == "OK 1.1 circulating"
   expect stamp("sato", "APPROVE 1.1") == unsettled
-}
-
-// Neither hara nor legal is in this chart.
-fn chart_without_hara() -> Text {
-  company.chart_json
-    .replace(",\n    " + `{ "name": "hara", "boss": "kato" }`, "")
-    .replace(",\n    " + `{ "name": "legal", "head": "hara" }`, "")
 }
 
 test "one condition is cleared and the other waived, and then the proposal is settled" {
@@ -911,11 +903,7 @@ test "an opening doesn't count for a later report, or once the keeper is back" {
 test "the approver keeps a leaver's condition, whatever their limit" {
   with_server(() => {
     approve_laptops()
-    write_file(
-      "chart.json",
-      chart_without_hara().replace(`1000000, "deputies": ["ito"`, `1, "deputies": ["ito"`),
-    )
-    start([])
+    restart_with([:leaves("hara"), :closes("legal"), :limit("sato", 1)])
     expect ask("sato", "CONDITIONS")
       == "OK 1\n1.1 hara outstanding from=tanaka condition=Sign the NDA"
     expect ask("tanaka", "REPORT 1.1 hara Signed") == unsettled
@@ -932,10 +920,8 @@ test "the approver keeps a leaver's condition, whatever their limit" {
 test "with its holder and the approver gone, and no successor, a condition waits for one of them" {
   with_server(() => {
     approve_laptops()
-    var file = chart_without(["hara", "sato"])
-    for edit person in file.people { person.limit = 499_999 }
-
-    restart_with(file)
+    low_limits = company.people.map(name => Change.limit(name, 499_999))
+    restart_with(low_limits + [:leaves("hara"), :leaves("sato")])
     expect ask("tanaka", "REPORT 1.1 hara Signed") == unsettled
     expect ask("kato", "INBOX") == "OK 0" and refusal("kato", "OPEN 1") == "not_found"
     for name in ["suzuki", "ueda"] {
@@ -943,9 +929,8 @@ test "with its holder and the approver gone, and no successor, a condition waits
       expect refusal(name, "WAIVE 1.1 hara No need") == "not_keeper"
     }
 
-    (keeper, leaver) = each(("hara", `"sato"`), ("sato", `"hara"`))
-    write_file("chart.json", company.chart_json.replace(leaver, `"noda"`))
-    start([])
+    (keeper, leaver) = each(("hara", "sato"), ("sato", "hara"))
+    restart_with([:leaves(leaver)])
     expect stamp(keeper, "CLEAR 1.1 hara") == unsettled
   })
 }
@@ -955,7 +940,7 @@ test "an opening made before a condition changed keepers counts only if it was f
     expect ask("tanaka", "SUBMIT 5 legal Pens\nRed.\n.") == "OK 1.1 circulating"
     expect stamp("hara", "AGREE 1.1 IF Sign the NDA") == "OK 1.1 circulating"
     expect stamp("suzuki", "APPROVE 1.1 IF Get two quotes") == unsettled
-    restart_with_chart(`"hara", "boss": "kato"`, `"hara", "boss": "kato", "deputies": ["ito"]`)
+    restart_with([:deputy("hara", "ito")])
     for name in ["hara", "suzuki"] {
       expect ask(name, "AWAY") == "OK"
       expect ask("tanaka", "REPORT 1.1 {name} Done") == unsettled
@@ -963,8 +948,7 @@ test "an opening made before a condition changed keepers counts only if it was f
 
     expect ask("ito", "OPEN 1 FOR hara").starts_with("OK")
     expect ask("suzuki", "OPEN 1").starts_with("OK")
-    write_file("chart.json", chart_without_hara())
-    start([])
+    restart_with([:leaves("hara"), :closes("legal")])
     expect ask("suzuki", "INBOX") == "OK 1\n1.1 from=tanaka todo=answer cost=5 title=Pens"
     expect refusal("ito", "CLEAR 1.1 hara") == "unopened"
     expect ask("suzuki", "CLEAR 1.1 hara") == unsettled
@@ -1297,27 +1281,12 @@ test "proposals that are hidden from a reader who became their approver take no 
 
 // ## When people leave
 
-fn chart_without(leavers: [Str]) -> ChartFile {
-  var file = company.example_file()
-  for leaver in leavers { file = company.without(file, leaver, new_head: "ono") }
-
-  file
-}
-
-fn restart_with(file: ChartFile) {
-  write_file("chart.json", json.encode(file))
-  start([])
-}
-
-// Anyone else who had left is back.
-fn restart_without(leavers: [Str]) { restart_with(chart_without(leavers)) }
-
 test "a proposal that needs a leaver's seal is in its author's inbox, and others can still seal" {
   with_server(() => {
     submit_laptops()
     expect stamp("suzuki", "AGREE 1.1") == "OK 1.1 circulating"
     shown = ask("tanaka", "SHOW 1")
-    restart_without(["ueda"])
+    restart_with([:leaves("ueda")])
     expect ask("tanaka", "INBOX")
       == "OK 1\n1.1 from=tanaka todo=revise left=ueda cost=500000 title=Laptops"
     expect ask("tanaka", "SHOW 1") == shown
@@ -1333,15 +1302,15 @@ test "the inbox names just the leavers who haven't sealed, due or not, while it 
   with_server(() => {
     submit_laptops()
     expect stamp("suzuki", "AGREE 1.1") == "OK 1.1 circulating"
-    restart_without(["suzuki"])
+    restart_with([:leaves("suzuki")])
     expect ask("tanaka", "INBOX") == "OK 0"
-    restart_without(["suzuki", "sato", "ueda"])
+    restart_with([:leaves("suzuki"), :leaves("sato"), :leaves("ueda")])
     expect ask("tanaka", "INBOX")
       == "OK 1\n1.1 from=tanaka todo=revise left=ueda,sato cost=500000 title=Laptops"
-    restart_without([])
+    restart_with([])
     expect ask("tanaka", "INBOX") == "OK 0"
 
-    restart_without(["ueda"])
+    restart_with([:leaves("ueda")])
     expect stamp("hara", "RETURN 1.1 No contract") == "OK 1.1 returned"
     expect ask("tanaka", "INBOX") == "OK 1\n1.1 from=tanaka todo=revise cost=500000 title=Laptops"
     expect ask("tanaka", "WITHDRAW 1.1") == "OK 1.1 withdrawn"
@@ -1353,7 +1322,7 @@ test "a leaver's stop is in the inbox of its author alone, even while they're aw
   with_server(() => {
     expect ask("suzuki", "SUBMIT 500000 it Laptops\nTwo.\n.") == "OK 1.1 circulating"
     expect ask("suzuki", "AWAY") == "OK"
-    restart_without(["ueda"])
+    restart_with([:leaves("ueda")])
     expect ask("suzuki", "INBOX")
       == "OK 1\n1.1 from=suzuki todo=revise left=ueda cost=500000 title=Laptops"
     for name in ["ito", "tanaka", "ono"] { expect ask(name, "INBOX") == "OK 0" }
@@ -1363,7 +1332,7 @@ test "a leaver's stop is in the inbox of its author alone, even while they're aw
 test "a former head who is still in the chart keeps their stop" {
   with_server(() => {
     expect ask("tanaka", "SUBMIT 80000 legal Chairs\nFour.\n.") == "OK 1.1 circulating"
-    restart_with_chart(`"head": "hara"`, `"head": "ono"`)
+    restart_with([:head("legal", "ono")])
     expect refusal("ono", "OPEN 1") == "not_found" and ask("tanaka", "INBOX") == "OK 0"
     expect stamp("hara", "AGREE 1.1") == "OK 1.1 circulating"
     expect stamp("suzuki", "APPROVE 1.1") == "OK 1.1 approved"
@@ -1373,9 +1342,9 @@ test "a former head who is still in the chart keeps their stop" {
 test "a leaver's absence is listed again once they're back in the chart" {
   with_server(() => {
     expect ask("kato", "AWAY ueda") == "OK"
-    restart_without(["ueda"])
+    restart_with([:leaves("ueda")])
     expect ask("tanaka", "ABSENT") == "OK 0"
-    restart_without([])
+    restart_with([])
     expect ask("tanaka", "ABSENT").starts_with("OK 1\nueda by=kato since=")
   })
 }
@@ -1386,17 +1355,7 @@ const settled: Str = "OK 1.1 approved_conditions_settled"
 fn strand_chairs() {
   expect ask("tanaka", "SUBMIT 80000 - Chairs\nFour.\n.") == "OK 1.1 circulating"
   expect stamp("suzuki", "APPROVE 1.1 IF Quotes") == unsettled
-  restart_without(["suzuki"])
-}
-
-// Makes this person tanaka's boss.
-fn promoted(take file: ChartFile, name: Text, limit: Int) -> ChartFile {
-  for edit person in file.people {
-    if person.name == "tanaka" { person.boss = name }
-    if person.name == name { person.limit = limit }
-  }
-
-  file
+  restart_with([:leaves("suzuki")])
 }
 
 test "a successor answers a report, and sees the proposal only once they've opened it" {
@@ -1431,9 +1390,9 @@ test "a successor opens it with no report to waive a condition, unless its holde
     waiver = "WAIVE 1.1 suzuki Not needed"
     expect ask("sato", "INBOX") == "OK 0" and refusal("sato", waiver) == "not_found"
     expect ask("sato", "OPEN 1").ends_with("\ncondition suzuki outstanding")
-    restart_without([])
+    restart_with([])
     expect refusal("sato", waiver) == "not_keeper"
-    restart_without(["suzuki"])
+    restart_with([:leaves("suzuki")])
     expect ask("sato", waiver) == settled
   })
 }
@@ -1460,12 +1419,12 @@ test "the successor's limit has to cover the cost, and having been a deputy does
     expect ask("ito", "OPEN 1 FOR suzuki").starts_with("OK")
     expect ask("ito", "APPROVE 1.1 IF Quotes") == unsettled
 
-    restart_with(promoted(chart_without(["suzuki"]), "ito", 79_999))
+    restart_with([:leaves("suzuki"), :boss("tanaka", "ito"), :limit("ito", 79_999)])
     expect ask("tanaka", "REPORT 1.1 suzuki Done") == unsettled
     expect ask("sato", "INBOX") == "OK 1\n1.1 from=tanaka todo=answer"
     expect ask("ito", "INBOX") == "OK 0"
 
-    restart_with(promoted(chart_without(["suzuki"]), "ito", 80_000))
+    restart_with([:leaves("suzuki"), :boss("tanaka", "ito"), :limit("ito", 80_000)])
     expect ask("sato", "INBOX") == "OK 0"
     expect ask("ito", "INBOX") == "OK 1\n1.1 from=tanaka todo=answer cost=80000 title=Chairs"
     expect refusal("ito", "CLEAR 1.1 suzuki") == "unopened"
@@ -1477,7 +1436,12 @@ test "the successor's limit has to cover the cost, and having been a deputy does
 test "a successor who had a stop needn't open it to waive, and keeps only the leavers' conditions" {
   with_server(() => {
     approve_laptops()
-    restart_with(promoted(chart_without(["hara", "sato"]), "suzuki", 500_000))
+    restart_with([
+      :leaves("hara"),
+      :leaves("sato"),
+      :boss("tanaka", "suzuki"),
+      :limit("suzuki", 500_000),
+    ])
     expect ask("suzuki", "CONDITIONS")
       == "OK 1\n1.1 hara outstanding from=tanaka condition=Sign the NDA"
     if each(true, false) { expect ask("suzuki", "OPEN 1").starts_with("OK") }
@@ -1490,7 +1454,7 @@ test "a successor who had a stop needn't open it to waive, and keeps only the le
 test "a successor can also be another keeper's deputy, and opens it for each job" {
   with_server(() => {
     approve_laptops()
-    restart_with(promoted(chart_without(["hara", "sato"]), "ono", 500_000))
+    restart_with([:leaves("hara"), :leaves("sato"), :boss("tanaka", "ono"), :limit("ono", 500_000)])
     expect ask("ono", "OPEN 1").starts_with("OK") and ask("ueda", "AWAY") == "OK"
     for name in ["hara", "ueda"] { expect ask("tanaka", "REPORT 1.1 {name} Done") == unsettled }
 
@@ -1511,7 +1475,7 @@ test "a successor opens only the current revision, and then sees the earlier one
     expect ask("tanaka", "SUBMIT 80000 - Chairs\nFour.\n.") == "OK 1.1 circulating"
     expect ask("tanaka", "REVISE 1.1 80000 - Stools\nFour.\n.") == "OK 1.2 circulating"
     expect stamp("suzuki", "APPROVE 1.2 IF Quotes") == "OK 1.2 approved_with_conditions"
-    restart_without(["suzuki"])
+    restart_with([:leaves("suzuki")])
     expect refusal("sato", "OPEN 1.1") == "stale"
     for request in ["OPEN 1.3", "SHOW 1.1"] { expect refusal("sato", request) == "not_found" }
 
@@ -1527,7 +1491,7 @@ test "a deputy who sealed for the leaver can't answer for the successor" {
     expect ask("suzuki", "AWAY") == "OK"
     expect ask("ito", "OPEN 1 FOR suzuki").starts_with("OK")
     expect ask("ito", "APPROVE 1.1 IF Quotes") == unsettled
-    restart_without(["suzuki"])
+    restart_with([:leaves("suzuki")])
     expect ask("sato", "AWAY") == "OK" and ask("tanaka", "REPORT 1.1 suzuki Done") == unsettled
 
     expect ask("ito", "INBOX") == "OK 0"
@@ -1541,10 +1505,10 @@ test "with its author gone a condition has no successor, and its holder can come
   with_server(() => {
     expect ask("tanaka", "SUBMIT 80000 - Chairs\nFour.\n.") == "OK 1.1 circulating"
     expect stamp("suzuki", "APPROVE 1.1 IF Quotes") == unsettled
-    restart_without(["suzuki", "tanaka"])
+    restart_with([:leaves("suzuki"), :leaves("tanaka")])
     expect refusal("sato", "OPEN 1") == "not_found"
 
-    restart_without(["tanaka"])
+    restart_with([:leaves("tanaka")])
     expect ask("suzuki", "CONDITIONS")
       == "OK 1\n1.1 suzuki outstanding from=tanaka condition=Quotes"
     expect refusal("suzuki", "CLEAR 1.1 suzuki") == "unreported"
@@ -1566,7 +1530,7 @@ test "a successor's pages mix several leavers' conditions with their own, and mi
       expect not ask(author, reports.join("\n")).contains("ERR")
     }
 
-    restart_without(["suzuki", "sato"])
+    restart_with([:leaves("suzuki"), :leaves("sato")])
     for (request, after, count) in [
       ("INBOX", 0, 100),
       ("INBOX 100", 100, 100),
@@ -1641,7 +1605,7 @@ test "seals that an older build saved are listed" {
 
 test "a proposal that an older build saved goes to its author's inbox when its reader leaves" {
   with_server(old_data, () => {
-    restart_without(["suzuki"])
+    restart_with([:leaves("suzuki")])
     expect ask("tanaka", "INBOX")
       == "OK 1\n1.2 from=tanaka todo=revise left=suzuki cost=80000 title=Pens"
   })
@@ -1676,7 +1640,7 @@ test "conditions that an older build approved are outstanding, and can be settle
 
 test "a condition that an older build approved goes to a successor" {
   with_server(old_approvals, () => {
-    restart_without(["suzuki"])
+    restart_with([:leaves("suzuki")])
     expect ask("sato", "OPEN 1").starts_with("OK")
     expect ask("sato", "CONDITIONS")
       == "OK 1\n1.1 suzuki outstanding from=tanaka condition=Get two quotes"
