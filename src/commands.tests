@@ -1,7 +1,8 @@
 import ./company { example_chart }
 import ./protocol
 
-fn send(edit state: State, user: Name, line: Str) -> Text {
+// Runs a request on the state itself, with no server and none of the store's rules.
+pub fn send(edit state: State, user: Name, line: Str) -> Text {
   :command(command) = protocol.parse(line, "Red.\n") else panic("that isn't a command")
   run(edit state, example_chart(), user, command, Moment.epoch())
 }

@@ -31,10 +31,23 @@ fn refusal(name: Str, request: Str) -> Text {
   (reply.strip_prefix("ERR ") else return reply).cut(' ').0
 }
 
-// Opens the revision that the request names, and then sends the request.
-fn stamp(name: Str, request: Str) -> Text {
-  opened = ask(name, "OPEN {request.words().list()[1]}")
+// Opens the revision that the request names, as a deputy if there's a holder, and then sends the
+// request. If the opening is refused, that's the reply.
+fn stamp(name: Str, request: Str, holder: Str? = none) -> Text {
+  ending = if holder is some(absent) { " FOR {absent}" } else { "" }
+  opened = ask(name, "OPEN {request.words().list()[1]}{ending}")
   if opened.starts_with("OK") { ask(name, request) } else { opened }
+}
+
+// Opens and seals the first revision of each of these proposals, on one connection.
+fn stamp_all(name: Str, first: Int, last: Int, request: Str) {
+  var requests = ""
+  for number in first..=last {
+    requests.add("OPEN {number}\n{request.replace("#", "{number}.1")}\n")
+  }
+
+  replies = ask(name, "{requests}QUIT")
+  expect replies.ends_with("\nOK") and not replies.contains("ERR")
 }
 
 // Shows a circular, with its fingerprint as # and without its times.
@@ -49,15 +62,39 @@ fn without_time(line: Str) -> Text {
   line.split(' ').filter(word => not word.starts_with("at=2027-03-01T09:")).join(" ")
 }
 
+fn first_words(reply: Str) -> List<Text> { reply.lines().map(line => "{line.cut(' ').0}") }
+
 // Restarts the server with these changes to the example chart. Any earlier ones are undone.
 fn restart_with(changes: [Change]) {
   write_file("chart.json", json.encode(company.example_with(changes)))
   start([])
 }
 
+// ## Proposal 1
+
+const unsettled: Str = "OK 1.1 approved_with_conditions"
+const settled: Str = "OK 1.1 approved_conditions_settled"
+
 // Its route is suzuki, then ueda and hara together, and then sato, who decides.
 fn submit_laptops() {
   expect ask("tanaka", "SUBMIT 500000 it,legal Laptops\nTwo of them.\n.") == "OK 1.1 circulating"
+}
+
+// hara and ueda each set a condition.
+fn approve_laptops() {
+  submit_laptops()
+  expect stamp("suzuki", "AGREE 1.1") == "OK 1.1 circulating"
+  expect stamp("hara", "AGREE 1.1 IF Sign the NDA") == "OK 1.1 circulating"
+  expect stamp("ueda", "AGREE 1.1 IF Encrypt them") == "OK 1.1 circulating"
+  expect stamp("sato", "APPROVE 1.1") == unsettled
+}
+
+// Has tanaka revise proposal 1, and returns the new revision's stops without their progress.
+fn stops_after_revising(revision: Int, terms: Str) -> Text {
+  expect ask("tanaka", "REVISE 1.{revision} {terms} Laptops\nTwo of them.\n.")
+    == "OK 1.{revision + 1} circulating"
+  stops = ask("tanaka", "SHOW 1").lines().filter_map(line => line.strip_prefix("stop "))
+  stops.map(stop => stop.cut_last(' ').0).join("\n")
 }
 
 // ## Connections
@@ -211,7 +248,7 @@ test "a proposal goes round, and the finished circular shows every seal" {
     expect stamp("suzuki", "AGREE 1.1") == "OK 1.1 circulating"
     expect stamp("hara", "AGREE 1.1") == "OK 1.1 circulating"
     expect stamp("ueda", "AGREE 1.1 IF 暗号化すること") == "OK 1.1 circulating"
-    expect stamp("sato", "APPROVE 1.1") == "OK 1.1 approved_with_conditions"
+    expect stamp("sato", "APPROVE 1.1") == unsettled
     expect show("tanaka", "1") == """
       OK 17
       proposal 1.1
@@ -339,8 +376,7 @@ test "a limit that equals the cost is enough to reject it" {
     restart_with([:limit("suzuki", 80_000)])
     expect ask("suzuki", "AWAY") == "OK"
     name = each("suzuki", "ito")
-    expect ask(name, "OPEN 1 FOR suzuki").starts_with("OK")
-    expect ask(name, "REJECT 1.1 No") == "OK 1.1 rejected"
+    expect stamp(name, "REJECT 1.1 No", holder: "suzuki") == "OK 1.1 rejected"
   })
 }
 
@@ -494,14 +530,6 @@ test "when an approval races a higher cost, exactly one of them happens" {
 
 // ## Objections
 
-// Has tanaka revise proposal 1, and returns the new revision's stops without their progress.
-fn stops_after_revising(revision: Int, terms: Str) -> Text {
-  expect ask("tanaka", "REVISE 1.{revision} {terms} Laptops\nTwo of them.\n.")
-    == "OK 1.{revision + 1} circulating"
-  stops = ask("tanaka", "SHOW 1").lines().filter_map(line => line.strip_prefix("stop "))
-  stops.map(stop => stop.cut_last(' ').0).join("\n")
-}
-
 test "a department that returns it or sets a condition stays on the route, even once it agrees" {
   with_server(() => {
     submit_laptops()
@@ -529,8 +557,7 @@ test "a deputy's return keeps a department that's no longer compulsory, and a pl
     expect ask("tanaka", "SUBMIT 1000000 it Laptops\nFour.\n.") == "OK 1.1 circulating"
     for name in ["suzuki", "ueda"] { expect stamp(name, "AGREE 1.1") == "OK 1.1 circulating" }
     expect ask("abe", "AWAY") == "OK"
-    expect ask("ono", "OPEN 1 FOR abe").starts_with("OK")
-    expect ask("ono", "RETURN 1.1 No budget") == "OK 1.1 returned"
+    expect stamp("ono", "RETURN 1.1 No budget", holder: "abe") == "OK 1.1 returned"
     expect stops_after_revising(1, "80000 -")
       == "1 consultant abe departments=finance\n2 approver suzuki departments=-"
     expect ask("tanaka", "SHOW 1").contains("\nvoid 1.1 returned by=ono for=abe away_by=abe at=")
@@ -797,16 +824,6 @@ test "when a holder and a deputy decide at once, only one seal is given" {
 
 // ## Conditions
 
-const unsettled: Str = "OK 1.1 approved_with_conditions"
-
-fn approve_laptops() {
-  submit_laptops()
-  expect stamp("suzuki", "AGREE 1.1") == "OK 1.1 circulating"
-  expect stamp("hara", "AGREE 1.1 IF Sign the NDA") == "OK 1.1 circulating"
-  expect stamp("ueda", "AGREE 1.1 IF Encrypt them") == "OK 1.1 circulating"
-  expect stamp("sato", "APPROVE 1.1") == unsettled
-}
-
 test "one condition is cleared and the other waived, and then the proposal is settled" {
   with_server(() => {
     approve_laptops()
@@ -822,7 +839,7 @@ test "one condition is cleared and the other waived, and then the proposal is se
     expect refusal("ueda", "CLEAR 1.1 ueda") == "unopened"
     expect ask("ueda", "OPEN 1").ends_with(" evidence=Disks encrypted")
     expect ask("ueda", "CLEAR 1.1 ueda") == unsettled
-    expect ask("hara", "WAIVE 1.1 hara We have one") == "OK 1.1 approved_conditions_settled"
+    expect ask("hara", "WAIVE 1.1 hara We have one") == settled
 
     expect ask("tanaka", "INBOX") == "OK 0" and ask("tanaka", "CONDITIONS") == "OK 0"
     expect ask("tanaka", "MINE")
@@ -911,8 +928,7 @@ test "the approver keeps a leaver's condition, whatever their limit" {
     expect ask("suzuki", "INBOX") == "OK 0"
     expect refusal("suzuki", "OPEN 1 FOR sato") == "second_stop"
     expect refusal("suzuki", "CLEAR 1.1 hara") == "unopened"
-    expect ask("ito", "OPEN 1 FOR sato").starts_with("OK")
-    expect ask("ito", "CLEAR 1.1 hara") == unsettled
+    expect stamp("ito", "CLEAR 1.1 hara", holder: "sato") == unsettled
     expect show("ito", "1").ends_with("\nfollowup 1.1 hara cleared by=ito for=sato away_by=sato")
   })
 }
@@ -982,8 +998,8 @@ test "only the approved revision's conditions count, and an author can't answer 
 
     expect stamp("ueda", "AGREE 1.2") == "OK 1.2 circulating"
     expect ask("suzuki", "AWAY") == "OK"
-    expect ask("ito", "OPEN 1 FOR suzuki").starts_with("OK")
-    expect ask("ito", "APPROVE 1.2 IF Get two quotes") == "OK 1.2 approved_with_conditions"
+    expect stamp("ito", "APPROVE 1.2 IF Get two quotes", holder: "suzuki")
+      == "OK 1.2 approved_with_conditions"
     expect ask("tanaka", "CONDITIONS")
       == "OK 1\n1.2 suzuki outstanding from=tanaka condition=Get two quotes"
     expect refusal("tanaka", "REPORT 1.1 ueda Done") == "stale"
@@ -1024,7 +1040,7 @@ test "keepers who settle their conditions at the same time both count" {
       tasks.map(["ueda", "hara"], name => ask(name, "WAIVE 1.1 {name} No need"))
     })
 
-    expect replies.sorted() == ["OK 1.1 approved_conditions_settled", unsettled]
+    expect replies.sorted() == [settled, unsettled]
   })
 }
 
@@ -1099,17 +1115,6 @@ test "the pages of an inbox that mixes one's own stops with a deputy's miss noth
   })
 }
 
-// Opens and seals the first revision of each of these proposals, on one connection.
-fn stamp_all(name: Str, first: Int, last: Int, request: Str) {
-  var requests = ""
-  for number in first..=last {
-    requests.add("OPEN {number}\n{request.replace("#", "{number}.1")}\n")
-  }
-
-  replies = ask(name, "{requests}QUIT")
-  expect replies.ends_with("\nOK") and not replies.contains("ERR")
-}
-
 test "a page of conditions has 100 whole proposals, not counting those where others keep them" {
   with_server(() => {
     expect ask("tanaka", "SUBMIT 5 it Pens\nRed.\n.\n".repeat(103) + "QUIT").contains("OK 103.1 ")
@@ -1127,8 +1132,6 @@ test "a page of conditions has 100 whole proposals, not counting those where oth
     expect first_words(ask("tanaka", "INBOX 100")) == ["OK", "101.1", "102.1", "103.1"]
   })
 }
-
-fn first_words(reply: Str) -> List<Text> { reply.lines().map(line => "{line.cut(' ').0}") }
 
 // ## What someone has sealed
 
@@ -1167,8 +1170,7 @@ test "a deputy's seal is listed for them and for its holder, after the absence a
     submit_laptops()
     expect stamp("suzuki", "AGREE 1.1") == "OK 1.1 circulating"
     expect ask("kato", "AWAY ueda") == "OK"
-    expect ask("ono", "OPEN 1 FOR ueda").starts_with("OK")
-    expect ask("ono", "AGREE 1.1") == "OK 1.1 circulating"
+    expect stamp("ono", "AGREE 1.1", holder: "ueda") == "OK 1.1 circulating"
     expect sealed("mori") == "OK 0"
 
     expect ask("ueda", "BACK") == "OK"
@@ -1205,8 +1207,7 @@ test "a follow-up isn't listed as a seal" {
     expect stamp("sato", "APPROVE 1.1") == unsettled
     expect ask("tanaka", "REPORT 1.1 ueda Done") == unsettled
     expect ask("ueda", "AWAY") == "OK"
-    expect ask("ono", "OPEN 1 FOR ueda").starts_with("OK")
-    expect ask("ono", "CLEAR 1.1 ueda") == "OK 1.1 approved_conditions_settled"
+    expect stamp("ono", "CLEAR 1.1 ueda", holder: "ueda") == settled
     expect sealed("ono") == "OK 0"
     expect sealed("ueda") == """
       OK 1
@@ -1246,8 +1247,7 @@ test "a waiting approver's seals are left out until everyone has consented or it
     expect stamp("suzuki", "AGREE 1.1") == "OK 1.1 circulating"
     expect ask("sato", "AWAY") == "OK"
     (giver, given) = each(("sato", "by=sato"), ("ito", "by=ito for=sato away_by=sato"))
-    expect ask(giver, "OPEN 1 FOR sato").starts_with("OK")
-    expect ask(giver, "RETURN 1.1 Too heavy") == "OK 1.1 returned"
+    expect stamp(giver, "RETURN 1.1 Too heavy", holder: "sato") == "OK 1.1 returned"
     listed = "OK 1\n1.1 superseded from=tanaka seal=returned {given} cost=500000 title=Desks"
     expect sealed("sato") == listed.replace("superseded", "returned")
 
@@ -1349,8 +1349,6 @@ test "a leaver's absence is listed again once they're back in the chart" {
   })
 }
 
-const settled: Str = "OK 1.1 approved_conditions_settled"
-
 // suzuki sets a condition and leaves, which makes sato the successor.
 fn strand_chairs() {
   expect ask("tanaka", "SUBMIT 80000 - Chairs\nFour.\n.") == "OK 1.1 circulating"
@@ -1416,8 +1414,7 @@ test "the successor's limit has to cover the cost, and having been a deputy does
   with_server(() => {
     expect ask("tanaka", "SUBMIT 80000 - Chairs\nFour.\n.") == "OK 1.1 circulating"
     expect ask("suzuki", "AWAY") == "OK"
-    expect ask("ito", "OPEN 1 FOR suzuki").starts_with("OK")
-    expect ask("ito", "APPROVE 1.1 IF Quotes") == unsettled
+    expect stamp("ito", "APPROVE 1.1 IF Quotes", holder: "suzuki") == unsettled
 
     restart_with([:leaves("suzuki"), :boss("tanaka", "ito"), :limit("ito", 79_999)])
     expect ask("tanaka", "REPORT 1.1 suzuki Done") == unsettled
@@ -1465,8 +1462,8 @@ test "a successor can also be another keeper's deputy, and opens it for each job
 
     expect ask("ono", "OPEN 1").starts_with("OK")
     expect refusal("ono", "CLEAR 1.1 ueda") == "unopened"
-    expect ask("ono", "OPEN 1 FOR ueda").starts_with("OK")
-    expect ask("ono", "CLEAR 1.1 hara") == unsettled and ask("ono", "CLEAR 1.1 ueda") == settled
+    expect stamp("ono", "CLEAR 1.1 hara", holder: "ueda") == unsettled
+      and ask("ono", "CLEAR 1.1 ueda") == settled
   })
 }
 
@@ -1489,8 +1486,7 @@ test "a deputy who sealed for the leaver can't answer for the successor" {
   with_server(() => {
     expect ask("tanaka", "SUBMIT 80000 - Chairs\nFour.\n.") == "OK 1.1 circulating"
     expect ask("suzuki", "AWAY") == "OK"
-    expect ask("ito", "OPEN 1 FOR suzuki").starts_with("OK")
-    expect ask("ito", "APPROVE 1.1 IF Quotes") == unsettled
+    expect stamp("ito", "APPROVE 1.1 IF Quotes", holder: "suzuki") == unsettled
     restart_with([:leaves("suzuki")])
     expect ask("sato", "AWAY") == "OK" and ask("tanaka", "REPORT 1.1 suzuki Done") == unsettled
 
@@ -1586,8 +1582,7 @@ test "saved routes and seals stay as they are, and their objections count at the
       """
 
     // The absence was saved with its declarer, so a new seal names them.
-    expect ask("ono", "OPEN 1 FOR abe").starts_with("OK")
-    expect ask("ono", "AGREE 1.3") == "OK 1.3 circulating"
+    expect stamp("ono", "AGREE 1.3", holder: "abe") == "OK 1.3 circulating"
     start([])
     expect ask("tanaka", "SHOW 1")
       .contains("\n{seals}\nseal 1.3 agreed by=ono for=abe away_by=kato ")
@@ -1634,7 +1629,7 @@ test "conditions that an older build approved are outstanding, and can be settle
     expect refusal("ono", "CLEAR 1.1 ueda") == "unopened"
     expect stamp("ono", "CLEAR 1.1 ueda") == unsettled
     start([])
-    expect ask("suzuki", "WAIVE 1.1 suzuki One will do") == "OK 1.1 approved_conditions_settled"
+    expect ask("suzuki", "WAIVE 1.1 suzuki One will do") == settled
   })
 }
 
@@ -1693,7 +1688,7 @@ test "whatever fails, a confirmed follow-up is kept, and its condition agrees wi
       expect not reply.starts_with("ERR down")
     } else {
       expect shown.ends_with(" reported\n{report}") and not reply.starts_with("OK")
-      expect ask("suzuki", "CLEAR 1.1 suzuki") == "OK 1.1 approved_conditions_settled"
+      expect ask("suzuki", "CLEAR 1.1 suzuki") == settled
     }
   })
 }

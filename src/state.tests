@@ -1,21 +1,14 @@
 // These tests break each rule in `State.rules` on purpose, which the commands never do.
-import ./commands
-import ./company { example_chart }
-import ./protocol
+import ./commands { send }
 
 const first: EditionKey = (1, 1)
-
-fn State.run(edit self, user: Name, line: Str) {
-  :command(command) = protocol.parse(line, "Red.\n") else panic("that isn't a command")
-  _ = commands.run(edit self, example_chart(), user, command, Moment.epoch())
-}
 
 // A proposal that suzuki has opened, and has then answered with these requests.
 fn state_after(requests: [Str]) -> State {
   var state = State {}
-  state.run("tanaka", "SUBMIT 5 - Pens")
-  state.run("suzuki", "OPEN 1")
-  for request in requests { state.run("suzuki", request) }
+  _ = send(edit state, "tanaka", "SUBMIT 5 - Pens")
+  _ = send(edit state, "suzuki", "OPEN 1")
+  for request in requests { _ = send(edit state, "suzuki", request) }
 
   state
 }
@@ -45,8 +38,8 @@ test "a seal can't be removed or replaced" {
 test "a follow-up can't be removed, edited or left off its circular" {
   approved = state_after(["APPROVE 1.1 IF Red"])
   var before = copy approved
-  before.run("tanaka", "REPORT 1.1 suzuki They're red")
-  if each(true, false) { before.run("suzuki", "WAIVE 1.1 suzuki No need") }
+  _ = send(edit before, "tanaka", "REPORT 1.1 suzuki They're red")
+  if each(true, false) { _ = send(edit before, "suzuki", "WAIVE 1.1 suzuki No need") }
   expect not is_allowed(before, state => state.circulars.put(first, approved.first_circular()))
   expect not is_allowed(before, state => state.followups.remove((1, 1, 1)))
   expect not is_allowed(before, state => {
@@ -56,13 +49,13 @@ test "a follow-up can't be removed, edited or left off its circular" {
 
 test "a settled condition can't be reopened, even while another is outstanding" {
   var before = State {}
-  before.run("tanaka", "SUBMIT 5 it Pens")
-  for request in ["OPEN 1", "AGREE 1.1 IF Red"] { before.run("ueda", request) }
-  for request in ["OPEN 1", "APPROVE 1.1 IF Cheap"] { before.run("suzuki", request) }
+  _ = send(edit before, "tanaka", "SUBMIT 5 it Pens")
+  for request in ["OPEN 1", "AGREE 1.1 IF Red"] { _ = send(edit before, "ueda", request) }
+  for request in ["OPEN 1", "APPROVE 1.1 IF Cheap"] { _ = send(edit before, "suzuki", request) }
 
   var other = copy before
-  before.run("ueda", "WAIVE 1.1 ueda No need")
-  other.run("tanaka", "REPORT 1.1 ueda They're red")
+  _ = send(edit before, "ueda", "WAIVE 1.1 ueda No need")
+  _ = send(edit other, "tanaka", "REPORT 1.1 ueda They're red")
   expect not is_allowed(before, state => state.circulars.put(first, other.first_circular()))
 }
 
@@ -77,12 +70,12 @@ test "while it circulates, its seals, its openings and its route stay as they ar
   )
   var before = State {}, other = State {}
   for at, request in requests {
-    other.run(if at == 0 { "tanaka" } else { "suzuki" }, request)
+    _ = send(edit other, if at == 0 { "tanaka" } else { "suzuki" }, request)
   }
 
   so_far: List<Str> = each([submit, open], [submit, open, agree])
   for at, request in so_far {
-    before.run(if at == 0 { "tanaka" } else { "suzuki" }, request)
+    _ = send(edit before, if at == 0 { "tanaka" } else { "suzuki" }, request)
   }
 
   expect is_allowed(before, state => state.circulars.put(first, other.first_circular()))
@@ -100,9 +93,9 @@ test "a circular can't be saved with another wording" {
 
 test "a revision can't circulate beside the one that it replaces" {
   before = state_after([])
-  expect is_allowed(before, state => state.run("tanaka", "REVISE 1.1 6 - Pens"))
+  expect is_allowed(before, state => { _ = send(edit state, "tanaka", "REVISE 1.1 6 - Pens") })
   expect not is_allowed(before, state => {
-    state.run("tanaka", "REVISE 1.1 6 - Pens")
+    _ = send(edit state, "tanaka", "REVISE 1.1 6 - Pens")
     state.circulars.put(first, before.first_circular())
   })
 }
