@@ -1563,10 +1563,10 @@ test "when a successor waives a condition as their deputy clears it, only one of
 
 // A build that didn't yet keep objections or record `away_by` wrote this folder. On 1.1, ono set a
 // condition for abe, whom kato had marked away, and hara returned it. Then 1.2 dropped them both.
-const old_data: [(Str, [u8])] = embed "../test/old_data/"
+const before_objections: [(Str, [u8])] = embed "../test/saved_before_objections/"
 
 test "saved routes and seals stay as they are, and their objections count at the next revision" {
-  with_server(old_data, () => {
+  with_server(before_objections, () => {
     hash = "5f92a8229cb3b445a06bfd0062f369a9cbd6c027125b88e58fbfb73a3e2dd67e"
     given = "at=2027-01-07T22:22:06.096Z fingerprint={hash}"
     seals = """
@@ -1590,7 +1590,7 @@ test "saved routes and seals stay as they are, and their objections count at the
 }
 
 test "seals that an older build saved are listed" {
-  with_server(old_data, () => {
+  with_server(before_objections, () => {
     given = "seal=agreed by=ono for=abe at=2027-01-07T22:22:06.096Z"
     for name in ["ono", "abe"] {
       expect ask(name, "SEALED") == "OK 1\n1.1 superseded from=tanaka {given} cost=80000 title=Pens"
@@ -1599,7 +1599,7 @@ test "seals that an older build saved are listed" {
 }
 
 test "a proposal that an older build saved goes to its author's inbox when its reader leaves" {
-  with_server(old_data, () => {
+  with_server(before_objections, () => {
     restart_with([:leaves("suzuki")])
     expect ask("tanaka", "INBOX")
       == "OK 1\n1.2 from=tanaka todo=revise left=suzuki cost=80000 title=Pens"
@@ -1608,10 +1608,10 @@ test "a proposal that an older build saved goes to its author's inbox when its r
 
 // A build that didn't yet follow conditions up wrote this folder. ono set a condition on 1.1 for
 // ueda, who is still away. suzuki approved it with another, returned 2.1, and approved 3.1 plainly.
-const old_approvals: [(Str, [u8])] = embed "../test/old_approvals/"
+const before_followups: [(Str, [u8])] = embed "../test/saved_before_followups/"
 
 test "conditions that an older build approved are outstanding, and can be settled" {
-  with_server(old_approvals, () => {
+  with_server(before_followups, () => {
     expect ask("tanaka", "INBOX") == """
       OK 2
       1.1 from=tanaka todo=report cost=80000 title=Laptops
@@ -1634,7 +1634,7 @@ test "conditions that an older build approved are outstanding, and can be settle
 }
 
 test "a condition that an older build approved goes to a successor" {
-  with_server(old_approvals, () => {
+  with_server(before_followups, () => {
     restart_with([:leaves("suzuki")])
     expect ask("sato", "OPEN 1").starts_with("OK")
     expect ask("sato", "CONDITIONS")
