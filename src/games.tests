@@ -245,10 +245,15 @@ fn Game.send_deputies(edit self, paper: Paper, holder: Text) {
   }
 }
 
+// Returns someone who could open it now, and for whom.
+fn Game.pick_turn(edit self, paper: Paper) -> (Text, Text)? {
+  turns = people.flat_map(actor => @model.holders(paper, actor).map(holder => (actor, holder)))
+  @rng.choice(turns)
+}
+
 // Someone whose turn it is opens it or seals it or both, so that games get to their end.
 fn Game.advance(edit self, paper: Paper) {
-  turns = people.flat_map(actor => @model.holders(paper, actor).map(holder => (actor, holder)))
-  (actor, holder) = @rng.choice(turns) else return
+  (actor, holder) = @pick_turn(paper) else return
   if @rng.chance(0.2) { @send_deputies(paper, holder) }
   if @rng.chance(0.9) {
     @compare(actor, :open(paper.number, none, if actor == holder { none } else { holder }))
@@ -323,6 +328,12 @@ fn play(seed: u64) -> Set<Text> {
   game.events
 }
 
+// Returns those of the events and refusals that came up in fewer than ten of the games.
+fn rare_in(games: [Set<Text>], events: [Text], refusals: Str) -> List<Text> {
+  wanted = refusals.words().map(word => "ERR {word}") + events
+  wanted.filter(event => games.count(it => it.has(event)) < 10)
+}
+
 test "the server agrees with a plain model, in games that reach every ending and refusal" {
   set_time_limit(120s)
   games = List.filled_by(200, seed => play(u64(seed)))
@@ -332,7 +343,7 @@ test "the server agrees with a plain model, in games that reach every ending and
     not_author not_deputy second_stop not_superior
     """
   statuses = "circulating returned approved approved_with_conditions rejected withdrawn superseded"
-  var wanted: List<Text> = [
+  events: List<Text> = [
     "an approved revision",
     "a deputy's seal",
     "an objector that's kept",
@@ -341,9 +352,7 @@ test "the server agrees with a plain model, in games that reach every ending and
     "a waiting approver's seal",
     "a leaver's stop",
   ]
-  for word in refusals.words() { wanted.push("ERR {word}") }
-  for word in statuses.words() { wanted.push(word) }
-  expect wanted.filter(event => games.count(it => it.has(event)) < 10) == []
+  expect rare_in(games, events + statuses.words().map(word => "{word}"), refusals) == []
 }
 
 // `stet test --for` keeps drawing new seeds for this one.
@@ -357,41 +366,56 @@ test "the server agrees with a plain model, in any game" (seed: u64) {
 
 // Someone whose turn it is consents, mostly with a condition.
 fn Game.consent(edit self, paper: Paper) {
-  turns = people.flat_map(actor => @model.holders(paper, actor).map(holder => (actor, holder)))
-  (actor, holder) = @rng.choice(turns) else return
+  (actor, holder) = @pick_turn(paper) else return
   verdict: Verdict = if holder == paper.approver() { :approved } else { :agreed }
   remark: Text? = if @rng.chance(0.7) { "Remark {@rng.below(999)}" } else { none }
   @compare(actor, :open(paper.number, none, holder))
   @compare(actor, :seal(paper.number, paper.revision, verdict, remark))
 }
 
-// Someone sends a follow-up, which is mostly one that they may send.
-fn Game.follow_up(edit self, paper: Paper) {
-  anyone = pick(edit @rng, people)
-  name: Text = if @rng.chance(0.95) {
-    @rng.choice(paper.conditions.keys()) else anyone
-  } else {
-    anyone
-  }
+// Mostly the name of one of its conditions.
+fn Game.pick_condition(edit self, paper: Paper, anyone: Text) -> Text {
+  if @rng.chance(0.95) { @rng.choice(paper.conditions.keys()) else anyone } else { anyone }
+}
 
-  keeper = @model.keeper(paper, name) else anyone
-  if @rng.chance(0.2) { @send_deputies(paper, keeper) }
+// Mostly what that condition needs next.
+fn Game.pick_deed(edit self, paper: Paper, name: Text) -> Deed {
   answer: Deed = if @rng.chance(0.3) { :cleared } else { :refused }
   due: Deed = if paper.conditions.get(name)?.state == "reported" { answer } else { :reported }
-  deed = if @rng.chance(0.75) { due } else { pick(edit @rng, Deed.all) }
-  actors = people.filter(actor => @model.holders(paper, actor).has(keeper))
-  usual: Text = if deed == :reported { paper.author } else { @rng.choice(actors) else keeper }
-  others: List<Text> = [anyone, paper.author, paper.approver()]
-  user: Text = if @rng.chance(0.8) { usual } else { pick(edit @rng, others) }
-  revision = if @rng.chance(0.9) { paper.revision } else { @rng.between(1, paper.revision + 1) }
-  if @rng.chance(0.6) {
-    @compare(user, :open(paper.number, none, if @rng.chance(0.7) { keeper } else { none }))
-  }
+  if @rng.chance(0.75) { due } else { pick(edit @rng, Deed.all) }
+}
 
-  if keeper != name and actors.has(user) { @events.add("a report for a leaver") }
-  if @model.is_successor(paper, keeper) and actors.has(user) {
+// Mostly someone who may send that deed.
+fn Game.pick_sender(edit self, paper: Paper, deed: Deed, keeper: Text, anyone: Text) -> Text {
+  answerers = people.filter(actor => @model.holders(paper, actor).has(keeper))
+  usual: Text = if deed == :reported { paper.author } else { @rng.choice(answerers) else keeper }
+  others: List<Text> = [anyone, paper.author, paper.approver()]
+  if @rng.chance(0.8) { usual } else { pick(edit @rng, others) }
+}
+
+// Records whether this person could answer a report on a condition that has changed keepers.
+fn Game.record_handover(edit self, paper: Paper, name: Text, keeper: Text, user: Text) {
+  if not @model.holders(paper, user).has(keeper) { return }
+  if keeper != name { @events.add("a report for a leaver") }
+  if @model.is_successor(paper, keeper) {
     @events.add(if user == keeper { "a report for a successor" } else { "a successor's deputy" })
     if paper.opened_for.has(keeper) { @events.add("a successor with an earlier part") }
+  }
+}
+
+// Someone sends a follow-up, and may open it first.
+fn Game.follow_up(edit self, paper: Paper) {
+  anyone = pick(edit @rng, people)
+  name = @pick_condition(paper, anyone)
+  keeper = @model.keeper(paper, name) else anyone
+  if @rng.chance(0.2) { @send_deputies(paper, keeper) }
+  deed = @pick_deed(paper, name)
+  user = @pick_sender(paper, deed, keeper, anyone)
+  revision = if @rng.chance(0.9) { paper.revision } else { @rng.between(1, paper.revision + 1) }
+  @record_handover(paper, name, keeper, user)
+
+  if @rng.chance(0.6) {
+    @compare(user, :open(paper.number, none, if @rng.chance(0.7) { keeper } else { none }))
   }
 
   @compare(user, :follow_up(paper.number, revision, name, deed, "Remark {@rng.below(999)}"))
@@ -404,12 +428,12 @@ fn Game.lose_keepers(edit self, paper: Paper) {
   leavers = paper.conditions.keys().filter(_ => @rng.chance(0.7)) + [paper.approver()]
   for name in leavers { @model.chart = without(@model.chart, name) }
 
-  edit staff = @model.chart.people
-  if staff.find_where(it => it.name == paper.author) is some(author)
-      and staff[..author].find_last_where(it => paper.opened_for.has(it.name)) is some(reader)
+  edit remaining = @model.chart.people
+  if remaining.find_where(it => it.name == paper.author) is some(author)
+      and remaining[..author].find_last_where(it => paper.opened_for.has(it.name)) is some(reader)
       and @rng.chance(0.7) {
-    staff[author].boss = staff[reader].name
-    staff[reader].limit = paper.draft.cost
+    remaining[author].boss = remaining[reader].name
+    remaining[reader].limit = paper.draft.cost
   }
 
   @chart = Chart(@model.chart)
@@ -482,7 +506,7 @@ test "the server agrees with a plain model, in games that reach every follow-up 
     not_found stale no_condition not_author own not_keeper settled reported unreported unopened
     sealed not_deputy second_stop
     """
-  var wanted: List<Text> = [
+  events: List<Text> = [
     "approved_conditions_settled",
     "a deputy's answer",
     "a report for a leaver",
@@ -490,8 +514,7 @@ test "the server agrees with a plain model, in games that reach every follow-up 
     "a successor's deputy",
     "a successor with an earlier part",
   ]
-  for word in refusals.words() { wanted.push("ERR {word}") }
-  expect wanted.filter(event => games.count(it => it.has(event)) < 10) == []
+  expect rare_in(games, events, refusals) == []
 }
 
 test "the server agrees with a plain model, in any game about conditions" (seed: u64) {
