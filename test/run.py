@@ -15,6 +15,7 @@ CHART = {
     + [{"name": name, "boss": "社長"} for name in ["田中", "hoarder"] + HEADS],
     "departments": [{"name": f"d{i}", "head": head} for i, head in enumerate(HEADS)],
 }
+ALL_DEPARTMENTS = ",".join(department["name"] for department in CHART["departments"])
 LARGEST_TEXT = "稟" * 10_922 + "a"  # With its newline, this is 32,768 bytes.
 LONGEST_PHRASE = "p" * 1_024
 
@@ -74,23 +75,27 @@ class Client:
         return [self.line() for _ in range(int(count))]
 
 
-def agree(name, edition):
-    client = Client(name)
-    client.listing(f"OPEN {edition}")
-    client.expect(f"AGREE {edition} IF {LONGEST_PHRASE}", f"OK {edition} circulating")
+def have_all_heads_agree(edition):
+    """They do so at the same time, and each sets the longest condition."""
+
+    def agree(name):
+        client = Client(name)
+        client.listing(f"OPEN {edition}")
+        client.expect(f"AGREE {edition} IF {LONGEST_PHRASE}", f"OK {edition} circulating")
+
+    with ThreadPoolExecutor(len(HEADS)) as pool:
+        list(pool.map(agree, HEADS))
 
 
 def circulate_the_largest_proposal():
     """It has 100 revisions, and 100 departments seal the first and the last at the same time."""
     author = Client("田中")
-    departments = ",".join(department["name"] for department in CHART["departments"])
-    wording = f"{2**63 - 1} {departments} {LONGEST_PHRASE}\n{LARGEST_TEXT}\n."
-    with ThreadPoolExecutor(len(HEADS)) as pool:
-        author.expect(f"SUBMIT {wording}", "OK 1.1 circulating")
-        list(pool.map(lambda name: agree(name, "1.1"), HEADS))
-        for revision in range(1, 100):
-            author.expect(f"REVISE 1.{revision} {wording}", f"OK 1.{revision + 1} circulating")
-        list(pool.map(lambda name: agree(name, "1.100"), HEADS))
+    wording = f"{2**63 - 1} {ALL_DEPARTMENTS} {LONGEST_PHRASE}\n{LARGEST_TEXT}\n."
+    author.expect(f"SUBMIT {wording}", "OK 1.1 circulating")
+    have_all_heads_agree("1.1")
+    for revision in range(1, 100):
+        author.expect(f"REVISE 1.{revision} {wording}", f"OK 1.{revision + 1} circulating")
+    have_all_heads_agree("1.100")
 
     approver = Client("社長")
     assert len(approver.listing("INBOX")) == 1
@@ -140,11 +145,11 @@ def follow_up_the_largest_proposal():
     return shown
 
 
-def use_up_a_quota():
+def use_up_a_quota(first_number):
     hoarder = Client("hoarder")
     request = f"SUBMIT 1 - Big\n{LARGEST_TEXT}\n."
     for i in range((64 << 20) // (32_768 + 2_048 + 256)):
-        hoarder.expect(request, f"OK {i + 2}.1 circulating")
+        hoarder.expect(request, f"OK {first_number + i}.1 circulating")
     assert hoarder.ask(request).startswith("ERR quota")
     assert len(hoarder.listing("MINE")) == len(Client("社長").listing("INBOX")) == 100
 
@@ -158,10 +163,8 @@ def send_the_most_lines():
 def keep_the_most_objectors():
     """All 100 departments set a condition on the first revision, and the other 99 name none."""
     author = Client("田中")
-    departments = ",".join(department["name"] for department in CHART["departments"])
-    first = author.ask(f"SUBMIT 1 {departments} Pens\nRed.\n.").split()[1]
-    with ThreadPoolExecutor(len(HEADS)) as pool:
-        list(pool.map(lambda name: agree(name, first), HEADS))
+    first = author.ask(f"SUBMIT 1 {ALL_DEPARTMENTS} Pens\nRed.\n.").split()[1]
+    have_all_heads_agree(first)
 
     number = first.removesuffix(".1")
     for revision in range(1, 100):
@@ -200,11 +203,9 @@ def list_the_most_seals():
 def leave_the_most_work():
     """One proposal waits for all 100 departments, and another has a condition from each."""
     author, approver = Client("田中"), Client("社長")
-    departments = ",".join(department["name"] for department in CHART["departments"])
-    request = f"SUBMIT 1 {departments} Pens\n{LARGEST_TEXT}\n."
+    request = f"SUBMIT 1 {ALL_DEPARTMENTS} Pens\n{LARGEST_TEXT}\n."
     waiting, approved = (author.ask(request).split()[1] for _ in range(2))
-    with ThreadPoolExecutor(len(HEADS)) as pool:
-        list(pool.map(lambda name: agree(name, approved), HEADS))
+    have_all_heads_agree(approved)
 
     approver.listing(f"OPEN {approved}")
     approver.expect(f"APPROVE {approved}", f"OK {approved} approved_with_conditions")
@@ -226,30 +227,44 @@ def take_over(waiting, approved):
     assert replies[-1] == f"OK {approved} approved_conditions_settled"
 
 
-assert launch({"people": [{"name": "a", "boss": "a"}]}).wait(20) == 2
+def test_a_bad_chart():
+    assert launch({"people": [{"name": "a", "boss": "a"}]}).wait(20) == 2
 
-with Server():
-    opened = circulate_the_largest_proposal()
 
-with Server():
-    check_seals(opened, Client("田中").listing("SHOW 1"))
-    settled = follow_up_the_largest_proposal()
+def test_the_largest_sizes():
+    """These steps share one data folder, so each starts with what the earlier ones saved. Their
+    order matters. Each `with` ends in a kill, unless the server has stopped already."""
+    # The folder is empty, so this is proposal 1, and it's all that's in the approver's inbox.
+    with Server():
+        opened = circulate_the_largest_proposal()
 
-with Server() as server:
-    assert Client("田中").listing("SHOW 1") == settled
-    use_up_a_quota()
-    send_the_most_lines()
-    keep_the_most_objectors()
-    list_the_most_seals()
-    stranded = leave_the_most_work()
-    server.terminate()
-    assert server.wait(20) == 0
+    with Server():
+        check_seals(opened, Client("田中").listing("SHOW 1"))
+        settled = follow_up_the_largest_proposal()
 
-with Server({"people": [{"name": "後任", "limit": 1}, {"name": "田中", "boss": "後任"}]}):
-    take_over(*stranded)
+    with Server() as server:
+        assert Client("田中").listing("SHOW 1") == settled
+        use_up_a_quota(first_number=2)
+        send_the_most_lines()
+        keep_the_most_objectors()
+        list_the_most_seals()
+        stranded = leave_the_most_work()  # This is last, so that it ends 田中's inbox.
+        server.terminate()
+        assert server.wait(20) == 0
 
-CROWD = [f"p{i:07}" for i in range(19_999)]
-CROWD.insert(10_000, "𠮷田")
-with Server({"people": [{"name": name} for name in CROWD]}, has_token_file=True):
-    for name in [CROWD[0], "𠮷田", CROWD[-1]]:
-        assert Client(name).listing("INBOX") == []
+    with Server({"people": [{"name": "後任", "limit": 1}, {"name": "田中", "boss": "後任"}]}):
+        take_over(*stranded)
+
+
+def test_a_company_of_20_000():
+    """This starts on the data that's there, but nobody in it has a part in any proposal."""
+    names = [f"p{i:07}" for i in range(19_999)]
+    names.insert(10_000, "𠮷田")
+    with Server({"people": [{"name": name} for name in names]}, has_token_file=True):
+        for name in [names[0], "𠮷田", names[-1]]:
+            assert Client(name).listing("INBOX") == []
+
+
+test_a_bad_chart()
+test_the_largest_sizes()
+test_a_company_of_20_000()
