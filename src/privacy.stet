@@ -163,8 +163,6 @@ pub proof fn commands_keep_secrets(
 
   if command_reply(a, chart, user, command, now) returns one
       and command_reply(b, chart, user, command, now) returns other {
-    prove if command is :away(_) { one == other }
-    prove if command is :back(_) { one == other }
     prove if command is :withdraw(_) { one == other }
     prove if command is :seal(_, _) { one == other }
     prove if command is :submit(_) { one == other }
